@@ -1,0 +1,22 @@
+# Notes
+
+## Open questions about the spec
+- **Which changes of variables count?** Only those of determinant +1 (Gauss's proper equivalence),
+  since composition gives no group otherwise. So (2, 1, 3) and (2, -1, 3) aren't equivalent.
+- **How large is "modest"?** A group is worked out for a discriminant down to -10^15, because every
+  one of its forms is held in memory. No other number has a limit.
+- **Does a power need a change of variables?** It's taken not to be a claim of equivalence, since
+  the substitution for an nth power has 2^n terms. A composition does come with its substitution.
+
+## Rules that must always hold
+1. No operation changes my form's discriminant.
+2. Equivalent forms reduce to the very same coefficients, and other forms never do.
+3. Whenever I'm told that two forms are equivalent, I get a change of variables of determinant 1
+   that really turns one into the other.
+4. A product or a power is the one that Gauss composition gives, and is reduced.
+5. A group is called complete only when every reduced primitive form has been found, and is exactly
+   one product of the generators.
+6. A form that's said to represent my prime does so at the x and y given, and none is left out.
+
+## Other rules
+- A form has to be positive definite. A negative definite one is refused, and isn't negated.

@@ -1,0 +1,32 @@
+// Changes of variables that keep a form in its class.
+import big { Integer }
+import ./theory
+
+// The change x = pX + qY, y = rX + sY.
+pub type Change {
+  pub readonly p: Integer,
+  pub readonly q: Integer,
+  pub readonly r: Integer,
+  pub readonly s: Integer,
+}
+  claim theory.determinant(@exact()) == 1
+
+pub spec fn Change.exact(self) -> theory.Matrix {
+  theory.Matrix { p: @p.value(), q: @q.value(), r: @r.value(), s: @s.value() }
+}
+
+// Returns none unless the determinant is 1.
+pub fn Change.of(take p: Integer, take q: Integer, take r: Integer, take s: Integer) -> Change? {
+  spec given = theory.Matrix {
+    p: (old p).value(),
+    q: (old q).value(),
+    r: (old r).value(),
+    s: (old s).value(),
+  }
+
+  claim (result is not none) == (theory.determinant(given) == 1)
+  claim if result is some(change) { change.exact() == given }
+
+  if p.mul(s).sub(q.mul(r)).to_int() != 1 { return none }
+  Change { p, q, r, s }
+}

@@ -1,0 +1,62 @@
+// Positive definite binary quadratic forms, with coefficients of any size.
+import big { Integer }
+import ./changes { Change }
+import ./theory
+
+// The form ax² + bxy + cy².
+pub type Form { pub readonly a: Integer, pub readonly b: Integer, pub readonly c: Integer }
+  claim theory.is_positive_definite(@exact())
+
+pub spec fn Form.exact(self) -> theory.Quadratic {
+  theory.Quadratic { a: @a.value(), b: @b.value(), c: @c.value() }
+}
+
+pub spec fn Form.exact_discriminant(self) -> Int { theory.discriminant(@exact()) }
+
+pub Form is Shown {
+  fn text(self) -> Text { "({@a}, {@b}, {@c})" }
+}
+
+// Returns none unless the form is positive definite.
+pub fn Form.of(take a: Integer, take b: Integer, take c: Integer) -> Form? {
+  spec given = theory.Quadratic { a: (old a).value(), b: (old b).value(), c: (old c).value() }
+  claim (result is not none) == theory.is_positive_definite(given)
+  claim if result is some(form) { form.exact() == given }
+
+  if a.sign() <= 0 or discriminant_of(a, b, c).sign() >= 0 { return none }
+  Form { a, b, c }
+}
+
+fn discriminant_of(a: Integer, b: Integer, c: Integer) -> Integer {
+  claim result.value() == b.value() * b.value() - 4 * a.value() * c.value()
+
+  b.mul(b).sub(a.mul(c).mul_int(4))
+}
+
+pub fn Form.discriminant(self) -> Integer {
+  claim result.value() == @exact_discriminant()
+
+  discriminant_of(@a, @b, @c)
+}
+
+pub fn Form.value_at(self, x: Integer, y: Integer) -> Integer {
+  claim result.value() == theory.value_at(@exact(), x.value(), y.value())
+
+  @a.mul(x).add(@b.mul(y)).mul(x).add(@c.mul(y).mul(y))
+}
+
+// Returns the form in X and Y that this one becomes.
+pub fn Form.after(self, change: Change) -> Form {
+  claim result.exact() == theory.substituted(@exact(), change.exact())
+  claim result.exact_discriminant() == @exact_discriminant()
+
+  proof theory.substitution_keeps_discriminant(@exact(), change.exact())
+  proof theory.substitution_stays_positive(@exact(), change.exact())
+  along_x = @a.mul(change.p).mul_int(2).add(@b.mul(change.r))
+  along_y = @b.mul(change.p).add(@c.mul(change.r).mul_int(2))
+  Form {
+    a: @value_at(change.p, change.r),
+    b: along_x.mul(change.q).add(along_y.mul(change.s)),
+    c: @value_at(change.q, change.s),
+  }
+}

@@ -1,0 +1,34 @@
+// Reads the operands of the command line, and says what's wrong with a bad one.
+import big { Integer }
+import system
+import ./changes { Change }
+import ./forms { Form }
+
+pub table Refusal       | message: LogLine {
+  not_a_form            | "a form is three integers A,B,C, such as 2,1,3"
+  not_positive_definite | "a form needs a positive A and a negative discriminant B^2 - 4AC"
+  not_a_change          | "a change of variables is four integers P,Q,R,S, such as 0,-1,1,0"
+  wrong_determinant     | "a change of variables needs PS - QR = 1"
+}
+
+fn integer(text: Str) -> Integer? { Integer.parse_decimal(text.trim(), system.no_limit) }
+
+// Reads "2,1,3", or "(2, 1, 3)" as it's printed.
+fn integers(text: Str) -> List<Integer>? {
+  var inside = text.trim()
+  if inside.strip_prefix("(") is some(rest) { inside = try rest.strip_suffix(")") }
+
+  var numbers = List<Integer>()
+  for part in inside.split(',') { numbers.push(try integer(part)) }
+  numbers
+}
+
+pub fn form(text: Str) -> Form {
+  some([a, b, c]) = integers(text) else fail Refusal.not_a_form
+  Form.of(a, b, c) else fail Refusal.not_positive_definite
+}
+
+pub fn change(text: Str) -> Change {
+  some([p, q, r, s]) = integers(text) else fail Refusal.not_a_change
+  Change.of(p, q, r, s) else fail Refusal.wrong_determinant
+}

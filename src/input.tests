@@ -1,0 +1,20 @@
+test "a form is read with or without brackets and spaces" {
+  expect "{form(each("2,-1,3", "(2, -1, 3)", " +2 ,-1, 03 "))}" == "(2, -1, 3)"
+}
+
+test "anything but three integers is refused" {
+  expect form(
+    each("", "1,1", "1,1,1,1", "1,,1", "1,x,1", "(1,1,1", "1,1,1)", "1.0,1,1", "1 1 1")
+  ) fails :not_a_form
+}
+
+test "indefinite, degenerate and negative forms are refused" {
+  expect form(
+    each("1,3,1", "1,2,1", "0,0,0", "0,1,5", "-1,1,-1", "1,0,-1")
+  ) fails :not_positive_definite
+}
+
+test "a coefficient can have more digits than the library reads by default" {
+  digits = "7".repeat(6000)
+  expect "{form("1,0,{digits}")}" == "(1, 0, {digits})"
+}

@@ -1,0 +1,30 @@
+// These tests run the real main on a simulated machine.
+import server/scenarios { CommandResult, run_command }
+
+fn with_tool(scene: fn()) { scenarios.run(main, autostart: false, scene) }
+
+fn printed(lines: [Str], exit_code: u8 = 0) -> CommandResult {
+  CommandResult { exit_code, stdout: lines.join("\n") + "\n" }
+}
+
+fn refused(refusal: input.Refusal) -> CommandResult {
+  CommandResult { exit_code: 2, stderr: "qform: {refusal.message}\n" }
+}
+
+test "transform applies a change of variables" with scenarios {
+  with_tool(() => {
+    expect run_command("transform 2,1,3 2,1,1,1")
+      == printed(["discriminant: -23", "transformed: (13, 17, 6)"])
+    expect run_command("transform 2,1,3 -1,0,0,-1")
+      == printed(["discriminant: -23", "transformed: (2, 1, 3)"])
+    expect run_command("transform 2,1,3 0,1,1,0") == refused(:wrong_determinant)
+    expect run_command("transform 2,1,3 1,0,1") == refused(:not_a_change)
+  })
+}
+
+test "a wrong command line exits with 2" with scenarios {
+  with_tool(() => {
+    expect run_command(each("", "transform", "frobnicate 1,1,1")).exit_code == 2
+    expect run_command("--help").stdout.contains("A,B,C")
+  })
+}

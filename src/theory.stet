@@ -1,0 +1,55 @@
+// The textbook definitions that the claims are written in. None of this runs, and its integers have
+// no limit.
+
+// The form ax² + bxy + cy².
+pub spec data Quadratic { a: Int, b: Int, c: Int }
+
+// The change of variables x = pX + qY, y = rX + sY.
+pub spec data Matrix { p: Int, q: Int, r: Int, s: Int }
+
+pub spec fn value_at(f: Quadratic, x: Int, y: Int) -> Int {
+  f.a * x * x + f.b * x * y + f.c * y * y
+}
+
+pub spec fn discriminant(f: Quadratic) -> Int { f.b * f.b - 4 * f.a * f.c }
+
+pub spec fn is_positive_definite(f: Quadratic) -> Bool { f.a > 0 and discriminant(f) < 0 }
+
+pub spec fn determinant(m: Matrix) -> Int { m.p * m.s - m.q * m.r }
+
+// The form in X and Y that `f` becomes. `substitution_keeps_values` shows that this is right.
+pub spec fn substituted(f: Quadratic, m: Matrix) -> Quadratic {
+  Quadratic {
+    a: value_at(f, m.p, m.r),
+    b: 2 * f.a * m.p * m.q + f.b * (m.p * m.s + m.q * m.r) + 2 * f.c * m.r * m.s,
+    c: value_at(f, m.q, m.s),
+  }
+}
+
+pub proof fn substitution_keeps_values(f: Quadratic, m: Matrix, x: Int, y: Int) {
+  claim value_at(substituted(f, m), x, y) == value_at(f, m.p * x + m.q * y, m.r * x + m.s * y)
+}
+
+pub proof fn substitution_keeps_discriminant(f: Quadratic, m: Matrix) {
+  require determinant(m) == 1
+  claim discriminant(substituted(f, m)) == discriminant(f)
+
+  prove discriminant(substituted(f, m)) == determinant(m) * determinant(m) * discriminant(f)
+}
+
+pub proof fn substitution_stays_positive(f: Quadratic, m: Matrix) {
+  require is_positive_definite(f), determinant(m) == 1
+  claim is_positive_definite(substituted(f, m))
+
+  substitution_keeps_discriminant(f, m)
+  values_are_positive(f, m.p, m.r)
+}
+
+proof fn values_are_positive(f: Quadratic, x: Int, y: Int) {
+  require is_positive_definite(f), x != 0 or y != 0
+  claim value_at(f, x, y) > 0
+
+  // Complete the square.
+  root = 2 * f.a * x + f.b * y
+  prove 4 * f.a * value_at(f, x, y) == root * root - discriminant(f) * (y * y)
+}

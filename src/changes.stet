@@ -30,3 +30,29 @@ pub fn Change.of(take p: Integer, take q: Integer, take r: Integer, take s: Inte
   if p.mul(s).sub(q.mul(r)).to_int() != 1 { return none }
   Change { p, q, r, s }
 }
+
+pub fn Change.identity() -> Change {
+  claim result.exact() == theory.shift(0)
+
+  (zero, one) = (Integer.from_int(0), Integer.from_int(1))
+  Change { p: one, q: zero, r: zero, s: one }
+}
+
+// Follows this change with the one that replaces x with x + ky.
+pub fn Change.shift(edit self, k: Integer) {
+  claim @exact() == theory.product((old self).exact(), theory.shift(k.value()))
+
+  proof theory.determinants_multiply(@exact(), theory.shift(k.value()))
+  @q = @q.add(@p.mul(k))
+  @s = @s.add(@r.mul(k))
+}
+
+// Follows this change with the one that replaces x with -y, and y with x.
+pub fn Change.turn(edit self) {
+  claim @exact() == theory.product((old self).exact(), theory.turn())
+
+  swap(edit @p, edit @q)
+  swap(edit @r, edit @s)
+  @q = @q.neg()
+  @s = @s.neg()
+}

@@ -1,7 +1,40 @@
 // Each command reads its operands, works out its answer and words it.
+import big { Integer }
+import ./changes { Change }
 import ./input
+import ./reduction
+
+pub fn reduce(form_text: Str) -> Text {
+  reduced = reduction.reduce(input.form(form_text))
+  "discriminant: {reduced.form.discriminant()}\nreduced: {reduced.form}\n"
+    + change_lines(reduced.change)
+}
 
 pub fn transform(form_text: Str, change_text: Str) -> Text {
   transformed = input.form(form_text).after(input.change(change_text))
   "discriminant: {transformed.discriminant()}\ntransformed: {transformed}\n"
+}
+
+fn change_lines(change: Change) -> Text {
+  x = sum_of_terms([(change.p, "X"), (change.q, "Y")])
+  y = sum_of_terms([(change.r, "X"), (change.s, "Y")])
+  "change of variables:\n  x = {x}\n  y = {y}\n"
+}
+
+// Writes a sum as it's done by hand, such as "-X + 3Y". Some coefficient mustn't be 0.
+fn sum_of_terms(terms: [(Integer, Str)]) -> Text {
+  var sum = ""
+  for (coefficient, variable) in terms {
+    if coefficient.is_zero() { continue }
+    if not sum.is_empty() {
+      sum.add(if coefficient.negative { " - " } else { " + " })
+    } else if coefficient.negative {
+      sum.add("-")
+    }
+
+    if coefficient.magnitude.to_u64() != 1 { sum.add("{coefficient.magnitude}") }
+    sum.add(variable)
+  }
+
+  sum
 }

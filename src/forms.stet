@@ -60,3 +60,27 @@ pub fn Form.after(self, change: Change) -> Form {
     c: @value_at(change.q, change.s),
   }
 }
+
+// Replaces x with x + ky, for the k that brings b into -a < b <= a, and returns that k.
+pub fn Form.center(edit self) -> Integer {
+  claim @exact() == theory.substituted((old self).exact(), theory.shift(result.value()))
+  claim -@a.value() < @b.value() <= @a.value()
+
+  division = @a.sub(@b).div_rem_floor(@a.mul_int(2)) else panic("a is positive")
+  k = division.quotient
+  proof theory.substitution_stays_positive(@exact(), theory.shift(k.value()))
+  step = @a.mul(k)
+  halfway = @b.add(step)
+  @c = @c.add(halfway.mul(k))
+  @b = halfway.add(step)
+  k
+}
+
+// Replaces x with -y, and y with x.
+pub fn Form.turn(edit self) {
+  claim @exact() == theory.substituted((old self).exact(), theory.turn())
+
+  proof theory.substitution_stays_positive(@exact(), theory.turn())
+  swap(edit @a, edit @c)
+  @b = @b.neg()
+}

@@ -6,6 +6,7 @@ import ./input
 
 // Reduces and composes binary quadratic forms. Write the form Ax^2 + Bxy + Cy^2 as A,B,C.
 type Command =
+  | reduce(form: Text)                   // find the standard representative of a form
   | transform(form: Text, change: Text)  // put x = PX + QY and y = RX + SY, for the change P,Q,R,S
 
 Command is cli.Cli
@@ -15,6 +16,7 @@ const exit_output_lost: u8 = 3
 
 fn run(command: Command) -> u8 {
   match command {
+    :reduce(form) => io.write_stdout(commands.reduce(form))
     :transform(form, change) => io.write_stdout(commands.transform(form, change))
   }
 

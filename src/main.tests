@@ -11,6 +11,20 @@ fn refused(refusal: input.Refusal) -> CommandResult {
   CommandResult { exit_code: 2, stderr: "qform: {refusal.message}\n" }
 }
 
+test "reduce prints the representative, and how to get there" with scenarios {
+  with_tool(() => {
+    expect run_command("reduce 13,17,6") == printed([
+      "discriminant: -23",
+      "reduced: (2, 1, 3)",
+      "change of variables:",
+      "  x = -X + Y",
+      "  y = X - 2Y",
+    ])
+    expect run_command("reduce 5,0,1").stdout.ends_with("  x = -Y\n  y = X\n")
+    expect run_command("reduce -1,1,-1") == refused(:not_positive_definite)
+  })
+}
+
 test "transform applies a change of variables" with scenarios {
   with_tool(() => {
     expect run_command("transform 2,1,3 2,1,1,1")

@@ -53,3 +53,32 @@ proof fn values_are_positive(f: Quadratic, x: Int, y: Int) {
   root = 2 * f.a * x + f.b * y
   prove 4 * f.a * value_at(f, x, y) == root * root - discriminant(f) * (y * y)
 }
+
+// The standard representative of a class.
+pub spec fn is_reduced(f: Quadratic) -> Bool {
+  -f.a < f.b <= f.a <= f.c and (f.a < f.c or f.b >= 0)
+}
+
+// The change that makes `m` first, and then `n`.
+pub spec fn product(m: Matrix, n: Matrix) -> Matrix {
+  Matrix {
+    p: m.p * n.p + m.q * n.r,
+    q: m.p * n.q + m.q * n.s,
+    r: m.r * n.p + m.s * n.r,
+    s: m.r * n.q + m.s * n.s,
+  }
+}
+
+pub proof fn determinants_multiply(m: Matrix, n: Matrix) {
+  claim determinant(product(m, n)) == determinant(m) * determinant(n)
+}
+
+pub proof fn substitutions_chain(f: Quadratic, m: Matrix, n: Matrix) {
+  claim substituted(substituted(f, m), n) == substituted(f, product(m, n))
+}
+
+// Replaces x with x + ky.
+pub spec fn shift(k: Int) -> Matrix { Matrix { p: 1, q: k, r: 0, s: 1 } }
+
+// Replaces x with -y, and y with x.
+pub spec fn turn() -> Matrix { Matrix { p: 0, q: -1, r: 1, s: 0 } }

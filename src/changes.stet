@@ -56,3 +56,22 @@ pub fn Change.turn(edit self) {
   @q = @q.neg()
   @s = @s.neg()
 }
+
+// Returns the change that makes this one first, and then `next`.
+pub fn Change.then(self, next: Change) -> Change {
+  claim result.exact() == theory.product(@exact(), next.exact())
+
+  proof theory.determinants_multiply(@exact(), next.exact())
+  Change {
+    p: @p.mul(next.p).add(@q.mul(next.r)),
+    q: @p.mul(next.q).add(@q.mul(next.s)),
+    r: @r.mul(next.p).add(@s.mul(next.r)),
+    s: @r.mul(next.q).add(@s.mul(next.s)),
+  }
+}
+
+pub fn Change.inverse(self) -> Change {
+  claim result.exact() == theory.inverse(@exact())
+
+  Change { p: @s, q: @q.neg(), r: @r.neg(), s: @p }
+}

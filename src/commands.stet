@@ -1,8 +1,12 @@
 // Each command reads its operands, works out its answer and words it.
 import big { Integer }
 import ./changes { Change }
+import ./equivalence
 import ./input
 import ./reduction
+
+// The reply to a question whose answer may be no.
+pub data Answer { is_yes: Bool, text: Text }
 
 pub fn reduce(form_text: Str) -> Text {
   reduced = reduction.reduce(input.form(form_text))
@@ -13,6 +17,21 @@ pub fn reduce(form_text: Str) -> Text {
 pub fn transform(form_text: Str, change_text: Str) -> Text {
   transformed = input.form(form_text).after(input.change(change_text))
   "discriminant: {transformed.discriminant()}\ntransformed: {transformed}\n"
+}
+
+pub fn equivalent(first_text: Str, second_text: Str) -> Answer {
+  match equivalence.decide(input.form(first_text), input.form(second_text)) {
+    :equivalent(change) => Answer { is_yes: true, text: "equivalent\n" + change_lines(change) }
+    :different(first, second) => {
+      reason = if first.discriminant() != second.discriminant() {
+        "their discriminants are {first.discriminant()} and {second.discriminant()}"
+      } else {
+        "they reduce to {first} and {second}"
+      }
+
+      Answer { is_yes: false, text: "not equivalent: {reason}\n" }
+    }
+  }
 }
 
 fn change_lines(change: Change) -> Text {

@@ -39,6 +39,12 @@ pub fn Form.discriminant(self) -> Integer {
   discriminant_of(@a, @b, @c)
 }
 
+pub fn Form.has_same_coefficients(self, other: Form) -> Bool {
+  claim result == (@exact() == other.exact())
+
+  @a.compare(other.a) == 0 and @b.compare(other.b) == 0 and @c.compare(other.c) == 0
+}
+
 pub fn Form.value_at(self, x: Integer, y: Integer) -> Integer {
   claim result.value() == theory.value_at(@exact(), x.value(), y.value())
 

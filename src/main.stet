@@ -6,18 +6,26 @@ import ./input
 
 // Reduces and composes binary quadratic forms. Write the form Ax^2 + Bxy + Cy^2 as A,B,C.
 type Command =
-  | reduce(form: Text)                   // find the standard representative of a form
+  | reduce(form: Text)  // find the standard representative of a form
   | transform(form: Text, change: Text)  // put x = PX + QY and y = RX + SY, for the change P,Q,R,S
+  | equivalent(first: Text, second: Text)  // find a change of variables between two forms
 
 Command is cli.Cli
 
+const exit_no: u8 = 1
 const exit_refused: u8 = 2
 const exit_output_lost: u8 = 3
+
+fn print_answer(answer: commands.Answer) -> u8 {
+  io.write_stdout(answer.text)
+  if answer.is_yes { 0 } else { exit_no }
+}
 
 fn run(command: Command) -> u8 {
   match command {
     :reduce(form) => io.write_stdout(commands.reduce(form))
     :transform(form, change) => io.write_stdout(commands.transform(form, change))
+    :equivalent(first, second) => return print_answer(commands.equivalent(first, second))
   }
 
   0

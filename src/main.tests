@@ -36,6 +36,17 @@ test "transform applies a change of variables" with scenarios {
   })
 }
 
+test "equivalent gives a change of variables, or the reason that there's none" with scenarios {
+  with_tool(() => {
+    expect run_command("equivalent 2,1,3 13,17,6")
+      == printed(["equivalent", "change of variables:", "  x = -2X - Y", "  y = -X - Y"])
+    expect run_command("equivalent 13,17,6 2,-1,3")
+      == printed(["not equivalent: they reduce to (2, 1, 3) and (2, -1, 3)"], exit_code: 1)
+    expect run_command("equivalent 1,0,1 1,1,1")
+      == printed(["not equivalent: their discriminants are -4 and -3"], exit_code: 1)
+  })
+}
+
 test "a wrong command line exits with 2" with scenarios {
   with_tool(() => {
     expect run_command(each("", "transform", "frobnicate 1,1,1")).exit_code == 2

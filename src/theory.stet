@@ -77,6 +77,18 @@ pub proof fn substitutions_chain(f: Quadratic, m: Matrix, n: Matrix) {
   claim substituted(substituted(f, m), n) == substituted(f, product(m, n))
 }
 
+// The change that undoes `m`, if its determinant is 1.
+pub spec fn inverse(m: Matrix) -> Matrix { Matrix { p: m.s, q: -m.q, r: -m.r, s: m.p } }
+
+pub proof fn inverse_undoes(f: Quadratic, m: Matrix) {
+  require determinant(m) == 1
+  claim determinant(inverse(m)) == 1
+  claim substituted(substituted(f, m), inverse(m)) == f
+
+  substitutions_chain(f, m, inverse(m))
+  prove product(m, inverse(m)) == shift(0)
+}
+
 // Replaces x with x + ky.
 pub spec fn shift(k: Int) -> Matrix { Matrix { p: 1, q: k, r: 0, s: 1 } }
 

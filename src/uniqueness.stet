@@ -1,0 +1,81 @@
+// The proof that a class holds only one reduced form. A reduced form's a is its least value, its c
+// is its least value off the x axis, and the discriminant then fixes b up to its sign.
+import ./theory {
+  Matrix, Quadratic, determinant, inverse, is_positive_definite, is_reduced, product, substituted,
+  value_at,
+}
+
+// If `m` takes `f` to another form, and a change of variables reduces each, the results agree.
+pub proof fn class_has_one_reduced_form(f: Quadratic, m: Matrix, first: Matrix, second: Matrix) {
+  require determinant(m) == 1, determinant(first) == 1, determinant(second) == 1
+  require is_reduced(substituted(f, first))
+  claim if is_reduced(substituted(substituted(f, m), second)) {
+    substituted(f, first) == substituted(substituted(f, m), second)
+  }
+
+  reduced = substituted(f, first)
+  onward = product(m, second)
+  theory.inverse_undoes(f, first)
+  theory.substitutions_chain(f, m, second)
+  theory.substitutions_chain(reduced, inverse(first), onward)
+  theory.determinants_multiply(m, second)
+  theory.determinants_multiply(inverse(first), onward)
+  if is_reduced(substituted(f, onward)) {
+    reduced_forms_are_equal(reduced, substituted(f, onward), product(inverse(first), onward))
+  }
+}
+
+proof fn reduced_forms_are_equal(f: Quadratic, g: Quadratic, m: Matrix) {
+  require is_reduced(f), is_reduced(g), determinant(m) == 1, g == substituted(f, m)
+  claim f == g
+
+  theory.inverse_undoes(f, m)
+  ends_never_shrink(f, g, m)
+  ends_never_shrink(g, f, inverse(m))
+  theory.substitution_keeps_discriminant(f, m)
+  prove f.a == g.a and f.c == g.c
+  prove f.b * f.b == g.b * g.b
+  prove f.b == g.b or f.b == -g.b
+  if f.a < f.c { middle_is_fixed(f, g, m) }
+}
+
+proof fn ends_never_shrink(f: Quadratic, g: Quadratic, m: Matrix) {
+  require is_reduced(f), is_reduced(g), determinant(m) == 1, g == substituted(f, m)
+  claim g.a >= f.a and g.c >= f.c
+
+  least_values(f, m.p, m.r)
+  least_values(f, m.q, m.s)
+}
+
+// Only a shift keeps `a` when it's less than `c`, and that moves `b` by a multiple of 2a.
+proof fn middle_is_fixed(f: Quadratic, g: Quadratic, m: Matrix) {
+  require is_reduced(f), is_reduced(g), determinant(m) == 1, g == substituted(f, m)
+  require f.a == g.a, f.a < f.c
+  claim f.b == g.b
+
+  least_values(f, m.p, m.r)
+  prove m.r == 0
+  k = m.p * m.q
+  prove g.b == f.b + 2 * f.a * k
+  prove k == 0
+}
+
+proof fn least_values(f: Quadratic, x: Int, y: Int) {
+  require is_reduced(f)
+  claim if y != 0 { value_at(f, x, y) >= f.c }
+  claim if x != 0 { value_at(f, x, y) >= f.a }
+
+  (u, v) = (max(x, -x), max(y, -y))
+  prove f.b * x * y >= -f.a * u * v
+  if v > 0 { least_value_off_axis(f.a, f.c, u, v) }
+}
+
+proof fn least_value_off_axis(a: Int, c: Int, u: Int, v: Int) {
+  require 0 < a <= c, u >= 0, v > 0
+  claim a * u * u - a * u * v + c * v * v >= c
+
+  prove u * u - u * v + v * v >= 1
+
+  mul_nonnegative(a, u * u - u * v + v * v - 1)
+  mul_nonnegative(c - a, v * v - 1)
+}

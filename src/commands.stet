@@ -1,6 +1,7 @@
 // Each command reads its operands, works out its answer and words it.
 import big { Integer }
 import ./changes { Change }
+import ./composition
 import ./equivalence
 import ./input
 import ./reduction
@@ -32,6 +33,26 @@ pub fn equivalent(first_text: Str, second_text: Str) -> Answer {
       Answer { is_yes: false, text: "not equivalent: {reason}\n" }
     }
   }
+}
+
+// Multiplies from left to right, and reduces after each step.
+pub fn compose(first_text: Str, other_texts: [Text]) -> Text {
+  var so_far = input.primitive_form(first_text)
+  var text = "discriminant: {so_far.discriminant()}\n"
+  for other_text in other_texts {
+    other = input.primitive_form(other_text)
+    product = composition.compose(so_far, other) else fail input.Refusal.mixed_discriminants
+    text.add("{so_far} at (x, y) * {other} at (z, w) = {product.form} at (X, Y)\n")
+    text.add("  X = {bilinear_text(product.substitution.x)}\n")
+    text.add("  Y = {bilinear_text(product.substitution.y)}\n")
+    so_far = product.form
+  }
+
+  text + "product: {so_far}\n"
+}
+
+fn bilinear_text(e: composition.Bilinear) -> Text {
+  sum_of_terms([(e.xz, "xz"), (e.xw, "xw"), (e.yz, "yz"), (e.yw, "yw")])
 }
 
 fn change_lines(change: Change) -> Text {

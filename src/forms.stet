@@ -1,6 +1,7 @@
 // Positive definite binary quadratic forms, with coefficients of any size.
 import big { Integer }
 import ./changes { Change }
+import ./euclid
 import ./theory
 
 // The form ax² + bxy + cy².
@@ -43,6 +44,11 @@ pub fn Form.has_same_coefficients(self, other: Form) -> Bool {
   claim result == (@exact() == other.exact())
 
   @a.compare(other.a) == 0 and @b.compare(other.b) == 0 and @c.compare(other.c) == 0
+}
+
+// Returns true if the coefficients have no common factor.
+pub fn Form.is_primitive(self) -> Bool {
+  euclid.gcd_row(euclid.gcd_row(@a, @b).remainder, @c).remainder.to_int() == 1
 }
 
 pub fn Form.value_at(self, x: Integer, y: Integer) -> Integer {

@@ -7,6 +7,8 @@ import ./forms { Form }
 pub table Refusal       | message: LogLine {
   not_a_form            | "a form is three integers A,B,C, such as 2,1,3"
   not_positive_definite | "a form needs a positive A and a negative discriminant B^2 - 4AC"
+  not_primitive         | "only primitive forms are composed, so A, B and C can't have a common factor"
+  mixed_discriminants   | "only forms of the same discriminant can be composed"
   not_a_change          | "a change of variables is four integers P,Q,R,S, such as 0,-1,1,0"
   wrong_determinant     | "a change of variables needs PS - QR = 1"
 }
@@ -26,6 +28,12 @@ fn integers(text: Str) -> List<Integer>? {
 pub fn form(text: Str) -> Form {
   some([a, b, c]) = integers(text) else fail Refusal.not_a_form
   Form.of(a, b, c) else fail Refusal.not_positive_definite
+}
+
+pub fn primitive_form(text: Str) -> Form {
+  given = form(text)
+  if not given.is_primitive() { fail Refusal.not_primitive }
+  given
 }
 
 pub fn change(text: Str) -> Change {

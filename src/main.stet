@@ -9,6 +9,9 @@ type Command =
   | reduce(form: Text)  // find the standard representative of a form
   | transform(form: Text, change: Text)  // put x = PX + QY and y = RX + SY, for the change P,Q,R,S
   | equivalent(first: Text, second: Text)  // find a change of variables between two forms
+  | compose(form: Text, others: Forms)  // multiply forms by Gauss composition
+
+type Forms = List<Text> where it.size > 0
 
 Command is cli.Cli
 
@@ -26,6 +29,7 @@ fn run(command: Command) -> u8 {
     :reduce(form) => io.write_stdout(commands.reduce(form))
     :transform(form, change) => io.write_stdout(commands.transform(form, change))
     :equivalent(first, second) => return print_answer(commands.equivalent(first, second))
+    :compose(form, others) => io.write_stdout(commands.compose(form, others))
   }
 
   0

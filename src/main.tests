@@ -47,6 +47,27 @@ test "equivalent gives a change of variables, or the reason that there's none" w
   })
 }
 
+test "compose prints each step's substitution" with scenarios {
+  with_tool(() => {
+    // This is the identity of Brahmagupta and Fibonacci.
+    expect run_command("compose 1,0,1 1,0,1") == printed([
+      "discriminant: -4",
+      "(1, 0, 1) at (x, y) * (1, 0, 1) at (z, w) = (1, 0, 1) at (X, Y)",
+      "  X = xz - yw",
+      "  Y = xw + yz",
+      "product: (1, 0, 1)",
+    ])
+    cube = run_command("compose 2,1,3 13,17,6 2,1,3").stdout
+    expect cube.contains("\n(2, -1, 3) at (x, y) * (2, 1, 3) at (z, w) = (1, 1, 6) at (X, Y)\n")
+    expect cube.ends_with("product: (1, 1, 6)\n")
+
+    expect run_command("compose 2,1,3 2,1,3 1,0,1") == refused(:mixed_discriminants)
+    expect run_command("compose 1,0,3 2,2,2") == refused(:not_primitive)
+    expect run_command("compose 2,2,2 1,0,3") == refused(:not_primitive)
+    expect run_command("compose 2,1,3").exit_code == 2
+  })
+}
+
 test "a wrong command line exits with 2" with scenarios {
   with_tool(() => {
     expect run_command(each("", "transform", "frobnicate 1,1,1")).exit_code == 2

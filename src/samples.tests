@@ -43,6 +43,10 @@ pub fn reduced_triples(discriminant: Int) -> List<(Int, Int, Int)> {
   found
 }
 
+pub fn primitive_triples(discriminant: Int) -> List<(Int, Int, Int)> {
+  reduced_triples(discriminant).filter(((a, b, c)) => a.gcd(b).gcd(c) == 1)
+}
+
 // Lists the discriminants from -3 down to -limit.
 pub fn discriminants(limit: Int) -> List<Int> {
   var found = List<Int>()

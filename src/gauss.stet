@@ -1,0 +1,147 @@
+// Gauss's definition of composition, and the proof that one substitution meets it. None of this
+// runs.
+import ./theory { Matrix, Quadratic, determinant, discriminant, substituted, value_at }
+
+// The coefficients of an expression that's linear in x and y, and also in z and w.
+pub spec data Bilinear { xz: Int, xw: Int, yz: Int, yw: Int }
+
+// Expressions for X and Y.
+pub spec data Substitution { x: Bilinear, y: Bilinear }
+
+pub spec data Point { x: Int, y: Int, z: Int, w: Int }
+
+pub spec fn evaluate(e: Bilinear, at: Point) -> Int {
+  e.xz * at.x * at.z + e.xw * at.x * at.w + e.yz * at.y * at.z + e.yw * at.y * at.w
+}
+
+// f(x, y) g(z, w) = h(X, Y), at one point.
+pub spec fn multiplies_at(
+  f: Quadratic,
+  g: Quadratic,
+  h: Quadratic,
+  s: Substitution,
+  at: Point,
+) -> Bool {
+  value_at(f, at.x, at.y) * value_at(g, at.z, at.w)
+    == value_at(h, evaluate(s.x, at), evaluate(s.y, at))
+}
+
+// Gauss's condition on signs. Without it, `h` could be made from the inverse of `f` or of `g`.
+pub spec fn is_direct(f: Quadratic, g: Quadratic, s: Substitution) -> Bool {
+  s.x.xz * s.y.xw - s.y.xz * s.x.xw == f.a and s.x.xz * s.y.yz - s.y.xz * s.x.yz == g.a
+}
+
+// Any eight coefficients define three forms, as in Bhargava's cube, and the third is the product of
+// the first two.
+pub spec fn first_factor(s: Substitution) -> Quadratic {
+  Quadratic {
+    a: s.x.xz * s.y.xw - s.y.xz * s.x.xw,
+    b: s.x.xz * s.y.yw - s.y.xz * s.x.yw + (s.x.yz * s.y.xw - s.x.xw * s.y.yz),
+    c: s.x.yz * s.y.yw - s.y.yz * s.x.yw,
+  }
+}
+
+pub spec fn second_factor(s: Substitution) -> Quadratic {
+  Quadratic {
+    a: s.x.xz * s.y.yz - s.y.xz * s.x.yz,
+    b: s.x.xz * s.y.yw - s.y.xz * s.x.yw - (s.x.yz * s.y.xw - s.x.xw * s.y.yz),
+    c: s.x.xw * s.y.yw - s.y.xw * s.x.yw,
+  }
+}
+
+pub spec fn composite(s: Substitution) -> Quadratic {
+  Quadratic {
+    a: s.y.xw * s.y.yz - s.y.xz * s.y.yw,
+    b: s.x.xz * s.y.yw + s.x.yw * s.y.xz - s.x.xw * s.y.yz - s.x.yz * s.y.xw,
+    c: s.x.xw * s.x.yz - s.x.xz * s.x.yw,
+  }
+}
+
+pub proof fn composite_keeps_discriminant(s: Substitution) {
+  claim discriminant(composite(s)) == discriminant(first_factor(s))
+}
+
+pub proof fn composite_multiplies(s: Substitution, at: Point) {
+  claim multiplies_at(first_factor(s), second_factor(s), composite(s), s, at)
+
+  m = with_x_and_y(s, at.x, at.y)
+  scale = value_at(first_factor(s), at.x, at.y)
+  composite_scales_second_factor(s, at.x, at.y)
+  scaled_values(second_factor(s), composite(s), scale, m, at.z, at.w)
+  prove evaluate(s.x, at) == m.p * at.z + m.q * at.w
+  prove evaluate(s.y, at) == m.r * at.z + m.s * at.w
+}
+
+// Once x and y are fixed, what's left is a change from X and Y to z and w.
+spec fn with_x_and_y(s: Substitution, x: Int, y: Int) -> Matrix {
+  Matrix {
+    p: s.x.xz * x + s.x.yz * y,
+    q: s.x.xw * x + s.x.yw * y,
+    r: s.y.xz * x + s.y.yz * y,
+    s: s.y.xw * x + s.y.yw * y,
+  }
+}
+
+spec fn scaled(f: Quadratic, k: Int) -> Quadratic {
+  Quadratic { a: k * f.a, b: k * f.b, c: k * f.c }
+}
+
+proof fn composite_scales_second_factor(s: Substitution, x: Int, y: Int) {
+  claim substituted(composite(s), with_x_and_y(s, x, y))
+    == scaled(second_factor(s), value_at(first_factor(s), x, y))
+}
+
+proof fn scaled_values(g: Quadratic, h: Quadratic, k: Int, m: Matrix, z: Int, w: Int) {
+  require substituted(h, m) == scaled(g, k)
+  claim k * value_at(g, z, w) == value_at(h, m.p * z + m.q * w, m.r * z + m.s * w)
+
+  theory.substitution_keeps_values(h, m, z, w)
+  prove value_at(scaled(g, k), z, w) == k * value_at(g, z, w)
+}
+
+pub spec fn combination(j: Int, e: Bilinear, k: Int, f: Bilinear) -> Bilinear {
+  Bilinear {
+    xz: j * e.xz + k * f.xz,
+    xw: j * e.xw + k * f.xw,
+    yz: j * e.yz + k * f.yz,
+    yw: j * e.yw + k * f.yw,
+  }
+}
+
+// The substitution for the composite's new variables, after it's changed by `m`.
+pub spec fn rewritten(s: Substitution, m: Matrix) -> Substitution {
+  Substitution { x: combination(m.s, s.x, -m.q, s.y), y: combination(-m.r, s.x, m.p, s.y) }
+}
+
+pub proof fn rewriting_keeps_factors(s: Substitution, m: Matrix) {
+  require determinant(m) == 1
+  claim first_factor(rewritten(s, m)) == first_factor(s)
+  claim second_factor(rewritten(s, m)) == second_factor(s)
+  claim composite(rewritten(s, m)) == substituted(composite(s), m)
+}
+
+// In Arndt's formulas, d is s.x.xz, and the rest of s.y is a1, a2 and (b1 + b2) / 2 divided by it.
+pub proof fn arndt_has_factors(
+  f: Quadratic,
+  g: Quadratic,
+  s: Substitution,
+  gap: Int,
+  t: Int,
+  u: Int,
+  v: Int,
+) {
+  require discriminant(f) == discriminant(g), 2 * gap == f.b - g.b
+  require s.x.xz != 0, s.x.xz == t * f.a + u * g.a + v * (f.b - gap)
+  require s.y.xz == 0, s.y.xw * s.x.xz == f.a, s.y.yz * s.x.xz == g.a, s.y.yw * s.x.xz == f.b - gap
+  require s.x.xw == v * g.c - u * gap, s.x.yz == v * f.c + t * gap, s.x.yw == -(t * g.c + u * f.c)
+  claim first_factor(s) == f and second_factor(s) == g
+
+  cancel(s.x.xz, t * s.y.xw + u * s.y.yz + v * s.y.yw, 1)
+  prove gap * (f.b - gap) == f.a * f.c - g.a * g.c
+  cancel(s.x.xz, gap * s.y.yw, s.y.xw * f.c - s.y.yz * g.c)
+}
+
+proof fn cancel(factor: Int, left: Int, right: Int) {
+  require factor != 0, factor * left == factor * right
+  claim left == right
+}

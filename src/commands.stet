@@ -4,6 +4,7 @@ import ./changes { Change }
 import ./composition
 import ./equivalence
 import ./input
+import ./powers
 import ./reduction
 
 // The reply to a question whose answer may be no.
@@ -49,6 +50,11 @@ pub fn compose(first_text: Str, other_texts: [Text]) -> Text {
   }
 
   text + "product: {so_far}\n"
+}
+
+pub fn power(form_text: Str, exponent_text: Str) -> Text {
+  form = powers.power(input.primitive_form(form_text), input.exponent(exponent_text))
+  "discriminant: {form.discriminant()}\npower: {form}\n"
 }
 
 fn bilinear_text(e: composition.Bilinear) -> Text {

@@ -1,5 +1,5 @@
 // Positive definite binary quadratic forms, with coefficients of any size.
-import big { Integer }
+import big { Integer, Nat }
 import ./changes { Change }
 import ./euclid
 import ./theory
@@ -27,6 +27,28 @@ pub fn Form.of(take a: Integer, take b: Integer, take c: Integer) -> Form? {
   if a.sign() <= 0 or discriminant_of(a, b, c).sign() >= 0 { return none }
   Form { a, b, c }
 }
+
+// Returns the form of a negative discriminant that starts with `a` and `b`. Panics if there's none.
+pub fn Form.with_discriminant(take a: Integer, take b: Integer, discriminant: Integer) -> Form {
+  require a.sign() > 0, discriminant.sign() < 0
+  claim result.a == old a and result.b == old b
+  claim result.exact_discriminant() == discriminant.value()
+
+  proof discriminant.magnitude.equals_by_value(Nat { limbs: [] })
+  c = euclid.exact_quotient(b.mul(b).sub(discriminant), a.mul_int(4))
+  Form { a, b, c }
+}
+
+// Returns the identity of a negative discriminant's group.
+pub fn Form.principal(discriminant: Integer) -> Form {
+  claim result.exact_discriminant() == discriminant.value()
+
+  b = Integer.from_int(Int(discriminant.magnitude.is_odd()))
+  Form.with_discriminant(Integer.from_int(1), b, discriminant)
+}
+
+// Returns a form of the inverse class.
+pub fn Form.opposite(self) -> Form { Form { a: @a, b: @b.neg(), c: @c } }
 
 fn discriminant_of(a: Integer, b: Integer, c: Integer) -> Integer {
   claim result.value() == b.value() * b.value() - 4 * a.value() * c.value()

@@ -9,6 +9,7 @@ pub table Refusal       | message: LogLine {
   not_positive_definite | "a form needs a positive A and a negative discriminant B^2 - 4AC"
   not_primitive         | "only primitive forms are composed, so A, B and C can't have a common factor"
   mixed_discriminants   | "only forms of the same discriminant can be composed"
+  not_an_exponent       | "an exponent is an integer, such as 12 or -1"
   not_a_change          | "a change of variables is four integers P,Q,R,S, such as 0,-1,1,0"
   wrong_determinant     | "a change of variables needs PS - QR = 1"
 }
@@ -40,3 +41,5 @@ pub fn change(text: Str) -> Change {
   some([p, q, r, s]) = integers(text) else fail Refusal.not_a_change
   Change.of(p, q, r, s) else fail Refusal.wrong_determinant
 }
+
+pub fn exponent(text: Str) -> Integer { integer(text) else fail Refusal.not_an_exponent }

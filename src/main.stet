@@ -10,6 +10,8 @@ type Command =
   | transform(form: Text, change: Text)  // put x = PX + QY and y = RX + SY, for the change P,Q,R,S
   | equivalent(first: Text, second: Text)  // find a change of variables between two forms
   | compose(form: Text, others: Forms)  // multiply forms by Gauss composition
+  // raise a form to a power. 0 gives the identity, and -1 the inverse
+  | power(form: Text, exponent: Text)
 
 type Forms = List<Text> where it.size > 0
 
@@ -30,6 +32,7 @@ fn run(command: Command) -> u8 {
     :transform(form, change) => io.write_stdout(commands.transform(form, change))
     :equivalent(first, second) => return print_answer(commands.equivalent(first, second))
     :compose(form, others) => io.write_stdout(commands.compose(form, others))
+    :power(form, exponent) => io.write_stdout(commands.power(form, exponent))
   }
 
   0

@@ -68,6 +68,20 @@ test "compose prints each step's substitution" with scenarios {
   })
 }
 
+test "power takes any integer as its exponent" with scenarios {
+  with_tool(() => {
+    expect run_command("power 2,1,6 2") == printed(["discriminant: -47", "power: (3, -1, 4)"])
+    expect run_command("power 2,1,6 0").stdout.ends_with("power: (1, 1, 12)\n")
+    expect run_command("power 2,1,6 -1").stdout.ends_with("power: (2, -1, 6)\n")
+
+    // The group has order 5.
+    expect run_command("power 2,1,6 1000000000000000000000000000001").stdout
+      .ends_with("power: (2, 1, 6)\n")
+    expect run_command("power 2,1,6 1.5") == refused(:not_an_exponent)
+    expect run_command("power 2,2,2 3") == refused(:not_primitive)
+  })
+}
+
 test "a wrong command line exits with 2" with scenarios {
   with_tool(() => {
     expect run_command(each("", "transform", "frobnicate 1,1,1")).exit_code == 2

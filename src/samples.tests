@@ -56,3 +56,12 @@ pub fn discriminants(limit: Int) -> List<Int> {
 
   found
 }
+
+pub fn is_plain_prime(n: Int) -> Bool {
+  if n < 2 { return false }
+  for divisor in 2..=n.isqrt() {
+    if n % divisor == 0 { return false }
+  }
+
+  true
+}

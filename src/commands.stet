@@ -5,7 +5,9 @@ import ./composition
 import ./equivalence
 import ./input
 import ./powers
+import ./primes
 import ./reduction
+import ./representation
 
 // The reply to a question whose answer may be no.
 pub data Answer { is_yes: Bool, text: Text }
@@ -55,6 +57,28 @@ pub fn compose(first_text: Str, other_texts: [Text]) -> Text {
 pub fn power(form_text: Str, exponent_text: Str) -> Text {
   form = powers.power(input.primitive_form(form_text), input.exponent(exponent_text))
   "discriminant: {form.discriminant()}\npower: {form}\n"
+}
+
+pub fn prime(discriminant_text: Str, prime_text: Str) -> Answer {
+  discriminant = input.discriminant(discriminant_text)
+  p = input.prime(prime_text)
+  outcome = representation.represent(discriminant, p)
+
+  var text = ""
+  if p.magnitude.bit_length() > primes.certain_bits {
+    text.add("assuming that the number is prime: it passes the Baillie-PSW test\n")
+  }
+
+  match outcome {
+    :represented(list) => for found in list {
+      text.add("{found.form} represents {p} at ({found.x}, {found.y})\n")
+    }
+    :inert =>
+      text.add("no form represents {p}: {discriminant} isn't a square modulo {p.mul_int(4)}\n")
+    :divides_conductor => text.add("no primitive form represents {p}: it divides the conductor\n")
+  }
+
+  Answer { is_yes: outcome is :represented(_), text }
 }
 
 fn bilinear_text(e: composition.Bilinear) -> Text {

@@ -2,7 +2,9 @@
 import big { Integer }
 import system
 import ./changes { Change }
+import ./euclid
 import ./forms { Form }
+import ./primes
 
 pub table Refusal       | message: LogLine {
   not_a_form            | "a form is three integers A,B,C, such as 2,1,3"
@@ -10,6 +12,8 @@ pub table Refusal       | message: LogLine {
   not_primitive         | "only primitive forms are composed, so A, B and C can't have a common factor"
   mixed_discriminants   | "only forms of the same discriminant can be composed"
   not_an_exponent       | "an exponent is an integer, such as 12 or -1"
+  not_a_discriminant    | "a discriminant is a negative integer that's 0 or 1 modulo 4, such as -23"
+  not_a_prime           | "the number to represent has to be a prime"
   not_a_change          | "a change of variables is four integers P,Q,R,S, such as 0,-1,1,0"
   wrong_determinant     | "a change of variables needs PS - QR = 1"
 }
@@ -43,3 +47,16 @@ pub fn change(text: Str) -> Change {
 }
 
 pub fn exponent(text: Str) -> Integer { integer(text) else fail Refusal.not_an_exponent }
+
+pub fn discriminant(text: Str) -> Integer {
+  n = integer(text) else fail Refusal.not_a_discriminant
+  residue = euclid.modulo(n, Integer.from_int(4)).to_int()
+  if not n.negative or (residue != 0 and residue != 1) { fail Refusal.not_a_discriminant }
+  n
+}
+
+pub fn prime(text: Str) -> Integer {
+  n = integer(text) else fail Refusal.not_a_prime
+  if not primes.is_probable_prime(n) { fail Refusal.not_a_prime }
+  n
+}

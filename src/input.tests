@@ -18,3 +18,10 @@ test "a coefficient can have more digits than the library reads by default" {
   digits = "7".repeat(6000)
   expect "{form("1,0,{digits}")}" == "(1, 0, {digits})"
 }
+
+test "a discriminant is negative, and 0 or 1 modulo 4" {
+  expect discriminant(each("-3", "-4", "-7", "-8")) succeeds
+  expect discriminant(
+    each("0", "-0", "1", "4", "5", "-1", "-2", "-5", "-6", "D", "")
+  ) fails :not_a_discriminant
+}

@@ -12,6 +12,8 @@ type Command =
   | compose(form: Text, others: Forms)  // multiply forms by Gauss composition
   // raise a form to a power. 0 gives the identity, and -1 the inverse
   | power(form: Text, exponent: Text)
+  // find the reduced primitive forms that represent a prime
+  | prime(discriminant: Text, prime: Text)
 
 type Forms = List<Text> where it.size > 0
 
@@ -33,6 +35,7 @@ fn run(command: Command) -> u8 {
     :equivalent(first, second) => return print_answer(commands.equivalent(first, second))
     :compose(form, others) => io.write_stdout(commands.compose(form, others))
     :power(form, exponent) => io.write_stdout(commands.power(form, exponent))
+    :prime(discriminant, prime) => return print_answer(commands.prime(discriminant, prime))
   }
 
   0

@@ -82,6 +82,28 @@ test "power takes any integer as its exponent" with scenarios {
   })
 }
 
+test "prime lists the forms, or says why there are none" with scenarios {
+  with_tool(() => {
+    expect run_command("prime -23 13")
+      == printed(["(2, 1, 3) represents 13 at (2, 1)", "(2, -1, 3) represents 13 at (2, -1)"])
+    expect run_command("prime -20 29") == printed(["(1, 0, 5) represents 29 at (3, 2)"])
+    expect run_command("prime -23 5")
+      == printed(["no form represents 5: -23 isn't a square modulo 20"], exit_code: 1)
+    expect run_command("prime -36 3")
+      == printed(["no primitive form represents 3: it divides the conductor"], exit_code: 1)
+    expect run_command("prime -23 {each("1", "0", "-13", "91", "p")}") == refused(:not_a_prime)
+    expect run_command("prime -21 5") == refused(:not_a_discriminant)
+  })
+}
+
+test "prime says when it rests on a probable prime" with scenarios {
+  with_tool(() => {
+    // These are the primes on either side of 2^64.
+    expect run_command("prime -4 18446744073709551557").stdout.starts_with("(1, 0, 1) represents")
+    expect run_command("prime -4 18446744073709551629").stdout.starts_with("assuming that")
+  })
+}
+
 test "a wrong command line exits with 2" with scenarios {
   with_tool(() => {
     expect run_command(each("", "transform", "frobnicate 1,1,1")).exit_code == 2

@@ -5,7 +5,7 @@ fn orders(discriminant: Discriminant) -> List<Int> {
   find(Census.new(discriminant)).map(generator => generator.order)
 }
 
-// These are from published tables. -3299 is the first with 3-rank 2, and -3321607 with 3-rank 3.
+// Well-known cases. -3299 is the first with 3-rank 2, and -3321607 with 3-rank 3.
 test orders {
   -3         => []
   -23        => [3]

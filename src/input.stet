@@ -2,6 +2,7 @@
 import big { Integer }
 import system
 import ./changes { Change }
+import ./classes
 import ./euclid
 import ./forms { Form }
 import ./primes
@@ -14,6 +15,7 @@ pub table Refusal       | message: LogLine {
   not_an_exponent       | "an exponent is an integer, such as 12 or -1"
   not_a_discriminant    | "a discriminant is a negative integer that's 0 or 1 modulo 4, such as -23"
   not_a_prime           | "the number to represent has to be a prime"
+  group_too_large       | "a whole group is only worked out for a discriminant down to -10^15"
   not_a_change          | "a change of variables is four integers P,Q,R,S, such as 0,-1,1,0"
   wrong_determinant     | "a change of variables needs PS - QR = 1"
 }
@@ -53,6 +55,11 @@ pub fn discriminant(text: Str) -> Integer {
   residue = euclid.modulo(n, Integer.from_int(4)).to_int()
   if not n.negative or (residue != 0 and residue != 1) { fail Refusal.not_a_discriminant }
   n
+}
+
+pub fn modest_discriminant(text: Str) -> classes.Discriminant {
+  n = discriminant(text).to_int() else fail Refusal.group_too_large
+  classes.Discriminant.of(n) else fail Refusal.group_too_large
 }
 
 pub fn prime(text: Str) -> Integer {

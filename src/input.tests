@@ -25,3 +25,10 @@ test "a discriminant is negative, and 0 or 1 modulo 4" {
     each("0", "-0", "1", "4", "5", "-1", "-2", "-5", "-6", "D", "")
   ) fails :not_a_discriminant
 }
+
+test "a whole group has a limit" {
+  expect modest_discriminant("-1000000000000000") == -1_000_000_000_000_000
+  expect modest_discriminant(
+    each("-1000000000000003", "-100000000000000000000")
+  ) fails :group_too_large
+}

@@ -2,7 +2,9 @@
 import cli
 import io
 import ./commands
+import ./groups { Group }
 import ./input
+import ./listing
 
 // Reduces and composes binary quadratic forms. Write the form Ax^2 + Bxy + Cy^2 as A,B,C.
 type Command =
@@ -14,6 +16,11 @@ type Command =
   | power(form: Text, exponent: Text)
   // find the reduced primitive forms that represent a prime
   | prime(discriminant: Text, prime: Text)
+  | group(discriminant: Text, GroupOptions)  // work out the whole class group
+
+data GroupOptions {
+  summary: Bool,  // leave out the list of forms
+}
 
 type Forms = List<Text> where it.size > 0
 
@@ -36,6 +43,10 @@ fn run(command: Command) -> u8 {
     :compose(form, others) => io.write_stdout(commands.compose(form, others))
     :power(form, exponent) => io.write_stdout(commands.power(form, exponent))
     :prime(discriminant, prime) => return print_answer(commands.prime(discriminant, prime))
+    :group(discriminant, options) => {
+      group = Group.new(input.modest_discriminant(discriminant))
+      io.with_stdout(add => listing.write(group, with_forms: not options.summary, add))
+    }
   }
 
   0

@@ -104,6 +104,33 @@ test "prime says when it rests on a probable prime" with scenarios {
   })
 }
 
+const complete = "complete: every reduced primitive form is exactly one product of the generators"
+
+test "group prints the structure, and each form in terms of the generators" with scenarios {
+  with_tool(() => {
+    expect run_command("group -56") == printed([
+      "discriminant: -56",
+      "class number: 4",
+      "structure: C4",
+      "generator g1: (3, 2, 5), order 4",
+      "forms:",
+      "  (1, 0, 14) = 1, order 1",
+      "  (2, 0, 7) = g1^2, order 2",
+      "  (3, 2, 5) = g1, order 4",
+      "  (3, -2, 5) = g1^3, order 4",
+      complete,
+    ])
+    expect run_command("group -163 --summary")
+      == printed(["discriminant: -163", "class number: 1", "structure: trivial", complete])
+
+    klein = run_command("group -84").stdout
+    expect klein.contains("structure: C2 x C2\n")
+      and klein.contains("  (5, 4, 5) = g1 g2, order 2\n")
+    expect run_command("group -6") == refused(:not_a_discriminant)
+    expect run_command("group -1000000000000003") == refused(:group_too_large)
+  })
+}
+
 test "a wrong command line exits with 2" with scenarios {
   with_tool(() => {
     expect run_command(each("", "transform", "frobnicate 1,1,1")).exit_code == 2

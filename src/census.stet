@@ -14,6 +14,8 @@ pub type Census {
   starts: List<u32>,  // The entries for `a` are from starts[a] up to starts[a + 1].
 }
 
+const lookahead = 16
+
 data Entry { a: u32, b: i32 }
 
 // The roots modulo each number so far, laid out as a Census is.
@@ -57,6 +59,20 @@ pub fn Census.find(self, class: Class) -> Int? {
   row = @entries[start..@starts[class.a + 1]]
   at = row.partition_point(entry => rank_of(entry.b) < rank_of(class.b))
   if at < row.size and row[at].b == class.b { start + at } else { none }
+}
+
+// Writes where each class is listed, or returns false if one isn't. A large census is far bigger
+// than the cache, so this asks for the two reads of each lookup well before it needs them.
+pub fn Census.find_all(self, wanted: [Class], edit indexes: [u32]) -> Bool {
+  require indexes.size == wanted.size
+
+  for i, class in wanted {
+    if wanted.get(i + 2 * lookahead) is some(later) { @starts.prefetch(later.a) }
+    if wanted.get(i + lookahead) is some(sooner) { @entries.prefetch(@starts[sooner.a]) }
+    indexes[i] = u32(@find(class) else return false)
+  }
+
+  true
 }
 
 // Adds the reduced primitive forms among those that the roots modulo `a` give. A prime that divides

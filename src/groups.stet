@@ -68,10 +68,8 @@ fn exponents_at(basis: [Generator], position: Int) -> List<Int> {
 fn walk(listed: Census, basis: [Generator]) -> List<u32> {
   var reached = List.filled(listed.size(), unreached)
   reached.parallel_chunks(products_per_job, (start, edit indexes) => {
-    // The lookups come after all the products, so that their cache misses can overlap.
-    for i, product in products_from(listed.class_at(0), basis, start, indexes.size) {
-      indexes[i] = u32(listed.find(product) else fail NotInCensus {})
-    }
+    products = products_from(listed.class_at(0), basis, start, indexes.size)
+    if not listed.find_all(products, edit indexes) { fail NotInCensus {} }
   })
 
   reached

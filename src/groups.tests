@@ -46,6 +46,7 @@ test "only generators that account for every form are accepted" {
   expect not is_accepted(-84, [(2, 2, 2), (2, 2, 2)])  // not independent
   expect not is_accepted(-84, [(2, 2, 4)])             // The order is too high.
   expect not is_accepted(-56, [(2, 0, 2), (3, 2, 2)])  // All are reached, but an order is too low.
+  expect not is_accepted(-32, [(2, 0, 2)])             // This form isn't primitive.
   expect is_accepted(-87, [(2, 1, 6)])
   expect not is_accepted(-87, [(4, 3, 3), (3, 3, 2)])  // These aren't the invariant factors.
 }

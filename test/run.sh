@@ -21,6 +21,14 @@ expect_text() {
 expect_exit 0 "$PROGRAM" transform '(2, 1, 3)' 2,1,1,1
 expect_text out 'transformed: (13, 17, 6)'
 
+expect_exit 1 "$PROGRAM" equivalent 2,1,3 2,-1,3
+expect_text out 'not equivalent'
+
+if [ -w /dev/full ]; then
+  expect_exit 3 sh -c '"$PROGRAM" group -23 > /dev/full'
+  expect_text err 'the output is incomplete'
+fi
+
 expect_exit 2 "$PROGRAM" transform 1,3,1 1,0,0,1
 expect_text err 'negative discriminant'
 

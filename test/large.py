@@ -1,0 +1,142 @@
+#!/usr/bin/env python3
+"""Runs the built program on large inputs, and checks what it prints with Python's own integers."""
+import math
+import os
+import random
+import re
+import subprocess
+import sys
+
+sys.set_int_max_str_digits(0)
+random.seed(1)
+
+
+def run(*words):
+    words = [",".join(map(str, word)) if isinstance(word, tuple) else str(word) for word in words]
+    return subprocess.run([os.environ["PROGRAM"], *words], check=True, capture_output=True, text=True).stdout
+
+
+def form_after(label, text):
+    return tuple(map(int, re.search(label + r"\((\d+), (-?\d+), (\d+)\)", text).groups()))
+
+
+def expression(name, text, **values):
+    """Evaluates a printed line such as `X = 2xz - yw`."""
+    line = re.search(rf"^  {name} = (.*)$", text, re.M)[1].replace(" ", "")
+    terms = re.findall(r"([+-]?)(\d*)([a-zA-Z]+)", line)
+    assert "".join(map("".join, terms)) == line
+    return sum(
+        int(sign + (digits or "1")) * math.prod(values[letter] for letter in letters)
+        for sign, digits, letters in terms
+    )
+
+
+def value(form, x, y):
+    return form[0] * x * x + form[1] * x * y + form[2] * y * y
+
+
+def discriminant(form):
+    return form[1] ** 2 - 4 * form[0] * form[2]
+
+
+def is_reduced(form):
+    a, b, c = form
+    return -a < b <= a <= c and (a < c or b >= 0)
+
+
+def substituted(form, p, q, r, s):
+    assert p * s - q * r == 1
+    a, c = value(form, p, r), value(form, q, s)
+    return (a, value(form, p + q, r + s) - a - c, c)
+
+
+def disguised(form, bits):
+    while True:
+        p, r = random.getrandbits(bits), random.getrandbits(bits)
+        if math.gcd(p, r) == 1:
+            s = pow(p, -1, r)
+            return substituted(form, p, (p * s - 1) // r, r, s)
+
+
+def printed_change(text):
+    return [expression(name, text, X=x, Y=1 - x) for name in "xy" for x in (1, 0)]
+
+
+def checked_product(first, second):
+    text = run("compose", first, second)
+    product = form_after("product: ", text)
+    at = {letter: random.getrandbits(64) for letter in "xyzw"}
+    assert value(first, at["x"], at["y"]) * value(second, at["z"], at["w"]) == value(
+        product, expression("X", text, **at), expression("Y", text, **at)
+    )
+    assert is_reduced(product) and discriminant(product) == discriminant(first)
+    return product
+
+
+def power(form, exponent):
+    return form_after("power: ", run("power", form, exponent))
+
+
+def check_longest_forms():
+    """Each of these nearly fills the 128 KB that Linux allows an argument."""
+    first, second = disguised((2, 1, 3), 72_000), disguised((2, 1, 3), 72_000)
+    text = run("reduce", first)
+    assert substituted(first, *printed_change(text)) == form_after("reduced: ", text) == (2, 1, 3)
+    assert substituted(first, *printed_change(run("equivalent", first, second))) == second
+    assert checked_product(first, second) == (2, -1, 3)
+    assert form_after("transformed: ", run("transform", first, (0, -1, 1, 0))) == substituted(first, 0, -1, 1, 0)
+
+
+def check_powers():
+    for discriminant_bits, exponent_bits in [(2048, 4096), (100_000, 40)]:
+        base = (2, 1, random.getrandbits(discriminant_bits))
+        m, n = random.getrandbits(exponent_bits), -random.getrandbits(exponent_bits)
+        assert checked_product(power(base, m), power(base, n)) == power(base, m + n)
+
+    assert power((2, 1, 3), 10**130_000) == (2, 1, 3)  # The form has order 3.
+
+
+def check_long_primes():
+    for d, prime in [(-3, 2**4423 - 1), (-4, 2**255 - 19), (1 - 4 * (2**521 - 1) * 3**300, 2**521 - 1)]:
+        found = re.findall(r"(\(.*\)) represents \d+ at \((-?\d+), (-?\d+)\)", run("prime", d, prime))
+        assert len(found) == (1 if d in (-3, -4) else 2)
+        for text, x, y in found:
+            form = form_after("", text)
+            assert is_reduced(form) and discriminant(form) == d and value(form, int(x), int(y)) == prime
+
+
+def analytic_class_number(prime):
+    """Dirichlet's formula for D = -prime, as the series in Cohen's proposition 5.3.14."""
+    total, root = 0, math.sqrt(prime)
+    for n in range(1, 3 * math.isqrt(prime)):
+        t = n * math.sqrt(math.pi) / root
+        term = math.erfc(t) + root / (math.pi * n) * math.exp(-t * t)
+        total += term if pow(n, prime // 2, prime) == 1 else -term
+    return round(total)
+
+
+def check_groups():
+    prime = 10_000_000_019
+    text = run("group", -prime)
+    listed = [form_after("", line) for line in text.splitlines() if line.startswith("  (")]
+    assert len(set(listed)) == len(listed) == analytic_class_number(prime)
+    assert all(is_reduced(form) and discriminant(form) == -prime for form in listed)
+
+    # This list is printed in several batches.
+    text = run("group", -1_000_000_000_039)
+    listed = re.findall(r"^  (.*) = (.*),", text, re.M)
+    assert len(listed) == len(dict(listed)) == len({product for _, product in listed}) > 10**6
+    assert f"class number: {len(listed)}\n" in text
+
+    # The limit. It's -40 f² for f = 2^6 5^7, and both primes divide 40, so h is f h(-40).
+    assert "class number: 10000000\n" in run("group", -(10**15), "--summary")
+
+    # By genus theory, twelve odd primes give eleven factors of even order.
+    text = run("group", -math.prod([3, 5, 7, 11, 13, 17, 19, 23, 29, 31, 37, 43]), "--summary")
+    assert sum(int(order) % 2 == 0 for order in re.findall(r"C(\d+)", text)) == 11
+
+
+check_longest_forms()
+check_powers()
+check_long_primes()
+check_groups()

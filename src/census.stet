@@ -53,8 +53,10 @@ pub fn Census.class_at(self, index: Int) -> Class {
   Class.of(@entries[index].a, @entries[index].b, @discriminant)
 }
 
-// Returns where a reduced form of this discriminant is listed.
+// Returns where a reduced form is listed. An entry has no c, so the discriminant stands in for it.
 pub fn Census.find(self, class: Class) -> Int? {
+  if class.discriminant() != @discriminant { return none }
+
   start = Int(@starts[class.a])
   row = @entries[start..@starts[class.a + 1]]
   at = row.partition_point(entry => rank_of(entry.b) < rank_of(class.b))

@@ -23,7 +23,8 @@ test "discriminants that are high powers of a prime" {
   expect agrees_with_search(each(-1 << 20, -1 << 21, -(3.pow(13)), -3 * 5.pow(8), -(7.pow(7))))
 }
 
-test "a form that isn't primitive isn't found" {
+test "a form that isn't primitive, or has another discriminant, isn't found" {
+  expect Census.new(-23).find(Class { a: 2, b: 1, c: 4 }) is none
   expect Census.new(-12).find(Class { a: 2, b: 2, c: 2 }) is none
 }
 

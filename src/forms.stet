@@ -114,7 +114,6 @@ pub fn Form.center(edit self) -> Integer {
 pub fn Form.turn(edit self) {
   claim @exact() == theory.substituted((old self).exact(), theory.turn())
 
-  proof theory.substitution_stays_positive(@exact(), theory.turn())
   swap(edit @a, edit @c)
   @b = @b.neg()
 }

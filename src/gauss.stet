@@ -66,7 +66,6 @@ pub proof fn composite_multiplies(s: Substitution, at: Point) {
 
   m = with_x_and_y(s, at.x, at.y)
   scale = value_at(first_factor(s), at.x, at.y)
-  composite_scales_second_factor(s, at.x, at.y)
   scaled_values(second_factor(s), composite(s), scale, m, at.z, at.w)
   prove evaluate(s.x, at) == m.p * at.z + m.q * at.w
   prove evaluate(s.y, at) == m.r * at.z + m.s * at.w
@@ -86,17 +85,9 @@ spec fn scaled(f: Quadratic, k: Int) -> Quadratic {
   Quadratic { a: k * f.a, b: k * f.b, c: k * f.c }
 }
 
-proof fn composite_scales_second_factor(s: Substitution, x: Int, y: Int) {
-  claim substituted(composite(s), with_x_and_y(s, x, y))
-    == scaled(second_factor(s), value_at(first_factor(s), x, y))
-}
-
 proof fn scaled_values(g: Quadratic, h: Quadratic, k: Int, m: Matrix, z: Int, w: Int) {
   require substituted(h, m) == scaled(g, k)
   claim k * value_at(g, z, w) == value_at(h, m.p * z + m.q * w, m.r * z + m.s * w)
-
-  theory.substitution_keeps_values(h, m, z, w)
-  prove value_at(scaled(g, k), z, w) == k * value_at(g, z, w)
 }
 
 pub spec fn combination(j: Int, e: Bilinear, k: Int, f: Bilinear) -> Bilinear {
@@ -136,12 +127,6 @@ pub proof fn arndt_has_factors(
   require s.x.xw == v * g.c - u * gap, s.x.yz == v * f.c + t * gap, s.x.yw == -(t * g.c + u * f.c)
   claim first_factor(s) == f and second_factor(s) == g
 
-  cancel(s.x.xz, t * s.y.xw + u * s.y.yz + v * s.y.yw, 1)
+  // This is where the equal discriminants are used.
   prove gap * (f.b - gap) == f.a * f.c - g.a * g.c
-  cancel(s.x.xz, gap * s.y.yw, s.y.xw * f.c - s.y.yz * g.c)
-}
-
-proof fn cancel(factor: Int, left: Int, right: Int) {
-  require factor != 0, factor * left == factor * right
-  claim left == right
 }

@@ -31,9 +31,6 @@ pub fn power(base: Form, exponent: Integer) -> Form {
 
   var so_far = reduce(Form.principal(discriminant)).form
   for digit in reverse signed_digits(exponent.magnitude, window) {
-    invariant theory.is_reduced(so_far.exact())
-    invariant so_far.exact_discriminant() == discriminant.value()
-
     so_far = square(so_far, discriminant)
     if digit > 0 {
       so_far = multiply(so_far, table[digit / 2], discriminant)

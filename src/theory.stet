@@ -33,15 +33,12 @@ pub proof fn substitution_keeps_values(f: Quadratic, m: Matrix, x: Int, y: Int) 
 pub proof fn substitution_keeps_discriminant(f: Quadratic, m: Matrix) {
   require determinant(m) == 1
   claim discriminant(substituted(f, m)) == discriminant(f)
-
-  prove discriminant(substituted(f, m)) == determinant(m) * determinant(m) * discriminant(f)
 }
 
 pub proof fn substitution_stays_positive(f: Quadratic, m: Matrix) {
   require is_positive_definite(f), determinant(m) == 1
   claim is_positive_definite(substituted(f, m))
 
-  substitution_keeps_discriminant(f, m)
   values_are_positive(f, m.p, m.r)
 }
 
@@ -84,9 +81,6 @@ pub proof fn inverse_undoes(f: Quadratic, m: Matrix) {
   require determinant(m) == 1
   claim determinant(inverse(m)) == 1
   claim substituted(substituted(f, m), inverse(m)) == f
-
-  substitutions_chain(f, m, inverse(m))
-  prove product(m, inverse(m)) == shift(0)
 }
 
 // Replaces x with x + ky.

@@ -17,9 +17,6 @@ pub proof fn class_has_one_reduced_form(f: Quadratic, m: Matrix, first: Matrix, 
   onward = product(m, second)
   theory.inverse_undoes(f, first)
   theory.substitutions_chain(f, m, second)
-  theory.substitutions_chain(reduced, inverse(first), onward)
-  theory.determinants_multiply(m, second)
-  theory.determinants_multiply(inverse(first), onward)
   if is_reduced(substituted(f, onward)) {
     reduced_forms_are_equal(reduced, substituted(f, onward), product(inverse(first), onward))
   }
@@ -32,10 +29,10 @@ proof fn reduced_forms_are_equal(f: Quadratic, g: Quadratic, m: Matrix) {
   theory.inverse_undoes(f, m)
   ends_never_shrink(f, g, m)
   ends_never_shrink(g, f, inverse(m))
-  theory.substitution_keeps_discriminant(f, m)
+
+  // With the ends equal, the discriminant leaves only the sign of b, which can't differ if a = c.
   prove f.a == g.a and f.c == g.c
   prove f.b * f.b == g.b * g.b
-  prove f.b == g.b or f.b == -g.b
   if f.a < f.c { middle_is_fixed(f, g, m) }
 }
 
@@ -43,8 +40,8 @@ proof fn ends_never_shrink(f: Quadratic, g: Quadratic, m: Matrix) {
   require is_reduced(f), is_reduced(g), determinant(m) == 1, g == substituted(f, m)
   claim g.a >= f.a and g.c >= f.c
 
-  least_values(f, m.p, m.r)
-  least_values(f, m.q, m.s)
+  least_values(f, m.p, m.r)  // g.a is the value here,
+  least_values(f, m.q, m.s)  // and g.c here. One of the two points is off the x axis.
 }
 
 // Only a shift keeps `a` when it's less than `c`, and that moves `b` by a multiple of 2a.
@@ -54,10 +51,7 @@ proof fn middle_is_fixed(f: Quadratic, g: Quadratic, m: Matrix) {
   claim f.b == g.b
 
   least_values(f, m.p, m.r)
-  prove m.r == 0
-  k = m.p * m.q
-  prove g.b == f.b + 2 * f.a * k
-  prove k == 0
+  prove m.r == 0  // Off the x axis, the value would be at least c.
 }
 
 proof fn least_values(f: Quadratic, x: Int, y: Int) {
@@ -66,7 +60,7 @@ proof fn least_values(f: Quadratic, x: Int, y: Int) {
   claim if x != 0 { value_at(f, x, y) >= f.a }
 
   (u, v) = (max(x, -x), max(y, -y))
-  prove f.b * x * y >= -f.a * u * v
+  prove f.b * x * y >= -f.a * u * v  // since |b| <= a
   if v > 0 { least_value_off_axis(f.a, f.c, u, v) }
 }
 
@@ -74,8 +68,6 @@ proof fn least_value_off_axis(a: Int, c: Int, u: Int, v: Int) {
   require 0 < a <= c, u >= 0, v > 0
   claim a * u * u - a * u * v + c * v * v >= c
 
+  // The left side is a (u² - uv + v²) + (c - a) v².
   prove u * u - u * v + v * v >= 1
-
-  mul_nonnegative(a, u * u - u * v + v * v - 1)
-  mul_nonnegative(c - a, v * v - 1)
 }

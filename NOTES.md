@@ -20,3 +20,12 @@
 
 ## Other rules
 - A form has to be positive definite. A negative definite one is refused, and isn't negated.
+- A form that isn't primitive can be reduced, compared and transformed, but is refused by `compose`
+  and `power`, and is never listed by `prime` or `group`.
+- Forms of different discriminants are "not equivalent" to `equivalent`, and refused by `compose`.
+- A discriminant needn't be fundamental.
+- Forms are listed in order of A, then of the size of B, with a positive B first.
+- A structure is given by its invariant factors, largest first. The first generator is the first
+  listed form of the largest order.
+- A prime's point has x > 0, or else x = 0 and y > 0.
+- A command that's refused prints nothing on standard output, even partway through a composition.

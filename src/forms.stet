@@ -70,7 +70,12 @@ pub fn Form.has_same_coefficients(self, other: Form) -> Bool {
 
 // Returns true if the coefficients have no common factor.
 pub fn Form.is_primitive(self) -> Bool {
-  euclid.gcd_row(euclid.gcd_row(@a, @b).remainder, @c).remainder.to_int() == 1
+  claim result == theory.is_primitive(@exact())
+
+  inner = euclid.gcd_row(@a, @b).remainder
+  outer = euclid.gcd_row(inner, @c).remainder
+  proof theory.primitive_by_gcd(@exact(), inner.value(), outer.value())
+  outer.to_int() == 1
 }
 
 pub fn Form.value_at(self, x: Integer, y: Integer) -> Integer {

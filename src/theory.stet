@@ -1,5 +1,6 @@
 // The textbook definitions that the claims are written in. None of this runs, and its integers have
 // no limit.
+import ./divisors { divides }
 
 // The form ax² + bxy + cy².
 pub spec data Quadratic { a: Int, b: Int, c: Int }
@@ -14,6 +15,42 @@ pub spec fn value_at(f: Quadratic, x: Int, y: Int) -> Int {
 pub spec fn discriminant(f: Quadratic) -> Int { f.b * f.b - 4 * f.a * f.c }
 
 pub spec fn is_positive_definite(f: Quadratic) -> Bool { f.a > 0 and discriminant(f) < 0 }
+
+pub spec fn divides_form(d: Int, f: Quadratic) -> Bool {
+  divides(d, f.a) and divides(d, f.b) and divides(d, f.c)
+}
+
+// The coefficients have no common factor.
+pub spec fn is_primitive(f: Quadratic) -> Bool {
+  opaque
+  every d: divisors.Number { d.value <= 1 or not divides_form(d.value, f) }
+}
+
+pub proof fn primitive_has_no_factor(f: Quadratic, d: Int) {
+  require is_primitive(f), d > 1
+  claim not divides_form(d, f)
+
+  unfold is_primitive(f)
+  factor = divisors.Number { value: d }
+  prove not divides_form(factor.value, f)
+}
+
+pub proof fn primitive_by_gcd(f: Quadratic, inner: Int, outer: Int) {
+  require divisors.is_gcd(inner, f.a, f.b), divisors.is_gcd(outer, inner, f.c)
+  claim is_primitive(f) == (outer == 1)
+
+  if outer == 1 {
+    prove every d: divisors.Number { d.value <= 1 or not divides_form(d.value, f) } by {
+      divisors.divides_gcd(d.value, inner, f.a, f.b)
+      divisors.divides_gcd(d.value, outer, inner, f.c)
+      divisors.divisor_is_no_larger(d.value, 1)
+    }
+  } else {
+    divisors.divides_onward(outer, inner, f.a)
+    divisors.divides_onward(outer, inner, f.b)
+    if is_primitive(f) { primitive_has_no_factor(f, outer) }
+  }
+}
 
 pub spec fn determinant(m: Matrix) -> Int { m.p * m.s - m.q * m.r }
 

@@ -1,0 +1,157 @@
+// Divisors and primes, as the claims define them. None of this runs.
+
+pub spec fn divides(d: Int, n: Int) -> Bool {
+  opaque
+  d > 0 and n % d == 0
+}
+
+// Returns the `k` for which `n` is `d * k`.
+pub spec fn quotient(n: Int, d: Int) -> Int {
+  opaque
+
+  claim divides(d, n) == (d > 0 and n == d * result)
+
+  if d > 0 { n / d } else { 0 }
+}
+
+pub proof fn divides_multiple(d: Int, k: Int, n: Int) {
+  require d > 0, n == d * k
+  claim divides(d, n)
+}
+
+pub proof fn divides_sum(d: Int, j: Int, m: Int, k: Int, n: Int) {
+  require divides(d, m), divides(d, n)
+  claim divides(d, j * m + k * n)
+
+  divides_multiple(d, j * quotient(m, d) + k * quotient(n, d), j * m + k * n)
+}
+
+pub proof fn divides_product(d: Int, n: Int, k: Int) {
+  require divides(d, n)
+  claim divides(d, n * k)
+
+  divides_sum(d, k, n, 0, n)
+}
+
+pub proof fn divides_onward(d: Int, m: Int, n: Int) {
+  require divides(d, m), divides(m, n)
+  claim divides(d, n)
+
+  divides_product(d, m, quotient(n, m))
+}
+
+pub proof fn divisor_is_no_larger(d: Int, n: Int) {
+  require divides(d, n), n != 0
+  claim 0 < d <= max(n, -n)
+
+  prove n == d * quotient(n, d)
+}
+
+// A common divisor that's also `first * a + second * b`, so that every other one divides it.
+pub spec data Bezout { gcd: Int, first: Int, second: Int }
+
+pub spec fn bezout(a: Int, b: Int) -> Bezout {
+  opaque
+
+  decreases max(b, -b)
+  claim result.gcd == result.first * a + result.second * b
+  claim if a != 0 or b != 0 { divides(result.gcd, a) and divides(result.gcd, b) }
+
+  if b == 0 {
+    return Bezout { gcd: max(a, -a), first: if a < 0 { -1 } else { 1 }, second: 0 }
+  }
+
+  next = bezout(b, a % b)
+  proof divides_sum(next.gcd, a / b, b, 1, a % b)
+  Bezout { gcd: next.gcd, first: next.second, second: next.first - a / b * next.second }
+}
+
+// An integer of any size, for an `every` to range over.
+pub spec data Number { value: Int }
+
+// `d` divides both numbers, and so does nothing but its own divisors.
+pub spec fn is_gcd(d: Int, a: Int, b: Int) -> Bool {
+  opaque
+
+  claim if result { divides(d, a) and divides(d, b) }
+
+  divides(d, a) and divides(d, b) and every other: Number {
+    if divides(other.value, a) and divides(other.value, b) { divides(other.value, d) }
+  }
+}
+
+pub proof fn divides_gcd(d: Int, gcd: Int, a: Int, b: Int) {
+  require is_gcd(gcd, a, b), divides(d, a), divides(d, b)
+  claim divides(d, gcd)
+
+  unfold is_gcd(gcd, a, b)
+  other = Number { value: d }
+  prove divides(other.value, gcd)
+}
+
+pub proof fn common_divisor_is_greatest(d: Int, j: Int, a: Int, k: Int, b: Int) {
+  require divides(d, a), divides(d, b), d == j * a + k * b
+  claim is_gcd(d, a, b)
+
+  prove every other: Number {
+    if divides(other.value, a) and divides(other.value, b) { divides(other.value, d) }
+  } by {
+    divides_sum(other.value, j, a, k, b)
+  }
+}
+
+pub spec fn is_prime(n: Int) -> Bool {
+  opaque
+  n >= 2 and every d in 2..n { not divides(d, n) }
+}
+
+// Returns the least divisor of `n` from `start` up.
+spec fn divisor_from(start: Int, n: Int) -> Int {
+  require 2 <= start <= n
+  decreases n - start
+  claim start <= result <= n and divides(result, n)
+  claim every d in start..result { not divides(d, n) }
+
+  if start == n or divides(start, n) { start } else { divisor_from(start + 1, n) }
+}
+
+pub spec fn least_prime_factor(n: Int) -> Int {
+  opaque
+
+  require n >= 2
+  claim 2 <= result <= n and is_prime(result) and divides(result, n)
+
+  least = divisor_from(2, n)
+  prove every d in 2..least { not divides(d, least) } by {
+    if divides(d, least) { divides_onward(d, least, n) }
+  }
+
+  least
+}
+
+// Returns the factors that make 1 from a prime and a number that it doesn't divide.
+pub spec fn prime_bezout(p: Int, n: Int) -> Bezout {
+  opaque
+
+  require is_prime(p), not divides(p, n)
+  claim result.first * p + result.second * n == 1
+
+  found = bezout(p, n)
+  proof divisor_is_no_larger(found.gcd, p)
+  found
+}
+
+// Euclid's lemma.
+pub proof fn prime_divides_a_factor(p: Int, m: Int, n: Int) {
+  require is_prime(p)
+  claim divides(p, m * n) == (divides(p, m) or divides(p, n))
+
+  if divides(p, m) {
+    divides_product(p, m, n)
+  } else if divides(p, n) {
+    divides_product(p, n, m)
+  } else if divides(p, m * n) {
+    one = prime_bezout(p, m)
+    divides_multiple(p, one.first * n + one.second * quotient(m * n, p), n)
+  }
+}

@@ -20,17 +20,21 @@ pub fn decide(first: Form, second: Form) -> Verdict {
     }
   }
 
+  // The forms that are given as the reason are the reduced forms of these two, in that order.
+  claim if result is :different(one, other) {
+    one.exact() == uniqueness.reduced(first.exact())
+      and other.exact() == uniqueness.reduced(second.exact())
+      and one.exact() != other.exact()
+      and one.exact_discriminant() == first.exact_discriminant()
+      and other.exact_discriminant() == second.exact_discriminant()
+  }
+
   (one, other) = (reduce(first), reduce(second))
   if not one.form.has_same_coefficients(other.form) {
     prove every m: theory.Matrix {
       if theory.determinant(m) == 1 { theory.substituted(first.exact(), m) != second.exact() }
     } by {
-      uniqueness.class_has_one_reduced_form(
-        first.exact(),
-        m,
-        one.change.exact(),
-        other.change.exact(),
-      )
+      uniqueness.change_keeps_class(first.exact(), m)
     }
 
     return :different(one.form, other.form)
@@ -47,10 +51,5 @@ pub proof fn equivalent_forms_reduce_alike(first: Form, second: Form, m: theory.
   require theory.determinant(m) == 1, theory.substituted(first.exact(), m) == second.exact()
   claim reduce(first).form.exact() == reduce(second).form.exact()
 
-  uniqueness.class_has_one_reduced_form(
-    first.exact(),
-    m,
-    reduce(first).change.exact(),
-    reduce(second).change.exact(),
-  )
+  uniqueness.change_keeps_class(first.exact(), m)
 }

@@ -2,6 +2,7 @@
 import ./changes { Change }
 import ./forms { Form }
 import ./theory
+import ./uniqueness
 
 // A reduced form, and the change that led to it.
 pub data Reduction { form: Form, change: Change }
@@ -10,6 +11,7 @@ pub fn reduce(start: Form) -> Reduction {
   claim theory.is_reduced(result.form.exact())
   claim result.form.exact() == theory.substituted(start.exact(), result.change.exact())
   claim result.form.exact_discriminant() == start.exact_discriminant()
+  claim result.form.exact() == uniqueness.reduced(start.exact())
   claim terminates
 
   var form = start, change = Change.identity()
@@ -33,5 +35,6 @@ pub fn reduce(start: Form) -> Reduction {
   }
 
   proof theory.substitution_keeps_discriminant(start.exact(), change.exact())
+  proof uniqueness.any_reduction_will_do(start.exact(), change.exact())
   Reduction { form, change }
 }

@@ -5,20 +5,74 @@ import ./theory {
   value_at,
 }
 
+// The one reduced form that's equivalent to `f`.
+pub spec fn reduced(f: Quadratic) -> Quadratic {
+  opaque
+
+  claim result == substituted(f, reducing_change(f))
+
+  substituted(f, reducing_change(f))
+}
+
+pub spec fn reducing_change(f: Quadratic) -> Matrix {
+  opaque
+
+  decreases max(f.a, 0)
+  claim determinant(result) == 1
+  claim if is_positive_definite(f) { is_reduced(substituted(f, result)) }
+
+  if not is_positive_definite(f) { return theory.shift(0) }
+  shift =
+    theory.shift(if f.b <= f.a { (f.a - f.b) / (2 * f.a) } else { -((f.a + f.b - 1) / (2 * f.a)) })
+  centered = substituted(f, shift)
+  prove centered.a == f.a and -f.a < centered.b <= f.a
+  if is_reduced(centered) { return shift }
+
+  step = product(shift, theory.turn())
+  turned = Quadratic { a: centered.c, b: -centered.b, c: centered.a }
+  prove determinant(step) == 1 and turned == substituted(f, step)
+  if is_reduced(turned) { return step }
+
+  proof theory.substitution_stays_positive(f, step)
+  rest = reducing_change(turned)
+  proof theory.substitutions_chain(f, step, rest)
+  proof theory.determinants_multiply(step, rest)
+  product(step, rest)
+}
+
+// Any change that reduces a form gives `reduced` of it.
+pub proof fn any_reduction_will_do(f: Quadratic, m: Matrix) {
+  require is_positive_definite(f), determinant(m) == 1, is_reduced(substituted(f, m))
+  claim substituted(f, m) == reduced(f)
+
+  class_has_one_reduced_form(f, theory.shift(0), m, reducing_change(f))
+}
+
+pub proof fn change_keeps_class(f: Quadratic, m: Matrix) {
+  require is_positive_definite(f), determinant(m) == 1
+  claim reduced(substituted(f, m)) == reduced(f)
+
+  theory.substitution_stays_positive(f, m)
+  class_has_one_reduced_form(f, m, reducing_change(f), reducing_change(substituted(f, m)))
+}
+
 // If `m` takes `f` to another form, and a change of variables reduces each, the results agree.
-pub proof fn class_has_one_reduced_form(f: Quadratic, m: Matrix, first: Matrix, second: Matrix) {
+proof fn class_has_one_reduced_form(f: Quadratic, m: Matrix, first: Matrix, second: Matrix) {
   require determinant(m) == 1, determinant(first) == 1, determinant(second) == 1
   require is_reduced(substituted(f, first))
   claim if is_reduced(substituted(substituted(f, m), second)) {
     substituted(f, first) == substituted(substituted(f, m), second)
   }
 
-  reduced = substituted(f, first)
   onward = product(m, second)
   theory.inverse_undoes(f, first)
   theory.substitutions_chain(f, m, second)
   if is_reduced(substituted(f, onward)) {
-    reduced_forms_are_equal(reduced, substituted(f, onward), product(inverse(first), onward))
+    reduced_forms_are_equal(
+      substituted(f, first),
+      substituted(f, onward),
+      product(inverse(first), onward),
+    )
   }
 }
 

@@ -4,6 +4,7 @@ import ./changes { Change }
 import ./euclid { bezout, exact_quotient }
 import ./forms { Form }
 import ./gauss
+import ./products
 import ./reduction { reduce }
 import ./theory
 
@@ -45,10 +46,18 @@ pub fn compose(first: Form, second: Form) -> Product? {
     }
   }
 
+  claim if result is some(product) and products.are_composable(first.exact(), second.exact()) {
+    product.form.exact() == products.times(first.exact(), second.exact())
+  }
+
   if first.discriminant().compare(second.discriminant()) != 0 { return none }
 
   unreduced = arndt_substitution(first, second)
   proof gauss.composite_keeps_discriminant(unreduced.exact())
+  proof if products.are_composable(first.exact(), second.exact()) {
+    products.any_product_will_do(unreduced.exact())
+  }
+
   reduced = reduce(unreduced.composite())
   substitution = unreduced.rewritten(reduced.change)
   proof gauss.rewriting_keeps_factors(unreduced.exact(), reduced.change.exact())

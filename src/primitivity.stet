@@ -1,0 +1,74 @@
+// What follows from a form's being primitive. None of this runs.
+import ./divisors { Number, bezout, divides, divides_sum }
+import ./theory {
+  Matrix, Quadratic, determinant, discriminant, divides_form, inverse, is_positive_definite,
+  is_primitive, substituted, value_at,
+}
+
+// `f` stands for a member of the class group of `d`.
+pub spec fn is_form_of(f: Quadratic, d: Int) -> Bool {
+  is_positive_definite(f) and is_primitive(f) and discriminant(f) == d
+}
+
+pub spec data Weights { a: Int, b: Int, c: Int }
+
+// Returns the multiples of the coefficients that add up to 1.
+pub spec fn unit_weights(f: Quadratic) -> Weights {
+  opaque
+
+  require f.a > 0, is_primitive(f)
+  claim result.a * f.a + result.b * f.b + result.c * f.c == 1
+
+  inner = bezout(f.a, f.b)
+  outer = bezout(inner.gcd, f.c)
+  proof divisors.common_divisor_is_greatest(inner.gcd, inner.first, f.a, inner.second, f.b)
+  proof divisors.common_divisor_is_greatest(outer.gcd, outer.first, inner.gcd, outer.second, f.c)
+  proof theory.primitive_by_gcd(f, inner.gcd, outer.gcd)
+  Weights { a: outer.first * inner.first, b: outer.first * inner.second, c: outer.second }
+}
+
+pub proof fn divisor_of_values(d: Int, f: Quadratic, x: Int, y: Int) {
+  require divides_form(d, f)
+  claim divides(d, value_at(f, x, y))
+
+  divides_sum(d, x * x, f.a, x * y, f.b)
+  divides_sum(d, 1, x * x * f.a + x * y * f.b, y * y, f.c)
+}
+
+// What divides `k` times three of a primitive form's values divides `k`.
+pub proof fn cancel_values(d: Int, k: Int, f: Quadratic) {
+  require f.a > 0, is_primitive(f)
+  require divides(d, k * f.a), divides(d, k * f.c), divides(d, k * (f.a + f.b + f.c))
+  claim divides(d, k)
+
+  w = unit_weights(f)
+  ends = (w.a - w.b) * (k * f.a) + (w.c - w.b) * (k * f.c)
+  divides_sum(d, w.a - w.b, k * f.a, w.c - w.b, k * f.c)
+  divides_sum(d, 1, ends, w.b, k * (f.a + f.b + f.c))
+  prove ends + w.b * (k * (f.a + f.b + f.c)) == k
+}
+
+pub proof fn change_stays_primitive(f: Quadratic, m: Matrix) {
+  require is_form_of(f, discriminant(f)), determinant(m) == 1
+  claim is_form_of(substituted(f, m), discriminant(f))
+
+  g = substituted(f, m)
+  theory.substitution_stays_positive(f, m)
+  theory.substitution_keeps_discriminant(f, m)
+  prove every d: Number { d.value <= 1 or not divides_form(d.value, g) } by {
+    theory.inverse_undoes(f, m)
+    divisor_of_change(d.value, g, inverse(m))
+    theory.primitive_has_no_factor(f, d.value)
+  }
+}
+
+proof fn divisor_of_change(d: Int, f: Quadratic, m: Matrix) {
+  require divides_form(d, f)
+  claim divides_form(d, substituted(f, m))
+
+  divisor_of_values(d, f, m.p, m.r)
+  divisor_of_values(d, f, m.q, m.s)
+  (j, k) = (2 * m.p * m.q, m.p * m.s + m.q * m.r)
+  divides_sum(d, j, f.a, k, f.b)
+  divides_sum(d, 1, j * f.a + k * f.b, 2 * m.r * m.s, f.c)
+}

@@ -155,3 +155,48 @@ pub proof fn prime_divides_a_factor(p: Int, m: Int, n: Int) {
     divides_multiple(p, one.first * n + one.second * quotient(m * n, p), n)
   }
 }
+
+// Returns a prime that divides two numbers which aren't coprime.
+pub spec fn common_prime(a: Int, b: Int) -> Int {
+  opaque
+
+  require a != 0, bezout(a, b).gcd != 1
+  claim is_prime(result) and divides(result, a) and divides(result, b)
+
+  gcd = bezout(a, b).gcd
+  proof divides_onward(least_prime_factor(gcd), gcd, a)
+  proof divides_onward(least_prime_factor(gcd), gcd, b)
+  least_prime_factor(gcd)
+}
+
+// The product of the primes up to `limit` that don't divide `n`.
+pub spec fn primes_not_in(n: Int, limit: Int) -> Int {
+  claim result > 0
+
+  if limit < 2 { return 1 }
+  if is_prime(limit) and not divides(limit, n) {
+    limit * primes_not_in(n, limit - 1)
+  } else {
+    primes_not_in(n, limit - 1)
+  }
+}
+
+pub proof fn divisors_of_primes_not_in(p: Int, n: Int, limit: Int) {
+  require is_prime(p)
+  claim divides(p, primes_not_in(n, limit)) == (p <= limit and not divides(p, n))
+
+  unfold is_prime(p)
+  if limit < 2 {
+    if divides(p, 1) { divisor_is_no_larger(p, 1) }
+    return
+  }
+
+  divisors_of_primes_not_in(p, n, limit - 1)
+  prime_divides_a_factor(p, limit, primes_not_in(n, limit - 1))
+  divides_multiple(p, 1, p)
+  if is_prime(limit) and divides(p, limit) {
+    divisor_is_no_larger(p, limit)
+    unfold is_prime(limit)
+    prove p == limit
+  }
+}

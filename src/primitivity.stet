@@ -72,3 +72,61 @@ proof fn divisor_of_change(d: Int, f: Quadratic, m: Matrix) {
   divides_sum(d, j, f.a, k, f.b)
   divides_sum(d, 1, j * f.a + k * f.b, 2 * m.r * m.s, f.c)
 }
+
+// Returns a change after which the form's `a` is coprime to `n`. Each prime of `n` divides all but
+// one of the terms of the form's value at (x, y).
+pub spec fn change_to_coprime(f: Quadratic, n: Int) -> Matrix {
+  opaque
+
+  require is_primitive(f), n > 0
+  claim determinant(result) == 1 and bezout(n, substituted(f, result).a).gcd == 1
+
+  y = divisors.primes_not_in(f.a, n)
+  x = divisors.primes_not_in(f.c * y, n)
+  proof if bezout(x, y).gcd != 1 {
+    p = divisors.common_prime(x, y)
+    divisors.divisors_of_primes_not_in(p, f.c * y, n)
+    divisors.prime_divides_a_factor(p, f.c, y)
+  }
+
+  proof if bezout(n, value_at(f, x, y)).gcd != 1 {
+    p = divisors.common_prime(n, value_at(f, x, y))
+    divisors.divisor_is_no_larger(p, n)
+    divisors.divisors_of_primes_not_in(p, f.a, n)
+    divisors.divisors_of_primes_not_in(p, f.c * y, n)
+    divisors.prime_divides_a_factor(p, f.c, y)
+    one_term_is_left(p, f, x, y)
+  }
+
+  Matrix { p: x, q: -bezout(x, y).second, r: y, s: bezout(x, y).first }
+}
+
+proof fn one_term_is_left(p: Int, f: Quadratic, x: Int, y: Int) {
+  require divisors.is_prime(p), is_primitive(f)
+  require divides(p, y) != divides(p, f.a),
+    divides(p, x) == (divides(p, f.a) and not divides(p, f.c))
+  claim not divides(p, value_at(f, x, y))
+
+  unfold divisors.is_prime(p)
+  theory.primitive_has_no_factor(f, p)
+  if not divides(p, value_at(f, x, y)) { return }
+  if divides(p, y) {
+    divides_sum(p, 1, value_at(f, x, y), -(f.b * x + f.c * y), y)
+    prime_divides_one_of(p, f.a, x, x)
+  } else if divides(p, x) {
+    divides_sum(p, 1, value_at(f, x, y), -(f.a * x + f.b * y), x)
+    prime_divides_one_of(p, f.c, y, y)
+  } else {
+    divides_sum(p, x * x, f.a, y * y, f.c)
+    divides_sum(p, 1, value_at(f, x, y), -1, x * x * f.a + y * y * f.c)
+    prime_divides_one_of(p, f.b, x, y)
+  }
+}
+
+proof fn prime_divides_one_of(p: Int, k: Int, m: Int, n: Int) {
+  require divisors.is_prime(p), divides(p, k * m * n)
+  claim divides(p, k) or divides(p, m) or divides(p, n)
+
+  divisors.prime_divides_a_factor(p, k * m, n)
+  divisors.prime_divides_a_factor(p, k, m)
+}

@@ -93,6 +93,18 @@ pub spec fn is_reduced(f: Quadratic) -> Bool {
   -f.a < f.b <= f.a <= f.c and (f.a < f.c or f.b >= 0)
 }
 
+// A form of the inverse class.
+pub spec fn opposite(f: Quadratic) -> Quadratic { Quadratic { a: f.a, b: -f.b, c: f.c } }
+
+// The reduced form of a discriminant that takes the value 1.
+pub spec fn principal(d: Int) -> Quadratic {
+  if d % 2 == 0 {
+    Quadratic { a: 1, b: 0, c: -d / 4 }
+  } else {
+    Quadratic { a: 1, b: 1, c: (1 - d) / 4 }
+  }
+}
+
 // The change that makes `m` first, and then `n`.
 pub spec fn product(m: Matrix, n: Matrix) -> Matrix {
   Matrix {

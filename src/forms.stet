@@ -42,13 +42,18 @@ pub fn Form.with_discriminant(take a: Integer, take b: Integer, discriminant: In
 // Returns the identity of a negative discriminant's group.
 pub fn Form.principal(discriminant: Integer) -> Form {
   claim result.exact_discriminant() == discriminant.value()
+  claim result.exact() == theory.principal(discriminant.value())
 
   b = Integer.from_int(Int(discriminant.magnitude.is_odd()))
   Form.with_discriminant(Integer.from_int(1), b, discriminant)
 }
 
 // Returns a form of the inverse class.
-pub fn Form.opposite(self) -> Form { Form { a: @a, b: @b.neg(), c: @c } }
+pub fn Form.opposite(self) -> Form {
+  claim result.exact() == theory.opposite(@exact())
+
+  Form { a: @a, b: @b.neg(), c: @c }
+}
 
 fn discriminant_of(a: Integer, b: Integer, c: Integer) -> Integer {
   claim result.value() == b.value() * b.value() - 4 * a.value() * c.value()

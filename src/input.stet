@@ -6,6 +6,7 @@ import ./classes
 import ./euclid
 import ./forms { Form }
 import ./primes
+import ./theory
 
 pub table Refusal       | message: LogLine {
   not_a_form            | "a form is three integers A,B,C, such as 2,1,3"
@@ -38,6 +39,8 @@ pub fn form(text: Str) -> Form {
 }
 
 pub fn primitive_form(text: Str) -> Form {
+  claim if succeeds { theory.is_primitive(result.exact()) }
+
   given = form(text)
   if not given.is_primitive() { fail Refusal.not_primitive }
   given

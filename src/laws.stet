@@ -35,6 +35,14 @@ pub proof fn reduces_to_a_class(f: Quadratic, d: Int) {
   if is_reduced(f) { uniqueness.any_reduction_will_do(f, theory.shift(0)) }
 }
 
+pub proof fn class_of_reduced(f: Quadratic, d: Int) {
+  require is_form_of(reduced(f), d)
+  claim is_form_of(f, d)
+
+  theory.inverse_undoes(f, uniqueness.reducing_change(f))
+  primitivity.change_stays_primitive(reduced(f), theory.inverse(uniqueness.reducing_change(f)))
+}
+
 pub proof fn only_classes_matter(f: Quadratic, g: Quadratic, d: Int) {
   require is_form_of(f, d), is_form_of(g, d)
   claim times(f, g) == times(reduced(f), g) and times(f, g) == times(f, reduced(g))
@@ -97,9 +105,7 @@ proof fn united_product(f: Quadratic, g: Quadratic, h: Quadratic, d: Int) {
   prove gauss.first_factor(s) == f and gauss.second_factor(s) == g and gauss.composite(s) == h
   any_product_will_do(s)
   products.product_is_a_class(f, g)
-  prove theory.is_positive_definite(h)
-  theory.inverse_undoes(h, uniqueness.reducing_change(h))
-  primitivity.change_stays_primitive(reduced(h), theory.inverse(uniqueness.reducing_change(h)))
+  class_of_reduced(h, d)
 }
 
 spec fn are_united(f: Quadratic, g: Quadratic, h: Quadratic) -> Bool {

@@ -108,7 +108,7 @@ spec fn arndt(f: Quadratic, g: Quadratic) -> Substitution {
 }
 
 // Arndt's formulas, where d = t a1 + u a2 + v (b1 + b2) / 2 divides those three numbers.
-spec fn arndt_with(f: Quadratic, g: Quadratic, d: Int, t: Int, u: Int, v: Int) -> Substitution {
+pub spec fn arndt_with(f: Quadratic, g: Quadratic, d: Int, t: Int, u: Int, v: Int) -> Substitution {
   (mean, gap) = ((f.b + g.b) / 2, (f.b - g.b) / 2)
   Substitution {
     x: Bilinear { xz: d, xw: v * g.c - u * gap, yz: v * f.c + t * gap, yw: -(t * g.c + u * f.c) },
@@ -116,7 +116,7 @@ spec fn arndt_with(f: Quadratic, g: Quadratic, d: Int, t: Int, u: Int, v: Int) -
   }
 }
 
-proof fn arndt_multiplies(f: Quadratic, g: Quadratic, d: Int, t: Int, u: Int, v: Int) {
+pub proof fn arndt_multiplies(f: Quadratic, g: Quadratic, d: Int, t: Int, u: Int, v: Int) {
   spec s = arndt_with(f, g, d, t, u, v)
 
   require are_composable(f, g), divides(d, f.a), divides(d, g.a), divides(d, (f.b + g.b) / 2)

@@ -16,6 +16,11 @@ pub spec fn discriminant(f: Quadratic) -> Int { f.b * f.b - 4 * f.a * f.c }
 
 pub spec fn is_positive_definite(f: Quadratic) -> Bool { f.a > 0 and discriminant(f) < 0 }
 
+pub proof fn two_coefficients_decide(f: Quadratic, g: Quadratic) {
+  require f.a > 0, f.a == g.a, f.b == g.b, discriminant(f) == discriminant(g)
+  claim f == g
+}
+
 pub spec fn divides_form(d: Int, f: Quadratic) -> Bool {
   divides(d, f.a) and divides(d, f.b) and divides(d, f.c)
 }

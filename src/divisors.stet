@@ -102,7 +102,28 @@ pub proof fn common_divisor_is_greatest(d: Int, j: Int, a: Int, k: Int, b: Int) 
 
 pub spec fn is_prime(n: Int) -> Bool {
   opaque
+
+  claim if result { n >= 2 }
+
   n >= 2 and every d in 2..n { not divides(d, n) }
+}
+
+pub proof fn divisor_of_prime(d: Int, p: Int) {
+  require is_prime(p), divides(d, p)
+  claim d == 1 or d == p
+
+  divisor_is_no_larger(d, p)
+  unfold is_prime(p)
+}
+
+pub proof fn prime_is_odd(p: Int) {
+  require is_prime(p), p != 2
+  claim p % 2 == 1
+
+  if p % 2 == 0 {
+    divides_multiple(2, p / 2, p)
+    divisor_of_prime(2, p)
+  }
 }
 
 // Returns the least divisor of `n` from `start` up.

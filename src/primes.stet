@@ -1,6 +1,8 @@
 // Prime tests, and square roots modulo a prime, for numbers of any size.
 import big { Integer }
+import ./divisors { is_prime }
 import ./euclid { gcd_row, modulo }
+import ./fermat
 
 // No composite of up to this many bits passes `is_probable_prime`, and no longer one is known to.
 pub const certain_bits = 64
@@ -19,9 +21,24 @@ pub fn is_probable_prime(n: Integer) -> Bool {
 
 // Returns a square root of `n` modulo an odd prime, or none if there's none.
 pub fn square_root(n: Integer, prime: Integer) -> Integer? {
+  claim if result is none and is_prime(prime.value()) and prime.value() != 2 {
+    not fermat.is_square_modulo(n.value(), prime.value())
+  }
+
   residue = modulo(n, prime)
   if residue.is_zero() { return residue }
-  if jacobi(residue, prime) < 0 { return none }
+  if jacobi(residue, prime) < 0 {
+    // The symbol rests on quadratic reciprocity, so a no is confirmed by Euler's criterion.
+    half = prime.shr(1)
+    if power_modulo(residue, half, prime).to_int() == 1 { panic("a non-square fails Euler's test") }
+    prove half.value() == prime.value() / 2 by { unfold big.power(2, 1) 2 }
+    proof if is_prime(prime.value()) and prime.value() != 2 {
+      fermat.euler_criterion(n.value(), residue.value(), prime.value())
+    }
+
+    return none
+  }
+
   if low_bits(prime) % 4 == 3 { return power_modulo(residue, prime.add_int(1).shr(2), prime) }
 
   // Müller's method, which isn't slowed by a large power of 2 in p - 1 as Tonelli's is.
@@ -104,6 +121,10 @@ fn without_twos(n: Integer) -> (Integer, Int) {
 }
 
 fn power_modulo(base: Integer, exponent: Integer, modulus: Integer) -> Integer {
+  claim if base.value() >= 0 and exponent.value() >= 0 and modulus.value() > 0 {
+    result.value() == big.power(base.value(), exponent.value()) % modulus.value()
+  }
+
   power = big.pow_mod(base.magnitude, exponent.magnitude, modulus.magnitude)
     else panic("the modulus is positive, and came from a command line")
   power.to_integer()

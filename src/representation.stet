@@ -1,10 +1,18 @@
 // Finds the classes that represent a prime.
+part proofs/representation
+
 import big { Integer }
+import ./divisors { Number, divides, is_prime, quotient }
 import ./euclid { modulo }
+import ./fermat { is_square_modulo }
 import ./forms { Form }
+import ./laws { is_class_of }
 import ./primes
+import ./primitivity { is_form_of }
+import ./products
 import ./reduction { reduce }
-import ./theory
+import ./theory { Quadratic }
+import ./uniqueness
 
 // A reduced form, and where it takes the value.
 pub data Representation { form: Form, x: Integer, y: Integer }
@@ -20,38 +28,114 @@ spec fn is_right(found: Representation, discriminant: Int, value: Int) -> Bool {
     and theory.value_at(found.form.exact(), found.x.value(), found.y.value()) == value
 }
 
+// Any form, and any point at which to take its value.
+spec data Taking { form: Quadratic, x: Int, y: Int }
+
+spec fn Taking.value(self) -> Int { theory.value_at(@form, @x, @y) }
+
+// `d` is p² times another discriminant.
+spec fn is_in_conductor(p: Int, d: Int) -> Bool {
+  opaque
+  any inner: Quadratic { d == p * p * theory.discriminant(inner) }
+}
+
+spec fn Outcome.lists(self, f: Quadratic) -> Bool {
+  self is :represented(list) and list.any(found => found.form.exact() == f)
+}
+
 // A form that represents p is equivalent to some (p, b, c), in which b² = D modulo 4p. That fixes b
 // up to its sign and a shift.
 pub fn represent(discriminant: Integer, prime: Integer) -> Outcome {
+  spec d = discriminant.value()
+  spec p = prime.value()
   claim if result is :represented(list) {
-    every found in list { is_right(found, discriminant.value(), prime.value()) }
+    every found in list {
+      is_right(found, d, p) and theory.is_primitive(found.form.exact())
+    }
   }
 
-  b = middle_coefficient(discriminant, prime) else return :inert
+  claim if result is :represented(list) {
+    list.size == 1 or (list.size == 2 and list[0].form.exact() != list[1].form.exact())
+  }
+
+  // If the number is really a prime, no form is left out, and the reason for a no is true.
+  claim every taking: Taking {
+    if is_prime(p) and is_class_of(taking.form, d) and taking.value() == p {
+      result.lists(taking.form)
+    }
+  }
+
+  claim if is_prime(p) and result is :inert {
+    not is_square_modulo(d, 4 * p)
+      and every taking: Taking { theory.discriminant(taking.form) != d or taking.value() != p }
+  }
+
+  claim if is_prime(p) and result is :divides_conductor { is_in_conductor(p, d) }
+
+  b = middle_coefficient(discriminant, prime) else {
+    prove every taking: Taking {
+      not is_prime(p) or theory.discriminant(taking.form) != d or taking.value() != p
+    } by {
+      discriminant_has_root(taking, p)
+    }
+
+    return :inert
+  }
+
   form = Form.with_discriminant(prime, b, discriminant)
-  if not form.is_primitive() { return :divides_conductor }
+  prove every taking: Taking {
+    if is_prime(p) and is_class_of(taking.form, d) and taking.value() == p {
+      theory.is_primitive(form.exact())
+        and (taking.form == uniqueness.reduced(form.exact())
+          or taking.form == uniqueness.reduced(theory.opposite(form.exact())))
+    }
+  } by {
+    is_one_of_two(taking, form.exact())
+  }
+
+  if not form.is_primitive() {
+    proof if is_prime(p) { prime_divides_form(form.exact()) }
+    return :divides_conductor
+  }
 
   (one, other) = (first_coefficient_in_reduced(form), first_coefficient_in_reduced(form.opposite()))
-  if one.form == other.form { return :represented([one]) }
+  proof {
+    laws.has_inverse(form.exact(), d)
+    laws.reduces_to_a_class(form.exact(), d)
+    laws.reduces_to_a_class(theory.opposite(form.exact()), d)
+  }
+
+  if one.form.has_same_coefficients(other.form) { return :represented([one]) }
   if one.form.b.negative { :represented([other, one]) } else { :represented([one, other]) }
 }
 
 // Returns a square root of the discriminant modulo 4p.
 fn middle_coefficient(discriminant: Integer, prime: Integer) -> Integer? {
+  spec d = discriminant.value()
+  spec p = prime.value()
+  claim if result is none and is_prime(p) { not is_square_modulo(d, 4 * p) }
+
   if prime.to_int() == 2 {
-    b = try [0, 1, 2].first_where(
-      b => modulo(discriminant.sub_int(b * b), Integer.from_int(8)).is_zero()
-    )
-    return Integer.from_int(b)
+    residue = modulo(discriminant, Integer.from_int(8)).to_int()
+    if residue == 0 { return Integer.from_int(0) }
+    if residue == 1 { return Integer.from_int(1) }
+    if residue == 4 { return Integer.from_int(2) }
+    proof no_root_modulo_8(d)
+    return none
   }
 
-  root = try primes.square_root(discriminant, prime)
+  root = primes.square_root(discriminant, prime) else {
+    proof if is_prime(p) { no_root_modulo_4p(d, p) }
+    return none
+  }
+
   if root.magnitude.is_odd() == discriminant.magnitude.is_odd() { root } else { prime.sub(root) }
 }
 
 // A form's value at (1, 0) is its a. This follows that point through the reduction.
 fn first_coefficient_in_reduced(form: Form) -> Representation {
   claim is_right(result, form.exact_discriminant(), form.a.value())
+  claim result.form.exact() == uniqueness.reduced(form.exact())
 
   reduced = reduce(form)
   proof theory.inverse_undoes(form.exact(), reduced.change.exact())

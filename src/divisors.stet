@@ -40,6 +40,13 @@ pub proof fn divides_onward(d: Int, m: Int, n: Int) {
   divides_product(d, m, quotient(n, m))
 }
 
+pub proof fn divides_remainder(n: Int, d: Int) {
+  require d > 0
+  claim divides(d, n - n % d)
+
+  divides_multiple(d, n / d, n - n % d)
+}
+
 pub proof fn divisor_is_no_larger(d: Int, n: Int) {
   require divides(d, n), n != 0
   claim 0 < d <= max(n, -n)
@@ -98,6 +105,29 @@ pub proof fn common_divisor_is_greatest(d: Int, j: Int, a: Int, k: Int, b: Int) 
   } by {
     divides_sum(other.value, j, a, k, b)
   }
+}
+
+// Euclid's algorithm has ended on the remainders `gcd` and 0, which are `factor` and `last_factor`
+// times `b`, modulo `a`.
+pub proof fn last_remainder_is_gcd(
+  a: Int,
+  b: Int,
+  gcd: Int,
+  factor: Int,
+  last_factor: Int,
+  sign: Int,
+) {
+  require divides(a, gcd - factor * b), divides(a, -last_factor * b)
+  require gcd >= 0, sign is 1 | -1, sign * gcd * last_factor == a
+  claim is_gcd(gcd, a, b)
+
+  prove a > 0 and gcd > 0 and last_factor != 0
+
+  divides_multiple(gcd, sign * last_factor, a)
+  times = -sign * quotient(-last_factor * b, a)
+  prove last_factor * b == last_factor * (gcd * times)
+  divides_multiple(gcd, times, b)
+  common_divisor_is_greatest(gcd, quotient(gcd - factor * b, a), a, factor, b)
 }
 
 pub spec fn is_prime(n: Int) -> Bool {

@@ -49,7 +49,7 @@ proof fn power_of_square(root: Int, residue: Int, p: Int) {
   division_is_unique(half, p, divisors.quotient(half - 1, p), 1)
 }
 
-proof fn congruent_powers(root: Int, residue: Int, n: Int, p: Int) {
+pub proof fn congruent_powers(root: Int, residue: Int, n: Int, p: Int) {
   require n >= 0, divides(p, root * root - residue)
   decreases n
   claim divides(p, power(root, 2 * n) - power(residue, n))

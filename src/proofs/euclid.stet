@@ -100,19 +100,11 @@ proof fn last_rows_give_gcd(a: Int, b: Int, start: Int, rows: Rows) {
   claim is_gcd(rows.previous.remainder.value(), a, b) and rows.previous.is_right(a, b)
 
   (gcd, factor) = (rows.previous.remainder.value(), rows.previous.factor.value())
-  last_factor = rows.sign * rows.last.factor.value()
-  prove a == gcd * last_factor and a > 0 and gcd > 0
-  divisors.divides_multiple(gcd, last_factor, a)
-
-  // a divides last_factor * start, so gcd divides start.
-  times = -rows.sign * divisors.quotient(-rows.last.factor.value() * start, a)
-  prove last_factor * start == last_factor * (gcd * times) by { cases rows.sign == 1 }
-  divisors.divides_multiple(gcd, times, start)
-  divisors.divides_onward(gcd, a, b - start)
-  divisors.divides_sum(gcd, 1, b - start, 1, start)
-
+  last_factor = rows.last.factor.value()
   divisors.divides_sum(a, 1, gcd - factor * start, -factor, b - start)
-  divisors.common_divisor_is_greatest(gcd, divisors.quotient(gcd - factor * b, a), a, factor, b)
+  divisors.divides_sum(a, 1, -last_factor * start, -last_factor, b - start)
+  prove rows.sign * gcd * last_factor == a by { cases rows.sign == 1 }
+  divisors.last_remainder_is_gcd(a, b, gcd, factor, last_factor, rows.sign)
 }
 
 proof fn fits_in(limbs: [u64], size: Int) {

@@ -4,7 +4,13 @@
 // is a whole number just when t is a root of t² + parity t + (parity - D) / 4 modulo a. The roots
 // modulo each a are built from those modulo its factors, so nothing is spent on a b that can't
 // work.
+part proofs/census, proofs/roots, proofs/sieve
+
 import ./classes { Class, Discriminant }
+import ./divisors { divides, is_prime, quotient }
+import ./fermat
+import ./laws { is_class_of }
+import ./theory { Quadratic, form_with }
 import ./words
 
 // The forms in order of a, then of the size of b, with a positive b first.
@@ -13,37 +19,60 @@ pub type Census {
   entries: List<Entry>,
   starts: List<u32>,  // The entries for `a` are from starts[a] up to starts[a + 1].
 }
+  // Each entry is a reduced primitive form of the discriminant, and no such form is left out.
+  claim are_classes(@entries, @discriminant)
+  claim every f: Quadratic {
+    if is_class_of(f, @discriminant) { has_form(@entries, f, @discriminant) }
+  }
 
 const lookahead = 16
 
 data Entry { a: u32, b: i32 }
 
+spec fn Entry.exact(self, d: Int) -> Quadratic {
+  opaque
+  form_with(@a, @b, d)
+}
+
 // The roots modulo each number so far, laid out as a Census is.
 type Roots { discriminant: Discriminant, values: List<u32>, starts: List<u32> }
 
 pub fn Census.new(discriminant: Discriminant) -> Census {
+  claim result.discriminant == discriminant
+
   max_a = (-discriminant / 3).isqrt()
   least_factors = least_factors_up_to(max_a)
-  var census = Census { discriminant, entries: [], starts: [0, 0] }
+  var entries = List<Entry>(), starts: List<u32> = [0, 0]
   var roots = Roots { discriminant, values: [], starts: [0, 0] }
   var found = List<u32>(), repeated_primes = List<Int>()
 
-  for a in 1..=max_a {
+  proof unfold has_classes_below(entries, 1, discriminant)
+  for a in 1..max_a + 1 {
+    invariant roots.discriminant == discriminant and roots.reach(min(a, max_a / 2 + 1))
+    invariant are_repeated_primes(repeated_primes, a, discriminant)
+    invariant are_classes(entries, discriminant) and has_classes_below(entries, a, discriminant)
+
     found.clear()
     if a == 1 {
       found.push(0)
+      proof roots_modulo_one(found, discriminant)
     } else if least_factors[a] == 0 {
       roots.find_for_prime(a, edit found)
       if discriminant % (a * a) == 0 { repeated_primes.push(a) }
     } else {
+      proof factor_splits(least_factors[a], a)
       roots.find_for_product(least_factors[a], a / least_factors[a], edit found)
     }
 
-    census.add_row(a, found, repeated_primes)
+    prove are_all_roots(found, a, discriminant)
+    proof unfold is_repeated(a, discriminant)
+    add_classes(edit entries, discriminant, a, found, repeated_primes)
+    starts.push(u32(entries.size))
     if 2 * a <= max_a { roots.add_row(found) }
   }
 
-  census
+  proof no_class_is_left(entries, max_a, discriminant)
+  Census { discriminant, entries, starts }
 }
 
 // The class number.
@@ -79,78 +108,230 @@ pub fn Census.find_all(self, wanted: [Class], edit indexes: [u32]) -> Bool {
 
 // Adds the reduced primitive forms among those that the roots modulo `a` give. A prime that divides
 // all three coefficients divides D twice, so it's among `repeated_primes`.
-fn Census.add_row(edit self, a: Int, roots: [u32], repeated_primes: [Int]) {
-  start = @entries.size
-  for root in roots {
-    above_zero = 2 * Int(root) + @discriminant.floor_mod(2)
+fn add_classes(
+  edit entries: List<Entry>,
+  d: Discriminant,
+  a: Int,
+  roots: [u32],
+  repeated_primes: [Int],
+) {
+  proved require a > 0, are_all_roots(roots, a, d), are_repeated_primes(repeated_primes, a + 1, d)
+  proved require are_classes(entries, d), has_classes_below(entries, a, d)
+  claim are_classes(entries, d) and has_classes_below(entries, a + 1, d)
+
+  start = entries.size
+  proof unfold are_all_roots(roots, a, d)
+  for at, root in roots {
+    invariant start <= entries.size and entries[..start] == old entries and are_classes(entries, d)
+    invariant has_forms_for(entries[start..], roots[..at], a, d)
+
+    above_zero = 2 * Int(root) + d.floor_mod(2)
     b = if above_zero > a { above_zero - 2 * a } else { above_zero }
-    c = Class.of(a, b, @discriminant).c
+    c = (b * b - d) / (4 * a)
+    proof root_gives_form(root, a, d)
+    prove form_for(root, a, d) == Quadratic { a, b, c }
+    proof primitive_by_repeated_primes(Quadratic { a, b, c }, repeated_primes)
     if c < a or (c == a and b < 0) { continue }
     if repeated_primes.any(p => a % p == 0 and b % p == 0 and c % p == 0) { continue }
-    @entries.push(Entry { a: u32(a), b: i32(b) })
+    entry = Entry { a: u32(a), b: i32(b) }
+    prove entry.exact(d) == form_for(root, a, d) and entry.is_class(d) by {
+      unfold entry.exact(d)
+      unfold entry.is_class(d)
+    }
+
+    entries.push(entry)
   }
 
-  @entries[start..].sort_by(entry => rank_of(entry.b))
-  @starts.push(u32(@entries.size))
+  spec unsorted = entries[start..]
+  entries[start..].sort_by(entry => rank_of(entry.b))
+  proof order_is_ignored(unsorted, entries[start..], roots, a, d)
+  proof one_more_row(old entries, entries, roots, a, d)
 }
 
 fn rank_of(b: Int) -> Int { 2 * b.abs() + Int(b < 0) }
 
 fn Roots.add_row(edit self, roots: [u32]) {
+  spec end = (old @starts).size - 1
+  proved require end >= 1, @reach(end), are_all_roots(roots, end, @discriminant)
+  claim @reach(end + 1) and @discriminant == old @discriminant
+
   @values.extend(roots)
   @starts.push(u32(@values.size))
+  prove @values[@starts[end]..@starts[end + 1]] == roots
+  prove every n in 1..end {
+    @values[@starts[n]..@starts[n + 1]] == (old @values)[(old @starts)[n]..(old @starts)[n + 1]]
+  }
 }
 
 fn Roots.modulo(self, n: Int) -> [u32] { @values[@starts[n]..@starts[n + 1]] }
 
 fn Roots.is_root(self, t: Int, modulus: Int) -> Bool {
+  proved require modulus > 0
+  claim result == is_root_of(t, modulus, @discriminant)
+
   parity = @discriminant.floor_mod(2)
+  proof unfold divides(modulus, polynomial(t, @discriminant))
   (t * (t + parity) + (parity - @discriminant) / 4) % modulus == 0
 }
 
 fn Roots.find_for_prime(self, prime: Int, edit found: List<u32>) {
+  proved require is_prime(prime), found.is_empty()
+  claim are_all_roots(found, prime, @discriminant)
+
+  proof roots_modulo_one([0], @discriminant)
   if prime == 2 { return @lift([0], 1, 2, edit found) }
 
   // 2t + parity is a square root of D, and (prime + 1) / 2 is the inverse of 2.
-  root = words.square_root(@discriminant, prime) else return
+  root = words.square_root(@discriminant, prime) else {
+    proof no_root_modulo_prime(found, prime, @discriminant)
+    return
+  }
+
   parity = @discriminant.floor_mod(2)
   found.push(u32((prime + root - parity) * ((prime + 1) / 2) % prime))
   if root != 0 {
     found.push(u32((prime - root - parity) * ((prime + 1) / 2) % prime))
   }
+
+  proof two_roots_modulo_prime(found, root, prime, @discriminant)
 }
 
 fn Roots.find_for_product(self, prime: Int, rest: Int, edit found: List<u32>) {
-  if @modulo(rest).is_empty() or @modulo(prime).is_empty() { return }
-  if rest % prime == 0 { return @lift(@modulo(rest), rest, prime, edit found) }
+  proved require is_prime(prime), rest > 0, found.is_empty()
+  proved require max(prime, rest) < @starts.size - 1 and @reach(@starts.size - 1)
+  claim are_all_roots(found, prime * rest, @discriminant)
+
+  (roots, targets) = (@modulo(rest), @modulo(prime))
+  prove are_all_roots(roots, rest, @discriminant) and are_all_roots(targets, prime, @discriminant)
+  if roots.is_empty() or targets.is_empty() {
+    proof if roots.is_empty() {
+      nothing_modulo_multiple(roots, rest, prime, @discriminant)
+      prove found == roots
+    } else {
+      nothing_modulo_multiple(targets, prime, rest, @discriminant)
+      prove found == targets
+    }
+
+    return
+  }
+
+  if rest % prime == 0 { return @lift(roots, rest, prime, edit found) }
 
   // The Chinese remainder theorem.
-  (_, inverse) = words.gcd_and_factor(prime, rest)
-  for root in @modulo(rest) {
-    for target in @modulo(prime) {
-      found.push(u32(root + rest * ((Int(target) - root) * inverse).floor_mod(prime)))
+  (_gcd, inverse) = words.gcd_and_factor(prime, rest)
+  proof {
+    divisors.divisor_of_prime(_gcd, prime)
+    unfold divides(prime, rest)
+    unfold are_all_roots(roots, rest, @discriminant)
+    unfold are_all_roots(targets, prime, @discriminant)
+  }
+
+  for i, root in roots {
+    invariant are_roots(found, prime * rest, @discriminant)
+    invariant every done in roots[..i] { has_combined(found, done, targets, rest, prime, inverse) }
+
+    for j, target in targets {
+      invariant are_roots(found, prime * rest, @discriminant)
+      invariant every done in roots[..i] {
+        has_combined(found, done, targets, rest, prime, inverse)
+      }
+
+      invariant has_combined(found, root, targets[..j], rest, prime, inverse)
+
+      t = root + rest * ((Int(target) - root) * inverse).floor_mod(prime)
+      prove t == combined(root, target, rest, prime, inverse) by {
+        unfold combined(root, target, rest, prime, inverse)
+      }
+
+      proof combined_is_root(root, target, rest, prime, inverse, @discriminant)
+      found.push(u32(t))
     }
   }
+
+  proof combined_are_all(found, roots, targets, rest, prime, inverse, @discriminant)
 }
 
 // Tries every number modulo `modulus * prime` that's one of `roots` modulo `modulus`.
 fn Roots.lift(self, roots: [u32], modulus: Int, prime: Int, edit found: List<u32>) {
-  for root in roots {
+  proved require modulus > 0,
+    prime > 0,
+    found.is_empty(),
+    are_all_roots(roots, modulus, @discriminant)
+  claim are_all_roots(found, modulus * prime, @discriminant)
+
+  proof unfold are_all_roots(roots, modulus, @discriminant)
+  for i, root in roots {
+    invariant are_roots(found, modulus * prime, @discriminant)
+    invariant every done in roots[..i] {
+      has_lifted(found, done, prime, modulus, prime, @discriminant)
+    }
+
     for multiple in 0..prime {
+      invariant are_roots(found, modulus * prime, @discriminant)
+      invariant every done in roots[..i] {
+        has_lifted(found, done, prime, modulus, prime, @discriminant)
+      }
+
+      invariant has_lifted(found, root, multiple, modulus, prime, @discriminant)
+
       t = root + multiple * modulus
+      prove t == lifted(root, multiple, modulus) and t < modulus * prime by {
+        unfold lifted(root, multiple, modulus)
+      }
+
       if @is_root(t, modulus * prime) { found.push(u32(t)) }
     }
   }
+
+  proof lifted_are_all(found, roots, modulus, prime, @discriminant)
 }
 
 // Returns the least prime factor of each composite up to `limit`, and 0 for any other number.
 fn least_factors_up_to(limit: Int) -> List<u16> {
+  claim result.size == limit + 1
+  claim every n in 2..limit + 1 {
+    if result[n] == 0 { is_prime(n) } else { is_factor(result[n], n) }
+  }
+
   var factors = List.filled(limit + 1, u16(0))
-  for n in 2..=limit.isqrt() {
-    if factors[n] != 0 { continue }
-    for multiple in n * n..=limit by n {
-      if factors[multiple] == 0 { factors[multiple] = u16(n) }
+  end = max(limit.isqrt() + 1, 2)
+  for n in 2..end {
+    invariant factors.size == limit + 1
+    invariant every m in 2..limit + 1 {
+      if factors[m] == 0 { not is_crossed_out(m, n) } else { is_factor(factors[m], m) }
     }
+
+    if factors[n] != 0 {
+      proof factor_splits(factors[n], n)
+      continue
+    }
+
+    proof if not is_prime(n) { least_factor_is_small(n) }
+    var multiple = n * n
+    spec var count = n
+    prove every m in 2..multiple { not is_crossed_out(m, n + 1) or is_crossed_out(m, n) } by {
+      least_factor_is_small(m)
+    }
+
+    while multiple <= limit {
+      invariant factors.size == limit + 1 and multiple == n * count and count >= n
+      invariant every m in 2..limit + 1 {
+        if factors[m] == 0 {
+          not is_crossed_out(m, if m < multiple { n + 1 } else { n })
+        } else {
+          is_factor(factors[m], m)
+        }
+      }
+
+      proof next_multiple(n, count, multiple)
+      if factors[multiple] == 0 { factors[multiple] = u16(n) }
+      multiple += n
+      spec count += 1
+    }
+  }
+
+  prove every m in 2..limit + 1 { is_prime(m) or is_crossed_out(m, end) } by {
+    least_factor_is_small(m)
   }
 
   factors

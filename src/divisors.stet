@@ -171,6 +171,7 @@ pub spec fn least_prime_factor(n: Int) -> Int {
 
   require n >= 2
   claim 2 <= result <= n and is_prime(result) and divides(result, n)
+  claim every d in 2..result { not divides(d, n) }
 
   least = divisor_from(2, n)
   prove every d in 2..least { not divides(d, least) } by {

@@ -98,6 +98,11 @@ pub spec fn is_reduced(f: Quadratic) -> Bool {
   -f.a < f.b <= f.a <= f.c and (f.a < f.c or f.b >= 0)
 }
 
+// The form of discriminant `d` that starts with `a` and `b`, if there's one.
+pub spec fn form_with(a: Int, b: Int, d: Int) -> Quadratic {
+  Quadratic { a, b, c: if a > 0 { (b * b - d) / (4 * a) } else { 0 } }
+}
+
 // A form of the inverse class.
 pub spec fn opposite(f: Quadratic) -> Quadratic { Quadratic { a: f.a, b: -f.b, c: f.c } }
 

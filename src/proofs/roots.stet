@@ -1,0 +1,314 @@
+// Why the row for each modulus has every root, and nothing else.
+part of census
+
+spec fn parity_of(d: Int) -> Int {
+  if d % 2 == 0 { 0 } else { 1 }
+}
+
+spec fn polynomial(t: Int, d: Int) -> Int { t * (t + parity_of(d)) + (parity_of(d) - d) / 4 }
+
+spec fn is_root_of(t: Int, modulus: Int, d: Int) -> Bool {
+  opaque
+
+  claim result == divides(modulus, polynomial(t, d))
+
+  divides(modulus, polynomial(t, d))
+}
+
+spec fn are_roots(row: [u32], modulus: Int, d: Int) -> Bool {
+  every t in row { t < modulus and is_root_of(t, modulus, d) }
+}
+
+spec fn are_all_roots(row: [u32], modulus: Int, d: Int) -> Bool {
+  opaque
+  are_roots(row, modulus, d) and every t in 0..modulus {
+    if is_root_of(t, modulus, d) { row.any(root => root == t) }
+  }
+}
+
+// There's a row for each modulus below `end`, and it has just that one's roots.
+spec fn Roots.reach(self, end: Int) -> Bool {
+  @starts.size == end + 1 and @starts[end] == @values.size and every n in 1..end {
+    @starts[n] <= @starts[n + 1] <= @values.size
+      and are_all_roots(@values[@starts[n]..@starts[n + 1]], n, @discriminant)
+  }
+}
+
+proof fn congruent_roots(t: Int, other: Int, modulus: Int, d: Int) {
+  require divides(modulus, other - t), is_root_of(t, modulus, d)
+  claim is_root_of(other, modulus, d)
+
+  divisors.divides_sum(modulus, 1, polynomial(t, d), other + t + parity_of(d), other - t)
+}
+
+proof fn root_modulo_factor(t: Int, factor: Int, other: Int, d: Int) {
+  require factor > 0, t >= 0, is_root_of(t, factor * other, d)
+  claim is_root_of(t % factor, factor, d)
+
+  divisors.divides_multiple(factor, other, factor * other)
+  divisors.divides_onward(factor, factor * other, polynomial(t, d))
+  divisors.divides_multiple(factor, -(t / factor), t % factor - t)
+  congruent_roots(t, t % factor, factor, d)
+}
+
+proof fn nothing_modulo_multiple(row: [u32], factor: Int, other: Int, d: Int) {
+  require factor > 0, are_all_roots(row, factor, d), row.size == 0
+  claim are_all_roots(row, factor * other, d)
+
+  unfold are_all_roots(row, factor, d)
+  prove every t in 0..factor * other { not is_root_of(t, factor * other, d) } by {
+    root_modulo_factor(t, factor, other, d)
+  }
+
+  unfold are_all_roots(row, factor * other, d)
+}
+
+// Completing the square turns a root into a square root of the discriminant.
+proof fn root_modulo_prime(t: Int, p: Int, d: Discriminant) {
+  spec b = 2 * t + parity_of(d)
+
+  require is_prime(p), p != 2
+
+  claim is_root_of(t, p, d) == divides(p, b * b - d)
+
+  prove b * b - d == 2 * (2 * polynomial(t, d)) by { cases d % 2 == 0 }
+  halving(p, 2 * polynomial(t, d))
+  halving(p, polynomial(t, d))
+}
+
+proof fn halving(p: Int, n: Int) {
+  require is_prime(p), p != 2
+  claim divides(p, 2 * n) == divides(p, n)
+
+  divisors.prime_divides_a_factor(p, 2, n)
+  if divides(p, 2) { divisors.divisor_is_no_larger(p, 2) }
+}
+
+proof fn no_root_modulo_prime(row: [u32], p: Int, d: Discriminant) {
+  require is_prime(p), p != 2, not fermat.is_square_modulo(d, p), row.size == 0
+  claim are_all_roots(row, p, d)
+
+  prove every t in 0..p { not is_root_of(t, p, d) } by {
+    root_modulo_prime(t, p, d)
+    fermat.has_root(d, p, 2 * t + parity_of(d))
+  }
+
+  unfold are_all_roots(row, p, d)
+}
+
+// The t below `p` for which 2t + parity is `b`, modulo `p`.
+spec fn root_for(b: Int, p: Int, d: Int) -> Int {
+  require p > 0
+
+  (p + b - parity_of(d)) * ((p + 1) / 2) % p
+}
+
+proof fn halves_once(t: Int, b: Int, p: Int, d: Int) {
+  require is_prime(p), p != 2, -p < b < p, 0 <= t < p
+  claim divides(p, 2 * t + parity_of(d) - b) == (t == root_for(b, p, d))
+
+  divisors.prime_is_odd(p)
+  (n, root) = (p + b - parity_of(d), root_for(b, p, d))
+  prove n * ((p + 1) / 2) >= 0 and 2 * ((p + 1) / 2) == p + 1
+  divisors.divides_multiple(p, n + 1 - 2 * (n * ((p + 1) / 2) / p), 2 * root + parity_of(d) - b)
+  if divides(p, 2 * t + parity_of(d) - b) and t != root {
+    divisors.divides_sum(p, 1, 2 * t + parity_of(d) - b, -1, 2 * root + parity_of(d) - b)
+    halving(p, t - root)
+    divisors.divisor_is_no_larger(p, t - root)
+  }
+}
+
+// A number has no square root modulo a prime but one and its opposite.
+proof fn two_roots_modulo_prime(row: [u32], root: Int, p: Int, d: Discriminant) {
+  require is_prime(p), p != 2, 0 <= root < p, divides(p, root * root - d)
+  require row.size == if root == 0 { 1 } else { 2 }
+  require row[0] == root_for(root, p, d), row[row.size - 1] == root_for(-root, p, d)
+  claim are_all_roots(row, p, d)
+
+  prove every t in 0..p {
+    is_root_of(t, p, d) == (t == row[0] or t == row[row.size - 1])
+  } by {
+    is_one_of_two(t, root, p, d)
+  }
+
+  unfold are_all_roots(row, p, d)
+}
+
+proof fn is_one_of_two(t: Int, root: Int, p: Int, d: Discriminant) {
+  require is_prime(p), p != 2, 0 <= root < p, divides(p, root * root - d), 0 <= t < p
+  claim is_root_of(t, p, d) == (t == root_for(root, p, d) or t == root_for(-root, p, d))
+
+  b = 2 * t + parity_of(d)
+  root_modulo_prime(t, p, d)
+  halves_once(t, root, p, d)
+  halves_once(t, -root, p, d)
+  divisors.prime_divides_a_factor(p, b - root, b + root)
+  if divides(p, b * b - d) { divisors.divides_sum(p, 1, b * b - d, -1, root * root - d) }
+  if divides(p, (b - root) * (b + root)) {
+    divisors.divides_sum(p, 1, (b - root) * (b + root), 1, root * root - d)
+  }
+}
+
+// The number that's `root` modulo `rest`, and `target` modulo `p`.
+spec fn combined(root: Int, target: Int, rest: Int, p: Int, inverse: Int) -> Int {
+  opaque
+
+  require p > 0
+
+  n = (target - root) * inverse
+  root + rest * if n % p < 0 { n % p + p } else { n % p }
+}
+
+spec fn is_inverse(inverse: Int, rest: Int, p: Int) -> Bool {
+  rest > 0 and p > 0 and divides(p, 1 - inverse * rest)
+}
+
+proof fn combined_is_congruent(root: Int, target: Int, rest: Int, p: Int, inverse: Int) {
+  spec t = combined(root, target, rest, p, inverse)
+
+  require is_inverse(inverse, rest, p), 0 <= root < rest
+
+  claim 0 <= t < p * rest and divides(rest, t - root) and divides(p, t - target)
+
+  unfold combined(root, target, rest, p, inverse)
+  n = (target - root) * inverse
+  (floor, steps) = if n % p < 0 { (n / p - 1, n % p + p) } else { (n / p, n % p) }
+  prove t == root + rest * steps and 0 <= steps < p and n == p * floor + steps
+  divisors.divides_multiple(rest, steps, t - root)
+  divisors.divides_multiple(
+    p,
+    (root - target) * quotient(1 - inverse * rest, p) - rest * floor,
+    t - target,
+  )
+}
+
+proof fn both_divide(n: Int, rest: Int, p: Int, inverse: Int) {
+  require is_inverse(inverse, rest, p), divides(rest, n), divides(p, n)
+  claim divides(p * rest, n)
+
+  k = quotient(1 - inverse * rest, p) * quotient(n, rest) + inverse * quotient(n, p)
+  divisors.divides_multiple(p * rest, k, n)
+}
+
+proof fn combined_is_root(root: Int, target: Int, rest: Int, p: Int, inverse: Int, d: Int) {
+  spec t = combined(root, target, rest, p, inverse)
+
+  require is_inverse(inverse, rest, p), 0 <= root < rest
+  require is_root_of(root, rest, d), is_root_of(target, p, d)
+
+  claim 0 <= t < p * rest and is_root_of(t, p * rest, d)
+
+  combined_is_congruent(root, target, rest, p, inverse)
+  congruent_roots(root, t, rest, d)
+  congruent_roots(target, t, p, d)
+  both_divide(polynomial(t, d), rest, p, inverse)
+}
+
+proof fn root_is_combined(t: Int, rest: Int, p: Int, inverse: Int, d: Int) {
+  require is_inverse(inverse, rest, p), 0 <= t < p * rest, is_root_of(t, p * rest, d)
+  claim is_root_of(t % rest, rest, d) and is_root_of(t % p, p, d)
+  claim t == combined(t % rest, t % p, rest, p, inverse)
+
+  root_modulo_factor(t, rest, p, d)
+  root_modulo_factor(t, p, rest, d)
+  other = combined(t % rest, t % p, rest, p, inverse)
+  combined_is_congruent(t % rest, t % p, rest, p, inverse)
+  divisors.divides_remainder(t, rest)
+  divisors.divides_remainder(t, p)
+  divisors.divides_sum(rest, 1, t - t % rest, -1, other - t % rest)
+  divisors.divides_sum(p, 1, t - t % p, -1, other - t % p)
+  both_divide(t - other, rest, p, inverse)
+  if t != other { divisors.divisor_is_no_larger(p * rest, t - other) }
+}
+
+spec fn has_combined(
+  found: [u32],
+  root: Int,
+  targets: [u32],
+  rest: Int,
+  p: Int,
+  inverse: Int,
+) -> Bool {
+  require p > 0
+
+  every target in targets {
+    found.any(t => t == combined(root, target, rest, p, inverse))
+  }
+}
+
+proof fn combined_are_all(
+  found: [u32],
+  roots: [u32],
+  targets: [u32],
+  rest: Int,
+  p: Int,
+  inverse: Int,
+  d: Int,
+) {
+  require is_inverse(inverse, rest, p), are_all_roots(roots, rest, d), are_all_roots(targets, p, d)
+  require are_roots(found, p * rest, d)
+  require every root in roots { has_combined(found, root, targets, rest, p, inverse) }
+  claim are_all_roots(found, p * rest, d)
+
+  prove every t in 0..p * rest {
+    if is_root_of(t, p * rest, d) { found.any(root => root == t) }
+  } by {
+    root_is_combined(t, rest, p, inverse, d)
+    i = index_of_root(roots, t % rest, rest, d)
+    j = index_of_root(targets, t % p, p, d)
+    prove has_combined(found, roots[i], targets, rest, p, inverse)
+    prove found.any(root => root == combined(roots[i], targets[j], rest, p, inverse))
+  }
+
+  unfold are_all_roots(found, p * rest, d)
+}
+
+spec fn index_of_root(row: [u32], t: Int, modulus: Int, d: Int) -> Int {
+  opaque
+
+  require are_all_roots(row, modulus, d), 0 <= t < modulus, is_root_of(t, modulus, d)
+  claim 0 <= result < row.size and row[result] == t
+
+  proof unfold are_all_roots(row, modulus, d)
+
+  row.find_where(root => root == t) else 0
+}
+
+// `root` plus each of the first `count` multiples of `modulus` has been tried.
+spec fn has_lifted(found: [u32], root: Int, count: Int, modulus: Int, p: Int, d: Int) -> Bool {
+  every multiple in 0..count {
+    if is_root_of(lifted(root, multiple, modulus), modulus * p, d) {
+      found.any(t => t == lifted(root, multiple, modulus))
+    }
+  }
+}
+
+spec fn lifted(root: Int, multiple: Int, modulus: Int) -> Int {
+  opaque
+  root + multiple * modulus
+}
+
+proof fn lifted_are_all(found: [u32], roots: [u32], modulus: Int, p: Int, d: Int) {
+  require modulus > 0, are_all_roots(roots, modulus, d), are_roots(found, modulus * p, d)
+  require every root in roots { has_lifted(found, root, p, modulus, p, d) }
+  claim are_all_roots(found, modulus * p, d)
+
+  prove every t in 0..modulus * p {
+    if is_root_of(t, modulus * p, d) { found.any(root => root == t) }
+  } by {
+    root_modulo_factor(t, modulus, p, d)
+    i = index_of_root(roots, t % modulus, modulus, d)
+    prove has_lifted(found, roots[i], p, modulus, p, d)
+    prove 0 <= t / modulus < p and t == lifted(roots[i], t / modulus, modulus)
+  }
+
+  unfold are_all_roots(found, modulus * p, d)
+}
+
+proof fn roots_modulo_one(row: [u32], d: Int) {
+  require row.size == 1, row[0] == 0
+  claim are_all_roots(row, 1, d)
+
+  divisors.divides_multiple(1, polynomial(0, d), polynomial(0, d))
+  unfold are_all_roots(row, 1, d)
+}

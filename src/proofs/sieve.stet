@@ -1,0 +1,50 @@
+// Why the sieve leaves just the primes, and gives each composite a prime factor.
+part of census
+
+// What the sieve stores for a composite.
+spec fn is_factor(p: Int, n: Int) -> Bool {
+  opaque
+  is_prime(p) and p < n and divides(p, n)
+}
+
+// A prime below `bound` crosses `n` out.
+spec fn is_crossed_out(n: Int, bound: Int) -> Bool {
+  n >= 2 and not is_prime(n) and divisors.least_prime_factor(n) < bound
+}
+
+proof fn least_factor_is_small(n: Int) {
+  require n >= 2, not is_prime(n)
+  claim divisors.least_prime_factor(n) * divisors.least_prime_factor(n) <= n
+  claim divisors.least_prime_factor(n) < n and n % divisors.least_prime_factor(n) == 0
+
+  p = divisors.least_prime_factor(n)
+  rest = quotient(n, p)
+  prove rest >= 2
+  divisors.divides_multiple(rest, p, n)
+  prove rest >= p
+}
+
+proof fn next_multiple(p: Int, count: Int, multiple: Int) {
+  require is_prime(p), count >= p, multiple == p * count
+  claim is_factor(p, multiple)
+  claim every m in multiple + 1..multiple + p {
+    not is_crossed_out(m, p + 1) or is_crossed_out(m, p)
+  }
+
+  divisors.divides_multiple(p, count, multiple)
+  unfold is_factor(p, multiple)
+  prove every m in multiple + 1..multiple + p { not divides(p, m) } by {
+    divisors.divides_sum(p, 1, m, -1, multiple)
+    divisors.divisor_is_no_larger(p, m - multiple)
+  }
+}
+
+proof fn factor_splits(p: Int, n: Int) {
+  require is_factor(p, n)
+  claim is_prime(p) and not is_prime(n) and p * (n / p) == n
+  claim 2 * p <= n and 2 <= n / p and 2 * (n / p) <= n
+
+  unfold is_factor(p, n)
+  unfold divides(p, n)
+  if is_prime(n) { divisors.divisor_of_prime(p, n) }
+}

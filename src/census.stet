@@ -21,6 +21,7 @@ pub type Census {
 }
   // Each entry is a reduced primitive form of the discriminant, and no such form is left out.
   claim are_classes(@entries, @discriminant)
+  claim is_in_order(@entries)  // So no form is listed twice.
   claim every f: Quadratic {
     if is_class_of(f, @discriminant) { has_form(@entries, f, @discriminant) }
   }
@@ -32,6 +33,18 @@ data Entry { a: u32, b: i32 }
 spec fn Entry.exact(self, d: Int) -> Quadratic {
   opaque
   form_with(@a, @b, d)
+}
+
+spec fn Entry.comes_before(self, other: Entry) -> Bool {
+  (size, other_size) = (max(Int(@b), -Int(@b)), max(Int(other.b), -Int(other.b)))
+  @a < other.a or (@a == other.a and (size < other_size or (size == other_size and @b > other.b)))
+}
+
+spec fn is_in_order(entries: [Entry]) -> Bool {
+  opaque
+  every j in 0..entries.size {
+    every i in 0..j { entries[i].comes_before(entries[j]) }
+  }
 }
 
 // The roots modulo each number so far, laid out as a Census is.
@@ -51,6 +64,7 @@ pub fn Census.new(discriminant: Discriminant) -> Census {
     invariant roots.discriminant == discriminant and roots.reach(min(a, max_a / 2 + 1))
     invariant are_repeated_primes(repeated_primes, a, discriminant)
     invariant are_classes(entries, discriminant) and has_classes_below(entries, a, discriminant)
+    invariant is_in_order(entries) and every entry in entries { entry.a < a }
 
     found.clear()
     if a == 1 {
@@ -117,13 +131,16 @@ fn add_classes(
 ) {
   proved require a > 0, are_all_roots(roots, a, d), are_repeated_primes(repeated_primes, a + 1, d)
   proved require are_classes(entries, d), has_classes_below(entries, a, d)
+  proved require is_in_order(entries), every entry in entries { entry.a < a }
   claim are_classes(entries, d) and has_classes_below(entries, a + 1, d)
+  claim is_in_order(entries) and every entry in entries { entry.a <= a }
 
   start = entries.size
   proof unfold are_all_roots(roots, a, d)
   for at, root in roots {
     invariant start <= entries.size and entries[..start] == old entries and are_classes(entries, d)
     invariant has_forms_for(entries[start..], roots[..at], a, d)
+    invariant is_row_without(entries[start..], roots[at..], a, d)
 
     above_zero = 2 * Int(root) + d.floor_mod(2)
     b = if above_zero > a { above_zero - 2 * a } else { above_zero }
@@ -145,6 +162,7 @@ fn add_classes(
   spec unsorted = entries[start..]
   entries[start..].sort_by(entry => rank_of(entry.b))
   proof order_is_ignored(unsorted, entries[start..], roots, a, d)
+  proof row_is_in_order(old entries, entries, unsorted, a)
   proof one_more_row(old entries, entries, roots, a, d)
 }
 
@@ -219,31 +237,18 @@ fn Roots.find_for_product(self, prime: Int, rest: Int, edit found: List<u32>) {
 
   // The Chinese remainder theorem.
   (_gcd, inverse) = words.gcd_and_factor(prime, rest)
-  proof {
-    divisors.divisor_of_prime(_gcd, prime)
-    unfold divides(prime, rest)
-    unfold are_all_roots(roots, rest, @discriminant)
-    unfold are_all_roots(targets, prime, @discriminant)
-  }
-
+  spec pairing = Pairing { roots, targets, rest, p: prime, inverse, d: @discriminant }
+  proof divisors.divisor_of_prime(_gcd, prime)
+  proof unfold divides(prime, rest)
   for i, root in roots {
-    invariant are_roots(found, prime * rest, @discriminant)
-    invariant every done in roots[..i] { has_combined(found, done, targets, rest, prime, inverse) }
+    invariant pairing.has_reached(found, i, 0)
 
     for j, target in targets {
-      invariant are_roots(found, prime * rest, @discriminant)
-      invariant every done in roots[..i] {
-        has_combined(found, done, targets, rest, prime, inverse)
-      }
-
-      invariant has_combined(found, root, targets[..j], rest, prime, inverse)
+      invariant pairing.has_reached(found, i, j)
 
       t = root + rest * ((Int(target) - root) * inverse).floor_mod(prime)
-      prove t == combined(root, target, rest, prime, inverse) by {
-        unfold combined(root, target, rest, prime, inverse)
-      }
-
-      proof combined_is_root(root, target, rest, prime, inverse, @discriminant)
+      proof unfold combined(root, target, rest, prime, inverse)
+      proof pairing.next_pair(found, i, j, t)
       found.push(u32(t))
     }
   }
@@ -259,26 +264,15 @@ fn Roots.lift(self, roots: [u32], modulus: Int, prime: Int, edit found: List<u32
     are_all_roots(roots, modulus, @discriminant)
   claim are_all_roots(found, modulus * prime, @discriminant)
 
-  proof unfold are_all_roots(roots, modulus, @discriminant)
+  spec lifting = Lifting { roots, modulus, p: prime, d: @discriminant }
   for i, root in roots {
-    invariant are_roots(found, modulus * prime, @discriminant)
-    invariant every done in roots[..i] {
-      has_lifted(found, done, prime, modulus, prime, @discriminant)
-    }
+    invariant lifting.has_reached(found, i, 0)
 
     for multiple in 0..prime {
-      invariant are_roots(found, modulus * prime, @discriminant)
-      invariant every done in roots[..i] {
-        has_lifted(found, done, prime, modulus, prime, @discriminant)
-      }
-
-      invariant has_lifted(found, root, multiple, modulus, prime, @discriminant)
+      invariant lifting.has_reached(found, i, multiple)
 
       t = root + multiple * modulus
-      prove t == lifted(root, multiple, modulus) and t < modulus * prime by {
-        unfold lifted(root, multiple, modulus)
-      }
-
+      proof lifting.next_multiple(found, i, multiple, t)
       if @is_root(t, modulus * prime) { found.push(u32(t)) }
     }
   }

@@ -146,6 +146,38 @@ proof fn order_is_ignored(unsorted: [Entry], sorted: [Entry], roots: [u32], a: I
   prove every entry in unsorted { sorted.has(entry) }
 }
 
+// The entries are for `a`, and differ from each other and from the forms for these roots.
+spec fn is_row_without(row: [Entry], roots: [u32], a: Int, d: Int) -> Bool {
+  row.all_distinct(entry => entry) and every entry in row {
+    entry.a == a and every t in roots {
+      entry.b != 2 * t + parity_of(d) and entry.b != 2 * t + parity_of(d) - 2 * a
+    }
+  }
+}
+
+proof fn row_is_in_order(before: [Entry], after: [Entry], unsorted: [Entry], a: Int) {
+  spec row = after[before.size..]
+
+  require before.size <= after.size, after[..before.size] == before
+  require is_in_order(before), every entry in before { entry.a < a }
+  require unsorted.all_distinct(entry => entry), every entry in unsorted { entry.a == a }
+  require is_permutation(row, unsorted)
+  require every j in 0..row.size {
+    every i in 0..j { rank_of(row[i].b) <= rank_of(row[j].b) }
+  }
+
+  claim is_in_order(after) and every entry in after { entry.a <= a }
+
+  unfold is_in_order(before)
+  prove row.all_distinct(entry => entry) and every entry in row { entry.a == a }
+  prove every j in 0..row.size {
+    every i in 0..j { row[i].comes_before(row[j]) }
+  }
+
+  prove after == before + row
+  unfold is_in_order(after)
+}
+
 proof fn one_more_row(before: [Entry], after: [Entry], roots: [u32], a: Int, d: Discriminant) {
   require a > 0, has_classes_below(before, a, d), are_all_roots(roots, a, d)
   require before.size <= after.size, after[..before.size] == before

@@ -16,7 +16,20 @@ spec fn is_root_of(t: Int, modulus: Int, d: Int) -> Bool {
 }
 
 spec fn are_roots(row: [u32], modulus: Int, d: Int) -> Bool {
-  every t in row { t < modulus and is_root_of(t, modulus, d) }
+  row.all_distinct(t => t) and every t in row { t < modulus and is_root_of(t, modulus, d) }
+}
+
+spec fn residue(t: Int, modulus: Int) -> Int {
+  opaque
+  if modulus > 0 { t % modulus } else { 0 }
+}
+
+proof fn is_residue(t: Int, r: Int, modulus: Int) {
+  require t >= 0, 0 <= r < modulus, divides(modulus, t - r)
+  claim residue(t, modulus) == r
+
+  division_is_unique(t, modulus, quotient(t - r, modulus), r)
+  unfold residue(t, modulus)
 }
 
 spec fn are_all_roots(row: [u32], modulus: Int, d: Int) -> Bool {
@@ -131,6 +144,15 @@ proof fn two_roots_modulo_prime(row: [u32], root: Int, p: Int, d: Discriminant) 
     is_one_of_two(t, root, p, d)
   }
 
+  if root != 0 and row[0] == row[1] {
+    halves_once(row[0], root, p, d)
+    halves_once(row[0], -root, p, d)
+    b = 2 * row[0] + parity_of(d)
+    divisors.divides_sum(p, 1, b + root, -1, b - root)
+    halving(p, root)
+    divisors.divisor_is_no_larger(p, root)
+  }
+
   unfold are_all_roots(row, p, d)
 }
 
@@ -236,6 +258,42 @@ spec fn has_combined(
   }
 }
 
+// The loops that combine each of `roots` with each of `targets`.
+spec data Pairing { roots: List<u32>, targets: List<u32>, rest: Int, p: Int, inverse: Int, d: Int }
+
+// `found` has what comes from the pairs before (i, j), and nothing from those that are still ahead.
+spec fn Pairing.has_reached(self, found: [u32], i: Int, j: Int) -> Bool {
+  @p > 0
+    and 0 <= i <= @roots.size
+    and 0 <= j <= @targets.size
+    and are_roots(found, @p * @rest, @d)
+    and (every root in @roots[..i] { has_combined(found, root, @targets, @rest, @p, @inverse) })
+    and (i == @roots.size or has_combined(found, @roots[i], @targets[..j], @rest, @p, @inverse))
+    and every t in found {
+      every k in i..@roots.size {
+        residue(t, @rest) != @roots[k]
+          or (k == i and j > 0 and every l in j..@targets.size { residue(t, @p) != @targets[l] })
+      }
+    }
+}
+
+proof fn Pairing.next_pair(self, found: [u32], i: Int, j: Int, t: Int) {
+  require is_inverse(@inverse, @rest, @p),
+    are_all_roots(@roots, @rest, @d),
+    are_all_roots(@targets, @p, @d)
+  require @has_reached(found, i, j), i < @roots.size, j < @targets.size
+  require t == combined(@roots[i], @targets[j], @rest, @p, @inverse)
+  claim if 0 <= t <= u32.max_value() { @has_reached(found + [u32(t)], i, j + 1) }
+
+  unfold are_all_roots(@roots, @rest, @d)
+  unfold are_all_roots(@targets, @p, @d)
+  combined_is_root(@roots[i], @targets[j], @rest, @p, @inverse, @d)
+  combined_is_congruent(@roots[i], @targets[j], @rest, @p, @inverse)
+  is_residue(t, @roots[i], @rest)
+  is_residue(t, @targets[j], @p)
+  prove every earlier in found { earlier != t }
+}
+
 proof fn combined_are_all(
   found: [u32],
   roots: [u32],
@@ -286,6 +344,42 @@ spec fn has_lifted(found: [u32], root: Int, count: Int, modulus: Int, p: Int, d:
 spec fn lifted(root: Int, multiple: Int, modulus: Int) -> Int {
   opaque
   root + multiple * modulus
+}
+
+// The loops that try each of `roots` with each multiple of `modulus`.
+spec data Lifting { roots: List<u32>, modulus: Int, p: Int, d: Int }
+
+// `found` has what comes from the tries before (i, multiple), and nothing from those still ahead.
+spec fn Lifting.has_reached(self, found: [u32], i: Int, multiple: Int) -> Bool {
+  0 <= i <= @roots.size
+    and multiple >= 0
+    and are_roots(found, @modulus * @p, @d)
+    and (every root in @roots[..i] { has_lifted(found, root, @p, @modulus, @p, @d) })
+    and (i == @roots.size or has_lifted(found, @roots[i], multiple, @modulus, @p, @d))
+    and every t in found {
+      every k in i..@roots.size {
+        residue(t, @modulus) != @roots[k]
+          or (k == i and multiple > 0 and t < lifted(@roots[i], multiple, @modulus))
+      }
+    }
+}
+
+proof fn Lifting.next_multiple(self, found: [u32], i: Int, multiple: Int, t: Int) {
+  require @modulus > 0, are_all_roots(@roots, @modulus, @d), @has_reached(found, i, multiple)
+  require i < @roots.size, multiple < @p, t == @roots[i] + multiple * @modulus
+  claim if not is_root_of(t, @modulus * @p, @d) { @has_reached(found, i, multiple + 1) }
+  claim if is_root_of(t, @modulus * @p, @d) and 0 <= t <= u32.max_value() {
+    @has_reached(found + [u32(t)], i, multiple + 1)
+  }
+
+  unfold are_all_roots(@roots, @modulus, @d)
+  unfold lifted(@roots[i], multiple, @modulus)
+  unfold lifted(@roots[i], multiple + 1, @modulus)
+  prove t == lifted(@roots[i], multiple, @modulus) and t < lifted(@roots[i], multiple + 1, @modulus)
+  prove 0 <= t < @modulus * @p
+  divisors.divides_multiple(@modulus, multiple, t - @roots[i])
+  is_residue(t, @roots[i], @modulus)
+  prove every earlier in found { earlier != t }
 }
 
 proof fn lifted_are_all(found: [u32], roots: [u32], modulus: Int, p: Int, d: Int) {

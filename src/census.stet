@@ -92,7 +92,20 @@ pub fn Census.new(discriminant: Discriminant) -> Census {
 // The class number.
 pub fn Census.size(self) -> Size { @entries.size }
 
+pub spec fn Census.form_at(self, index: Int) -> Quadratic {
+  if 0 <= index < @entries.size {
+    @entries[index].exact(@discriminant)
+  } else {
+    theory.principal(@discriminant)
+  }
+}
+
 pub fn Census.class_at(self, index: Int) -> Class {
+  claim index < @entries.size and result.exact() == @form_at(index)
+  claim result.exact_discriminant() == @discriminant
+
+  proof unfold @entries[index].is_class(@discriminant)
+  proof unfold @entries[index].exact(@discriminant)
   Class.of(@entries[index].a, @entries[index].b, @discriminant)
 }
 

@@ -2,11 +2,10 @@ import ./samples { discriminants, primitive_triples }
 
 fn agrees_with_search(discriminant: Discriminant) -> Bool {
   census = Census.new(discriminant)
-  expected = primitive_triples(discriminant)
-    .sorted_by(((a, b, _)) => (a, b.abs(), -b))
-    .map(((a, b, c)) => Class { a, b, c })
-  List.filled_by(census.size(), i => census.class_at(i)) == expected
-    and every i, class in expected { census.find(class) == i }
+  expected = primitive_triples(discriminant).sorted_by(((a, b, _)) => (a, b.abs(), -b))
+  listed = List.filled_by(census.size(), i => census.class_at(i))
+  listed.map(class => (class.a, class.b, class.c)) == expected
+    and every i, class in listed { census.find(class) == i }
 }
 
 test "it lists just the forms that trying every a and b finds" {
@@ -24,8 +23,8 @@ test "discriminants that are high powers of a prime" {
 }
 
 test "a form that isn't primitive, or has another discriminant, isn't found" {
-  expect Census.new(-23).find(Class { a: 2, b: 1, c: 4 }) is none
-  expect Census.new(-12).find(Class { a: 2, b: 2, c: 2 }) is none
+  expect Census.new(-23).find(Class.of(2, 1, -31)) is none
+  expect Census.new(-12).find(Class.of(2, 2, -12)) is none
 }
 
 test "the discriminants of class number 1 are the thirteen known ones" {

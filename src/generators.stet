@@ -6,8 +6,16 @@ import ./words
 
 pub data Generator { class: Class, order: Int }
 
+pub spec fn are_of(generators: [Generator], discriminant: Int) -> Bool {
+  every generator in generators { generator.class.exact_discriminant() == discriminant }
+}
+
 // The classes whose orders are powers of one prime. `exponent` is the largest of those orders.
 data Sylow { prime: Int, size: Int, exponent: Int, spanning: List<Class> }
+
+spec fn Sylow.is_of(self, discriminant: Int) -> Bool {
+  every class in @spanning { class.exact_discriminant() == discriminant }
+}
 
 // A subgroup, as indexes into the census. A member's position among `members` is its exponents in
 // mixed radix, with the first generator's as the lowest digit.
@@ -17,13 +25,19 @@ const absent = u32.max_value()
 
 // Returns independent generators, in which each order is a multiple of the next.
 pub fn find(census: Census) -> List<Generator> {
+  claim are_of(result, census.discriminant)
+
   if census.size() == 1 { return [] }
 
   sylows = words.prime_powers(census.size()).map(((prime, size)) => Sylow.find(census, prime, size))
   lead = lead_generator(census, sylows)
   var found: List<Generator> = [lead]
   for sylow in sylows {
+    invariant are_of(found, census.discriminant)
+
     for i, part in sylow.basis(census, lead.class) {
+      invariant are_of(found, census.discriminant)
+
       if i == 0 { continue }  // This one is a part of the lead already.
       found.grow_to(i + 1, Generator { class: census.class_at(0), order: 1 })
       found[i] = Generator {
@@ -39,6 +53,8 @@ pub fn find(census: Census) -> List<Generator> {
 // Any class of the largest order spans a direct factor. The first is the easiest to read, and the
 // quickest to multiply by.
 fn lead_generator(census: Census, sylows: [Sylow]) -> Generator {
+  claim result.class.exact_discriminant() == census.discriminant
+
   var order = 1
   for sylow in sylows { order *= sylow.exponent }
 
@@ -53,8 +69,12 @@ fn lead_generator(census: Census, sylows: [Sylow]) -> Generator {
 }
 
 fn Sylow.find(census: Census, prime: Int, size: Int) -> Sylow {
+  claim result.is_of(census.discriminant)
+
   var sylow = Sylow { prime, size, exponent: 1, spanning: [] }, span = Span.new(census)
   for index in 0..census.size() {
+    invariant sylow.is_of(census.discriminant)
+
     part = census.class_at(index).power(census.size() / size)
     order = sylow.order_until(part, power => power.is_identity())
     if order == size {
@@ -75,9 +95,15 @@ fn Sylow.find(census: Census, prime: Int, size: Int) -> Sylow {
 // Returns independent generators, largest order first, starting with this subgroup's part of
 // `lead`.
 fn Sylow.basis(self, census: Census, lead: Class) -> List<Generator> {
+  proved require @is_of(census.discriminant), lead.exact_discriminant() == census.discriminant
+  claim are_of(result, census.discriminant)
+
   var next = Generator { class: lead.power(census.size() / @size), order: @exponent }
   var basis: List<Generator> = [next], span = Span.new(census)
   while span.members.size * next.order < @size {
+    invariant are_of(basis, census.discriminant)
+    invariant next.class.exact_discriminant() == census.discriminant
+
     span.extend(census, next.class, next.order)
     class = @spanning.max_by(class => @order_beyond(census, span, class))
       else panic("the subgroup isn't trivial")
@@ -88,6 +114,8 @@ fn Sylow.basis(self, census: Census, lead: Class) -> List<Generator> {
     var position =
       span.position_of(census, class.power(next.order)) else panic("that power is in the span")
     for earlier in basis {
+      invariant next.class.exact_discriminant() == census.discriminant
+
       next.class =
         next.class.times(earlier.class.power(position % earlier.order / next.order).inverse())
       position /= earlier.order
@@ -129,6 +157,8 @@ fn Span.position_of(self, census: Census, class: Class) -> Int? {
 
 // Adds a generator, of which `cosets` is the least power that's a member already.
 fn Span.extend(edit self, census: Census, class: Class, cosets: Int) {
+  proved require class.exact_discriminant() == census.discriminant
+
   for earlier in 0..@members.size * (cosets - 1) {
     index = index_of(census, census.class_at(@members[earlier]).times(class))
     @positions[index] = u32(@members.size)

@@ -27,6 +27,8 @@ pub fn Group.new(discriminant: Discriminant) -> Group {
 // Multiplies out every product of the generators. Returns none unless those are the census's forms,
 // once each, and the orders are the group's invariant factors.
 fn Group.checked(take listed: Census, take proposed: List<Generator>) -> Group? {
+  proved require generators.are_of(proposed, listed.discriminant)
+
   var count = 1
   for i, generator in proposed {
     if generator.order < 2 or not generator.class.power(generator.order).is_identity() {
@@ -66,6 +68,8 @@ fn exponents_at(basis: [Generator], position: Int) -> List<Int> {
 
 // Returns the index in the census of the product at each position.
 fn walk(listed: Census, basis: [Generator]) -> List<u32> {
+  proved require generators.are_of(basis, listed.discriminant)
+
   var reached = List.filled(listed.size(), unreached)
   reached.parallel_chunks(products_per_job, (start, edit indexes) => {
     products = products_from(listed.class_at(0), basis, start, indexes.size)
@@ -78,6 +82,8 @@ fn walk(listed: Census, basis: [Generator]) -> List<u32> {
 // Counts up in the exponents, as an odometer does. A digit that passes its generator's order goes
 // back to 0 with no more work, since that power is the identity.
 fn products_from(identity: Class, basis: [Generator], start: Int, count: Int) -> List<Class> {
+  proved require generators.are_of(basis, identity.exact_discriminant())
+
   var exponents = exponents_at(basis, start), product = identity, products = List<Class>()
   for i, generator in basis { product = product.times(generator.class.power(exponents[i])) }
 

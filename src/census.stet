@@ -100,6 +100,25 @@ pub spec fn Census.form_at(self, index: Int) -> Quadratic {
   }
 }
 
+// Returns where a class is listed, which shows that it is.
+pub spec fn Census.place_of(self, f: Quadratic) -> Int {
+  opaque
+
+  require is_class_of(f, @discriminant)
+  claim 0 <= result < @size() and @form_at(result) == f
+
+  @entries.find_where(entry => entry.exact(@discriminant) == f) else 0
+}
+
+pub proof fn Census.lists_once(self, i: Int, j: Int) {
+  require 0 <= i < @size(), 0 <= j < @size(), @form_at(i) == @form_at(j)
+  claim i == j
+
+  unfold is_in_order(@entries)
+  unfold @entries[i].exact(@discriminant)
+  unfold @entries[j].exact(@discriminant)
+}
+
 pub fn Census.class_at(self, index: Int) -> Class {
   claim index < @entries.size and result.exact() == @form_at(index)
   claim result.exact_discriminant() == @discriminant
@@ -111,26 +130,40 @@ pub fn Census.class_at(self, index: Int) -> Class {
 
 // Returns where a reduced form is listed. An entry has no c, so the discriminant stands in for it.
 pub fn Census.find(self, class: Class) -> Int? {
+  claim if result is some(index) { 0 <= index < @size() and @form_at(index) == class.exact() }
+
   if class.discriminant() != @discriminant { return none }
 
   start = Int(@starts[class.a])
   row = @entries[start..@starts[class.a + 1]]
   at = row.partition_point(entry => rank_of(entry.b) < rank_of(class.b))
-  if at < row.size and row[at].b == class.b { start + at } else { none }
-}
-
-// Writes where each class is listed, or returns false if one isn't. A large census is far bigger
-// than the cache, so this asks for the two reads of each lookup well before it needs them.
-pub fn Census.find_all(self, wanted: [Class], edit indexes: [u32]) -> Bool {
-  require indexes.size == wanted.size
-
-  for i, class in wanted {
-    if wanted.get(i + 2 * lookahead) is some(later) { @starts.prefetch(later.a) }
-    if wanted.get(i + lookahead) is some(sooner) { @entries.prefetch(@starts[sooner.a]) }
-    indexes[i] = u32(@find(class) else return false)
+  if at >= row.size or row[at].a != class.a or row[at].b != class.b { return none }
+  proof {
+    unfold row[at].is_class(@discriminant)
+    unfold row[at].exact(@discriminant)
+    theory.two_coefficients_decide(class.exact(), row[at].exact(@discriminant))
   }
 
-  true
+  start + at
+}
+
+// Writes where each class is listed, or the census's size if it isn't. A large census is far bigger
+// than the cache, so this asks for the two reads of each lookup well before it needs them.
+pub fn Census.find_all(self, wanted: [Class], edit indexes: [u32]) {
+  require indexes.size == wanted.size
+  claim every i in 0..wanted.size {
+    indexes[i] >= @size() or @form_at(indexes[i]) == wanted[i].exact()
+  }
+
+  for i, class in wanted {
+    invariant every j in 0..i {
+      indexes[j] >= @size() or @form_at(indexes[j]) == wanted[j].exact()
+    }
+
+    if wanted.get(i + 2 * lookahead) is some(later) { @starts.prefetch(later.a) }
+    if wanted.get(i + lookahead) is some(sooner) { @entries.prefetch(@starts[sooner.a]) }
+    indexes[i] = u32(@find(class) else @size())
+  }
 }
 
 // Adds the reduced primitive forms among those that the roots modulo `a` give. A prime that divides

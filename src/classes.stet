@@ -37,6 +37,14 @@ pub fn Class.of(a: Int, b: Int, discriminant: Discriminant) -> Class {
   Class { a, b, c: (b * b - discriminant) / (4 * a) }
 }
 
+pub fn Class.identity(discriminant: Discriminant) -> Class {
+  claim result.exact() == theory.principal(discriminant)
+  claim result.exact_discriminant() == discriminant
+
+  proof laws.principal_is_a_class(discriminant)
+  Class.of(1, discriminant.floor_mod(2), discriminant)
+}
+
 pub fn Class.discriminant(self) -> Int {
   claim result == @exact_discriminant()
   claim never panics

@@ -134,6 +134,13 @@ pub proof fn has_principal_class(f: Quadratic, d: Int) {
     cases f.b % 2 == 0, f.b % 2 == 1
   }
 
+  principal_is_a_class(d)
+}
+
+pub proof fn principal_is_a_class(d: Int) {
+  require d < 0, d % 4 == 0 or d % 4 == -3
+  claim is_class_of(principal(d), d)
+
   prove every n: Number { n.value <= 1 or not divides_form(n.value, principal(d)) } by {
     divisors.divisor_is_no_larger(n.value, 1)
   }

@@ -112,3 +112,71 @@ pub proof fn opposite_powers(f: Quadratic, n: Int) {
   unfold raised(f, -n)
   if n > 0 { opposite_powers(f, n - 1) } else if n < 0 { opposite_powers(f, n + 1) }
 }
+
+// The least positive power of `f` that's the identity is the nth.
+pub spec fn has_order(f: Quadratic, n: Int) -> Bool {
+  opaque
+  n > 0
+    and raised(f, n) == principal(discriminant(f))
+    and every k in 1..n { raised(f, k) != principal(discriminant(f)) }
+}
+
+pub proof fn exponents_multiply(f: Quadratic, m: Int, n: Int, d: Int) {
+  require is_form_of(f, d), n >= 0
+  decreases n
+  claim raised(raised(f, m), n) == raised(f, m * n)
+
+  power_is_a_class(f, m, d)
+  first_powers(f, d)
+  unfold raised(raised(f, m), n)
+  if n > 0 {
+    exponents_multiply(f, m, n - 1, d)
+    exponents_add(f, m * (n - 1), m, d)
+  }
+}
+
+pub proof fn powers_of_identity(n: Int, d: Int) {
+  require is_class_of(principal(d), d), n >= 0
+  claim raised(principal(d), n) == principal(d)
+
+  first_powers(principal(d), d)
+  exponents_multiply(principal(d), 0, n, d)
+}
+
+pub proof fn powers_repeat(f: Quadratic, n: Int, period: Int, d: Int) {
+  require is_form_of(f, d), n >= 0, period > 0, raised(f, period) == principal(d)
+  claim raised(f, n) == raised(f, n % period)
+
+  has_identity(f, d)
+  first_powers(f, d)
+  exponents_multiply(f, period, n / period, d)
+  powers_of_identity(n / period, d)
+  exponents_add(f, period * (n / period), n % period, d)
+  exponents_add(f, 0, n % period, d)
+}
+
+pub proof fn power_of_product(f: Quadratic, g: Quadratic, n: Int, d: Int) {
+  require is_form_of(f, d), is_form_of(g, d), n >= 0
+  decreases n
+  claim raised(times(f, g), n) == times(raised(f, n), raised(g, n))
+
+  product_is_a_class(f, g)
+  unfold raised(times(f, g), n)
+  unfold raised(f, n)
+  unfold raised(g, n)
+  if n == 0 {
+    exponents_add(f, 0, 0, d)
+    return
+  }
+
+  (left, right) = (raised(f, n - 1), raised(g, n - 1))
+  power_of_product(f, g, n - 1, d)
+  power_is_a_class(f, n - 1, d)
+  power_is_a_class(g, n - 1, d)
+  power_is_a_class(g, n, d)
+  associates(left, right, times(f, g), d)
+  associates(right, f, g, d)
+  commutes(right, f, d)
+  associates(f, right, g, d)
+  associates(left, f, raised(g, n), d)
+}

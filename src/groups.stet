@@ -1,8 +1,10 @@
 // A class group that's been checked to be complete. There's no other way to make a Group.
-part proofs/groups
+part proofs/groups, proofs/orders
 
 import ./census { Census }
 import ./classes { Class, Discriminant }
+import ./divisors { divides }
+import ./exponents as powers { has_order, raised }
 import ./generators { Generator }
 import ./laws { is_class_of }
 import ./structure {
@@ -109,15 +111,21 @@ pub fn Group.member_at(self, index: Int) -> Member {
   claim result.class.exact() == @census.form_at(index)
   claim are_exponents(result.exponents, @generators)
   claim result.class.exact() == product_of(@generators, result.exponents, @census.discriminant)
+  claim has_order(result.class.exact(), result.order)
 
   exponents = exponents_at(@generators, @positions[index])
   proof structure.digits_give_position(@generators, @positions[index], @census.discriminant)
   var order = 1
+  proof first_period(@generators, exponents)
   for i, generator in @generators {
+    invariant is_period(order, @generators, exponents, i)
+
     part_order = generator.order / generator.order.gcd(exponents[i])
+    proof next_period(order, @generators, exponents, i, part_order)
     order *= part_order / part_order.gcd(order)
   }
 
+  proof period_is_order(order, @generators, exponents, @census.discriminant)
   Member { class: @census.class_at(index), exponents, order }
 }
 

@@ -1,33 +1,80 @@
 // Each command reads its operands, works out its answer and words it.
-import big { Integer }
 import ./changes { Change }
 import ./composition
 import ./equivalence
+import ./exponents
+import ./forms { Form }
+import ./gauss
 import ./input
+import ./notation { PrintedChange }
 import ./powers
 import ./primes
+import ./products
 import ./reduction
 import ./representation
+import ./sums
+import ./theory
+import ./uniqueness
 
 // The reply to a question whose answer may be no.
 pub data Answer { is_yes: Bool, text: Text }
 
 pub fn reduce(form_text: Str) -> Text {
+  claim if succeeds {
+    input.form(form_text) returns given and any change: PrintedChange {
+      result.bytes
+          == notation.form_lines("reduced", uniqueness.reduced(given.exact())) + change.lines()
+        and change.turns(given.exact(), uniqueness.reduced(given.exact()))
+    }
+  }
+
   reduced = reduction.reduce(input.form(form_text))
   "discriminant: {reduced.form.discriminant()}\nreduced: {reduced.form}\n"
     + change_lines(reduced.change)
 }
 
 pub fn transform(form_text: Str, change_text: Str) -> Text {
+  claim if succeeds {
+    input.form(form_text) returns given
+      and input.change(change_text) returns change
+      and result.bytes
+        == notation.form_lines("transformed", theory.substituted(given.exact(), change.exact()))
+  }
+
   transformed = input.form(form_text).after(input.change(change_text))
   "discriminant: {transformed.discriminant()}\ntransformed: {transformed}\n"
 }
 
+// A yes comes with a change between the forms. A no gives what differs between them.
+spec fn is_verdict(answer: Answer, f: theory.Quadratic, g: theory.Quadratic) -> Bool {
+  if answer.is_yes {
+    return any change: PrintedChange {
+      answer.text.bytes == "equivalent\n".bytes + change.lines() and change.turns(f, g)
+    }
+  }
+
+  (one, other) = (uniqueness.reduced(f), uniqueness.reduced(g))
+  (d, e) = (theory.discriminant(f), theory.discriminant(g))
+  reason = if d != e {
+    "their discriminants are ".bytes + signed_decimal(d) + " and ".bytes + signed_decimal(e)
+  } else {
+    "they reduce to ".bytes + notation.form_text(one) + " and ".bytes + notation.form_text(other)
+  }
+
+  one != other and answer.text.bytes == "not equivalent: ".bytes + reason + "\n".bytes
+}
+
 pub fn equivalent(first_text: Str, second_text: Str) -> Answer {
+  claim if succeeds {
+    input.form(first_text) returns first
+      and input.form(second_text) returns second
+      and is_verdict(result, first.exact(), second.exact())
+  }
+
   match equivalence.decide(input.form(first_text), input.form(second_text)) {
     :equivalent(change) => Answer { is_yes: true, text: "equivalent\n" + change_lines(change) }
     :different(first, second) => {
-      reason = if first.discriminant() != second.discriminant() {
+      reason = if first.discriminant().compare(second.discriminant()) != 0 {
         "their discriminants are {first.discriminant()} and {second.discriminant()}"
       } else {
         "they reduce to {first} and {second}"
@@ -43,18 +90,55 @@ pub fn compose(first_text: Str, other_texts: [Text]) -> Text {
   var so_far = input.primitive_form(first_text)
   var text = "discriminant: {so_far.discriminant()}\n"
   for other_text in other_texts {
-    other = input.primitive_form(other_text)
-    product = composition.compose(so_far, other) else fail input.Refusal.mixed_discriminants
-    text.add("{so_far} at (x, y) * {other} at (z, w) = {product.form} at (X, Y)\n")
-    text.add("  X = {bilinear_text(product.substitution.x)}\n")
-    text.add("  Y = {bilinear_text(product.substitution.y)}\n")
-    so_far = product.form
+    invariant theory.is_primitive(so_far.exact())
+
+    (product, lines) = compose_step(so_far, input.primitive_form(other_text))
+    text.add(lines)
+    so_far = product
   }
 
   text + "product: {so_far}\n"
 }
 
+// Returns the product, and the identity that shows it to be right.
+fn compose_step(first: Form, second: Form) -> (Form, Text) {
+  spec f = first.exact()
+  spec g = second.exact()
+  proved require theory.is_primitive(f), theory.is_primitive(g)
+  claim succeeds == (theory.discriminant(f) == theory.discriminant(g))
+  claim if succeeds {
+    result.0.exact() == products.times(f, g) and theory.is_primitive(result.0.exact())
+  }
+
+  claim if succeeds {
+    any printed: notation.PrintedProduct {
+      result.1.bytes == printed.lines(f, g, products.times(f, g))
+        and printed.multiplies(f, g, products.times(f, g))
+    }
+  }
+
+  product = composition.compose(first, second) else fail input.Refusal.mixed_discriminants
+  (x, y) = (bilinear_text(product.substitution.x), bilinear_text(product.substitution.y))
+  proof products.product_is_a_class(first.exact(), second.exact())
+  spec printed_here = notation.PrintedProduct {
+    substitution: product.substitution.exact(),
+    x: x.bytes,
+    y: y.bytes,
+  }
+
+  prove printed_here.multiplies(first.exact(), second.exact(), product.form.exact())
+  lines =
+    "{first} at (x, y) * {second} at (z, w) = {product.form} at (X, Y)\n  X = {x}\n  Y = {y}\n"
+  (product.form, lines)
+}
+
 pub fn power(form_text: Str, exponent_text: Str) -> Text {
+  claim if succeeds {
+    input.primitive_form(form_text) returns base
+      and input.exponent(exponent_text) returns n
+      and result.bytes == notation.form_lines("power", exponents.raised(base.exact(), n.value()))
+  }
+
   form = powers.power(input.primitive_form(form_text), input.exponent(exponent_text))
   "discriminant: {form.discriminant()}\npower: {form}\n"
 }
@@ -82,29 +166,19 @@ pub fn prime(discriminant_text: Str, prime_text: Str) -> Answer {
 }
 
 fn bilinear_text(e: composition.Bilinear) -> Text {
-  sum_of_terms([(e.xz, "xz"), (e.xw, "xw"), (e.yz, "yz"), (e.yw, "yw")])
+  proved require e.exact() != gauss.Bilinear { xz: 0, xw: 0, yz: 0, yw: 0 }
+  claim notation.is_bilinear(result.bytes, e.exact())
+
+  sums.text([(e.xz, "xz"), (e.xw, "xw"), (e.yz, "yz"), (e.yw, "yw")])
 }
 
 fn change_lines(change: Change) -> Text {
-  x = sum_of_terms([(change.p, "X"), (change.q, "Y")])
-  y = sum_of_terms([(change.r, "X"), (change.s, "Y")])
-  "change of variables:\n  x = {x}\n  y = {y}\n"
-}
-
-// Writes a sum as it's done by hand, such as "-X + 3Y". Some coefficient mustn't be 0.
-fn sum_of_terms(terms: [(Integer, Str)]) -> Text {
-  var sum = ""
-  for (coefficient, variable) in terms {
-    if coefficient.is_zero() { continue }
-    if not sum.is_empty() {
-      sum.add(if coefficient.negative { " - " } else { " + " })
-    } else if coefficient.negative {
-      sum.add("-")
-    }
-
-    if coefficient.magnitude.to_u64() != 1 { sum.add("{coefficient.magnitude}") }
-    sum.add(variable)
+  claim any printed: PrintedChange {
+    result.bytes == printed.lines() and printed.matrix == change.exact() and printed.is_faithful()
   }
 
-  sum
+  x = sums.text([(change.p, "X"), (change.q, "Y")])
+  y = sums.text([(change.r, "X"), (change.s, "Y")])
+  prove PrintedChange { matrix: change.exact(), x: x.bytes, y: y.bytes }.is_faithful()
+  "change of variables:\n  x = {x}\n  y = {y}\n"
 }

@@ -2,6 +2,7 @@
 import big { Integer, Nat }
 import ./changes { Change }
 import ./euclid
+import ./notation
 import ./theory
 
 // The form ax² + bxy + cy².
@@ -15,7 +16,11 @@ pub spec fn Form.exact(self) -> theory.Quadratic {
 pub spec fn Form.exact_discriminant(self) -> Int { theory.discriminant(@exact()) }
 
 pub Form is Shown {
-  fn text(self) -> Text { "({@a}, {@b}, {@c})" }
+  fn text(self) -> Text {
+    claim result.bytes == notation.form_text(@exact())
+
+    "({@a}, {@b}, {@c})"
+  }
 }
 
 // Returns none unless the form is positive definite.

@@ -1,4 +1,5 @@
 // Each command reads its operands, works out its answer and words it.
+import big
 import ./changes { Change }
 import ./composition
 import ./equivalence
@@ -143,18 +144,47 @@ pub fn power(form_text: Str, exponent_text: Str) -> Text {
   "discriminant: {form.discriminant()}\npower: {form}\n"
 }
 
+const probable_prime_notice = "assuming that the number is prime: it passes the Baillie-PSW test\n"
+
+spec fn notice_for(p: Int) -> [u8] {
+  if big.bit_size(max(p, -p)) > 64 { probable_prime_notice.bytes } else { [] }
+}
+
+spec fn line_for(found: representation.Representation, p: Int) -> [u8] {
+  notation.form_text(found.form.exact())
+    + " represents ".bytes
+    + signed_decimal(p)
+    + " at (".bytes
+    + signed_decimal(found.x.value())
+    + ", ".bytes
+    + signed_decimal(found.y.value())
+    + ")\n".bytes
+}
+
+spec fn lists_outcome(answer: Answer, outcome: representation.Outcome, p: Int) -> Bool {
+  :represented(list) = outcome else return not answer.is_yes
+  answer.is_yes and answer.text.bytes == notice_for(p) + list.flat_map(found => line_for(found, p))
+}
+
 pub fn prime(discriminant_text: Str, prime_text: Str) -> Answer {
+  claim if succeeds {
+    input.discriminant(discriminant_text) returns d
+      and input.prime(prime_text) returns p
+      and lists_outcome(result, representation.represent(d, p), p.value())
+  }
+
   discriminant = input.discriminant(discriminant_text)
   p = input.prime(prime_text)
   outcome = representation.represent(discriminant, p)
 
   var text = ""
-  if p.magnitude.bit_length() > primes.certain_bits {
-    text.add("assuming that the number is prime: it passes the Baillie-PSW test\n")
-  }
+  if p.magnitude.bit_length() > primes.certain_bits { text.add(probable_prime_notice) }
 
   match outcome {
-    :represented(list) => for found in list {
+    :represented(list) => for i, found in list {
+      invariant text.bytes
+        == notice_for(p.value()) + list[..i].flat_map(done => line_for(done, p.value()))
+
       text.add("{found.form} represents {p} at ({found.x}, {found.y})\n")
     }
     :inert =>

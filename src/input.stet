@@ -40,6 +40,9 @@ pub fn form(text: Str) -> Form {
 
 pub fn primitive_form(text: Str) -> Form {
   claim if succeeds { theory.is_primitive(result.exact()) }
+  claim if form(text) returns given {
+    succeeds == theory.is_primitive(given.exact()) and if succeeds { result == given }
+  }
 
   given = form(text)
   if not given.is_primitive() { fail Refusal.not_primitive }

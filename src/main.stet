@@ -35,7 +35,24 @@ fn print_answer(answer: commands.Answer) -> u8 {
   if answer.is_yes { 0 } else { exit_no }
 }
 
+// What's printed is the command's answer and nothing else, and the exit code says if that's a yes.
+spec fn is_printed(answer: commands.Answer, code: u8) -> Bool {
+  io.printed() == answer.text.bytes and code == if answer.is_yes { 0 } else { 1 }
+}
+
 fn run(command: Command) -> u8 {
+  claim if succeeds {
+    match command {
+      :reduce(form) => io.printed() == commands.reduce(form).bytes
+      :transform(form, change) => io.printed() == commands.transform(form, change).bytes
+      :equivalent(first, second) => is_printed(commands.equivalent(first, second), result)
+      :compose(form, others) => io.printed() == commands.compose(form, others).bytes
+      :power(form, exponent) => io.printed() == commands.power(form, exponent).bytes
+      :prime(discriminant, prime) => is_printed(commands.prime(discriminant, prime), result)
+      :group(_, _) => true
+    }
+  }
+
   match command {
     :reduce(form) => io.write_stdout(commands.reduce(form))
     :transform(form, change) => io.write_stdout(commands.transform(form, change))

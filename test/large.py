@@ -115,7 +115,56 @@ def analytic_class_number(prime):
     return round(total)
 
 
+def plain_product(f, g):
+    """Dirichlet's product, reduced, once a shift and a turn have made the two a's coprime."""
+    while math.gcd(f[0], g[0]) != 1:
+        g = substituted(g, random.randrange(9), -1, 1, 0)
+    a = f[0] * g[0]
+    b = f[1] + f[0] * (g[1] - f[1]) * pow(f[0], -1, g[0])
+    form = (a, b, (b * b - discriminant(f)) // (4 * a))
+    while not is_reduced(form := substituted(form, 1, (form[0] - form[1]) // (2 * form[0]), 0, 1)):
+        form = substituted(form, 0, -1, 1, 0)
+    return form
+
+
+def check_wording_of_group(d):
+    """Reads every line as a person would, since the claims on a group stop before its wording."""
+    text = run("group", d)
+    generators = [(form_after("", line), int(order)) for line, order in re.findall(r"^generator (.*), order (\d+)$", text, re.M)]
+    assert f"structure: {' x '.join(f'C{order}' for _, order in generators)}\n" in text
+
+    identity = (1, d % 2, (d % 2 - d) // 4)
+    products = {"": (identity, 1)}
+    for number, (generator, order) in enumerate(generators, 1):
+        for words, (form, earlier_order) in list(products.items()):
+            for n in range(1, order):
+                form = plain_product(form, generator)
+                power_words = f" g{number}" + (f"^{n}" if n > 1 else "")
+                products[words + power_words] = (form, math.lcm(earlier_order, order // math.gcd(order, n)))
+
+    in_order = sorted(products.items(), key=lambda item: (item[1][0][0], abs(item[1][0][1]), -item[1][0][1]))
+    lines = [f"  {form} ={words or ' 1'}, order {order}" for words, (form, order) in in_order]
+    assert text.split("forms:\n")[1].splitlines()[:-1] == lines
+    assert f"discriminant: {d}\nclass number: {len(lines)}\n" in text
+
+
+def check_chain():
+    """The claims on compose are about each step, and this follows the steps from one to the next."""
+    forms = [disguised((2, 1, 3**50), 20), (3, 1, 2 * 3**49), disguised((6, -1, 3**49), 20), (9, 1, 2 * 3**48)]
+    text = run("compose", *forms)
+    so_far, lines = forms[0], []
+    for form in forms[1:]:
+        product = plain_product(so_far, form)
+        lines.append(f"{so_far} at (x, y) * {form} at (z, w) = {product} at (X, Y)")
+        so_far = product
+    expected = [f"discriminant: {discriminant(so_far)}", *lines, f"product: {so_far}"]
+    assert [line for line in text.splitlines() if not line.startswith("  ")] == expected
+
+
 def check_groups():
+    for d in [-3299, -5460, -3_321_607, -4 * 3 * 5 * 7 * 11 * 13 * 1_000_003]:
+        check_wording_of_group(d)
+
     prime = 10_000_000_019
     text = run("group", -prime)
     listed = [form_after("", line) for line in text.splitlines() if line.startswith("  (")]
@@ -137,6 +186,7 @@ def check_groups():
 
 
 check_longest_forms()
+check_chain()
 check_powers()
 check_long_primes()
 check_groups()

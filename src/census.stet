@@ -59,7 +59,6 @@ pub fn Census.new(discriminant: Discriminant) -> Census {
   var roots = Roots { discriminant, values: [], starts: [0, 0] }
   var found = List<u32>(), repeated_primes = List<Int>()
 
-  proof unfold has_classes_below(entries, 1, discriminant)
   for a in 1..max_a + 1 {
     invariant roots.discriminant == discriminant and roots.reach(min(a, max_a / 2 + 1))
     invariant are_repeated_primes(repeated_primes, a, discriminant)
@@ -69,7 +68,6 @@ pub fn Census.new(discriminant: Discriminant) -> Census {
     found.clear()
     if a == 1 {
       found.push(0)
-      proof roots_modulo_one(found, discriminant)
     } else if least_factors[a] == 0 {
       roots.find_for_prime(a, edit found)
       if discriminant % (a * a) == 0 { repeated_primes.push(a) }
@@ -78,14 +76,12 @@ pub fn Census.new(discriminant: Discriminant) -> Census {
       roots.find_for_product(least_factors[a], a / least_factors[a], edit found)
     }
 
-    prove are_all_roots(found, a, discriminant)
     proof unfold is_repeated(a, discriminant)
     add_classes(edit entries, discriminant, a, found, repeated_primes)
     starts.push(u32(entries.size))
     if 2 * a <= max_a { roots.add_row(found) }
   }
 
-  proof no_class_is_left(entries, max_a, discriminant)
   Census { discriminant, entries, starts }
 }
 
@@ -113,10 +109,6 @@ pub spec fn Census.place_of(self, f: Quadratic) -> Int {
 pub proof fn Census.lists_once(self, i: Int, j: Int) {
   require 0 <= i < @size(), 0 <= j < @size(), @form_at(i) == @form_at(j)
   claim i == j
-
-  unfold is_in_order(@entries)
-  unfold @entries[i].exact(@discriminant)
-  unfold @entries[j].exact(@discriminant)
 }
 
 pub fn Census.class_at(self, index: Int) -> Class {
@@ -124,7 +116,6 @@ pub fn Census.class_at(self, index: Int) -> Class {
   claim result.exact_discriminant() == @discriminant
 
   proof unfold @entries[index].is_class(@discriminant)
-  proof unfold @entries[index].exact(@discriminant)
   Class.of(@entries[index].a, @entries[index].b, @discriminant)
 }
 
@@ -138,11 +129,6 @@ pub fn Census.find(self, class: Class) -> Int? {
   row = @entries[start..@starts[class.a + 1]]
   at = row.partition_point(entry => rank_of(entry.b) < rank_of(class.b))
   if at >= row.size or row[at].a != class.a or row[at].b != class.b { return none }
-  proof {
-    unfold row[at].is_class(@discriminant)
-    unfold row[at].exact(@discriminant)
-    theory.two_coefficients_decide(class.exact(), row[at].exact(@discriminant))
-  }
 
   start + at
 }
@@ -156,10 +142,6 @@ pub fn Census.find_all(self, wanted: [Class], edit indexes: [u32]) {
   }
 
   for i, class in wanted {
-    invariant every j in 0..i {
-      indexes[j] >= @size() or @form_at(indexes[j]) == wanted[j].exact()
-    }
-
     if wanted.get(i + 2 * lookahead) is some(later) { @starts.prefetch(later.a) }
     if wanted.get(i + lookahead) is some(sooner) { @entries.prefetch(@starts[sooner.a]) }
     indexes[i] = u32(@find(class) else @size())
@@ -182,10 +164,8 @@ fn add_classes(
   claim is_in_order(entries) and every entry in entries { entry.a <= a }
 
   start = entries.size
-  proof unfold are_all_roots(roots, a, d)
   for at, root in roots {
-    invariant start <= entries.size and entries[..start] == old entries and are_classes(entries, d)
-    invariant has_forms_for(entries[start..], roots[..at], a, d)
+    invariant has_forms_for(entries[start..], roots[..at], a, d)  // No class is skipped.
     invariant is_row_without(entries[start..], roots[at..], a, d)
 
     above_zero = 2 * Int(root) + d.floor_mod(2)
@@ -197,10 +177,7 @@ fn add_classes(
     if c < a or (c == a and b < 0) { continue }
     if repeated_primes.any(p => a % p == 0 and b % p == 0 and c % p == 0) { continue }
     entry = Entry { a: u32(a), b: i32(b) }
-    prove entry.exact(d) == form_for(root, a, d) and entry.is_class(d) by {
-      unfold entry.exact(d)
-      unfold entry.is_class(d)
-    }
+    prove entry.exact(d) == form_for(root, a, d) and entry.is_class(d)
 
     entries.push(entry)
   }
@@ -208,7 +185,6 @@ fn add_classes(
   spec unsorted = entries[start..]
   entries[start..].sort_by(entry => rank_of(entry.b))
   proof order_is_ignored(unsorted, entries[start..], roots, a, d)
-  proof row_is_in_order(old entries, entries, unsorted, a)
   proof one_more_row(old entries, entries, roots, a, d)
 }
 
@@ -221,10 +197,6 @@ fn Roots.add_row(edit self, roots: [u32]) {
 
   @values.extend(roots)
   @starts.push(u32(@values.size))
-  prove @values[@starts[end]..@starts[end + 1]] == roots
-  prove every n in 1..end {
-    @values[@starts[n]..@starts[n + 1]] == (old @values)[(old @starts)[n]..(old @starts)[n + 1]]
-  }
 }
 
 fn Roots.modulo(self, n: Int) -> [u32] { @values[@starts[n]..@starts[n + 1]] }
@@ -234,7 +206,6 @@ fn Roots.is_root(self, t: Int, modulus: Int) -> Bool {
   claim result == is_root_of(t, modulus, @discriminant)
 
   parity = @discriminant.floor_mod(2)
-  proof unfold divides(modulus, polynomial(t, @discriminant))
   (t * (t + parity) + (parity - @discriminant) / 4) % modulus == 0
 }
 
@@ -242,7 +213,6 @@ fn Roots.find_for_prime(self, prime: Int, edit found: List<u32>) {
   proved require is_prime(prime), found.is_empty()
   claim are_all_roots(found, prime, @discriminant)
 
-  proof roots_modulo_one([0], @discriminant)
   if prime == 2 { return @lift([0], 1, 2, edit found) }
 
   // 2t + parity is a square root of D, and (prime + 1) / 2 is the inverse of 2.
@@ -266,14 +236,12 @@ fn Roots.find_for_product(self, prime: Int, rest: Int, edit found: List<u32>) {
   claim are_all_roots(found, prime * rest, @discriminant)
 
   (roots, targets) = (@modulo(rest), @modulo(prime))
-  prove are_all_roots(roots, rest, @discriminant) and are_all_roots(targets, prime, @discriminant)
   if roots.is_empty() or targets.is_empty() {
+    // A root modulo the product would be one modulo each factor.
     proof if roots.is_empty() {
       nothing_modulo_multiple(roots, rest, prime, @discriminant)
-      prove found == roots
     } else {
       nothing_modulo_multiple(targets, prime, rest, @discriminant)
-      prove found == targets
     }
 
     return
@@ -285,15 +253,12 @@ fn Roots.find_for_product(self, prime: Int, rest: Int, edit found: List<u32>) {
   (_gcd, inverse) = words.gcd_and_factor(prime, rest)
   spec pairing = Pairing { roots, targets, rest, p: prime, inverse, d: @discriminant }
   proof divisors.divisor_of_prime(_gcd, prime)
-  proof unfold divides(prime, rest)
   for i, root in roots {
-    invariant pairing.has_reached(found, i, 0)
-
     for j, target in targets {
+      // Each pair gives a new root, and every root comes from a pair.
       invariant pairing.has_reached(found, i, j)
 
       t = root + rest * ((Int(target) - root) * inverse).floor_mod(prime)
-      proof unfold combined(root, target, rest, prime, inverse)
       proof pairing.next_pair(found, i, j, t)
       found.push(u32(t))
     }
@@ -312,9 +277,8 @@ fn Roots.lift(self, roots: [u32], modulus: Int, prime: Int, edit found: List<u32
 
   spec lifting = Lifting { roots, modulus, p: prime, d: @discriminant }
   for i, root in roots {
-    invariant lifting.has_reached(found, i, 0)
-
     for multiple in 0..prime {
+      // Each try is a new number, and every root is among those that are tried.
       invariant lifting.has_reached(found, i, multiple)
 
       t = root + multiple * modulus
@@ -336,17 +300,12 @@ fn least_factors_up_to(limit: Int) -> List<u16> {
   var factors = List.filled(limit + 1, u16(0))
   end = max(limit.isqrt() + 1, 2)
   for n in 2..end {
-    invariant factors.size == limit + 1
     invariant every m in 2..limit + 1 {
       if factors[m] == 0 { not is_crossed_out(m, n) } else { is_factor(factors[m], m) }
     }
 
-    if factors[n] != 0 {
-      proof factor_splits(factors[n], n)
-      continue
-    }
+    if factors[n] != 0 { continue }
 
-    proof if not is_prime(n) { least_factor_is_small(n) }
     var multiple = n * n
     spec var count = n
     prove every m in 2..multiple { not is_crossed_out(m, n + 1) or is_crossed_out(m, n) } by {
@@ -354,7 +313,6 @@ fn least_factors_up_to(limit: Int) -> List<u16> {
     }
 
     while multiple <= limit {
-      invariant factors.size == limit + 1 and multiple == n * count and count >= n
       invariant every m in 2..limit + 1 {
         if factors[m] == 0 {
           not is_crossed_out(m, if m < multiple { n + 1 } else { n })

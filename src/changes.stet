@@ -42,7 +42,6 @@ pub fn Change.identity() -> Change {
 pub fn Change.shift(edit self, k: Integer) {
   claim @exact() == theory.product((old self).exact(), theory.shift(k.value()))
 
-  proof theory.determinants_multiply(@exact(), theory.shift(k.value()))
   @q = @q.add(@p.mul(k))
   @s = @s.add(@r.mul(k))
 }

@@ -41,7 +41,6 @@ pub fn Class.identity(discriminant: Discriminant) -> Class {
   claim result.exact() == theory.principal(discriminant)
   claim result.exact_discriminant() == discriminant
 
-  proof laws.principal_is_a_class(discriminant)
   Class.of(1, discriminant.floor_mod(2), discriminant)
 }
 
@@ -56,9 +55,6 @@ pub fn Class.discriminant(self) -> Int {
 pub fn Class.is_identity(self) -> Bool {
   claim result == (@exact() == theory.principal(@exact_discriminant()))
 
-  proof laws.has_principal_class(@exact(), @exact_discriminant())
-  proof laws.reduces_to_a_class(@exact(), @exact_discriminant())
-  proof if @a == 1 { laws.one_is_principal(@exact(), @exact_discriminant()) }
   @a == 1
 }
 
@@ -67,8 +63,6 @@ pub fn Class.inverse(self) -> Class {
   claim result.exact_discriminant() == @exact_discriminant()
   claim never panics
 
-  proof is_small(self)
-  proof laws.has_inverse(@exact(), @exact_discriminant())
   reduced(@a, -@b, @c)
 }
 
@@ -104,36 +98,24 @@ pub fn Class.times(self, other: Class) -> Class {
       shared_factor_fits(shared, gcd, v, mean)
       w = (gcd - v * mean) / shared
       remainders_keep_k(k, w, second.c, v, v1 / gcd)
-      product_within(v, mean, max_a, max_a)
       product_within(k % (v1 / gcd), w, max_a, 2 * max_a)
-      product_within(second.c % (v1 / gcd), v, max_a, max_a)
     }
 
     (d, v1, v2) = (gcd, v1 / gcd, v2 / gcd)
     k = k % v1 * ((d - mean_factor * mean) / shared) - second.c % v1 * mean_factor
   }
 
-  proof if shared == 1 {
-    divisors.divides_multiple(1, 1, 1)
-    divisors.divides_multiple(1, mean, mean)
-    divisors.divides_multiple(v1, 0, 0)
-  }
-
   spec terms = terms_for(f, g, shared, u, d, v)
   prove v1 == terms.v1 and v2 == terms.v2 and divides(v1, k - terms.k(f, g))
-  proof divisors.divides_remainder(k, v1)
-  proof divisors.divides_sum(v1, 1, k - terms.k(f, g), -1, k - k % v1)
 
   // c is (d c2 + k halfway) / v1, divided in two parts since that product might not fit.
   k %= v1
   spec product = shanks.product(f, g, terms, k)
   proof product_within(v2, k, max_a, max_a)
-  proof product_within(v1, v2, max_a, max_a)
   prove 0 < d * second.c <= second.a * second.c
   halfway = second.b + v2 * k
   proof last_coefficient(product.c, d * second.c, k, halfway, v1)
   c = k * (halfway / v1) + (d * second.c + k * (halfway % v1)) / v1
-  prove product == Quadratic { a: v1 * v2, b: halfway + v2 * k, c }
   reduced(v1 * v2, halfway + v2 * k, c)
 }
 
@@ -144,8 +126,6 @@ pub fn Class.power(self, exponent: Int) -> Class {
 
   spec d = @exact_discriminant()
   proof laws.has_principal_class(@exact(), d)
-  proof exponents.first_powers(@exact(), d)
-  prove theory.form_with(1, @b.abs() % 2, d) == theory.principal(d)
   var so_far = Class.of(1, @b.abs() % 2, @discriminant())
   for bit in reverse 0..exponent.bit_width() {
     invariant so_far.exact() == raised(@exact(), exponent >> bit)
@@ -154,7 +134,6 @@ pub fn Class.power(self, exponent: Int) -> Class {
     spec done = exponent >> (bit + 1)
     prove exponent >> bit == 2 * done + (exponent >> bit) % 2
     proof exponents.exponents_add(@exact(), done, done, d)
-    proof exponents.next_power(@exact(), 2 * done, d)
     so_far = so_far.times(so_far)
     if (exponent >> bit) % 2 == 1 { so_far = so_far.times(self) }
   }

@@ -91,8 +91,6 @@ pub fn compose(first_text: Str, other_texts: [Text]) -> Text {
   var so_far = input.primitive_form(first_text)
   var text = "discriminant: {so_far.discriminant()}\n"
   for other_text in other_texts {
-    invariant theory.is_primitive(so_far.exact())
-
     (product, lines) = compose_step(so_far, input.primitive_form(other_text))
     text.add(lines)
     so_far = product

@@ -22,36 +22,21 @@ pub proof fn divides_multiple(d: Int, k: Int, n: Int) {
 pub proof fn divides_sum(d: Int, j: Int, m: Int, k: Int, n: Int) {
   require divides(d, m), divides(d, n)
   claim divides(d, j * m + k * n)
-
-  divides_multiple(d, j * quotient(m, d) + k * quotient(n, d), j * m + k * n)
 }
 
 pub proof fn divides_product(d: Int, n: Int, k: Int) {
   require divides(d, n)
   claim divides(d, n * k)
-
-  divides_sum(d, k, n, 0, n)
 }
 
 pub proof fn divides_onward(d: Int, m: Int, n: Int) {
   require divides(d, m), divides(m, n)
   claim divides(d, n)
-
-  divides_product(d, m, quotient(n, m))
-}
-
-pub proof fn divides_remainder(n: Int, d: Int) {
-  require d > 0
-  claim divides(d, n - n % d)
-
-  divides_multiple(d, n / d, n - n % d)
 }
 
 pub proof fn divisor_is_no_larger(d: Int, n: Int) {
   require divides(d, n), n != 0
   claim 0 < d <= max(n, -n)
-
-  prove n == d * quotient(n, d)
 }
 
 // A common divisor that's also `first * a + second * b`, so that every other one divides it.
@@ -87,24 +72,9 @@ pub spec fn is_gcd(d: Int, a: Int, b: Int) -> Bool {
   }
 }
 
-pub proof fn divides_gcd(d: Int, gcd: Int, a: Int, b: Int) {
-  require is_gcd(gcd, a, b), divides(d, a), divides(d, b)
-  claim divides(d, gcd)
-
-  unfold is_gcd(gcd, a, b)
-  other = Number { value: d }
-  prove divides(other.value, gcd)
-}
-
 pub proof fn common_divisor_is_greatest(d: Int, j: Int, a: Int, k: Int, b: Int) {
   require divides(d, a), divides(d, b), d == j * a + k * b
   claim is_gcd(d, a, b)
-
-  prove every other: Number {
-    if divides(other.value, a) and divides(other.value, b) { divides(other.value, d) }
-  } by {
-    divides_sum(other.value, j, a, k, b)
-  }
 }
 
 // Euclid's algorithm has ended on the remainders `gcd` and 0, which are `factor` and `last_factor`
@@ -121,13 +91,8 @@ pub proof fn last_remainder_is_gcd(
   require gcd >= 0, sign is 1 | -1, sign * gcd * last_factor == a
   claim is_gcd(gcd, a, b)
 
-  prove a > 0 and gcd > 0 and last_factor != 0
-
-  divides_multiple(gcd, sign * last_factor, a)
   times = -sign * quotient(-last_factor * b, a)
-  prove last_factor * b == last_factor * (gcd * times)
   divides_multiple(gcd, times, b)
-  common_divisor_is_greatest(gcd, quotient(gcd - factor * b, a), a, factor, b)
 }
 
 pub spec fn is_prime(n: Int) -> Bool {
@@ -141,19 +106,11 @@ pub spec fn is_prime(n: Int) -> Bool {
 pub proof fn divisor_of_prime(d: Int, p: Int) {
   require is_prime(p), divides(d, p)
   claim d == 1 or d == p
-
-  divisor_is_no_larger(d, p)
-  unfold is_prime(p)
 }
 
 pub proof fn prime_is_odd(p: Int) {
   require is_prime(p), p != 2
   claim p % 2 == 1
-
-  if p % 2 == 0 {
-    divides_multiple(2, p / 2, p)
-    divisor_of_prime(2, p)
-  }
 }
 
 // Returns the least divisor of `n` from `start` up.
@@ -237,18 +194,8 @@ pub proof fn divisors_of_primes_not_in(p: Int, n: Int, limit: Int) {
   require is_prime(p)
   claim divides(p, primes_not_in(n, limit)) == (p <= limit and not divides(p, n))
 
-  unfold is_prime(p)
-  if limit < 2 {
-    if divides(p, 1) { divisor_is_no_larger(p, 1) }
-    return
-  }
+  if limit < 2 { return }
 
   divisors_of_primes_not_in(p, n, limit - 1)
   prime_divides_a_factor(p, limit, primes_not_in(n, limit - 1))
-  divides_multiple(p, 1, p)
-  if is_prime(limit) and divides(p, limit) {
-    divisor_is_no_larger(p, limit)
-    unfold is_prime(limit)
-    prove p == limit
-  }
 }

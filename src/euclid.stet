@@ -52,7 +52,6 @@ pub fn descend(modulus: Nat, start: Nat, stop_bits: Size) -> Rows {
   factors.previous.reserve(modulus.limbs.size)
   factors.last.reserve(modulus.limbs.size)
 
-  proof first_stage(modulus.value(), start.value())
   while bit_length(remainders.last) > stop_bits {
     invariant is_stage(modulus.value(), start.value(), remainders.exact(), factors.exact(), is_odd)
 
@@ -124,11 +123,6 @@ pub fn modulo(n: Integer, modulus: Integer) -> Integer {
   claim divides(modulus.value(), n.value() - result.value())
 
   division = n.div_rem_floor(modulus) else panic("the modulus is positive")
-  proof divisors.divides_multiple(
-    modulus.value(),
-    division.quotient.value(),
-    n.value() - division.remainder.value(),
-  )
   take division.remainder
 }
 
@@ -138,8 +132,6 @@ fn leading_run(first: Word, second: Word, stop_bits: Int, is_exact: Bool) -> Run
 
   var run = Run {}, x = first, y = second
   while y >> stop_bits != 0 {
-    invariant is_reversible(run.exact())
-
     quotient = x / y
     rest = x % y
     v = run.v0 + quotient * run.v1
@@ -229,7 +221,6 @@ fn Pair.add_multiples(edit self, run: Run) {
   (previous_carry, last_carry) = add_limbs(edit @previous, edit @last, run)
   if previous_carry != 0 or last_carry != 0 {
     proof big.value_after_push(@previous, u64.wrap(previous_carry))
-    proof big.value_after_push(@last, u64.wrap(last_carry))
     @previous.push(u64(previous_carry))
     @last.push(u64(last_carry))
   }
@@ -245,8 +236,9 @@ fn add_limbs(edit x: [u64], edit y: [u64], run: Run) -> (Int, Int) {
 
   var x_carry = 0, y_carry = 0
   for i in 0..x.size {
+    // The limbs so far, with their carries, are those of the answers.
     invariant is_combined(x, x_carry, i, run.u0, old x, run.v0, old y)
-    invariant is_combined(y, y_carry, i, run.v1, old y, run.u1, old x)
+      and is_combined(y, y_carry, i, run.v1, old y, run.u1, old x)
 
     x_sum = i128(x[i]) * run.u0 + i128(y[i]) * run.v0 + x_carry
     y_sum = i128(x[i]) * run.u1 + i128(y[i]) * run.v1 + y_carry

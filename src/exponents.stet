@@ -20,8 +20,6 @@ pub proof fn power_is_a_class(f: Quadratic, n: Int, d: Int) {
   decreases max(n, -n)
   claim is_class_of(raised(f, n), d)
 
-  unfold raised(f, n)
-  has_identity(f, d)
   has_inverse(f, d)
   if n > 0 {
     power_is_a_class(f, n - 1, d)
@@ -36,7 +34,6 @@ pub proof fn first_powers(f: Quadratic, d: Int) {
   require is_form_of(f, d)
   claim raised(f, 0) == principal(d) and raised(f, 1) == reduced(f)
 
-  unfold raised(f, 1) 2
   has_identity(f, d)
 }
 
@@ -57,12 +54,11 @@ pub proof fn next_power(f: Quadratic, n: Int, d: Int) {
   claim raised(f, n) == times(raised(f, n + 1), opposite(f))
 
   has_inverse(f, d)
+
+  // One claim is the definition, and the other undoes it.
   if n >= 0 {
-    unfold raised(f, n + 1)
-    power_is_a_class(f, n, d)
     cancels(raised(f, n), f, d)
   } else {
-    unfold raised(f, n)
     power_is_a_class(f, n + 1, d)
     cancels(raised(f, n + 1), opposite(f), d)
   }
@@ -75,19 +71,15 @@ pub proof fn exponents_add(f: Quadratic, m: Int, n: Int, d: Int) {
 
   power_is_a_class(f, m, d)
   if n == 0 {
-    first_powers(f, d)
     has_identity(raised(f, m), d)
     reduces_to_a_class(raised(f, m), d)
   } else if n > 0 {
     exponents_add(f, m, n - 1, d)
-    power_is_a_class(f, n - 1, d)
-    next_power(f, n - 1, d)
     next_power(f, m + n - 1, d)
     associates(raised(f, m), raised(f, n - 1), f, d)
   } else {
     exponents_add(f, m, n + 1, d)
     power_is_a_class(f, n + 1, d)
-    next_power(f, n, d)
     next_power(f, m + n, d)
     has_inverse(f, d)
     associates(raised(f, m), raised(f, n + 1), opposite(f), d)
@@ -99,7 +91,6 @@ pub proof fn exponents_subtract(f: Quadratic, m: Int, n: Int, d: Int) {
   claim times(raised(f, m), opposite(raised(f, n))) == raised(f, m - n)
 
   power_is_a_class(f, n, d)
-  power_is_a_class(f, m - n, d)
   exponents_add(f, m - n, n, d)
   cancels(raised(f, m - n), raised(f, n), d)
 }
@@ -108,8 +99,6 @@ pub proof fn opposite_powers(f: Quadratic, n: Int) {
   decreases max(n, -n)
   claim raised(opposite(f), n) == raised(f, -n)
 
-  unfold raised(opposite(f), n)
-  unfold raised(f, -n)
   if n > 0 { opposite_powers(f, n - 1) } else if n < 0 { opposite_powers(f, n + 1) }
 }
 
@@ -127,8 +116,6 @@ pub proof fn exponents_multiply(f: Quadratic, m: Int, n: Int, d: Int) {
   claim raised(raised(f, m), n) == raised(f, m * n)
 
   power_is_a_class(f, m, d)
-  first_powers(f, d)
-  unfold raised(raised(f, m), n)
   if n > 0 {
     exponents_multiply(f, m, n - 1, d)
     exponents_add(f, m * (n - 1), m, d)
@@ -140,15 +127,12 @@ pub proof fn powers_of_identity(n: Int, d: Int) {
   claim raised(principal(d), n) == principal(d)
 
   first_powers(principal(d), d)
-  exponents_multiply(principal(d), 0, n, d)
 }
 
 pub proof fn powers_repeat(f: Quadratic, n: Int, period: Int, d: Int) {
   require is_form_of(f, d), n >= 0, period > 0, raised(f, period) == principal(d)
   claim raised(f, n) == raised(f, n % period)
 
-  has_identity(f, d)
-  first_powers(f, d)
   exponents_multiply(f, period, n / period, d)
   powers_of_identity(n / period, d)
   exponents_add(f, period * (n / period), n % period, d)
@@ -161,9 +145,6 @@ pub proof fn power_of_product(f: Quadratic, g: Quadratic, n: Int, d: Int) {
   claim raised(times(f, g), n) == times(raised(f, n), raised(g, n))
 
   product_is_a_class(f, g)
-  unfold raised(times(f, g), n)
-  unfold raised(f, n)
-  unfold raised(g, n)
   if n == 0 {
     exponents_add(f, 0, 0, d)
     return

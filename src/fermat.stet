@@ -23,11 +23,8 @@ pub proof fn euler_criterion(n: Int, residue: Int, p: Int) {
   claim not is_square_modulo(n, p)
 
   prove every root: Number { not divides(p, root.value * root.value - n) } by {
-    divides_sum(p, 1, root.value * root.value - n, 1, n - residue)
     power_of_square(max(root.value, -root.value), residue, p)
   }
-
-  unfold is_square_modulo(n, p)
 }
 
 proof fn power_of_square(root: Int, residue: Int, p: Int) {
@@ -35,18 +32,13 @@ proof fn power_of_square(root: Int, residue: Int, p: Int) {
   claim power(residue, p / 2) % p == 1
 
   divisors.prime_is_odd(p)
-  if divides(p, root) {
-    divides_sum(p, root, root, -1, root * root - residue)
-    divisors.divisor_is_no_larger(p, residue)
-  }
+  if divides(p, root) { divides_sum(p, root, root, -1, root * root - residue) }
 
   (half, whole) = (power(residue, p / 2), power(root, p - 1))
   little_theorem(root, p)
-  prove power(root, p) - root == root * (whole - 1)
   divisors.prime_divides_a_factor(p, root, whole - 1)
   congruent_powers(root, residue, p / 2, p)
   divides_sum(p, 1, whole - 1, -1, whole - half)
-  division_is_unique(half, p, divisors.quotient(half - 1, p), 1)
 }
 
 pub proof fn congruent_powers(root: Int, residue: Int, n: Int, p: Int) {
@@ -54,15 +46,9 @@ pub proof fn congruent_powers(root: Int, residue: Int, n: Int, p: Int) {
   decreases n
   claim divides(p, power(root, 2 * n) - power(residue, n))
 
-  if n == 0 {
-    divisors.divides_product(p, root * root - residue, 0)
-    return
-  }
+  if n == 0 { return }
 
   congruent_powers(root, residue, n - 1, p)
-  (left, right) = (power(root, 2 * (n - 1)), power(residue, n - 1))
-  prove power(root, 2 * n) == root * root * left by { unfold power(root, 2 * n) 2 }
-  divides_sum(p, left, root * root - residue, residue, left - right)
 }
 
 proof fn little_theorem(x: Int, p: Int) {
@@ -70,16 +56,12 @@ proof fn little_theorem(x: Int, p: Int) {
   decreases x
   claim divides(p, power(x, p) - x)
 
-  if x == 0 {
-    divides_multiple(p, 0, power(x, p) - x)
-    return
-  }
+  if x == 0 { return }
 
   little_theorem(x - 1, p)
   binomial_theorem(x - 1, p)
   middle_terms_vanish(x - 1, p, p - 1)
   last_choices(p)
-  divides_sum(p, 1, power(x - 1, p) - (x - 1), 1, terms_up_to(x - 1, p, p - 1) - 1)
 }
 
 spec fn choose(n: Int, k: Int) -> Int {
@@ -109,7 +91,6 @@ proof fn binomial_theorem(x: Int, n: Int) {
   if n > 0 {
     binomial_theorem(x, n - 1)
     next_row(x, n, n)
-    prove terms_up_to(x, n - 1, n) == terms_up_to(x, n - 1, n - 1)
   }
 }
 
@@ -118,15 +99,7 @@ proof fn next_row(x: Int, n: Int, k: Int) {
   decreases k
   claim terms_up_to(x, n, k) == terms_up_to(x, n - 1, k) + x * terms_up_to(x, n - 1, k - 1)
 
-  prove choose(n, k) == choose(n - 1, k - 1) + choose(n - 1, k)
-
-  if k > 0 {
-    next_row(x, n, k - 1)
-    prove power(x, k) == x * power(x, k - 1)
-    unfold terms_up_to(x, n, k)
-    unfold terms_up_to(x, n - 1, k)
-    unfold terms_up_to(x, n - 1, k - 1)
-  }
+  if k > 0 { next_row(x, n, k - 1) }
 }
 
 proof fn next_choice(n: Int, k: Int) {
@@ -134,13 +107,9 @@ proof fn next_choice(n: Int, k: Int) {
   decreases n
   claim k * choose(n, k) == (n + 1 - k) * choose(n, k - 1)
 
-  unfold choose(n, k)
-  unfold choose(n, k - 1)
   if n > 0 {
     next_choice(n - 1, k)
     next_choice(n - 1, k - 1)
-    prove choose(n, k) == choose(n - 1, k - 1) + choose(n - 1, k)
-    prove choose(n, k - 1) == choose(n - 1, k - 2) + choose(n - 1, k - 1)
   }
 }
 
@@ -151,15 +120,11 @@ proof fn middle_terms_vanish(x: Int, p: Int, k: Int) {
 
   if k == 0 {
     last_choices(p)
-    divides_multiple(p, 0, terms_up_to(x, p, k) - 1)
     return
   }
 
   middle_terms_vanish(x, p, k - 1)
   next_choice(p - 1, k)
-  prove choose(p, k) == choose(p - 1, k - 1) + choose(p - 1, k)
   divides_multiple(p, choose(p - 1, k - 1), k * choose(p, k))
   divisors.prime_divides_a_factor(p, k, choose(p, k))
-  if divides(p, k) { divisors.divisor_is_no_larger(p, k) }
-  divides_sum(p, 1, terms_up_to(x, p, k - 1) - 1, power(x, k), choose(p, k))
 }

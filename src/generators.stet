@@ -36,8 +36,6 @@ pub fn find(census: Census) -> List<Generator> {
     invariant are_of(found, census.discriminant)
 
     for i, part in sylow.basis(census, lead.class) {
-      invariant are_of(found, census.discriminant)
-
       if i == 0 { continue }  // This one is a part of the lead already.
       found.grow_to(i + 1, Generator { class: census.class_at(0), order: 1 })
       found[i] = Generator {
@@ -73,8 +71,6 @@ fn Sylow.find(census: Census, prime: Int, size: Int) -> Sylow {
 
   var sylow = Sylow { prime, size, exponent: 1, spanning: [] }, span = Span.new(census)
   for index in 0..census.size() {
-    invariant sylow.is_of(census.discriminant)
-
     part = census.class_at(index).power(census.size() / size)
     order = sylow.order_until(part, power => power.is_identity())
     if order == size {
@@ -114,8 +110,6 @@ fn Sylow.basis(self, census: Census, lead: Class) -> List<Generator> {
     var position =
       span.position_of(census, class.power(next.order)) else panic("that power is in the span")
     for earlier in basis {
-      invariant next.class.exact_discriminant() == census.discriminant
-
       next.class =
         next.class.times(earlier.class.power(position % earlier.order / next.order).inverse())
       position /= earlier.order

@@ -84,7 +84,6 @@ fn Group.checked(take listed: Census, take proposed: List<Generator>) -> Group? 
   proved require generators.are_of(proposed, listed.discriminant)
   claim if result is some(group) { group.census.discriminant == (old listed).discriminant }
 
-  proof laws.principal_is_a_class(listed.discriminant)
   var count = 1
   for i, generator in proposed {
     invariant are_cycles(proposed[..i], listed.discriminant) and count == size_of(proposed[..i])
@@ -116,9 +115,8 @@ pub fn Group.member_at(self, index: Int) -> Member {
   exponents = exponents_at(@generators, @positions[index])
   proof structure.digits_give_position(@generators, @positions[index], @census.discriminant)
   var order = 1
-  proof first_period(@generators, exponents)
   for i, generator in @generators {
-    invariant is_period(order, @generators, exponents, i)
+    invariant is_period(order, @generators, exponents, i)  // It's the order of the parts so far.
 
     part_order = generator.order / generator.order.gcd(exponents[i])
     proof next_period(order, @generators, exponents, i, part_order)
@@ -134,11 +132,7 @@ fn exponents_at(basis: [Generator], position: Int) -> List<Int> {
   claim result == digits(basis, position)
 
   var exponents = List<Int>(), rest = position
-  for i, generator in basis {
-    invariant exponents + digits(basis[i..], rest) == digits(basis, position)
-
-    prove basis[i..][1..] == basis[i + 1..]
-    proof unfold digits(basis[i..], rest)
+  for generator in basis {
     exponents.push(rest % generator.order)
     rest /= generator.order
   }
@@ -171,13 +165,10 @@ fn products_from(identity: Class, basis: [Generator], start: Int, count: Int) ->
 
   var exponents = exponents_at(basis, start), product = identity, products = List<Class>()
   proof structure.digits_give_position(basis, start, d)
-  proof unfold product_of(basis[basis.size..], exponents[basis.size..], d)
   for i, generator in reverse basis {
     invariant product.exact() == product_of(basis[i..], exponents[i..], d)
     invariant product.exact_discriminant() == d
 
-    proof unfold product_of(basis[i..], exponents[i..], d)
-    prove basis[i..][1..] == basis[i + 1..] and exponents[i..][1..] == exponents[i + 1..]
     product = generator.class.power(exponents[i]).times(product)
   }
 
@@ -187,21 +178,18 @@ fn products_from(identity: Class, basis: [Generator], start: Int, count: Int) ->
     invariant every j in 0..products.size { products[j].exact() == product_at(basis, start + j, d) }
 
     proof structure.position_gives_digits(basis, exponents)
-    prove product.exact() == product_at(basis, position, d)
     products.push(product)
     for i, generator in basis {
       invariant is_reading(product, exponents, basis, d)
       invariant position_of(basis, exponents) + size_of(basis[..i]) == position + 1
 
       spec next = if exponents[i] + 1 < generator.order { exponents[i] + 1 } else { 0 }
-      spec turned = exponents.with_item_at(i, next)
       proof structure.next_exponent(basis, exponents, i, next, d)
       proof structure.one_more_order(basis, i)
       product = product.times(generator.class)
       exponents[i] += 1
       if exponents[i] < generator.order { break }
       exponents[i] = 0
-      prove exponents == turned
     }
 
     proof structure.position_gives_digits(basis, exponents)

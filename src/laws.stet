@@ -48,13 +48,11 @@ pub proof fn only_classes_matter(f: Quadratic, g: Quadratic, d: Int) {
   claim times(f, g) == times(reduced(f), g) and times(f, g) == times(f, reduced(g))
   claim times(f, g) == times(reduced(f), reduced(g))
 
-  reduces_to_a_class(f, d)
   reduces_to_a_class(g, d)
   change_keeps_product(f, uniqueness.reducing_change(f), g, d)
   change_keeps_product(f, uniqueness.reducing_change(f), reduced(g), d)
   change_keeps_product(g, uniqueness.reducing_change(g), f, d)
   commutes(f, g, d)
-  commutes(f, reduced(g), d)
 }
 
 proof fn change_keeps_product(f: Quadratic, m: Matrix, g: Quadratic, d: Int) {
@@ -88,8 +86,6 @@ proof fn change_keeps_composite(s: Substitution, m: Matrix) {
   claim gauss.first_factor(changed(s, m)) == substituted(gauss.first_factor(s), m)
   claim gauss.second_factor(changed(s, m)) == gauss.second_factor(s)
   claim gauss.composite(changed(s, m)) == gauss.composite(s)
-
-  unfold changed(s, m)
 }
 
 // Dirichlet's product of (a1, b, a2 c) and (a2, b, a1 c) is (a1 a2, b, c).
@@ -102,7 +98,6 @@ proof fn united_product(f: Quadratic, g: Quadratic, h: Quadratic, d: Int) {
     y: Bilinear { xz: 0, xw: f.a, yz: g.a, yw: h.b },
   }
 
-  prove gauss.first_factor(s) == f and gauss.second_factor(s) == g and gauss.composite(s) == h
   any_product_will_do(s)
   products.product_is_a_class(f, g)
   class_of_reduced(h, d)
@@ -117,7 +112,6 @@ pub proof fn shift_keeps_class(f: Quadratic, k: Int, g: Quadratic, d: Int) {
   require is_form_of(f, d), g.a == f.a, g.b == f.b + 2 * f.a * k, discriminant(g) == d
   claim is_form_of(g, d) and reduced(g) == reduced(f)
 
-  prove f.a * g.c == f.a * substituted(f, theory.shift(k)).c
   prove g == substituted(f, theory.shift(k))
 
   primitivity.change_stays_primitive(f, theory.shift(k))
@@ -130,20 +124,6 @@ pub proof fn has_principal_class(f: Quadratic, d: Int) {
 
   half = f.b / 2
   prove d == 4 * (half * half + half * (f.b % 2) - f.a * f.c) + (f.b % 2) * (f.b % 2)
-  prove discriminant(principal(d)) == d and (f.b - principal(d).b) % 2 == 0 by {
-    cases f.b % 2 == 0, f.b % 2 == 1
-  }
-
-  principal_is_a_class(d)
-}
-
-pub proof fn principal_is_a_class(d: Int) {
-  require d < 0, d % 4 == 0 or d % 4 == -3
-  claim is_class_of(principal(d), d)
-
-  prove every n: Number { n.value <= 1 or not divides_form(n.value, principal(d)) } by {
-    divisors.divisor_is_no_larger(n.value, 1)
-  }
 }
 
 // A form whose a is 1 is in the principal class.
@@ -151,7 +131,6 @@ pub proof fn one_is_principal(f: Quadratic, d: Int) {
   require f.a == 1, discriminant(f) == d, is_class_of(principal(d), d)
   claim is_form_of(f, d) and reduced(f) == principal(d)
 
-  products.middles_have_one_parity(f, opposite(principal(d)))
   shift_keeps_class(principal(d), (f.b - principal(d).b) / 2, f, d)
   reduces_to_a_class(principal(d), d)
 }
@@ -181,7 +160,6 @@ pub proof fn has_inverse(f: Quadratic, d: Int) {
   // (a, b, c) times (c, b, a) is (ac, b, 1).
   turned = Quadratic { a: f.c, b: f.b, c: f.a }
   product = Quadratic { a: f.a * f.c, b: f.b, c: 1 }
-  primitivity.change_stays_primitive(opposite(f), theory.turn())
   uniqueness.change_keeps_class(opposite(f), theory.turn())
   united_product(f, turned, product, d)
   only_classes_matter(f, turned, d)
@@ -240,7 +218,6 @@ pub proof fn associates(f: Quadratic, g: Quadratic, h: Quadratic, d: Int) {
   (b, c) = (three.product.b, three.product.c)
   first = Quadratic { a: a1, b, c: a2 * a3 * c }
   second = Quadratic { a: a2, b, c: a1 * a3 * c }
-  prove discriminant(first) == d and discriminant(second) == d
   shift_keeps_class(shifted, a2 * three.shift, first, d)
   shift_keeps_class(two.second, a1 * three.shift, second, d)
   united_forms_associate(first, second, three.second, c, d)

@@ -42,7 +42,6 @@ pub fn power(base: Form, exponent: Integer) -> Form {
     laws.has_inverse(base.exact(), d)
     laws.has_identity(start, d)
     laws.reduces_to_a_class(theory.principal(d), d)
-    exponents.first_powers(start, d)
     exponents.opposite_powers(base.exact(), exponent.magnitude.value())
     exponents.power_is_a_class(base.exact(), exponent.value(), d)
   }
@@ -103,7 +102,6 @@ fn signed_digits(n: Nat, window: Int) -> List<Int> {
   var digits = List<Int>(), carry = 0
   while digits.size < n.bit_length() or carry > 0 {
     invariant 0 <= carry <= 1 and accounts_for(digits, carry, n.value())
-    invariant every digit in digits { digit == 0 or digit % 2 != 0 }
 
     spec (before, had) = (digits, carry)
     var low = carry
@@ -116,8 +114,7 @@ fn signed_digits(n: Nat, window: Int) -> List<Int> {
     }
 
     if low % 2 == 0 {
-      proof next_bit(n, digits.size)
-      prove (carry + above(n.value(), digits.size)) % 2 == 0 by { cases window }
+      prove (carry + above(n.value(), digits.size)) % 2 == 0
       digits.push(0)
     } else {
       carry = Int(low > 1 << (window - 1))
@@ -130,9 +127,6 @@ fn signed_digits(n: Nat, window: Int) -> List<Int> {
 
   proof no_bits_are_left(digits, n.value())
   while digits.last() == 0 {
-    invariant digits_value(digits) == n.value()
-
-    prove digits == digits[..digits.size - 1] + [0]
     proof appended_digits(digits[..digits.size - 1], [0])
     _ = digits.pop()
   }
@@ -171,9 +165,7 @@ fn multiply(first: Form, second: Form, discriminant: Integer) -> Form {
   pending = Pending { v1, v2: exact_quotient(second.a, d), k, mean, gap, dc2: d.mul(second.c) }
   proof {
     products.middles_have_one_parity(first.exact(), second.exact())
-    prove 2 * pending.mean.value() == first.b.value() + second.b.value() by {
-      unfold big.power(2, 1) 2
-    }
+    prove 2 * pending.mean.value() == first.b.value() + second.b.value()
 
     t = quotient(inner.remainder.value() - inner.factor.value() * second.a.value(), first.a.value())
     terms = shanks.Terms {

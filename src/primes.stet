@@ -31,7 +31,6 @@ pub fn square_root(n: Integer, prime: Integer) -> Integer? {
     // The symbol rests on quadratic reciprocity, so a no is confirmed by Euler's criterion.
     half = prime.shr(1)
     if power_modulo(residue, half, prime).to_int() == 1 { panic("a non-square fails Euler's test") }
-    prove half.value() == prime.value() / 2 by { unfold big.power(2, 1) 2 }
     proof if is_prime(prime.value()) and prime.value() != 2 {
       fermat.euler_criterion(n.value(), residue.value(), prime.value())
     }

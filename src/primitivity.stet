@@ -30,9 +30,6 @@ pub spec fn unit_weights(f: Quadratic) -> Weights {
 pub proof fn divisor_of_values(d: Int, f: Quadratic, x: Int, y: Int) {
   require divides_form(d, f)
   claim divides(d, value_at(f, x, y))
-
-  divides_sum(d, x * x, f.a, x * y, f.b)
-  divides_sum(d, 1, x * x * f.a + x * y * f.b, y * y, f.c)
 }
 
 // What divides `k` times three of a primitive form's values divides `k`.
@@ -54,23 +51,15 @@ pub proof fn change_stays_primitive(f: Quadratic, m: Matrix) {
 
   g = substituted(f, m)
   theory.substitution_stays_positive(f, m)
-  theory.substitution_keeps_discriminant(f, m)
   prove every d: Number { d.value <= 1 or not divides_form(d.value, g) } by {
     theory.inverse_undoes(f, m)
     divisor_of_change(d.value, g, inverse(m))
-    theory.primitive_has_no_factor(f, d.value)
   }
 }
 
 proof fn divisor_of_change(d: Int, f: Quadratic, m: Matrix) {
   require divides_form(d, f)
   claim divides_form(d, substituted(f, m))
-
-  divisor_of_values(d, f, m.p, m.r)
-  divisor_of_values(d, f, m.q, m.s)
-  (j, k) = (2 * m.p * m.q, m.p * m.s + m.q * m.r)
-  divides_sum(d, j, f.a, k, f.b)
-  divides_sum(d, 1, j * f.a + k * f.b, 2 * m.r * m.s, f.c)
 }
 
 // Returns a change after which the form's `a` is coprime to `n`. Each prime of `n` divides all but
@@ -107,18 +96,12 @@ proof fn one_term_is_left(p: Int, f: Quadratic, x: Int, y: Int) {
     divides(p, x) == (divides(p, f.a) and not divides(p, f.c))
   claim not divides(p, value_at(f, x, y))
 
-  unfold divisors.is_prime(p)
-  theory.primitive_has_no_factor(f, p)
   if not divides(p, value_at(f, x, y)) { return }
   if divides(p, y) {
-    divides_sum(p, 1, value_at(f, x, y), -(f.b * x + f.c * y), y)
     prime_divides_one_of(p, f.a, x, x)
   } else if divides(p, x) {
-    divides_sum(p, 1, value_at(f, x, y), -(f.a * x + f.b * y), x)
     prime_divides_one_of(p, f.c, y, y)
   } else {
-    divides_sum(p, x * x, f.a, y * y, f.c)
-    divides_sum(p, 1, value_at(f, x, y), -1, x * x * f.a + y * y * f.c)
     prime_divides_one_of(p, f.b, x, y)
   }
 }
@@ -128,5 +111,4 @@ proof fn prime_divides_one_of(p: Int, k: Int, m: Int, n: Int) {
   claim divides(p, k) or divides(p, m) or divides(p, n)
 
   divisors.prime_divides_a_factor(p, k * m, n)
-  divisors.prime_divides_a_factor(p, k, m)
 }

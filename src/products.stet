@@ -44,7 +44,6 @@ pub proof fn any_product_will_do(s: Substitution) {
   m = change_between(known, s)
   gauss.rewriting_keeps_factors(known, m)
   uniqueness.change_keeps_class(composite(known), m)
-  unfold times(first_factor(s), second_factor(s))
 }
 
 pub proof fn product_is_a_class(f: Quadratic, g: Quadratic) {
@@ -52,17 +51,14 @@ pub proof fn product_is_a_class(f: Quadratic, g: Quadratic) {
   claim is_form_of(times(f, g), discriminant(f)) and is_reduced(times(f, g))
 
   s = arndt(f, g)
-  gauss.composite_keeps_discriminant(s)
   prove every d: Number { d.value <= 1 or not divides_form(d.value, composite(s)) } by {
     divisor_of_product(d.value, s, 1, 0)
     divisor_of_product(d.value, s, 0, 1)
     divisor_of_product(d.value, s, 1, 1)
     primitivity.cancel_values(d.value, 1, f)
-    divisors.divisor_is_no_larger(d.value, 1)
   }
 
   primitivity.change_stays_primitive(composite(s), uniqueness.reducing_change(composite(s)))
-  unfold times(f, g)
 }
 
 proof fn divisor_of_product(d: Int, s: Substitution, x: Int, y: Int) {
@@ -127,18 +123,11 @@ pub proof fn arndt_multiplies(f: Quadratic, g: Quadratic, d: Int, t: Int, u: Int
   middles_have_one_parity(f, g)
   gauss.arndt_has_factors(f, g, s, (f.b - g.b) / 2, t, u, v)
   gauss.composite_keeps_discriminant(s)
-  prove s.y.xw > 0 and s.y.yz > 0
 }
 
 pub proof fn middles_have_one_parity(f: Quadratic, g: Quadratic) {
   require discriminant(f) == discriminant(g)
   claim (f.b + g.b) % 2 == 0
-
-  half = (f.b + g.b) / 2
-  rest = (f.b + g.b) % 2
-  prove 4 * (half * half + half * rest - half * g.b - f.a * f.c + g.a * g.c) + rest * rest
-    == 2 * rest * g.b
-  cases rest == 0, rest == 1
 }
 
 // The (X, Y) that a substitution gives to one of xz, xw, yz and yw.
@@ -205,8 +194,6 @@ proof fn carries_column(s: Substitution, t: Substitution, w: Weights, from: Colu
 
   unfold carried(s, t, w, Column { x: 1, y: 0 })
   unfold carried(s, t, w, Column { x: 0, y: 1 })
-  unfold carried(s, t, w, from)
-  unfold carried(t, t, w, to)
   prove carried(t, t, w, to) == to
   prove carried(s, t, w, from) == carried(t, t, w, to)
 }

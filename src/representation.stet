@@ -124,10 +124,7 @@ fn middle_coefficient(discriminant: Integer, prime: Integer) -> Integer? {
     return none
   }
 
-  root = primes.square_root(discriminant, prime) else {
-    proof if is_prime(p) { no_root_modulo_4p(d, p) }
-    return none
-  }
+  root = primes.square_root(discriminant, prime) else return none
 
   if root.magnitude.is_odd() == discriminant.magnitude.is_odd() { root } else { prime.sub(root) }
 }

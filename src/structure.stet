@@ -61,12 +61,9 @@ pub proof fn digits_give_position(basis: [Generator], position: Int, d: Int) {
   claim are_exponents(digits(basis, position), basis)
   claim position_of(basis, digits(basis, position)) == position
 
-  unfold position_of(basis, digits(basis, position))
   if basis.size > 0 {
     rest = position / basis[0].order
-    quotient_bound(position, basis[0].order, size_of(basis[1..]))
     digits_give_position(basis[1..], rest, d)
-    prove digits(basis, position)[1..] == digits(basis[1..], rest)
   }
 }
 
@@ -75,29 +72,20 @@ pub proof fn position_gives_digits(basis: [Generator], exponents: [Int]) {
   claim 0 <= position_of(basis, exponents) < size_of(basis)
   claim digits(basis, position_of(basis, exponents)) == exponents
 
-  unfold position_of(basis, exponents)
-  if basis.size > 0 {
-    position_gives_digits(basis[1..], exponents[1..])
-    index_splits(position_of(basis[1..], exponents[1..]), exponents[0], basis[0].order)
-    prove exponents == [exponents[0]] + exponents[1..]
-  }
+  if basis.size > 0 { position_gives_digits(basis[1..], exponents[1..]) }
 }
 
 pub proof fn one_more_order(basis: [Generator], i: Int) {
   require 0 <= i < basis.size, basis[i].order > 0
   claim size_of(basis[..i + 1]) == size_of(basis[..i]) * basis[i].order
 
-  if i > 0 {
-    one_more_order(basis[1..], i - 1)
-    prove basis[..i + 1][1..] == basis[1..][..i] and basis[..i][1..] == basis[1..][..i - 1]
-  }
+  if i > 0 { one_more_order(basis[1..], i - 1) }
 }
 
 pub proof fn product_is_a_class(basis: [Generator], exponents: [Int], d: Int) {
   require are_cycles(basis, d)
   claim is_class_of(product_of(basis, exponents, d), d)
 
-  unfold product_of(basis, exponents, d)
   if basis.size > 0 and exponents.size > 0 {
     first = basis[0].class.exact()
     product_is_a_class(basis[1..], exponents[1..], d)
@@ -121,25 +109,17 @@ pub proof fn next_exponent(basis: [Generator], exponents: [Int], i: Int, next: I
   claim position_of(basis, after)
     == position_of(basis, exponents) + (next - exponents[i]) * size_of(basis[..i])
 
-  changed = exponents.with_item_at(i, next)
-  unfold product_of(basis, exponents, d)
-  unfold product_of(basis, changed, d)
-  unfold position_of(basis, exponents)
-  unfold position_of(basis, changed)
   (first, generator) = (basis[0].class.exact(), basis[i].class.exact())
   (head, rest) = (raised(first, exponents[0]), product_of(basis[1..], exponents[1..], d))
   powers.power_is_a_class(first, exponents[0], d)
   product_is_a_class(basis[1..], exponents[1..], d)
   laws.associates(head, rest, generator, d)
   if i == 0 {
-    prove changed[1..] == exponents[1..]
     powers.first_powers(first, d)
     powers.next_power(first, exponents[0], d)
     laws.associates(head, first, rest, d)
     laws.commutes(first, rest, d)
   } else {
-    prove changed[1..] == exponents[1..].with_item_at(i - 1, next)
-    prove basis[..i][1..] == basis[1..][..i - 1]
     next_exponent(basis[1..], exponents[1..], i - 1, next, d)
   }
 }

@@ -24,7 +24,6 @@ pub fn text(terms: [(Integer, Str)]) -> Text {
     if not coefficient.is_zero() { add_term(edit sum, coefficient, variable) }
   }
 
-  proof unfold is_sum(sum.bytes, exact(terms))
   sum
 }
 
@@ -42,7 +41,6 @@ fn add_term(edit sum: Text, coefficient: Integer, variable: Str) {
     sum.add("-")
   }
 
-  prove reader_after(sum.bytes) == start
   proof read_number(sum.bytes, start, coefficient.magnitude.value())
   if coefficient.magnitude.to_u64() != 1 { sum.add(coefficient.magnitude.decimal()) }
   spec size = coefficient.magnitude.value()

@@ -34,27 +34,11 @@ pub spec fn is_primitive(f: Quadratic) -> Bool {
 pub proof fn primitive_has_no_factor(f: Quadratic, d: Int) {
   require is_primitive(f), d > 1
   claim not divides_form(d, f)
-
-  unfold is_primitive(f)
-  factor = divisors.Number { value: d }
-  prove not divides_form(factor.value, f)
 }
 
 pub proof fn primitive_by_gcd(f: Quadratic, inner: Int, outer: Int) {
   require divisors.is_gcd(inner, f.a, f.b), divisors.is_gcd(outer, inner, f.c)
   claim is_primitive(f) == (outer == 1)
-
-  if outer == 1 {
-    prove every d: divisors.Number { d.value <= 1 or not divides_form(d.value, f) } by {
-      divisors.divides_gcd(d.value, inner, f.a, f.b)
-      divisors.divides_gcd(d.value, outer, inner, f.c)
-      divisors.divisor_is_no_larger(d.value, 1)
-    }
-  } else {
-    divisors.divides_onward(outer, inner, f.a)
-    divisors.divides_onward(outer, inner, f.b)
-    if is_primitive(f) { primitive_has_no_factor(f, outer) }
-  }
 }
 
 pub spec fn determinant(m: Matrix) -> Int { m.p * m.s - m.q * m.r }

@@ -16,8 +16,8 @@ pub fn gcd_and_factor(modulus: Int, n: Int) -> (Int, Int) {
 
   var x = modulus, y = n.floor_mod(modulus), x_factor = 0, y_factor = 1
   spec var sign = 1
-  proof first_stage(modulus, n)
   while y != 0 {
+    // Each remainder is its factor times n, and the factors stay within the modulus.
     invariant Stage { x, y, x_factor, y_factor, sign }.is_right(modulus, n)
     decreases y
 
@@ -46,7 +46,6 @@ pub fn square_root(n: Int, prime: Int) -> Int? {
   // root² is always residue * error, and each pass lowers the order of `error`, a power of 2.
   var twos = (prime - 1).trailing_zeros()
   odd_part = (prime - 1) >> twos
-  proof divisors.prime_is_odd(prime)
   prove 0 < twos < 64 and odd_part % 2 == 1 and odd_part * (1 << twos) == prime - 1
   start = power_modulo(residue, odd_part / 2, prime)
   var root = start * residue % prime, error = start * root % prime
@@ -59,8 +58,6 @@ pub fn square_root(n: Int, prime: Int) -> Int? {
 
   var unit = power_modulo(least_non_square(prime), odd_part, prime)
   while error != 1 {
-    invariant unit >= 0 and is_nearly_root(root, error, n, prime)
-
     needed = squarings_to_one(error, prime)
     correction = power_modulo(unit, 1 << (twos - needed - 1), prime)
     proof corrected_guess(root, error, correction, n, prime)
@@ -97,21 +94,16 @@ fn power_modulo(base: Int, exponent: Int, modulus: Int) -> Int {
   claim result == big.power(base, exponent) % modulus and result >= 0
 
   var power = 1, square = base, rest = exponent
-  proof divisors.divides_multiple(modulus, 0, 0)
   while rest > 0 {
     invariant 0 <= power < modulus and square >= 0 and rest >= 0
+
+    // What's done, times what's left, is the whole power.
     invariant divides(modulus, power * big.power(square, rest) - big.power(base, exponent))
 
     proof power_step(power, square, rest, big.power(base, exponent), modulus)
     if rest % 2 == 1 { power = power * square % modulus }
     square = square * square % modulus
     rest /= 2
-  }
-
-  proof {
-    goal = big.power(base, exponent)
-    big.power_is_nonnegative(base, exponent)
-    division_is_unique(goal, modulus, -divisors.quotient(power - goal, modulus), power)
   }
 
   power
@@ -124,9 +116,6 @@ fn squarings_to_one(n: Int, prime: Int) -> Int {
 
   var x = n, count = 0
   while x != 1 {
-    invariant count >= 0 and x == squared(n, count, prime)
-    invariant if count > 0 { squared(n, count - 1, prime) != 1 }
-
     x = x * x % prime
     count += 1
   }

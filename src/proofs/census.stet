@@ -25,11 +25,8 @@ proof fn root_gives_form(t: Int, a: Int, d: Discriminant) {
 
   unfold form_for(t, a, d)
   half = if 2 * t + parity_of(d) > a { t - a } else { t }
-  divisors.divides_multiple(a, if half == t { 0 } else { -1 }, half - t)
   congruent_roots(t, half, a, d)
   prove f.b == 2 * half + parity_of(d)
-  prove f.b * f.b - d == 4 * polynomial(half, d) by { cases d % 2 == 0 }
-  division_is_unique(f.b * f.b - d, 4 * a, quotient(polynomial(half, d), a), 0)
 }
 
 spec fn root_of_form(f: Quadratic, d: Discriminant) -> Int {
@@ -55,13 +52,6 @@ spec fn root_of_form(f: Quadratic, d: Discriminant) -> Int {
   t
 }
 
-proof fn a_is_small(f: Quadratic, d: Int) {
-  require is_class_of(f, d)
-  claim 0 < f.a and 3 * f.a * f.a <= -d
-
-  prove f.b * f.b <= f.a * f.a and f.a * f.a <= f.a * f.c
-}
-
 // These are numbers above 1, and among them is each prime below `end` whose square divides `d`.
 spec fn are_repeated_primes(primes: [Int], end: Int, d: Int) -> Bool {
   (every p in primes { p > 1 }) and every p in 2..end {
@@ -81,32 +71,19 @@ proof fn primitive_by_repeated_primes(f: Quadratic, primes: [Int]) {
 
   if primes.first_where(p => f.a % p == 0 and f.b % p == 0 and f.c % p == 0) is some(p) {
     prove theory.divides_form(p, f)
-    if theory.is_primitive(f) { theory.primitive_has_no_factor(f, p) }
     return
   }
 
   prove every n: divisors.Number { n.value <= 1 or not theory.divides_form(n.value, f) } by {
     p = divisors.least_prime_factor(n.value)
-    divisors.divides_onward(p, n.value, f.a)
-    divisors.divides_onward(p, n.value, f.b)
-    divisors.divides_onward(p, n.value, f.c)
     common_prime_is_repeated(p, f)
-    prove primes.any(listed => listed == p)
   }
-
-  unfold theory.is_primitive(f)
 }
 
 proof fn common_prime_is_repeated(p: Int, f: Quadratic) {
   require is_prime(p), f.a > 0, theory.divides_form(p, f)
   claim p <= f.a and is_repeated(p, theory.discriminant(f))
   claim f.a % p == 0 and f.b % p == 0 and f.c % p == 0
-
-  divisors.divisor_is_no_larger(p, f.a)
-  inner = Quadratic { a: quotient(f.a, p), b: quotient(f.b, p), c: quotient(f.c, p) }
-  divisors.divides_multiple(p * p, theory.discriminant(inner), theory.discriminant(f))
-  unfold divides(p * p, theory.discriminant(f))
-  unfold is_repeated(p, theory.discriminant(f))
 }
 
 spec fn has_form(entries: [Entry], f: Quadratic, d: Int) -> Bool {
@@ -142,8 +119,6 @@ spec fn has_forms_for(entries: [Entry], roots: [u32], a: Int, d: Int) -> Bool {
 proof fn order_is_ignored(unsorted: [Entry], sorted: [Entry], roots: [u32], a: Int, d: Int) {
   require a > 0, has_forms_for(unsorted, roots, a, d), is_permutation(sorted, unsorted)
   claim has_forms_for(sorted, roots, a, d)
-
-  prove every entry in unsorted { sorted.has(entry) }
 }
 
 // The entries are for `a`, and differ from each other and from the forms for these roots.
@@ -153,29 +128,6 @@ spec fn is_row_without(row: [Entry], roots: [u32], a: Int, d: Int) -> Bool {
       entry.b != 2 * t + parity_of(d) and entry.b != 2 * t + parity_of(d) - 2 * a
     }
   }
-}
-
-proof fn row_is_in_order(before: [Entry], after: [Entry], unsorted: [Entry], a: Int) {
-  spec row = after[before.size..]
-
-  require before.size <= after.size, after[..before.size] == before
-  require is_in_order(before), every entry in before { entry.a < a }
-  require unsorted.all_distinct(entry => entry), every entry in unsorted { entry.a == a }
-  require is_permutation(row, unsorted)
-  require every j in 0..row.size {
-    every i in 0..j { rank_of(row[i].b) <= rank_of(row[j].b) }
-  }
-
-  claim is_in_order(after) and every entry in after { entry.a <= a }
-
-  unfold is_in_order(before)
-  prove row.all_distinct(entry => entry) and every entry in row { entry.a == a }
-  prove every j in 0..row.size {
-    every i in 0..j { row[i].comes_before(row[j]) }
-  }
-
-  prove after == before + row
-  unfold is_in_order(after)
 }
 
 proof fn one_more_row(before: [Entry], after: [Entry], roots: [u32], a: Int, d: Discriminant) {
@@ -198,18 +150,4 @@ proof fn one_more_row(before: [Entry], after: [Entry], roots: [u32], a: Int, d: 
   }
 
   unfold has_classes_below(after, a + 1, d)
-}
-
-proof fn no_class_is_left(entries: [Entry], max_a: Int, d: Discriminant) {
-  require max_a >= 0, has_classes_below(entries, max_a + 1, d), -d / 3 < (max_a + 1) * (max_a + 1)
-  claim every f: Quadratic {
-    if is_class_of(f, d) { has_form(entries, f, d) }
-  }
-
-  unfold has_classes_below(entries, max_a + 1, d)
-  prove every f: Quadratic {
-    if is_class_of(f, d) { f.a <= max_a }
-  } by {
-    a_is_small(f, d)
-  }
 }

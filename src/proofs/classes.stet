@@ -9,8 +9,6 @@ const max_end = 1 << 54
 proof fn is_small(class: Class) {
   claim 0 < class.a < max_a and 0 < class.c and class.a * class.c <= max_size
   claim class.b * class.b <= max_size and class.c <= max_size
-
-  prove class.b * class.b <= class.a * class.a and class.a * class.a <= class.a * class.c
 }
 
 proof fn product_within(x: Int, y: Int, x_limit: Int, y_limit: Int) {
@@ -55,17 +53,11 @@ spec fn terms_for(
 proof fn shared_factor_fits(shared: Int, d: Int, mean_factor: Int, mean: Int) {
   require 0 < d <= shared <= max_a, -shared <= mean_factor <= shared, -max_a <= mean <= max_a
   claim -2 * max_a <= (d - mean_factor * mean) / shared <= 2 * max_a
-
-  product_within(mean_factor, mean, shared, max_a)
 }
 
 proof fn remainders_keep_k(first: Int, w: Int, c: Int, mean_factor: Int, v1: Int) {
   require v1 > 0
   claim divides(v1, first % v1 * w - c % v1 * mean_factor - (first * w - c * mean_factor))
-
-  divisors.divides_remainder(first, v1)
-  divisors.divides_remainder(c, v1)
-  divisors.divides_sum(v1, -w, first - first % v1, mean_factor, c - c % v1)
 }
 
 // Dividing in two parts gives the product's c, and neither part is large.
@@ -77,13 +69,6 @@ proof fn last_coefficient(c: Int, dc2: Int, k: Int, halfway: Int, v1: Int) {
   claim -(1 << 50) <= k * (halfway % v1) <= 1 << 50
 
   product_within(k, halfway % v1, max_a, max_a)
-  size = max(halfway / v1, -(halfway / v1))
-  product_within(k, halfway / v1, v1, size)
-  prove v1 * size <= 1 << 51
-  rest = c - k * (halfway / v1)
-  prove dc2 + k * (halfway % v1) == v1 * rest
-  divisors.divides_multiple(v1, rest, v1 * rest)
-  prove v1 * rest / v1 == rest
 }
 
 // A form that's being reduced, whose coefficients fit.
@@ -98,10 +83,6 @@ spec fn is_on_the_way(f: Quadratic, goal: Quadratic) -> Bool {
 proof fn middle_fits(f: Quadratic) {
   require theory.is_positive_definite(f), f.a <= max_end, f.c <= max_end
   claim -2 * max_end < f.b < 2 * max_end and f.c > 0
-
-  prove f.c > 0
-
-  product_within(f.a, f.c, max_end, max_end)
 }
 
 proof fn centering_step(f: Quadratic, k: Int, goal: Quadratic) {

@@ -55,17 +55,6 @@ spec fn is_stage(
     and remainders.previous * factors.last + remainders.last * factors.previous == modulus
 }
 
-proof fn first_stage(modulus: Int, start: Int) {
-  require modulus > 0
-  claim is_stage(
-    modulus,
-    start,
-    Values { previous: modulus, last: start },
-    Values { previous: 0, last: 1 },
-    false,
-  )
-}
-
 proof fn next_stage(
   modulus: Int,
   start: Int,
@@ -77,20 +66,11 @@ proof fn next_stage(
   require is_stage(modulus, start, remainders, factors, is_odd), is_reversible(run)
   claim is_stage(modulus, start, shrunk(remainders, run), grown(factors, run), is_odd != run.is_odd)
 
-  unfold is_stage(modulus, start, remainders, factors, is_odd)
-  unfold is_stage(
-    modulus,
-    start,
-    shrunk(remainders, run),
-    grown(factors, run),
-    is_odd != run.is_odd,
-  )
   previous = remainders.previous + sign_for(is_odd) * factors.previous * start
   last = remainders.last - sign_for(is_odd) * factors.last * start
   sign = sign_for(run.is_odd)
   divisors.divides_sum(modulus, sign * run.u0, previous, -sign * run.v0, last)
   divisors.divides_sum(modulus, -sign * run.u1, previous, sign * run.v1, last)
-  cases is_odd, run.is_odd
 }
 
 proof fn last_rows_give_gcd(a: Int, b: Int, start: Int, rows: Rows) {
@@ -101,9 +81,6 @@ proof fn last_rows_give_gcd(a: Int, b: Int, start: Int, rows: Rows) {
 
   (gcd, factor) = (rows.previous.remainder.value(), rows.previous.factor.value())
   last_factor = rows.last.factor.value()
-  divisors.divides_sum(a, 1, gcd - factor * start, -factor, b - start)
-  divisors.divides_sum(a, 1, -last_factor * start, -last_factor, b - start)
-  prove rows.sign * gcd * last_factor == a by { cases rows.sign == 1 }
   divisors.last_remainder_is_gcd(a, b, gcd, factor, last_factor, rows.sign)
 }
 
@@ -119,11 +96,6 @@ proof fn fits_in(limbs: [u64], size: Int) {
 proof fn zeros_add_nothing(limbs: [u64], size: Int) {
   require size >= 0, every i in size..limbs.size { limbs[i] == 0 }
   claim if size < limbs.size { limbs_value(limbs[..size]) == limbs_value(limbs) }
-
-  if size < limbs.size {
-    big.value_split_at_limb(limbs, size)
-    big.value_of_zeros(limbs[size..])
-  }
 }
 
 // With the carry, the first `done` limbs of `out` are those of j x + k y. The rest are still x's.

@@ -38,11 +38,8 @@ proof fn products_differ(listed: Census, basis: [Generator], positions: [u32], r
     (m, n) = (position_of(basis, one.values), position_of(basis, other.values))
     structure.position_gives_digits(basis, one.values)
     structure.position_gives_digits(basis, other.values)
-    prove product_at(basis, m, listed.discriminant) == product_at(basis, n, listed.discriminant)
     listed.lists_once(reached[m], reached[n])
   }
-
-  unfold are_independent(basis, listed.discriminant)
 }
 
 proof fn no_class_is_missed(listed: Census, basis: [Generator], positions: [u32]) {
@@ -54,12 +51,7 @@ proof fn no_class_is_missed(listed: Census, basis: [Generator], positions: [u32]
   } by {
     position = positions[listed.place_of(f)]
     structure.digits_give_position(basis, position, listed.discriminant)
-    found = Exponents { values: digits(basis, position) }
-    prove are_exponents(found.values, basis)
-      and product_of(basis, found.values, listed.discriminant) == f
   }
-
-  unfold are_complete(basis, listed.discriminant)
 }
 
 // The odometer has these exponents, and `product` is theirs.

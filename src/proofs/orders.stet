@@ -22,20 +22,6 @@ proof fn period_at(period: Int, basis: [Generator], exponents: [Int], count: Int
     and 0 <= count <= basis.size
     and count <= exponents.size
     and divides(period, k) == clears(k, basis, exponents, count)
-
-  unfold is_period(period, basis, exponents, count)
-  number = divisors.Number { value: k }
-  prove divides(period, number.value) == clears(number.value, basis, exponents, count)
-}
-
-proof fn first_period(basis: [Generator], exponents: [Int]) {
-  claim is_period(1, basis, exponents, 0)
-
-  prove every k: divisors.Number { divides(1, k.value) } by {
-    divisors.divides_multiple(1, k.value, k.value)
-  }
-
-  unfold is_period(1, basis, exponents, 0)
 }
 
 proof fn cancel_gcd(m: Int, n: Int, k: Int) {
@@ -43,23 +29,12 @@ proof fn cancel_gcd(m: Int, n: Int, k: Int) {
   claim 0 < m / m.gcd(n) <= m and divides(m, n * k) == divides(m / m.gcd(n), k)
 
   (found, gcd) = (divisors.bezout(m, n), m.gcd(n))
-  unfold divides(gcd, m)
-  unfold divides(gcd, n)
-  divisors.divides_sum(gcd, found.first, m, found.second, n)
   divisors.divisor_is_no_larger(gcd, found.gcd)
   divisors.divisor_is_no_larger(found.gcd, m)
-  unfold divides(found.gcd, m)
-  unfold divides(found.gcd, n)
-  prove gcd % found.gcd == 0
-  prove gcd == found.gcd
 
   rest = m / gcd
-  prove m == gcd * rest and n == gcd * (n / gcd)
-  if divides(rest, k) {
-    divisors.divides_multiple(m, n / gcd * divisors.quotient(k, rest), n * k)
-  } else if divides(m, n * k) {
+  if divides(m, n * k) {
     times = found.first * k + found.second * divisors.quotient(n * k, m)
-    prove gcd * k == gcd * (rest * times)
     divisors.divides_multiple(rest, times, k)
   }
 }
@@ -71,9 +46,7 @@ proof fn least_common_multiple(m: Int, n: Int, k: Int) {
   (rest, times) = (m / m.gcd(n), divisors.quotient(k, n))
   cancel_gcd(m, n, times)
   if divides(n * rest, k) {
-    divisors.divides_multiple(n, rest * divisors.quotient(k, n * rest), k)
     prove times == rest * divisors.quotient(k, n * rest)
-    divisors.divides_multiple(rest, divisors.quotient(k, n * rest), times)
   } else if divides(m, k) and divides(n, k) {
     divisors.divides_multiple(n * rest, divisors.quotient(times, rest), k)
   }
@@ -93,12 +66,8 @@ proof fn next_period(period: Int, basis: [Generator], exponents: [Int], i: Int, 
   prove every k: divisors.Number {
     divides(next, k.value) == clears(k.value, basis, exponents, i + 1)
   } by {
-    period_at(period, basis, exponents, i, k.value)
-    cancel_gcd(basis[i].order, exponents[i], k.value)
     least_common_multiple(part, period, k.value)
   }
-
-  unfold is_period(next, basis, exponents, i + 1)
 }
 
 // The exponents of the kth power.
@@ -119,15 +88,12 @@ proof fn power_scales_exponents(basis: [Generator], exponents: [Int], k: Int, d:
   claim raised(product_of(basis, exponents, d), k)
     == product_of(basis, scaled(basis, exponents, k), d)
 
-  unfold product_of(basis, exponents, d)
-  unfold product_of(basis, scaled(basis, exponents, k), d)
   if basis.size == 0 {
     powers.powers_of_identity(k, d)
     return
   }
 
   first = basis[0].class.exact()
-  prove scaled(basis, exponents, k)[1..] == scaled(basis[1..], exponents[1..], k)
   power_scales_exponents(basis[1..], exponents[1..], k, d)
   powers.power_is_a_class(first, exponents[0], d)
   structure.product_is_a_class(basis[1..], exponents[1..], d)
@@ -146,20 +112,14 @@ proof fn identity_has_no_parts(basis: [Generator], exponents: [Int], k: Int, d: 
   claim (raised(product_of(basis, exponents, d), k) == theory.principal(d))
     == clears(k, basis, exponents, basis.size)
 
-  power_scales_exponents(basis, exponents, k, d)
   power_scales_exponents(basis, exponents, 0, d)
   structure.product_is_a_class(basis, exponents, d)
-  powers.first_powers(product_of(basis, exponents, d), d)
   (one, zeros) = (
     Exponents { values: scaled(basis, exponents, k) },
     Exponents { values: scaled(basis, exponents, 0) },
   )
-  prove every i in 0..basis.size { zeros.values[i] == 0 } by {
-    divisors.divides_multiple(basis[i].order, 0, 0)
-  }
 
   prove (one.values == zeros.values) == clears(k, basis, exponents, basis.size)
-  unfold are_independent(basis, d)
   prove not are_confused(basis, one.values, zeros.values, d)
 }
 
@@ -171,13 +131,8 @@ proof fn period_is_order(period: Int, basis: [Generator], exponents: [Int], d: I
   f = product_of(basis, exponents, d)
   structure.product_is_a_class(basis, exponents, d)
   period_at(period, basis, exponents, basis.size, period)
-  divisors.divides_multiple(period, 1, period)
   identity_has_no_parts(basis, exponents, period, d)
   prove every k in 1..period { raised(f, k) != theory.principal(d) } by {
     period_at(period, basis, exponents, basis.size, k)
-    identity_has_no_parts(basis, exponents, k, d)
-    divisors.divisor_is_no_larger(period, k)
   }
-
-  unfold has_order(f, period)
 }

@@ -9,17 +9,7 @@ spec fn digits_value(digits: [Int]) -> Int {
 proof fn appended_digits(low: [Int], high: [Int]) {
   claim digits_value(low + high) == digits_value(low) + big.power(2, low.size) * digits_value(high)
 
-  if low.size > 0 {
-    appended_digits(low[1..], high)
-    prove (low + high)[1..] == low[1..] + high
-  }
-}
-
-proof fn zero_digits(digits: [Int]) {
-  require every digit in digits { digit == 0 }
-  claim digits_value(digits) == 0
-
-  if digits.size > 0 { zero_digits(digits[1..]) }
+  if low.size > 0 { appended_digits(low[1..], high) }
 }
 
 // `n` without its lowest bits.
@@ -31,10 +21,6 @@ spec fn above(n: Int, bits: Int) -> Int {
 proof fn next_bit(n: Nat, at: Int) {
   require at >= 0
   claim above(n.value(), at) == 2 * above(n.value(), at + 1) + n.value() / big.power(2, at) % 2
-
-  unfold above(n.value(), at)
-  unfold above(n.value(), at + 1)
-  big.division_by_product(n.value(), big.power(2, at), 2)
 }
 
 // The digits so far and the carry account for as many of the bits of `n`.
@@ -53,13 +39,9 @@ proof fn one_more_digit(before: [Int], had: Int, after: [Int], carry: Int, n: In
 
   claim accounts_for(after, carry, n)
 
-  unfold accounts_for(before, had, n)
-  unfold accounts_for(after, carry, n)
   added = after[before.size..]
   prove after == before + added
   appended_digits(before, added)
-  zero_digits(added[1..])
-  prove digits_value(added) == after[before.size]
   big.exponents_add(2, before.size, width)
   big.power_of_two_is_shift(width)
 }
@@ -68,8 +50,6 @@ proof fn no_bits_are_left(digits: [Int], n: Int) {
   require accounts_for(digits, 0, n), n >= 0, digits.size >= big.bit_size(n)
   claim digits_value(digits) == n
 
-  unfold accounts_for(digits, 0, n)
-  unfold above(n, digits.size)
   big.bit_size_upper_bound(n)
   big.power_of_two_is_monotonic(big.bit_size(n), digits.size)
 }
@@ -100,10 +80,8 @@ proof fn pending_is_product(pending: Pending, f: Quadratic, g: Quadratic, terms:
   require pending.mean.value() - pending.gap.value() == g.b, pending.dc2.value() == terms.d * g.c
   claim pending.is_product(f, g)
 
-  divisors.divides_product(terms.v1, terms.k(f, g) - pending.k.value(), -1)
   product = shanks.product(f, g, terms, pending.k.value())
   divisors.divides_multiple(terms.v1, product.c, terms.v1 * product.c)
-  prove terms.v1 * pending.exact().c == terms.v1 * product.c
   prove pending.exact() == product
 }
 
@@ -132,16 +110,11 @@ proof fn rows_give_product(
   f = pending.exact()
   (x, x0) = (quotient(r - y * k, v1), quotient(r0 - y0 * k, v1))
   prove v1 > 0 and r == v1 * x + k * y and r0 == v1 * x0 + k * y0
-  prove v1 * f.c == pending.dc2.value() + k * (mean - gap + v2 * k)
   prove v1 * (x0 * y - x * y0) == v1 * rows.sign
-  prove x0 * y - x * y0 == rows.sign
   m = theory.Matrix { p: x, q: -rows.sign * x0, r: y, s: -rows.sign * y0 }
   prove rows.sign * rows.sign == 1
-  prove theory.determinant(m) == 1
 
   in_terms_of_r(f, v1, v2, k, mean - gap, pending.dc2.value(), m, r, -rows.sign * r0)
-  scaled_ends(v1, v2, mean, gap, pending.dc2.value(), r, y, m1, m2, r, y)
-  scaled_ends(v1, v2, mean, gap, pending.dc2.value(), r, y, m1, m2, r0, y0)
   prove v1 * found.a == v1 * theory.substituted(f, m).a
   prove v1 * found.b == v1 * theory.substituted(f, m).b
   theory.substitution_keeps_discriminant(f, m)
@@ -168,23 +141,6 @@ proof fn in_terms_of_r(
     == 2 * v2 * r * r0 + b2 * (r * m.s + r0 * m.r) + 2 * dc2 * m.r * m.s
 }
 
-proof fn scaled_ends(
-  v1: Int,
-  v2: Int,
-  mean: Int,
-  gap: Int,
-  dc2: Int,
-  r: Int,
-  y: Int,
-  m1: Int,
-  m2: Int,
-  r0: Int,
-  y0: Int,
-) {
-  require m1 * v1 == v2 * r - gap * y, m2 * v1 == mean * r + dc2 * y
-  claim v1 * (r0 * m1 + y0 * m2) == r0 * (v2 * r - gap * y) + y0 * (mean * r + dc2 * y)
-}
-
 // Each entry is the next odd power of `base`.
 spec fn are_odd_powers(table: [Form], base: Quadratic) -> Bool {
   every i in 0..table.size { table[i].exact() == raised(base, 2 * i + 1) }
@@ -207,6 +163,5 @@ proof fn digit_step(base: Quadratic, n: Int, digit: Int, d: Int) {
   exponents.power_is_a_class(base, -digit, d)
   laws.has_inverse(raised(base, -digit), d)
   exponents.exponents_add(base, n, n, d)
-  exponents.exponents_add(base, 2 * n, digit, d)
   exponents.exponents_subtract(base, 2 * n, -digit, d)
 }

@@ -32,14 +32,9 @@ proof fn point_is_primitive(f: Quadratic, x: Int, y: Int, p: Int) {
 
   gcd = divisors.bezout(x, y).gcd
   (u, v) = (quotient(x, gcd), quotient(y, gcd))
-  prove gcd > 0 and x == gcd * u and y == gcd * v
   rest = gcd * theory.value_at(f, u, v)
   divisors.divides_multiple(gcd, rest, p)
-  divisors.divisor_of_prime(gcd, p)
-  if gcd == p {
-    divisors.divides_multiple(p, theory.value_at(f, u, v), 1)
-    divisors.divisor_is_no_larger(p, 1)
-  }
+  if gcd == p { divisors.divides_multiple(p, theory.value_at(f, u, v), 1) }
 }
 
 proof fn discriminant_has_root(taking: Taking, p: Int) {
@@ -47,36 +42,12 @@ proof fn discriminant_has_root(taking: Taking, p: Int) {
   claim is_square_modulo(theory.discriminant(taking.form), 4 * p)
 
   g = starting_with_prime(taking, p)
-  divisors.divides_multiple(4 * p, g.c, g.b * g.b - theory.discriminant(g))
   fermat.has_root(theory.discriminant(g), 4 * p, g.b)
-}
-
-proof fn no_root_modulo_4p(d: Int, p: Int) {
-  require p > 0, not is_square_modulo(d, p)
-  claim not is_square_modulo(d, 4 * p)
-
-  prove every root: Number { not divides(4 * p, root.value * root.value - d) } by {
-    divisors.divides_multiple(p, 4, 4 * p)
-    divisors.divides_onward(p, 4 * p, root.value * root.value - d)
-    fermat.has_root(d, p, root.value)
-  }
-
-  unfold is_square_modulo(d, 4 * p)
 }
 
 proof fn no_root_modulo_8(d: Int) {
   require d % 8 != 0, (d - 1) % 8 != 0, (d - 4) % 8 != 0
   claim not is_square_modulo(d, 8)
-
-  prove every root: Number { not divides(8, root.value * root.value - d) } by {
-    size = max(root.value, -root.value)
-    (fours, rest) = (size / 4, size % 4)
-    prove root.value * root.value == 8 * (2 * fours * fours + fours * rest) + rest * rest
-    prove root.value * root.value - d == 8 * quotient(root.value * root.value - d, 8)
-    cases rest
-  }
-
-  unfold is_square_modulo(d, 8)
 }
 
 // Two forms that start with the prime have b² equal modulo 4p, so b is the same up to its sign.

@@ -27,9 +27,6 @@ spec fn residue(t: Int, modulus: Int) -> Int {
 proof fn is_residue(t: Int, r: Int, modulus: Int) {
   require t >= 0, 0 <= r < modulus, divides(modulus, t - r)
   claim residue(t, modulus) == r
-
-  division_is_unique(t, modulus, quotient(t - r, modulus), r)
-  unfold residue(t, modulus)
 }
 
 spec fn are_all_roots(row: [u32], modulus: Int, d: Int) -> Bool {
@@ -50,17 +47,12 @@ spec fn Roots.reach(self, end: Int) -> Bool {
 proof fn congruent_roots(t: Int, other: Int, modulus: Int, d: Int) {
   require divides(modulus, other - t), is_root_of(t, modulus, d)
   claim is_root_of(other, modulus, d)
-
-  divisors.divides_sum(modulus, 1, polynomial(t, d), other + t + parity_of(d), other - t)
 }
 
 proof fn root_modulo_factor(t: Int, factor: Int, other: Int, d: Int) {
   require factor > 0, t >= 0, is_root_of(t, factor * other, d)
   claim is_root_of(t % factor, factor, d)
 
-  divisors.divides_multiple(factor, other, factor * other)
-  divisors.divides_onward(factor, factor * other, polynomial(t, d))
-  divisors.divides_multiple(factor, -(t / factor), t % factor - t)
   congruent_roots(t, t % factor, factor, d)
 }
 
@@ -68,12 +60,9 @@ proof fn nothing_modulo_multiple(row: [u32], factor: Int, other: Int, d: Int) {
   require factor > 0, are_all_roots(row, factor, d), row.size == 0
   claim are_all_roots(row, factor * other, d)
 
-  unfold are_all_roots(row, factor, d)
   prove every t in 0..factor * other { not is_root_of(t, factor * other, d) } by {
     root_modulo_factor(t, factor, other, d)
   }
-
-  unfold are_all_roots(row, factor * other, d)
 }
 
 // Completing the square turns a root into a square root of the discriminant.
@@ -84,9 +73,7 @@ proof fn root_modulo_prime(t: Int, p: Int, d: Discriminant) {
 
   claim is_root_of(t, p, d) == divides(p, b * b - d)
 
-  prove b * b - d == 2 * (2 * polynomial(t, d)) by { cases d % 2 == 0 }
-  halving(p, 2 * polynomial(t, d))
-  halving(p, polynomial(t, d))
+  prove b * b - d == 2 * (2 * polynomial(t, d))
 }
 
 proof fn halving(p: Int, n: Int) {
@@ -94,7 +81,6 @@ proof fn halving(p: Int, n: Int) {
   claim divides(p, 2 * n) == divides(p, n)
 
   divisors.prime_divides_a_factor(p, 2, n)
-  if divides(p, 2) { divisors.divisor_is_no_larger(p, 2) }
 }
 
 proof fn no_root_modulo_prime(row: [u32], p: Int, d: Discriminant) {
@@ -105,8 +91,6 @@ proof fn no_root_modulo_prime(row: [u32], p: Int, d: Discriminant) {
     root_modulo_prime(t, p, d)
     fermat.has_root(d, p, 2 * t + parity_of(d))
   }
-
-  unfold are_all_roots(row, p, d)
 }
 
 // The t below `p` for which 2t + parity is `b`, modulo `p`.
@@ -120,14 +104,11 @@ proof fn halves_once(t: Int, b: Int, p: Int, d: Int) {
   require is_prime(p), p != 2, -p < b < p, 0 <= t < p
   claim divides(p, 2 * t + parity_of(d) - b) == (t == root_for(b, p, d))
 
-  divisors.prime_is_odd(p)
   (n, root) = (p + b - parity_of(d), root_for(b, p, d))
   prove n * ((p + 1) / 2) >= 0 and 2 * ((p + 1) / 2) == p + 1
-  divisors.divides_multiple(p, n + 1 - 2 * (n * ((p + 1) / 2) / p), 2 * root + parity_of(d) - b)
   if divides(p, 2 * t + parity_of(d) - b) and t != root {
     divisors.divides_sum(p, 1, 2 * t + parity_of(d) - b, -1, 2 * root + parity_of(d) - b)
     halving(p, t - root)
-    divisors.divisor_is_no_larger(p, t - root)
   }
 }
 
@@ -150,10 +131,7 @@ proof fn two_roots_modulo_prime(row: [u32], root: Int, p: Int, d: Discriminant) 
     b = 2 * row[0] + parity_of(d)
     divisors.divides_sum(p, 1, b + root, -1, b - root)
     halving(p, root)
-    divisors.divisor_is_no_larger(p, root)
   }
-
-  unfold are_all_roots(row, p, d)
 }
 
 proof fn is_one_of_two(t: Int, root: Int, p: Int, d: Discriminant) {
@@ -191,25 +169,11 @@ proof fn combined_is_congruent(root: Int, target: Int, rest: Int, p: Int, invers
   require is_inverse(inverse, rest, p), 0 <= root < rest
 
   claim 0 <= t < p * rest and divides(rest, t - root) and divides(p, t - target)
-
-  unfold combined(root, target, rest, p, inverse)
-  n = (target - root) * inverse
-  (floor, steps) = if n % p < 0 { (n / p - 1, n % p + p) } else { (n / p, n % p) }
-  prove t == root + rest * steps and 0 <= steps < p and n == p * floor + steps
-  divisors.divides_multiple(rest, steps, t - root)
-  divisors.divides_multiple(
-    p,
-    (root - target) * quotient(1 - inverse * rest, p) - rest * floor,
-    t - target,
-  )
 }
 
 proof fn both_divide(n: Int, rest: Int, p: Int, inverse: Int) {
   require is_inverse(inverse, rest, p), divides(rest, n), divides(p, n)
   claim divides(p * rest, n)
-
-  k = quotient(1 - inverse * rest, p) * quotient(n, rest) + inverse * quotient(n, p)
-  divisors.divides_multiple(p * rest, k, n)
 }
 
 proof fn combined_is_root(root: Int, target: Int, rest: Int, p: Int, inverse: Int, d: Int) {
@@ -221,7 +185,6 @@ proof fn combined_is_root(root: Int, target: Int, rest: Int, p: Int, inverse: In
   claim 0 <= t < p * rest and is_root_of(t, p * rest, d)
 
   combined_is_congruent(root, target, rest, p, inverse)
-  congruent_roots(root, t, rest, d)
   congruent_roots(target, t, p, d)
   both_divide(polynomial(t, d), rest, p, inverse)
 }
@@ -234,11 +197,6 @@ proof fn root_is_combined(t: Int, rest: Int, p: Int, inverse: Int, d: Int) {
   root_modulo_factor(t, rest, p, d)
   root_modulo_factor(t, p, rest, d)
   other = combined(t % rest, t % p, rest, p, inverse)
-  combined_is_congruent(t % rest, t % p, rest, p, inverse)
-  divisors.divides_remainder(t, rest)
-  divisors.divides_remainder(t, p)
-  divisors.divides_sum(rest, 1, t - t % rest, -1, other - t % rest)
-  divisors.divides_sum(p, 1, t - t % p, -1, other - t % p)
   both_divide(t - other, rest, p, inverse)
   if t != other { divisors.divisor_is_no_larger(p * rest, t - other) }
 }
@@ -288,10 +246,8 @@ proof fn Pairing.next_pair(self, found: [u32], i: Int, j: Int, t: Int) {
   unfold are_all_roots(@roots, @rest, @d)
   unfold are_all_roots(@targets, @p, @d)
   combined_is_root(@roots[i], @targets[j], @rest, @p, @inverse, @d)
-  combined_is_congruent(@roots[i], @targets[j], @rest, @p, @inverse)
   is_residue(t, @roots[i], @rest)
   is_residue(t, @targets[j], @p)
-  prove every earlier in found { earlier != t }
 }
 
 proof fn combined_are_all(
@@ -312,13 +268,7 @@ proof fn combined_are_all(
     if is_root_of(t, p * rest, d) { found.any(root => root == t) }
   } by {
     root_is_combined(t, rest, p, inverse, d)
-    i = index_of_root(roots, t % rest, rest, d)
-    j = index_of_root(targets, t % p, p, d)
-    prove has_combined(found, roots[i], targets, rest, p, inverse)
-    prove found.any(root => root == combined(roots[i], targets[j], rest, p, inverse))
   }
-
-  unfold are_all_roots(found, p * rest, d)
 }
 
 spec fn index_of_root(row: [u32], t: Int, modulus: Int, d: Int) -> Int {
@@ -372,12 +322,6 @@ proof fn Lifting.next_multiple(self, found: [u32], i: Int, multiple: Int, t: Int
     @has_reached(found + [u32(t)], i, multiple + 1)
   }
 
-  unfold are_all_roots(@roots, @modulus, @d)
-  unfold lifted(@roots[i], multiple, @modulus)
-  unfold lifted(@roots[i], multiple + 1, @modulus)
-  prove t == lifted(@roots[i], multiple, @modulus) and t < lifted(@roots[i], multiple + 1, @modulus)
-  prove 0 <= t < @modulus * @p
-  divisors.divides_multiple(@modulus, multiple, t - @roots[i])
   is_residue(t, @roots[i], @modulus)
   prove every earlier in found { earlier != t }
 }
@@ -390,19 +334,7 @@ proof fn lifted_are_all(found: [u32], roots: [u32], modulus: Int, p: Int, d: Int
   prove every t in 0..modulus * p {
     if is_root_of(t, modulus * p, d) { found.any(root => root == t) }
   } by {
-    root_modulo_factor(t, modulus, p, d)
     i = index_of_root(roots, t % modulus, modulus, d)
-    prove has_lifted(found, roots[i], p, modulus, p, d)
     prove 0 <= t / modulus < p and t == lifted(roots[i], t / modulus, modulus)
   }
-
-  unfold are_all_roots(found, modulus * p, d)
-}
-
-proof fn roots_modulo_one(row: [u32], d: Int) {
-  require row.size == 1, row[0] == 0
-  claim are_all_roots(row, 1, d)
-
-  divisors.divides_multiple(1, polynomial(0, d), polynomial(0, d))
-  unfold are_all_roots(row, 1, d)
 }

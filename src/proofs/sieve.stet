@@ -19,9 +19,7 @@ proof fn least_factor_is_small(n: Int) {
 
   p = divisors.least_prime_factor(n)
   rest = quotient(n, p)
-  prove rest >= 2
   divisors.divides_multiple(rest, p, n)
-  prove rest >= p
 }
 
 proof fn next_multiple(p: Int, count: Int, multiple: Int) {
@@ -30,21 +28,10 @@ proof fn next_multiple(p: Int, count: Int, multiple: Int) {
   claim every m in multiple + 1..multiple + p {
     not is_crossed_out(m, p + 1) or is_crossed_out(m, p)
   }
-
-  divisors.divides_multiple(p, count, multiple)
-  unfold is_factor(p, multiple)
-  prove every m in multiple + 1..multiple + p { not divides(p, m) } by {
-    divisors.divides_sum(p, 1, m, -1, multiple)
-    divisors.divisor_is_no_larger(p, m - multiple)
-  }
 }
 
 proof fn factor_splits(p: Int, n: Int) {
   require is_factor(p, n)
   claim is_prime(p) and not is_prime(n) and p * (n / p) == n
   claim 2 * p <= n and 2 <= n / p and 2 * (n / p) <= n
-
-  unfold is_factor(p, n)
-  unfold divides(p, n)
-  if is_prime(n) { divisors.divisor_of_prime(p, n) }
 }

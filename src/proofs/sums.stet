@@ -13,9 +13,6 @@ spec fn has_terms(text: [u8], terms: [Term]) -> Bool {
 
 proof fn read_byte(text: [u8], byte: u8) {
   claim if reader_after(text) is some(reader) { reader_after(text + [byte]) == reader.after(byte) }
-
-  unfold reader_after(text + [byte])
-  prove (text + [byte])[..text.size] == text
 }
 
 proof fn read_sign(text: [u8], is_negative: Bool) {
@@ -30,17 +27,6 @@ proof fn read_sign(text: [u8], is_negative: Bool) {
   claim if text.size > 0 {
     reader_after(text + [' ', if is_negative { '-' } else { '+' }, ' ']) == start
   }
-
-  sign: u8 = if is_negative { '-' } else { '+' }
-  if text.size == 0 {
-    unfold reader_after(text)
-    read_byte(text, '-')
-  } else {
-    read_byte(text, ' ')
-    read_byte(text + [' '], sign)
-    read_byte(text + [' '] + [sign], ' ')
-    prove text + [' '] + [sign] + [' '] == text + [' ', sign, ' ']
-  }
 }
 
 proof fn read_number(text: [u8], reader: Reader, n: Int) {
@@ -54,8 +40,6 @@ proof fn read_number(text: [u8], reader: Reader, n: Int) {
     prove decimal(n) == [digit]
   } else {
     read_number(text, reader, n / 10)
-    read_byte(text + decimal(n / 10), digit)
-    prove text + decimal(n) == text + decimal(n / 10) + [digit]
   }
 }
 
@@ -68,7 +52,5 @@ proof fn read_variable(text: [u8], reader: Reader, name: [u8]) {
   if name.last() is some(last) {
     start = name[..name.size - 1]
     read_variable(text, reader, start)
-    read_byte(text + start, last)
-    prove name == start + [last] and text + name == text + start + [last]
   }
 }

@@ -30,38 +30,21 @@ spec fn Stage.next(self) -> Stage {
   }
 }
 
-proof fn first_stage(modulus: Int, n: Int) {
-  require modulus > 0
-  claim Stage { x: modulus, y: n.floor_mod(modulus), x_factor: 0, y_factor: 1, sign: 1 }.is_right(
-    modulus, n,
-  )
-
-  divisors.divides_multiple(modulus, 1, modulus)
-  divisors.divides_multiple(modulus, -n.floor_div(modulus), n.floor_mod(modulus) - n)
-}
-
 proof fn next_stage(stage: Stage, modulus: Int, n: Int) {
   require stage.is_right(modulus, n), stage.y != 0
   claim stage.next().is_right(modulus, n)
   claim -modulus <= stage.x / stage.y * stage.y_factor <= modulus
   claim -modulus <= stage.next().y_factor <= modulus
 
-  unfold stage.is_right(modulus, n)
-  unfold stage.next().is_right(modulus, n)
   (next, q) = (stage.next(), stage.x / stage.y)
-  divisors.divides_sum(modulus, 1, stage.x - stage.x_factor * n, -q, stage.y - stage.y_factor * n)
   (small, large) = (-stage.sign * stage.x_factor, stage.sign * stage.y_factor)
   prove q >= 0 and q * large >= 0 and next.y * large >= 0
-  prove stage.y * (small + q * large) + next.y * large == modulus
-  prove small + q * large <= modulus
-  cases stage.sign == 1
 }
 
 proof fn last_stage(stage: Stage, modulus: Int, n: Int) {
   require stage.is_right(modulus, n), stage.y == 0
   claim is_gcd(stage.x, modulus, n) and divides(modulus, stage.x - stage.x_factor * n)
 
-  unfold stage.is_right(modulus, n)
   divisors.last_remainder_is_gcd(modulus, n, stage.x, stage.x_factor, stage.y_factor, stage.sign)
 }
 
@@ -74,23 +57,7 @@ proof fn power_step(power: Int, square: Int, rest: Int, goal: Int, modulus: Int)
   claim divides(modulus, next_power * big.power(square * square % modulus, rest / 2) - goal)
 
   next_square = square * square % modulus
-  divisors.divides_remainder(square * square, modulus)
   fermat.congruent_powers(square, next_square, rest / 2, modulus)
-  (even, next) = (big.power(square, 2 * (rest / 2)), big.power(next_square, rest / 2))
-  if rest % 2 == 1 {
-    prove big.power(square, rest) == square * even
-    divisors.divides_remainder(power * square, modulus)
-    divisors.divides_sum(modulus, 1, power * square * even - goal, -power * square, even - next)
-    divisors.divides_sum(
-      modulus,
-      1,
-      power * square * next - goal,
-      -next,
-      power * square - next_power,
-    )
-  } else {
-    divisors.divides_sum(modulus, 1, power * even - goal, -power, even - next)
-  }
 }
 
 spec fn squared(n: Int, count: Int, modulus: Int) -> Int {
@@ -115,25 +82,8 @@ proof fn squares_are_powers(n: Int, base: Int, exponent: Int, count: Int, modulu
   if count > 0 {
     half = exponent * big.power(2, count - 1)
     squares_are_powers(n, base, exponent, count - 1, modulus)
-    prove half >= 0 and exponent * big.power(2, count) == half + half
     big.exponents_add(base, half, half)
-    big.power_is_nonnegative(base, half)
-    remainders_multiply(big.power(base, half), big.power(base, half), modulus)
   }
-}
-
-proof fn remainders_multiply(x: Int, y: Int, modulus: Int) {
-  require x >= 0, y >= 0, modulus > 0
-  claim x % modulus * (y % modulus) % modulus == x * y % modulus
-
-  product = x % modulus * (y % modulus)
-  prove product >= 0 and x * y >= 0
-  division_is_unique(
-    x * y,
-    modulus,
-    x / modulus * y + x % modulus * (y / modulus) + product / modulus,
-    product % modulus,
-  )
 }
 
 // An error that needs every one of its squarings makes Euler's criterion fail.
@@ -148,8 +98,6 @@ proof fn no_root(n: Int, residue: Int, prime: Int, odd_part: Int, twos: Int, err
 
   half = big.power(residue, odd_part / 2)
   big.exponents_add(residue, odd_part / 2, odd_part / 2 + 1)
-  remainders_multiply(half, residue, prime)
-  remainders_multiply(half, half * residue, prime)
   prove big.power(residue, odd_part) == half * (half * residue)
   squares_are_powers(error, residue, odd_part, twos - 1, prime)
   big.power_of_two_is_shift(twos)
@@ -170,9 +118,6 @@ proof fn first_guess(start: Int, residue: Int, n: Int, prime: Int) {
   claim is_nearly_root(root, start * root % prime, n, prime)
 
   error = start * root % prime
-  divisors.divides_remainder(start * residue, prime)
-  divisors.divides_remainder(start * root, prime)
-  divisors.divides_sum(prime, -root, start * residue - root, residue, start * root - error)
   divisors.divides_sum(prime, 1, root * root - residue * error, -error, n - residue)
 }
 
@@ -184,23 +129,6 @@ proof fn corrected_guess(root: Int, error: Int, correction: Int, n: Int, prime: 
   claim is_nearly_root(root * correction % prime, error * unit % prime, n, prime)
 
   (next_root, next_error) = (root * correction % prime, error * unit % prime)
-  divisors.divides_remainder(root * correction, prime)
-  divisors.divides_remainder(correction * correction, prime)
-  divisors.divides_remainder(error * unit, prime)
-  divisors.divides_sum(
-    prime,
-    correction * correction,
-    root * root - n * error,
-    -(root * correction + next_root),
-    root * correction - next_root,
-  )
-  divisors.divides_sum(
-    prime,
-    n * error,
-    correction * correction - unit,
-    n,
-    error * unit - next_error,
-  )
   divisors.divides_sum(
     prime,
     1,

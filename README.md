@@ -80,28 +80,53 @@ for input that's refused, and 3 if the output couldn't be written.
 | A group near -10^15, with 86 million classes | 10 s and 1.4 GB, or 30 s with its list |
 
 ## How far to trust it
-**Proved,** for integers of any size:
-- Reduction always ends, in a reduced form of the same discriminant. Its change of variables has
-  determinant 1, and gives exactly that form.
-- Equivalent forms reduce to identical coefficients.
-- `equivalent` gives a change that turns the first form into the second, and says no only if there's
-  no such change at all.
+The proofs are about answers that are given. A check that fails stops the program, so it can cost
+you an answer, but can't give you a wrong one.
+
+**Proved,** for integers of any size, from the operands as they're read to the text that's printed:
+- Reduction always ends, in a reduced form of the same discriminant. Equivalent forms reduce to
+  identical coefficients, and other forms never do.
+- The change of variables that `reduce` or `equivalent` prints, read as you'd read it, has
+  determinant 1 and turns the first form into exactly the second.
+- `equivalent` says no only if there's no such change at all. The discriminants or reduced forms
+  that it then prints are those of your two forms, in your order, and they differ.
 - `transform` makes the substitution that it's given, and keeps the discriminant.
+- A power is the reduced form of the product of that many copies of the form, or of its inverse.
+- `prime` lists one form or two different ones. Each is reduced and primitive, has the discriminant,
+  and takes the value at its point. If your number really is a prime, no such form is left out, and
+  it says no only if there's none.
 
-**Proved, given that some divisions leave no remainder, which is checked on every call:**
-- A product is reduced, has the same discriminant, and meets Gauss's definition of composition: its
-  identity holds at all x, y, z and w, with the right signs.
-- A power is reduced and has the same discriminant.
-- Each form that `prime` lists is reduced, has the discriminant, and takes the value at its point.
+**Proved,** but not all the way to the printed text:
+- Each step of `compose` gives a reduced primitive form of the same discriminant. The identity
+  that's printed for it meets Gauss's definition: it holds at all x, y, z and w, with the right
+  signs.
+- A group's list has every reduced primitive form of the discriminant, once each and in order, and
+  nothing else. Each is exactly one product of the generators, and has the exponents and the order
+  that are worked out for it. The generators' orders are the invariant factors.
+- The composition that a group uses is Gauss's, always ends, and never overflows a machine word.
+- The reason for a no from `prime` is true, if your number really is a prime.
+- A form passes as primitive just when its coefficients have no common factor. Both versions of
+  Euclid's algorithm give the greatest common divisor.
 
-**Checked on every call:** before a group is printed, every product of its generators is multiplied
-out, and those have to be the listed forms, once each. A check that fails stops the program.
+The claims use the definitions in src/theory.stet, gauss.stet, divisors.stet, exponents.stet,
+structure.stet and notation.stet. It's also proved that Gauss's definition allows just one product
+of two classes (products.stet), and that this makes them an abelian group (laws.stet). The proofs
+assume the claims of Stet's own libraries, such as its long integers.
+
+**Checked on every call,** which the proofs above rely on:
+- That a group's generators are right. The search for them isn't proved, so every product of them is
+  multiplied out and looked up in the list.
+- That certain divisions leave no remainder, and that Lehmer's steps leave no carry. This is also
+  what checks a square root modulo a long prime.
+- That a number has no such root, by Euler's criterion, whenever the Jacobi symbol says so.
 
 **Only tested:**
-- That a group's list leaves out no form, against a plain search for every discriminant down to
-  -5,000, and against formulas for the class number at larger ones.
-- That a power, or a product inside a group, is the right class, against the proved composition.
-- That `prime` lists every primitive form that it should and no other, against a plain search.
-- The tests for a primitive form and for a prime. The second is Baillie-PSW, which is known to be
-  exact below 2^64. Above that, the output says that it's assuming a prime.
-- The orders and exponents in a group's list, reading the operands, and wording the answers.
+- That valid input gets an answer: that those checks pass, that nothing else overflows, and that the
+  commands end.
+- The test for a prime. It's Baillie-PSW, which is known to be exact below 2^64. Above that, the
+  output says that it's assuming a prime.
+- Reading the operands and refusing bad ones, and the exit codes other than for a yes or no from
+  `equivalent` and `prime`.
+- That `compose` passes each product on to the next step, and its first and last lines.
+- The wording of a group, and of a no from `prime`.
+- Which generators are chosen, and the order of `prime`'s two forms and the signs of their points.

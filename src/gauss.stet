@@ -1,4 +1,4 @@
-// Gauss's definition of composition, and the proof that one substitution meets it. None of this
+// Gauss's definition of composition, and the proof of which substitutions meet it. None of this
 // runs.
 import ./theory { Matrix, Quadratic, determinant, discriminant, substituted, value_at }
 
@@ -29,6 +29,11 @@ pub spec fn multiplies_at(
 // Gauss's condition on signs. Without it, `h` could be made from the inverse of `f` or of `g`.
 pub spec fn is_direct(f: Quadratic, g: Quadratic, s: Substitution) -> Bool {
   s.x.xz * s.y.xw - s.y.xz * s.x.xw == f.a and s.x.xz * s.y.yz - s.y.xz * s.x.yz == g.a
+}
+
+// Gauss's definition: the substitution shows `h` to be the product of `f` and `g`.
+pub spec fn is_product(f: Quadratic, g: Quadratic, h: Quadratic, s: Substitution) -> Bool {
+  is_direct(f, g, s) and every at: Point { multiplies_at(f, g, h, s, at) }
 }
 
 // Any eight coefficients define three forms, as in Bhargava's cube, and the third is the product of
@@ -88,6 +93,114 @@ spec fn scaled(f: Quadratic, k: Int) -> Quadratic {
 proof fn scaled_values(g: Quadratic, h: Quadratic, k: Int, m: Matrix, z: Int, w: Int) {
   require substituted(h, m) == scaled(g, k)
   claim k * value_at(g, z, w) == value_at(h, m.p * z + m.q * w, m.r * z + m.s * w)
+}
+
+// The substitution for the same two factors in the other order.
+pub spec fn exchanged(s: Substitution) -> Substitution {
+  Substitution { x: swapped(s.x), y: swapped(s.y) }
+}
+
+spec fn swapped(e: Bilinear) -> Bilinear { Bilinear { xz: e.xz, xw: e.yz, yz: e.xw, yw: e.yw } }
+
+// Gauss's lemma: the only forms for which a substitution meets his definition are its own three.
+pub proof fn forms_are_determined(f: Quadratic, g: Quadratic, h: Quadratic, s: Substitution) {
+  require f.a > 0, g.a > 0, discriminant(f) == discriminant(g), discriminant(f) < 0
+  require is_product(f, g, h, s)
+  claim first_factor(s) == f and second_factor(s) == g and composite(s) == h
+
+  first_is_determined(f, g, h, s)
+  prove every at: Point { multiplies_at(g, f, h, exchanged(s), at) } by {
+    prove multiplies_at(f, g, h, s, Point { x: at.z, y: at.w, z: at.x, w: at.y })
+  }
+
+  first_is_determined(g, f, h, exchanged(s))
+
+  m = with_x_and_y(s, 1, 0)
+  becomes_multiple(f, g, h, s, 1, 0)
+  prove substituted(composite(s), m) == scaled(second_factor(s), first_factor(s).a)
+  change_cancels(composite(s), h, m)
+}
+
+// Two forms with the same a are equal, if their values at five points agree up to their signs.
+proof fn first_is_determined(f: Quadratic, g: Quadratic, h: Quadratic, s: Substitution) {
+  require f.a > 0, discriminant(f) == discriminant(g), discriminant(f) < 0, is_product(f, g, h, s)
+  claim first_factor(s) == f
+
+  compare_discriminants(f, g, h, s, 1, 0)
+  prove discriminant(h) == discriminant(g)
+  agrees_up_to_sign(f, g, h, s, -2)
+  agrees_up_to_sign(f, g, h, s, -1)
+  agrees_up_to_sign(f, g, h, s, 0)
+  agrees_up_to_sign(f, g, h, s, 1)
+  agrees_up_to_sign(f, g, h, s, 2)
+}
+
+proof fn agrees_up_to_sign(f: Quadratic, g: Quadratic, h: Quadratic, s: Substitution, x: Int) {
+  spec (given, own) = (value_at(f, x, 1), value_at(first_factor(s), x, 1))
+
+  require is_product(f, g, h, s), discriminant(h) == discriminant(g), discriminant(g) < 0
+
+  claim own == given or own == -given
+
+  compare_discriminants(f, g, h, s, x, 1)
+  squares_cancel(own, given, discriminant(g))
+}
+
+proof fn squares_cancel(m: Int, n: Int, d: Int) {
+  require m * m * d == n * n * d, d < 0
+  claim m == n or m == -n
+}
+
+proof fn compare_discriminants(
+  f: Quadratic,
+  g: Quadratic,
+  h: Quadratic,
+  s: Substitution,
+  x: Int,
+  y: Int,
+) {
+  spec (given, own) = (value_at(f, x, y), value_at(first_factor(s), x, y))
+
+  require is_product(f, g, h, s)
+
+  claim own * own * discriminant(h) == given * given * discriminant(g)
+
+  m = with_x_and_y(s, x, y)
+  becomes_multiple(f, g, h, s, x, y)
+  prove determinant(m) == own
+  discriminants_scale(g, h, given, m)
+}
+
+proof fn discriminants_scale(g: Quadratic, h: Quadratic, k: Int, m: Matrix) {
+  require substituted(h, m) == scaled(g, k)
+  claim determinant(m) * determinant(m) * discriminant(h) == k * k * discriminant(g)
+
+  prove discriminant(substituted(h, m)) == determinant(m) * determinant(m) * discriminant(h)
+}
+
+proof fn becomes_multiple(
+  f: Quadratic,
+  g: Quadratic,
+  h: Quadratic,
+  s: Substitution,
+  x: Int,
+  y: Int,
+) {
+  require is_product(f, g, h, s)
+  claim substituted(h, with_x_and_y(s, x, y)) == scaled(g, value_at(f, x, y))
+
+  prove multiplies_at(f, g, h, s, Point { x, y, z: 1, w: 0 })
+  prove multiplies_at(f, g, h, s, Point { x, y, z: 0, w: 1 })
+  prove multiplies_at(f, g, h, s, Point { x, y, z: 1, w: 1 })
+}
+
+proof fn change_cancels(f: Quadratic, g: Quadratic, m: Matrix) {
+  require determinant(m) > 0, substituted(f, m) == substituted(g, m)
+  claim f == g
+
+  square = determinant(m) * determinant(m)
+  prove substituted(substituted(f, m), theory.inverse(m)) == scaled(f, square)
+  prove substituted(substituted(g, m), theory.inverse(m)) == scaled(g, square)
 }
 
 pub spec fn combination(j: Int, e: Bilinear, k: Int, f: Bilinear) -> Bilinear {

@@ -21,10 +21,8 @@ pub proof fn commutes(f: Quadratic, g: Quadratic, d: Int) {
 
   s = substitution_for(f, g)
   any_product_will_do(s)
-  any_product_will_do(Substitution { x: swapped(s.x), y: swapped(s.y) })
+  any_product_will_do(gauss.exchanged(s))
 }
-
-spec fn swapped(e: Bilinear) -> Bilinear { Bilinear { xz: e.xz, xw: e.yz, yz: e.xw, yw: e.yw } }
 
 pub proof fn reduces_to_a_class(f: Quadratic, d: Int) {
   require is_form_of(f, d)

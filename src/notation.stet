@@ -120,6 +120,5 @@ pub spec fn PrintedProduct.lines(self, f: Quadratic, g: Quadratic, h: Quadratic)
 pub spec fn PrintedProduct.multiplies(self, f: Quadratic, g: Quadratic, h: Quadratic) -> Bool {
   is_bilinear(@x, @substitution.x)
     and is_bilinear(@y, @substitution.y)
-    and gauss.is_direct(f, g, @substitution)
-    and every at: gauss.Point { gauss.multiplies_at(f, g, h, @substitution, at) }
+    and gauss.is_product(f, g, h, @substitution)
 }

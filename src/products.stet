@@ -35,7 +35,16 @@ pub spec fn substitution_for(f: Quadratic, g: Quadratic) -> Substitution {
   rewritten(arndt(f, g), change)
 }
 
-// Whichever substitution multiplies two forms, its result reduces to `times` of them.
+// Gauss's definition allows just one product: any form that meets it reduces to `times`.
+pub proof fn product_is_unique(f: Quadratic, g: Quadratic, h: Quadratic, s: Substitution) {
+  require are_composable(f, g), gauss.is_product(f, g, h, s)
+  claim reduced(h) == times(f, g)
+
+  gauss.forms_are_determined(f, g, h, s)
+  any_product_will_do(s)
+}
+
+// Whichever substitution has two forms as its factors, its composite reduces to `times` of them.
 pub proof fn any_product_will_do(s: Substitution) {
   require are_composable(first_factor(s), second_factor(s))
   claim reduced(composite(s)) == times(first_factor(s), second_factor(s))

@@ -94,7 +94,8 @@ you an answer, but can't give you a wrong one.
 - A power is the reduced form of the product of that many copies of the form, or of its inverse.
 - `prime` lists one form or two different ones. Each is reduced and primitive, has the discriminant,
   and takes the value at its point. If your number really is a prime, no such form is left out, and
-  it says no only if there's none.
+  it says no only if there's none, and for a reason that's true. From 2^64 up, a yes and a no both
+  start by saying that the number is assumed to be a prime.
 
 **Proved,** but not all the way to the printed text:
 - Each step of `compose` gives a reduced primitive form of the same discriminant. The identity
@@ -104,7 +105,6 @@ you an answer, but can't give you a wrong one.
   nothing else. Each is exactly one product of the generators, and has the exponents and the order
   that are worked out for it. The generators' orders are the invariant factors.
 - The composition that a group uses is Gauss's, always ends, and never overflows a machine word.
-- The reason for a no from `prime` is true, if your number really is a prime.
 - A form passes as primitive just when its coefficients have no common factor. Both versions of
   Euclid's algorithm give the greatest common divisor.
 
@@ -123,10 +123,9 @@ assume the claims of Stet's own libraries, such as its long integers.
 **Only tested:**
 - That valid input gets an answer: that those checks pass, that nothing else overflows, and that the
   commands end.
-- The test for a prime. It's Baillie-PSW, which is known to be exact below 2^64. Above that, the
-  output says that it's assuming a prime.
+- The test for a prime. It's Baillie-PSW, which is known to be exact below 2^64.
 - Reading the operands and refusing bad ones, and the exit codes other than for a yes or no from
   `equivalent` and `prime`.
 - That `compose` passes each product on to the next step, and its first and last lines.
-- The wording of a group, and of a no from `prime`.
+- The wording of a group.
 - Which generators are chosen, and the order of `prime`'s two forms and the signs of their points.

@@ -159,16 +159,30 @@ spec fn line_for(found: representation.Representation, p: Int) -> [u8] {
     + ")\n".bytes
 }
 
-spec fn lists_outcome(answer: Answer, outcome: representation.Outcome, p: Int) -> Bool {
-  :represented(list) = outcome else return not answer.is_yes
-  answer.is_yes and answer.text.bytes == notice_for(p) + list.flat_map(found => line_for(found, p))
+// A no rests on the number being a prime, so it needs the notice as much as a yes does.
+spec fn gives_outcome(answer: Answer, outcome: representation.Outcome, d: Int, p: Int) -> Bool {
+  lines = match outcome {
+    :represented(list) => list.flat_map(found => line_for(found, p))
+    :inert => "no form represents ".bytes
+      + signed_decimal(p)
+      + ": ".bytes
+      + signed_decimal(d)
+      + " isn't a square modulo ".bytes
+      + signed_decimal(4 * p)
+      + "\n".bytes
+    :divides_conductor => "no primitive form represents ".bytes
+      + signed_decimal(p)
+      + ": it divides the conductor\n".bytes
+  }
+
+  answer.is_yes == (outcome is :represented(_)) and answer.text.bytes == notice_for(p) + lines
 }
 
 pub fn prime(discriminant_text: Str, prime_text: Str) -> Answer {
   claim if succeeds {
     input.discriminant(discriminant_text) returns d
       and input.prime(prime_text) returns p
-      and lists_outcome(result, representation.represent(d, p), p.value())
+      and gives_outcome(result, representation.represent(d, p), d.value(), p.value())
   }
 
   discriminant = input.discriminant(discriminant_text)

@@ -101,6 +101,13 @@ test "prime says when it rests on a probable prime" with scenarios {
     // These are the primes on either side of 2^64.
     expect run_command("prime -4 18446744073709551557").stdout.starts_with("(1, 0, 1) represents")
     expect run_command("prime -4 18446744073709551629").stdout.starts_with("assuming that")
+    expect run_command("prime -3 18446744073709551629") == printed(
+      [
+        "assuming that the number is prime: it passes the Baillie-PSW test",
+        "no form represents 18446744073709551629: -3 isn't a square modulo 73786976294838206516",
+      ],
+      exit_code: 1,
+    )
   })
 }
 

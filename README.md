@@ -92,10 +92,12 @@ you an answer, but can't give you a wrong one.
   that it then prints are those of your two forms, in your order, and they differ.
 - `transform` makes the substitution that it's given, and keeps the discriminant.
 - A power is the reduced form of the product of that many copies of the form, or of its inverse.
-- `prime` lists one form or two different ones. Each is reduced and primitive, has the discriminant,
-  and takes the value at its point. If your number really is a prime, no such form is left out, and
-  it says no only if there's none, and for a reason that's true. From 2^64 up, a yes and a no both
-  start by saying that the number is assumed to be a prime.
+- `prime` lists one form, or two that differ only in the sign of B, with the positive one first.
+  Each is reduced and primitive, has the discriminant, and takes the value at its point. The first
+  of x and y that isn't 0 is positive.
+- If your number really is a prime, `prime` leaves out no such form, and says no only if there's
+  none, for a reason that's true. From 2^64 up, a yes and a no both start by saying that the number
+  is assumed to be a prime.
 
 **Proved,** but not all the way to the printed text:
 - Each step of `compose` gives a reduced primitive form of the same discriminant. The identity
@@ -128,4 +130,4 @@ assume the claims of Stet's own libraries, such as its long integers.
   `equivalent` and `prime`.
 - That `compose` passes each product on to the next step, and its first and last lines.
 - The wording of a group.
-- Which generators are chosen, and the order of `prime`'s two forms and the signs of their points.
+- Which generators are chosen.

@@ -26,6 +26,12 @@ spec fn is_right(found: Representation, discriminant: Int, value: Int) -> Bool {
   theory.is_reduced(found.form.exact())
     and found.form.exact_discriminant() == discriminant
     and theory.value_at(found.form.exact(), found.x.value(), found.y.value()) == value
+    and (found.x.value() > 0 or (found.x.value() == 0 and found.y.value() > 0))
+}
+
+// They differ only in the sign of b, and the positive one is first.
+spec fn are_in_order(first: Quadratic, second: Quadratic) -> Bool {
+  first.b > 0 and second == theory.opposite(first)
 }
 
 // Any form, and any point at which to take its value.
@@ -55,7 +61,7 @@ pub fn represent(discriminant: Integer, prime: Integer) -> Outcome {
   }
 
   claim if result is :represented(list) {
-    list.size == 1 or (list.size == 2 and list[0].form.exact() != list[1].form.exact())
+    list.size == 1 or (list.size == 2 and are_in_order(list[0].form.exact(), list[1].form.exact()))
   }
 
   // If the number is really a prime, no form is left out, and the reason for a no is true.
@@ -103,6 +109,7 @@ pub fn represent(discriminant: Integer, prime: Integer) -> Outcome {
     laws.has_inverse(form.exact(), d)
     laws.reduces_to_a_class(form.exact(), d)
     laws.reduces_to_a_class(theory.opposite(form.exact()), d)
+    uniqueness.opposites_reduce_alike(form.exact())
   }
 
   if one.form.has_same_coefficients(other.form) { return :represented([one]) }

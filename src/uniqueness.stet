@@ -1,8 +1,8 @@
 // The proof that a class holds only one reduced form. A reduced form's a is its least value, its c
 // is its least value off the x axis, and the discriminant then fixes b up to its sign.
 import ./theory {
-  Matrix, Quadratic, determinant, inverse, is_positive_definite, is_reduced, product, substituted,
-  value_at,
+  Matrix, Quadratic, determinant, inverse, is_positive_definite, is_reduced, opposite, product,
+  substituted, value_at,
 }
 
 // The one reduced form that's equivalent to `f`.
@@ -54,6 +54,25 @@ pub proof fn change_keeps_class(f: Quadratic, m: Matrix) {
 
   theory.substitution_stays_positive(f, m)
   class_has_one_reduced_form(f, m, reducing_change(f), reducing_change(substituted(f, m)))
+}
+
+// A form and its opposite reduce to one form, or to two that are opposite.
+pub proof fn opposites_reduce_alike(f: Quadratic) {
+  require is_positive_definite(f)
+  claim reduced(opposite(f)) == reduced(f) or reduced(opposite(f)) == opposite(reduced(f))
+
+  (m, g) = (reducing_change(f), reduced(f))
+  mirrored = Matrix { p: m.p, q: -m.q, r: -m.r, s: m.s }
+  prove substituted(opposite(f), mirrored) == opposite(g)
+  change_keeps_class(opposite(f), mirrored)
+  theory.substitution_stays_positive(f, m)
+  if is_reduced(opposite(g)) {
+    any_reduction_will_do(opposite(g), theory.shift(0))
+  } else if g.b == g.a {
+    any_reduction_will_do(opposite(g), theory.shift(1))
+  } else {
+    any_reduction_will_do(opposite(g), theory.turn())
+  }
 }
 
 // If `m` takes `f` to another form, and a change of variables reduces each, the results agree.

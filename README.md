@@ -91,6 +91,9 @@ you an answer, but can't give you a wrong one.
 - `equivalent` says no only if there's no such change at all. The discriminants or reduced forms
   that it then prints are those of your two forms, in your order, and they differ.
 - `transform` makes the substitution that it's given, and keeps the discriminant.
+- `compose` multiplies by each form in turn, and its last line is the last step's product. Each step
+  gives a reduced primitive form of the same discriminant. The identity that's printed for it meets
+  Gauss's definition: it holds at all x, y, z and w, with the right signs.
 - A power is the reduced form of the product of that many copies of the form, or of its inverse.
 - `prime` lists one form, or two that differ only in the sign of B, with the positive one first.
   Each is reduced and primitive, has the discriminant, and takes the value at its point. The first
@@ -100,9 +103,6 @@ you an answer, but can't give you a wrong one.
   is assumed to be a prime.
 
 **Proved,** but not all the way to the printed text:
-- Each step of `compose` gives a reduced primitive form of the same discriminant. The identity
-  that's printed for it meets Gauss's definition: it holds at all x, y, z and w, with the right
-  signs.
 - A group's list has every reduced primitive form of the discriminant, once each and in order, and
   nothing else. Each is exactly one product of the generators, and has the exponents and the order
   that are worked out for it. The generators' orders are the invariant factors.
@@ -128,6 +128,5 @@ assume the claims of Stet's own libraries, such as its long integers.
 - The test for a prime. It's Baillie-PSW, which is known to be exact below 2^64.
 - Reading the operands and refusing bad ones, and the exit codes other than for a yes or no from
   `equivalent` and `prime`.
-- That `compose` passes each product on to the next step, and its first and last lines.
 - The wording of a group.
 - Which generators are chosen.

@@ -86,16 +86,74 @@ pub fn equivalent(first_text: Str, second_text: Str) -> Answer {
   }
 }
 
+// The lines give an identity that shows what the product of `f` and `g` is.
+spec fn is_step(lines: [u8], f: theory.Quadratic, g: theory.Quadratic) -> Bool {
+  opaque
+  any printed: notation.PrintedProduct {
+    lines == printed.lines(f, g, products.times(f, g))
+      and printed.multiplies(f, g, products.times(f, g))
+  }
+}
+
+// A form that's multiplied in, the product that it gives, and what's printed for that.
+spec data Step { factor: theory.Quadratic, product: theory.Quadratic, lines: List<u8> }
+spec data Chain { steps: List<Step> }
+
+spec fn product_after(start: theory.Quadratic, steps: [Step]) -> theory.Quadratic {
+  if steps.last() is some(step) { step.product } else { start }
+}
+
+// There's a step for each operand in turn, which multiplies the product so far by it.
+spec fn is_chain(steps: [Step], start: theory.Quadratic, operands: [Text]) -> Bool {
+  steps.size == operands.size and every i in 0..steps.size {
+    input.primitive_form(operands[i]) returns factor
+      and steps[i].factor == factor.exact()
+      and steps[i].product == products.times(product_after(start, steps[..i]), steps[i].factor)
+      and is_step(steps[i].lines, product_after(start, steps[..i]), steps[i].factor)
+  }
+}
+
+spec fn opening_lines(start: theory.Quadratic, steps: [Step]) -> [u8] {
+  "discriminant: ".bytes
+    + signed_decimal(theory.discriminant(start))
+    + "\n".bytes
+    + steps.flat_map(step => step.lines)
+}
+
+spec fn chain_lines(start: theory.Quadratic, steps: [Step]) -> [u8] {
+  opening_lines(start, steps)
+    + "product: ".bytes
+    + notation.form_text(product_after(start, steps))
+    + "\n".bytes
+}
+
 // Multiplies from left to right, and reduces after each step.
 pub fn compose(first_text: Str, other_texts: [Text]) -> Text {
+  claim if succeeds {
+    input.primitive_form(first_text) returns first and any chain: Chain {
+      is_chain(chain.steps, first.exact(), other_texts)
+        and result.bytes == chain_lines(first.exact(), chain.steps)
+    }
+  }
+
   var so_far = input.primitive_form(first_text)
   var text = "discriminant: {so_far.discriminant()}\n"
-  for other_text in other_texts {
-    (product, lines) = compose_step(so_far, input.primitive_form(other_text))
+  spec start = so_far.exact()
+  spec var steps: [Step] = []
+  for i, other_text in other_texts {
+    invariant is_chain(steps, start, other_texts[..i])
+      and so_far.exact() == product_after(start, steps)
+    invariant text.bytes == opening_lines(start, steps)
+
+    factor = input.primitive_form(other_text)
+    (product, lines) = compose_step(so_far, factor)
+    spec steps =
+      steps + [Step { factor: factor.exact(), product: product.exact(), lines: lines.bytes }]
     text.add(lines)
     so_far = product
   }
 
+  prove is_chain(Chain { steps }.steps, start, other_texts)
   text + "product: {so_far}\n"
 }
 
@@ -109,12 +167,7 @@ fn compose_step(first: Form, second: Form) -> (Form, Text) {
     result.0.exact() == products.times(f, g) and theory.is_primitive(result.0.exact())
   }
 
-  claim if succeeds {
-    any printed: notation.PrintedProduct {
-      result.1.bytes == printed.lines(f, g, products.times(f, g))
-        and printed.multiplies(f, g, products.times(f, g))
-    }
-  }
+  claim if succeeds { is_step(result.1.bytes, f, g) }
 
   product = composition.compose(first, second) else fail input.Refusal.mixed_discriminants
   (x, y) = (bilinear_text(product.substitution.x), bilinear_text(product.substitution.y))

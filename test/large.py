@@ -149,7 +149,7 @@ def check_wording_of_group(d):
 
 
 def check_chain():
-    """The claims on compose are about each step, and this follows the steps from one to the next."""
+    """Follows the steps from one to the next, by a product that shares nothing with the claims."""
     forms = [disguised((2, 1, 3**50), 20), (3, 1, 2 * 3**49), disguised((6, -1, 3**49), 20), (9, 1, 2 * 3**48)]
     text = run("compose", *forms)
     so_far, lines = forms[0], []

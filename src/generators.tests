@@ -43,3 +43,13 @@ test "the cyclic factors account for the order of every class" {
     }
   }
 }
+
+test "the first generator is the first listed form of the largest order" {
+  for discriminant in discriminants(4000) {
+    census = Census.new(discriminant)
+    lead = find(census).first() else continue
+    class_orders = List.filled_by(census.size(), i => plain_order(census.class_at(i)))
+    expect class_orders.max() == lead.order
+    expect class_orders.find(lead.order) == census.find(lead.class)
+  }
+}

@@ -127,14 +127,42 @@ def plain_product(f, g):
     return form
 
 
+def principal(d):
+    return (1, d % 2, (d % 2 - d) // 4)
+
+
+def plain_power(form, n):
+    so_far = principal(discriminant(form))
+    for bit in f"{n:b}":
+        so_far = plain_product(so_far, so_far)
+        if bit == "1":
+            so_far = plain_product(so_far, form)
+    return so_far
+
+
+def printed_generators(text):
+    return [(form_after("", line), int(order)) for line, order in re.findall(r"^generator (.*), order (\d+)$", text, re.M)]
+
+
+def check_some_lines(d, text):
+    """Multiplies out lines from all through a list that's too long to check whole."""
+    generators = printed_generators(text)
+    for line in random.sample(text.split("forms:\n")[1].splitlines()[:-1], 1000):
+        form, order = principal(d), 1
+        for number, exponent in re.findall(r" g(\d+)(?:\^(\d+))?", line):
+            (generator, period), n = generators[int(number) - 1], int(exponent or 1)
+            form = plain_product(form, plain_power(generator, n))
+            order = math.lcm(order, period // math.gcd(period, n))
+        assert line.startswith(f"  {form} = ") and line.endswith(f", order {order}")
+
+
 def check_wording_of_group(d):
     """Reads every line as a person would, since the claims on a group stop before its wording."""
     text = run("group", d)
-    generators = [(form_after("", line), int(order)) for line, order in re.findall(r"^generator (.*), order (\d+)$", text, re.M)]
+    generators = printed_generators(text)
     assert f"structure: {' x '.join(f'C{order}' for _, order in generators)}\n" in text
 
-    identity = (1, d % 2, (d % 2 - d) // 4)
-    products = {"": (identity, 1)}
+    products = {"": (principal(d), 1)}
     for number, (generator, order) in enumerate(generators, 1):
         for words, (form, earlier_order) in list(products.items()):
             for n in range(1, order):
@@ -176,6 +204,7 @@ def check_groups():
     listed = re.findall(r"^  (.*) = (.*),", text, re.M)
     assert len(listed) == len(dict(listed)) == len({product for _, product in listed}) > 10**6
     assert f"class number: {len(listed)}\n" in text
+    check_some_lines(-1_000_000_000_039, text)
 
     # The limit. It's -40 f² for f = 2^6 5^7, and both primes divide 40, so h is f h(-40).
     assert "class number: 10000000\n" in run("group", -(10**15), "--summary")

@@ -69,7 +69,9 @@ group's identity, and one of -1 the inverse.
     complete: every reduced primitive form is exactly one product of the generators
 
 The exit code is 0 for an answer, 1 if the forms aren't equivalent or none represents the prime, 2
-for input that's refused, and 3 if the output couldn't be written.
+for input that's refused, and 3 if the output couldn't be written. But if its reader stops early, as
+`head` does, `group` ends quietly with 141. A failed check exits with 101, and running out of memory
+with 102.
 
 ## Speed
 | On four cores | Takes |

@@ -29,6 +29,13 @@ if [ -w /dev/full ]; then
   expect_text err 'the output is incomplete'
 fi
 
+# Each of these prints far more than a pipe holds, to a reader that stops early.
+cut_short='{ "$PROGRAM" "$@"; echo $? > code; } | head -n 1; exit "$(cat code)"'
+expect_exit 141 sh -c "$cut_short" sh group -1000000000039
+[ ! -s err ] || { echo "expected no message, but got: $(cat err)"; exit 1; }
+expect_exit 3 sh -c "$cut_short" sh compose $(yes 2,1,3 | head -n 50000)
+expect_text err 'the output is incomplete'
+
 expect_exit 2 "$PROGRAM" transform 1,3,1 1,0,0,1
 expect_text err 'negative discriminant'
 

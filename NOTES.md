@@ -4,7 +4,12 @@
 - **Which changes of variables count?** Only those of determinant +1 (Gauss's proper equivalence),
   since composition gives no group otherwise. So (2, 1, 3) and (2, -1, 3) aren't equivalent.
 - **How large is "modest"?** A group is worked out for a discriminant down to -10^15, because every
-  one of its forms is held in memory. No other number has a limit.
+  one of its forms is held in memory. The program sets no other limit.
+- **How long is a "large input"?** Operands come only from the command line, where Linux allows each
+  128 KB, or three coefficients of 43,000 digits. An answer can be longer than that, and then can't
+  be passed back in. Reading operands from standard input would lift the limit.
+- **Is a probable prime enough?** From 2^64 up, `prime` accepts a number that passes Baillie-PSW,
+  and says so. No composite is known to pass. Proving that it's a prime would be far slower.
 - **Does a power need a change of variables?** It's taken not to be a claim of equivalence, since
   the substitution for an nth power has 2^n terms. A composition does come with its substitution.
 

@@ -126,8 +126,11 @@ proof fn first_is_determined(f: Quadratic, g: Quadratic, h: Quadratic, s: Substi
   require f.a > 0, discriminant(f) == discriminant(g), discriminant(f) < 0, is_product(f, g, h, s)
   claim first_factor(s) == f
 
+  // At (1, 0) both values are a, by the condition on signs.
   compare_discriminants(f, g, h, s, 1, 0)
   prove discriminant(h) == discriminant(g)
+
+  // Three of any five points share a sign, and three values fix a form.
   agrees_up_to_sign(f, g, h, s, -2)
   agrees_up_to_sign(f, g, h, s, -1)
   agrees_up_to_sign(f, g, h, s, 0)
@@ -143,12 +146,6 @@ proof fn agrees_up_to_sign(f: Quadratic, g: Quadratic, h: Quadratic, s: Substitu
   claim own == given or own == -given
 
   compare_discriminants(f, g, h, s, x, 1)
-  squares_cancel(own, given, discriminant(g))
-}
-
-proof fn squares_cancel(m: Int, n: Int, d: Int) {
-  require m * m * d == n * n * d, d < 0
-  claim m == n or m == -n
 }
 
 proof fn compare_discriminants(

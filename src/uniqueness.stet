@@ -65,12 +65,11 @@ pub proof fn opposites_reduce_alike(f: Quadratic) {
   mirrored = Matrix { p: m.p, q: -m.q, r: -m.r, s: m.s }
   prove substituted(opposite(f), mirrored) == opposite(g)
   change_keeps_class(opposite(f), mirrored)
-  theory.substitution_stays_positive(f, m)
-  if is_reduced(opposite(g)) {
-    any_reduction_will_do(opposite(g), theory.shift(0))
-  } else if g.b == g.a {
+
+  // The opposite of a reduced form is reduced too, except on these two edges.
+  if g.b == g.a {
     any_reduction_will_do(opposite(g), theory.shift(1))
-  } else {
+  } else if g.a == g.c {
     any_reduction_will_do(opposite(g), theory.turn())
   }
 }

@@ -1,17 +1,7 @@
 # Notes
 
 ## Open questions about the spec
-- **Which changes of variables count?** Only those of determinant +1 (Gauss's proper equivalence),
-  since composition gives no group otherwise. So (2, 1, 3) and (2, -1, 3) aren't equivalent.
-- **How large is "modest"?** A group is worked out for a discriminant down to -10^15, because every
-  one of its forms is held in memory. The program sets no other limit.
-- **How long is a "large input"?** Operands come only from the command line, where Linux allows each
-  128 KB, or three coefficients of 43,000 digits. An answer can be longer than that, and then can't
-  be passed back in. Reading operands from standard input would lift the limit.
-- **Is a probable prime enough?** From 2^64 up, `prime` accepts a number that passes Baillie-PSW,
-  and says so. No composite is known to pass. Proving that it's a prime would be far slower.
-- **Does a power need a change of variables?** It's taken not to be a claim of equivalence, since
-  the substitution for an nth power has 2^n terms. A composition does come with its substitution.
+None.
 
 ## Rules that must always hold
 1. No operation changes my form's discriminant.
@@ -22,11 +12,19 @@
 5. A group is called complete only when every reduced primitive form has been found, and is exactly
    one product of the generators.
 6. A form that's said to represent my prime does so at the x and y given, and none is left out.
+7. Every solution that `solve` lists gives N in the form as it's printed, none is listed twice, and
+   none is left out. So a no means that there are none.
+8. For a discriminant, `solve` leaves out no reduced primitive form that represents N. For a prime,
+   they're the forms that `prime` lists.
+9. Equivalent forms get the same two counts from `solve`.
 
 ## Other rules
+- Only a change of variables of determinant +1 counts, so (2, 1, 3) and (2, -1, 3) aren't equivalent.
+- Operands come only from the command line, where Linux allows each 128 KB.
+- A power prints no substitution.
 - A form has to be positive definite. A negative definite one is refused, and isn't negated.
-- A form that isn't primitive can be reduced, compared and transformed, but is refused by `compose`
-  and `power`, and is never listed by `prime` or `group`.
+- A form that isn't primitive can be reduced, compared, transformed and solved, but is refused by
+  `compose` and `power`, and is never listed for a discriminant by `prime`, `solve` or `group`.
 - Forms of different discriminants are "not equivalent" to `equivalent`, and refused by `compose`.
 - A discriminant needn't be fundamental.
 - Forms are listed in order of A, then of the size of B, with a positive B first.
@@ -34,3 +32,9 @@
   listed form of the largest order.
 - A prime's point has x > 0, or else x = 0 and y > 0.
 - A command that's refused prints nothing on standard output, even partway through a composition.
+- N's bases and exponents are digits alone. Leading zeros are allowed, but a sign or a space isn't.
+  A base of 1 can have any exponent.
+- Each base of N is factored by itself, so a prime that's given as one base doesn't help with another.
+- N's limits apply to its value, even where the answer would be a no. Its length is checked first,
+  then whether it can be factored, and then its divisors.
+- A solution such as (0, 1) is proper, and one such as (0, 5) isn't.

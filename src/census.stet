@@ -291,7 +291,7 @@ fn Roots.lift(self, roots: [u32], modulus: Int, prime: Int, edit found: List<u32
 }
 
 // Returns the least prime factor of each composite up to `limit`, and 0 for any other number.
-fn least_factors_up_to(limit: Int) -> List<u16> {
+pub fn least_factors_up_to(limit: Int) -> List<u16> {
   claim result.size == limit + 1
   claim every n in 2..limit + 1 {
     if result[n] == 0 { is_prime(n) } else { is_factor(result[n], n) }

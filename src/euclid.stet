@@ -126,6 +126,12 @@ pub fn modulo(n: Integer, modulus: Integer) -> Integer {
   take division.remainder
 }
 
+pub fn divides_exactly(divisor: Integer, n: Integer) -> Bool {
+  require divisor.sign() > 0
+
+  modulo(n, divisor).is_zero()
+}
+
 // Takes as many steps on the leading bits as are sure to be steps on the whole numbers.
 fn leading_run(first: Word, second: Word, stop_bits: Int, is_exact: Bool) -> Run {
   claim is_reversible(result.exact())

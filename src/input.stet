@@ -1,9 +1,10 @@
 // Reads the operands of the command line, and says what's wrong with a bad one.
-import big { Integer }
+import big { Integer, Nat }
 import system
 import ./changes { Change }
 import ./classes
 import ./euclid
+import ./factoring
 import ./forms { Form }
 import ./primes
 import ./theory
@@ -19,7 +20,17 @@ pub table Refusal       | message: LogLine {
   group_too_large       | "a whole group is only worked out for a discriminant down to -10^15"
   not_a_change          | "a change of variables is four integers P,Q,R,S, such as 0,-1,1,0"
   wrong_determinant     | "a change of variables needs PS - QR = 1"
+  not_a_number          | "N is a positive integer, or a product such as 2^3*65*7, without spaces"
+  too_many_digits       | "N can't have more than 1,000 digits"
+  too_hard_to_factor    | "N is too hard to factor, so write it as a product of its factors, such as 2^3*5*13"
+  too_many_divisors     | "N can't have more than 200,000 divisors"
 }
+
+const max_digits = 1000
+const max_divisors = 200_000
+
+// A positive integer, and the primes that divide it, smallest first.
+pub data Factored { value: Integer, primes: List<Integer> }
 
 fn integer(text: Str) -> Integer? { Integer.parse_decimal(text.trim(), system.no_limit) }
 
@@ -72,4 +83,45 @@ pub fn prime(text: Str) -> Integer {
   n = integer(text) else fail Refusal.not_a_prime
   if not primes.is_probable_prime(n) { fail Refusal.not_a_prime }
   n
+}
+
+// Reads "360", or a product such as "2^3*45".
+pub fn factored(text: Str) -> Factored {
+  powers = text.split('*').map(part => base_and_exponent(part))
+  value = product(powers) else fail Refusal.too_many_digits
+  found = factoring.primes_of(powers.map(power => power.0)) else fail Refusal.too_hard_to_factor
+
+  var divisors = 1
+  for p in found {
+    divisors *= factoring.without_prime(value, p).0 + 1
+    if divisors > max_divisors { fail Refusal.too_many_divisors }
+  }
+
+  Factored { value, primes: found }
+}
+
+fn base_and_exponent(text: Str) -> (Integer, Integer) {
+  (base, times) = text.cut('^')
+  (positive(base), positive(times else "1"))
+}
+
+fn positive(digits: Str) -> Integer {
+  n = Nat.parse_decimal(digits, system.no_limit) else fail Refusal.not_a_number
+  if n.is_zero() { fail Refusal.not_a_number }
+  n.to_integer()
+}
+
+// Returns none as soon as the product is too long, which takes a few thousand steps at most.
+fn product(powers: [(Integer, Integer)]) -> Integer? {
+  too_long = Integer.from_int(10).pow(max_digits)
+  var value = Integer.from_int(1)
+  for (base, times) in powers {
+    if base.to_int() == 1 { continue }
+    for _ in 0..(try times.to_int()) {
+      value = value.mul(base)
+      if value.compare(too_long) >= 0 { return none }
+    }
+  }
+
+  value
 }

@@ -1,5 +1,5 @@
 import random
-import ./samples { integer, is_plain_prime }
+import ./samples { integer, primes_dividing }
 
 fn product(factors: [Int]) -> Integer {
   var n = integer(1)
@@ -15,8 +15,7 @@ fn prime_from(start: Int) -> Int {
 
 test "small numbers have the primes that a search finds" {
   for n in [1, 2, 4, 9, 49, 97, 360, 1001, 9409, 30_030] {
-    expected = List.filled_by(n + 1, p => p).filter(p => is_plain_prime(p) and n % p == 0)
-    expect primes_of([integer(n)]) == expected.map(integer)
+    expect primes_of([integer(n)]) == primes_dividing(n).map(integer)
   }
 
   expect primes_of([65, 8, 1, 10, 7].map(integer)) == [2, 5, 7, 13].map(integer)

@@ -110,6 +110,13 @@ pub fn Form.after(self, change: Change) -> Form {
   }
 }
 
+// Returns the form at (px, y), divided by p, which has to divide c.
+pub fn Form.neighbor(self, p: Integer) -> Form {
+  require p.sign() > 0
+
+  Form { a: @a.mul(p), b: @b, c: euclid.exact_quotient(@c, p) }
+}
+
 // Replaces x with x + ky, for the k that brings b into -a < b <= a, and returns that k.
 pub fn Form.center(edit self) -> Integer {
   claim @exact() == theory.substituted((old self).exact(), theory.shift(result.value()))

@@ -117,7 +117,7 @@ pub fn represent(discriminant: Integer, prime: Integer) -> Outcome {
 }
 
 // Returns a square root of the discriminant modulo 4p.
-fn middle_coefficient(discriminant: Integer, prime: Integer) -> Integer? {
+pub fn middle_coefficient(discriminant: Integer, prime: Integer) -> Integer? {
   spec d = discriminant.value()
   spec p = prime.value()
   claim if result is none and is_prime(p) { not is_square_modulo(d, 4 * p) }

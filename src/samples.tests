@@ -65,3 +65,21 @@ pub fn is_plain_prime(n: Int) -> Bool {
 
   true
 }
+
+pub fn primes_dividing(n: Int) -> List<Int> {
+  List.filled_by(n + 1, p => p).filter(p => is_plain_prime(p) and n % p == 0)
+}
+
+// Tries each point of a box around the form's ellipse, by largest x and then largest y.
+pub fn solutions_by_search(a: Int, b: Int, c: Int, n: Int) -> List<(Int, Int)> {
+  size = 4 * a * c - b * b
+  (width, height) = ((4 * c * n / size).isqrt(), (4 * a * n / size).isqrt())
+  var found = List<(Int, Int)>()
+  for x in reverse -width..=width {
+    for y in reverse -height..=height {
+      if a * x * x + b * x * y + c * y * y == n { found.push((x, y)) }
+    }
+  }
+
+  found
+}

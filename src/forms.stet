@@ -1,7 +1,7 @@
 // Positive definite binary quadratic forms, with coefficients of any size.
 import big { Integer, Nat }
 import ./changes { Change }
-import ./euclid
+import ./euclid { divides_exactly, exact_quotient }
 import ./notation
 import ./theory
 
@@ -40,7 +40,7 @@ pub fn Form.with_discriminant(take a: Integer, take b: Integer, discriminant: In
   claim result.exact_discriminant() == discriminant.value()
 
   proof discriminant.magnitude.equals_by_value(Nat { limbs: [] })
-  c = euclid.exact_quotient(b.mul(b).sub(discriminant), a.mul_int(4))
+  c = exact_quotient(b.mul(b).sub(discriminant), a.mul_int(4))
   Form { a, b, c }
 }
 
@@ -110,11 +110,22 @@ pub fn Form.after(self, change: Change) -> Form {
   }
 }
 
+// Returns none unless `k` divides every coefficient.
+pub fn Form.divided(self, k: Integer) -> Form? {
+  require k.sign() > 0
+
+  if not (divides_exactly(k, @a) and divides_exactly(k, @b) and divides_exactly(k, @c)) {
+    return none
+  }
+
+  Form { a: exact_quotient(@a, k), b: exact_quotient(@b, k), c: exact_quotient(@c, k) }
+}
+
 // Returns the form at (px, y), divided by p, which has to divide c.
 pub fn Form.neighbor(self, p: Integer) -> Form {
   require p.sign() > 0
 
-  Form { a: @a.mul(p), b: @b, c: euclid.exact_quotient(@c, p) }
+  Form { a: @a.mul(p), b: @b, c: exact_quotient(@c, p) }
 }
 
 // Replaces x with x + ky, for the k that brings b into -a < b <= a, and returns that k.

@@ -46,6 +46,23 @@ pub fn coprime_ways(discriminant: Integer, n: Integer, primes: [Integer]) -> Lis
   found + layer
 }
 
+// Returns all of the form's points that make this same way. Only a multiple of x² + y² or of
+// x² + xy + y² has more than two.
+pub fn Way.points(self) -> List<Point> {
+  (form, x, y) = (@form, @point.x, @point.y)
+  var found: List<Point> = [@point]
+  if form.a.compare(form.c) == 0 {
+    if form.b.is_zero() {
+      found.push(Point { x: y.neg(), y: x })
+    } else if form.b.compare(form.a) == 0 {
+      found.push(Point { x: y.neg(), y: x.add(y) })
+      found.push(Point { x: x.add(y), y: x.neg() })
+    }
+  }
+
+  found + found.map(point => point.opposite())
+}
+
 // Multiplies the value by the prime, and leaves out the ways whose points it would divide.
 fn neighbors(ways: [Way], modulus: Modulus) -> List<Way> {
   ways.flat_map(way => {

@@ -12,7 +12,9 @@ import ./powers
 import ./primes
 import ./products
 import ./reduction
+import ./report
 import ./representation
+import ./solving { Solutions }
 import ./sums
 import ./theory
 import ./uniqueness
@@ -258,6 +260,23 @@ pub fn prime(discriminant_text: Str, prime_text: Str) -> Answer {
   }
 
   Answer { is_yes: outcome is :represented(_), text }
+}
+
+const max_solutions = 1_000_000
+
+pub fn solve(form_text: Str, n_text: Str, with_points: Bool) -> Answer {
+  form = input.form(form_text)
+  n = input.factored(n_text)
+  points = solving.solve(form, n.value, n.primes)
+  if points.size > max_solutions { fail input.Refusal.too_many_solutions }
+
+  var text = report.opening(n.primes, form.discriminant())
+  if points.is_empty() {
+    return Answer { is_yes: false, text: text + "{form} doesn't represent {n.value}\n" }
+  }
+
+  report.add_forms(edit text, [Solutions { form, points }], n.value, with_points)
+  Answer { is_yes: true, text }
 }
 
 fn bilinear_text(e: composition.Bilinear) -> Text {

@@ -16,7 +16,7 @@ pub table Refusal       | message: LogLine {
   mixed_discriminants   | "only forms of the same discriminant can be composed"
   not_an_exponent       | "an exponent is an integer, such as 12 or -1"
   not_a_discriminant    | "a discriminant is a negative integer that's 0 or 1 modulo 4, such as -23"
-  not_a_prime           | "the number to represent has to be a prime"
+  not_a_prime           | "the number to represent has to be a prime, so use solve for any other"
   group_too_large       | "a whole group is only worked out for a discriminant down to -10^15"
   not_a_change          | "a change of variables is four integers P,Q,R,S, such as 0,-1,1,0"
   wrong_determinant     | "a change of variables needs PS - QR = 1"
@@ -24,6 +24,7 @@ pub table Refusal       | message: LogLine {
   too_many_digits       | "N can't have more than 1,000 digits"
   too_hard_to_factor    | "N is too hard to factor, so write it as a product of its factors, such as 2^3*5*13"
   too_many_divisors     | "N can't have more than 200,000 divisors"
+  too_many_solutions    | "an answer can't have more than 1,000,000 solutions in all"
 }
 
 const max_digits = 1000

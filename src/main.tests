@@ -92,6 +92,7 @@ test "prime lists the forms, or says why there are none" with scenarios {
     expect run_command("prime -36 3")
       == printed(["no primitive form represents 3: it divides the conductor"], exit_code: 1)
     expect run_command("prime -23 {each("1", "0", "-13", "91", "p")}") == refused(:not_a_prime)
+    expect run_command("prime -23 91").stderr.contains("solve")
     expect run_command("prime -21 5") == refused(:not_a_discriminant)
   })
 }
@@ -108,6 +109,109 @@ test "prime says when it rests on a probable prime" with scenarios {
       ],
       exit_code: 1,
     )
+  })
+}
+
+test "solve lists each solution of a form, in its own variables" with scenarios {
+  with_tool(() => {
+    expect run_command("solve 1,0,5 9") == printed([
+      "discriminant: -20",
+      "(1, 0, 5) represents 9: 6 solutions, 4 proper",
+      "  (3, 0)",
+      "  (2, 1) proper",
+      "  (2, -1) proper",
+      "  (-2, 1) proper",
+      "  (-2, -1) proper",
+      "  (-3, 0)",
+    ])
+    expect run_command("solve 1,0,1 25") == printed([
+      "discriminant: -4",
+      "(1, 0, 1) represents 25: 12 solutions, 8 proper",
+      "  (5, 0)",
+      "  (4, 3) proper",
+      "  (4, -3) proper",
+      "  (3, 4) proper",
+      "  (3, -4) proper",
+      "  (0, 5)",
+      "  (0, -5)",
+      "  (-3, 4) proper",
+      "  (-3, -4) proper",
+      "  (-4, 3) proper",
+      "  (-4, -3) proper",
+      "  (-5, 0)",
+    ])
+    expect run_command("solve '(26, 34, 12)' 24") == printed([
+      "discriminant: -92",
+      "(26, 34, 12) represents 24: 4 solutions, 2 proper",
+      "  (3, -5) proper",
+      "  (2, -4)",
+      "  (-2, 4)",
+      "  (-3, 5) proper",
+    ])
+    expect run_command("solve 1,0,5 3")
+      == printed(["discriminant: -20", "(1, 0, 5) doesn't represent 3"], exit_code: 1)
+    expect run_command("solve 1,0,5 9 --summary")
+      == printed(["discriminant: -20", "(1, 0, 5) represents 9: 6 solutions, 4 proper"])
+  })
+}
+
+test "solve takes long numbers, and a large square in both N and the discriminant" with scenarios {
+  with_tool(() => {
+    expect run_command("solve 1,0,1 36893486137374435434") == printed([
+      "discriminant: -4",
+      "(1, 0, 1) represents 36893486137374435434: 16 solutions, 16 proper",
+      "  (6002967053, 926214175) proper",
+      "  (6002967053, -926214175) proper",
+      "  (5893279597, 1470626305) proper",
+      "  (5893279597, -1470626305) proper",
+      "  (1470626305, 5893279597) proper",
+      "  (1470626305, -5893279597) proper",
+      "  (926214175, 6002967053) proper",
+      "  (926214175, -6002967053) proper",
+      "  (-926214175, 6002967053) proper",
+      "  (-926214175, -6002967053) proper",
+      "  (-1470626305, 5893279597) proper",
+      "  (-1470626305, -5893279597) proper",
+      "  (-5893279597, 1470626305) proper",
+      "  (-5893279597, -1470626305) proper",
+      "  (-6002967053, 926214175) proper",
+      "  (-6002967053, -926214175) proper",
+    ])
+    expect run_command("solve 1,0,1000000014000000049 1000000014000000049") == printed([
+      "discriminant: -4000000056000000196",
+      "(1, 0, 1000000014000000049) represents 1000000014000000049: 4 solutions, 2 proper",
+      "  (1000000007, 0)",
+      "  (0, 1) proper",
+      "  (0, -1) proper",
+      "  (-1000000007, 0)",
+    ])
+  })
+}
+
+test "solve names each probable prime once, smallest first, even before a no" with scenarios {
+  with_tool(() => {
+    // The first is the last prime below 2^64.
+    n = "18446744073709551557*18446744073709551653*18446744073709551629^2*18446744073709551653"
+    notices = [
+      "assuming that 18446744073709551629 is prime: it passes the Baillie-PSW test",
+      "assuming that 18446744073709551653 is prime: it passes the Baillie-PSW test",
+      "discriminant: -4",
+    ]
+    (yes, no) = (run_command("solve 1,0,1 {n}"), run_command("solve 1,0,1 3*{n}"))
+    expect yes.exit_code == 0 and yes.stdout.lines()[..3] == notices
+    expect no.exit_code == 1 and no.stdout.lines()[..3] == notices
+  })
+}
+
+test "solve refuses bad operands, and says what each limit is" with scenarios {
+  with_tool(() => {
+    expect run_command("solve 1,3,1 5") == refused(:not_positive_definite)
+    expect run_command("solve 1,0 5") == refused(:not_a_form)
+    expect run_command("solve 1,0,1 {each("0", "-5", "2^", "x")}") == refused(:not_a_number)
+    expect run_command("solve 1,0,1 100000000520000000627") == refused(:too_hard_to_factor)
+    expect run_command("solve 1,0,1 100000000520000000627").stderr.contains("product")
+    expect run_command("solve 1,0,1 10^1000").stderr.contains("1,000 digits")
+    expect run_command("solve 1,0,1 10^999").stderr.contains("200,000 divisors")
   })
 }
 
@@ -142,5 +246,6 @@ test "a wrong command line exits with 2" with scenarios {
   with_tool(() => {
     expect run_command(each("", "transform", "frobnicate 1,1,1")).exit_code == 2
     expect run_command("--help").stdout.contains("A,B,C")
+    expect run_command("--help").stdout.contains("solve")
   })
 }

@@ -8,6 +8,9 @@ import ./points { Point }
 import ./reduction { reduce }
 import ./ways
 
+// A form, and each point at which it takes some value.
+pub data Solutions { form: Form, points: List<Point> }
+
 // The equation form(X, Y) = n, where (X, Y) stands for the point X first + Y second.
 data Equation { form: Form, n: Integer, first: Point, second: Point }
 
@@ -23,10 +26,14 @@ pub fn solve(form: Form, n: Integer, primes: [Integer]) -> List<Point> {
     while equation.narrowed(prime) is some(next) { equation = next }
   }
 
-  equation = equation.reduced()
-  found = ways.coprime_ways(equation.form.discriminant(), equation.n, primes)
-  own = found.filter(way => way.form.has_same_coefficients(equation.form))
-  equation.original_points(own.flat_map(way => way.points()))
+  coprime = equation.reduced()
+  coprime.original_points(coprime.among_ways(primes))
+}
+
+// Returns the solutions for a reduced form whose discriminant is coprime to n.
+fn Equation.among_ways(self, primes: [Integer]) -> List<Point> {
+  found = ways.coprime_ways(@form.discriminant(), @n, primes)
+  found.filter(way => way.form.has_same_coefficients(@form)).flat_map(way => way.points())
 }
 
 // Returns the solutions that have Y = 0.

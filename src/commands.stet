@@ -1,5 +1,5 @@
 // Each command reads its operands, works out its answer and words it.
-import big
+import big { Integer }
 import ./changes { Change }
 import ./composition
 import ./equivalence
@@ -16,6 +16,7 @@ import ./report
 import ./representation
 import ./solving { Solutions }
 import ./sums
+import ./survey
 import ./theory
 import ./uniqueness
 
@@ -264,9 +265,15 @@ pub fn prime(discriminant_text: Str, prime_text: Str) -> Answer {
 
 const max_solutions = 1_000_000
 
-pub fn solve(form_text: Str, n_text: Str, with_points: Bool) -> Answer {
-  form = input.form(form_text)
-  n = input.factored(n_text)
+pub fn solve(operand: Str, n_text: Str, with_points: Bool) -> Answer {
+  if operand.has(',') {
+    solve_form(input.form(operand), input.factored(n_text), with_points)
+  } else {
+    solve_discriminant(input.discriminant(operand), input.factored(n_text), with_points)
+  }
+}
+
+fn solve_form(form: Form, n: input.Factored, with_points: Bool) -> Answer {
   points = solving.solve(form, n.value, n.primes)
   if points.size > max_solutions { fail input.Refusal.too_many_solutions }
 
@@ -276,6 +283,19 @@ pub fn solve(form_text: Str, n_text: Str, with_points: Bool) -> Answer {
   }
 
   report.add_forms(edit text, [Solutions { form, points }], n.value, with_points)
+  Answer { is_yes: true, text }
+}
+
+fn solve_discriminant(discriminant: Integer, n: input.Factored, with_points: Bool) -> Answer {
+  found = survey.solve(discriminant, n.value, n.primes, max_solutions)
+    else fail input.Refusal.too_many_solutions
+
+  var text = report.opening(n.primes, discriminant)
+  if found.is_empty() {
+    return Answer { is_yes: false, text: text + "no primitive form represents {n.value}\n" }
+  }
+
+  report.add_forms(edit text, found, n.value, with_points)
   Answer { is_yes: true, text }
 }
 

@@ -78,6 +78,15 @@ pub fn Form.has_same_coefficients(self, other: Form) -> Bool {
   @a.compare(other.a) == 0 and @b.compare(other.b) == 0 and @c.compare(other.c) == 0
 }
 
+// Forms of one discriminant are listed in order of a, then of the size of b, with a positive b
+// first.
+pub fn Form.comes_before(self, other: Form) -> Bool {
+  by_a = @a.compare(other.a)
+  if by_a != 0 { return by_a < 0 }
+  by_size = @b.magnitude.compare(other.b.magnitude)
+  by_size < 0 or (by_size == 0 and @b.compare(other.b) > 0)
+}
+
 // Returns true if the coefficients have no common factor.
 pub fn Form.is_primitive(self) -> Bool {
   claim result == theory.is_primitive(@exact())
@@ -119,6 +128,13 @@ pub fn Form.divided(self, k: Integer) -> Form? {
   }
 
   Form { a: exact_quotient(@a, k), b: exact_quotient(@b, k), c: exact_quotient(@c, k) }
+}
+
+// Returns the form at (px, y).
+pub fn Form.stretched(self, p: Integer) -> Form {
+  require p.sign() > 0
+
+  Form { a: @a.mul(p).mul(p), b: @b.mul(p), c: @c }
 }
 
 // Returns the form at (px, y), divided by p, which has to divide c.

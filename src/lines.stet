@@ -31,6 +31,10 @@ pub fn Modulus.zero_lines(self, form: Form) -> List<Change> {
   [line_where(form.a, u, @prime), line_where(form.a, v, @prime)]
 }
 
+pub fn all(prime: Size) -> List<Change> {
+  List.filled_by(prime, k => sloping(Integer.from_int(k))) + [x_axis()]
+}
+
 // The line where the prime divides ux + vy. It mustn't divide `u`.
 fn line_where(u: Integer, v: Integer, prime: Integer) -> Change {
   sloping(modulo(gcd_row(prime, u).factor.mul(v).neg(), prime))

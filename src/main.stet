@@ -16,8 +16,8 @@ type Command =
   | power(form: Text, exponent: Text)
   // find the reduced primitive forms that represent a prime
   | prime(discriminant: Text, prime: Text)
-  // find every x and y at which a form equals N, such as 25 or 2^3*65
-  | solve(form: Text, n: Text, SolveOptions)
+  // find every x and y that give N, such as 25 or 2^3*65
+  | solve(form_or_discriminant: Text, n: Text, SolveOptions)
   | group(discriminant: Text, GroupOptions)  // work out the whole class group
 
 data SolveOptions {
@@ -55,7 +55,8 @@ fn run(command: Command) -> u8 {
       :compose(form, others) => io.printed() == commands.compose(form, others).bytes
       :power(form, exponent) => io.printed() == commands.power(form, exponent).bytes
       :prime(discriminant, prime) => is_printed(commands.prime(discriminant, prime), result)
-      :solve(form, n, options) => is_printed(commands.solve(form, n, not options.summary), result)
+      :solve(operand, n, options) =>
+        is_printed(commands.solve(operand, n, not options.summary), result)
       :group(_, _) => true
     }
   }
@@ -67,8 +68,8 @@ fn run(command: Command) -> u8 {
     :compose(form, others) => io.write_stdout(commands.compose(form, others))
     :power(form, exponent) => io.write_stdout(commands.power(form, exponent))
     :prime(discriminant, prime) => return print_answer(commands.prime(discriminant, prime))
-    :solve(form, n, options) =>
-      return print_answer(commands.solve(form, n, with_points: not options.summary))
+    :solve(operand, n, options) =>
+      return print_answer(commands.solve(operand, n, with_points: not options.summary))
     :group(discriminant, options) => {
       group = Group.new(input.modest_discriminant(discriminant))
       io.with_stdout(add => listing.write(group, with_forms: not options.summary, add))

@@ -155,6 +155,40 @@ test "solve lists each solution of a form, in its own variables" with scenarios 
   })
 }
 
+test "solve answers for each reduced primitive form of a discriminant" with scenarios {
+  with_tool(() => {
+    expect run_command("solve -23 2^2*6") == printed([
+      "discriminant: -23",
+      "(1, 1, 6) represents 24: 4 solutions, 0 proper",
+      "  (2, -2)",
+      "  (0, 2)",
+      "  (0, -2)",
+      "  (-2, 2)",
+      "(2, 1, 3) represents 24: 6 solutions, 4 proper",
+      "  (3, 1) proper",
+      "  (3, -2) proper",
+      "  (2, 2)",
+      "  (-2, -2)",
+      "  (-3, 2) proper",
+      "  (-3, -1) proper",
+      "(2, -1, 3) represents 24: 6 solutions, 4 proper",
+      "  (3, 2) proper",
+      "  (3, -1) proper",
+      "  (2, -2)",
+      "  (-2, 2)",
+      "  (-3, 1) proper",
+      "  (-3, -2) proper",
+    ])
+    expect run_command("solve -4 5^2*18446744073709551629 --summary") == printed([
+      "assuming that 18446744073709551629 is prime: it passes the Baillie-PSW test",
+      "discriminant: -4",
+      "(1, 0, 1) represents 461168601842738790725: 24 solutions, 16 proper",
+    ])
+    expect run_command("solve -20 11")
+      == printed(["discriminant: -20", "no primitive form represents 11"], exit_code: 1)
+  })
+}
+
 test "solve takes long numbers, and a large square in both N and the discriminant" with scenarios {
   with_tool(() => {
     expect run_command("solve 1,0,1 36893486137374435434") == printed([
@@ -206,12 +240,17 @@ test "solve names each probable prime once, smallest first, even before a no" wi
 test "solve refuses bad operands, and says what each limit is" with scenarios {
   with_tool(() => {
     expect run_command("solve 1,3,1 5") == refused(:not_positive_definite)
+    expect run_command("solve {each("-21", "5", "0", "x")} 5") == refused(:not_a_discriminant)
     expect run_command("solve 1,0 5") == refused(:not_a_form)
     expect run_command("solve 1,0,1 {each("0", "-5", "2^", "x")}") == refused(:not_a_number)
     expect run_command("solve 1,0,1 100000000520000000627") == refused(:too_hard_to_factor)
     expect run_command("solve 1,0,1 100000000520000000627").stderr.contains("product")
     expect run_command("solve 1,0,1 10^1000").stderr.contains("1,000 digits")
     expect run_command("solve 1,0,1 10^999").stderr.contains("200,000 divisors")
+
+    // This is -4p² and p², for a prime p of ten digits, so there are about 2p solutions.
+    too_many = run_command("solve -4000000056000000196 1000000014000000049 --summary")
+    expect too_many == refused(:too_many_solutions) and too_many.stderr.contains("1,000,000")
   })
 }
 

@@ -76,6 +76,15 @@ fn Way.neighbor(self, line: Change, prime: Integer) -> Way? {
   reduced(@form.after(line).neighbor(prime), Point { x: point.x, y: point.y.mul(prime) })
 }
 
+// Restricts a primitive form to a line, which multiplies its discriminant and the way's value by
+// the prime's square. Returns none if that form isn't primitive.
+pub fn Way.lifted(self, line: Change, prime: Integer) -> Way? {
+  form = @form.after(line)
+  if divides_exactly(prime, form.c) { return none }
+  point = @point.after(line)
+  reduced(form.stretched(prime), Point { x: point.x, y: point.y.mul(prime) })
+}
+
 fn reduced(form: Form, point: Point) -> Way {
   reduction = reduce(form)
   Way { form: reduction.form, point: point.after(reduction.change) }

@@ -1,0 +1,137 @@
+#!/usr/bin/env python3
+"""Runs `solve` on large inputs. Python checks each solution, and Dirichlet's formula says how many there are."""
+import math
+import os
+import random
+import re
+import subprocess
+import sys
+
+sys.set_int_max_str_digits(0)
+random.seed(1)
+
+# No number below 2^64 has more divisors.
+MOST_DIVISORS = {2: 7, 3: 4, 5: 2, 7: 2, 11: 1, 13: 1, 17: 1, 19: 1, 23: 1, 29: 1, 31: 1, 37: 1, 41: 1}
+
+
+def product(factors):
+    return math.prod(p**e for p, e in factors.items())
+
+
+def run(operand, n, *options):
+    operand = ",".join(map(str, operand)) if isinstance(operand, tuple) else str(operand)
+    n = "*".join(f"{p}^{e}" for p, e in n.items()) if isinstance(n, dict) else str(n)
+    return subprocess.run([os.environ["PROGRAM"], "solve", operand, n, *options], capture_output=True, text=True, timeout=60)
+
+
+def value(form, x, y):
+    return form[0] * x * x + form[1] * x * y + form[2] * y * y
+
+
+def checked_answer(done, n):
+    """Reads an answer as a person would, checks every line, and returns each form's solutions."""
+    assert done.returncode == 0, done.stderr
+    opening, *blocks = re.split(r"^(?=\()", done.stdout, flags=re.M)
+    d, answer = int(opening.split("discriminant: ")[1]), {}
+    for block in blocks:
+        heading, *lines = block.splitlines()
+        form = a, b, c = tuple(map(int, heading[1 : heading.index(")")].split(", ")))
+        points = [tuple(map(int, line[3 : line.index(")")].split(", "))) for line in lines]
+        proper = [math.gcd(*point) == 1 for point in points]
+        assert heading.endswith(f") represents {n}: {len(points)} solutions, {sum(proper)} proper")
+        assert [line.endswith(") proper") for line in lines] == proper
+        assert points and points == sorted(set(points), reverse=True)
+        assert all(value(form, *point) == n for point in points)
+        assert b * b - 4 * a * c == d and form not in answer
+        answer[form] = points
+    return answer
+
+
+def kronecker(d, p):
+    if d % p == 0:
+        return 0
+    return 1 if (d % 8 == 1 if p == 2 else pow(d, p // 2, p) == 1) else -1
+
+
+def total_by_formula(d, factors):
+    """How many solutions the reduced primitive forms of a discriminant have between them."""
+    total = {-3: 6, -4: 4}.get(d, 2)
+    for p, e in factors.items():
+        while e > 0 and d % p**2 == 0 and d // p**2 % 4 < 2:
+            if e == 1:
+                return 0
+            d, e = d // p**2, e - 2
+            total *= p - kronecker(d, p)
+        total *= sum(kronecker(d, p) ** i for i in range(e + 1))
+    return total
+
+
+def check_discriminant(d, factors):
+    answer = checked_answer(run(d, factors), product(factors))
+    assert all(-a < b <= a <= c and (a < c or b >= 0) and math.gcd(a, b, c) == 1 for a, b, c in answer)
+    assert list(answer) == sorted(answer, key=lambda form: (form[0], abs(form[1]), -form[1]))
+    assert sum(map(len, answer.values())) == total_by_formula(d, factors)
+    for form in random.sample(list(answer), min(len(answer), 2)):
+        check_disguised(form, factors, answer[form])
+
+
+def check_disguised(form, factors, points):
+    """Twice an equivalent form takes twice the value, at the same points in its own variables."""
+    r = random.getrandbits(160) | 1
+    p, s = 2**150, pow(2, -150, r)
+    q = (p * s - 1) // r
+    a, c = value(form, p, r), value(form, q, s)
+    other = (2 * a, 2 * (value(form, p + q, r + s) - a - c), 2 * c)
+    doubled = {**factors, 2: factors.get(2, 0) + 1}
+    if math.prod(e + 1 for e in doubled.values()) > 200_000 or product(doubled) >= 10**1000:
+        other, doubled = tuple(k // 2 for k in other), factors
+    found = checked_answer(run(other, doubled), product(doubled))[other]
+    assert sorted(((p * x + q * y, r * x + s * y) for x, y in found), reverse=True) == points
+
+
+def check_refused(done, limit):
+    assert (done.returncode, done.stdout) == (2, "") and limit in done.stderr
+
+
+def check_words():
+    """N is below 2^64. Each of its primes splits, or else it shares a large square with D."""
+    splitting = 8 * math.prod(MOST_DIVISORS)
+    check_discriminant(1 - splitting, MOST_DIVISORS)
+    check_discriminant(1 - splitting * 10**84, MOST_DIVISORS)
+    check_discriminant(-(10**87 + 3) * 6**12, {2: 14, 3: 12})
+    check_refused(run(-(10**80 + 3) * 4_294_967_291**2, 4_294_967_291**2), "1,000,000")
+
+    p = 4_294_967_291
+    assert checked_answer(run((1, 0, p * p), p * p), p * p) == {(1, 0, p * p): [(p, 0), (0, 1), (0, -1), (-p, 0)]}
+    assert run(-3 * 4**30, 2**61).returncode == 1  # There are 2^30 ways to take half of this value.
+
+
+def check_limit_on_solutions():
+    exactly = {3: 1, 5: 12, 7: 1, 23: 1, 29: 1, 41: 1}
+    assert total_by_formula(-20 * 5**12, exactly) == 1_000_000
+    check_discriminant(-20 * 5**12, exactly)
+
+    # These have 2 * 500,001 and 6 * 166,668 solutions.
+    check_refused(run(-7 * 166_667**2 * 166_667 * 3, {2: 2, 166_667: 2}, "--summary"), "1,000,000")
+    check_refused(run((1, 1, 1), {7: 42, 13: 18, 19: 16, 31: 2, 37: 1, 43: 1}, "--summary"), "1,000,000")
+
+
+def check_long_numbers():
+    check_discriminant(-7, {2: 3321})
+    check_discriminant(-4, {5: 1430})
+    check_discriminant(-3, {2**3217 - 1: 1, 7: 3, 2: 40})
+    check_discriminant(1 - 24 * 10**5000, {2: 30, 3: 20})
+    assert len(checked_answer(run((1, 0, 4**1600), {2: 3300, 5: 1}), 2**3300 * 5)[1, 0, 4**1600]) == 8
+
+    # This nearly fills the 128 KB that Linux allows an argument.
+    longest = (1, 1, 2 * math.prod(MOST_DIVISORS) * 10**130_000)
+    assert run(longest, MOST_DIVISORS).returncode == 1
+
+    # Each base needs the rho method. Its primes are 3 modulo 4, and their exponents are even.
+    done = run((1, 0, 1), "*".join([str(4_294_967_279 * 4_294_967_291)] * 50))
+    assert len(checked_answer(done, (4_294_967_279 * 4_294_967_291) ** 50)[1, 0, 1]) == 4
+
+
+check_words()
+check_limit_on_solutions()
+check_long_numbers()

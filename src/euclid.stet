@@ -128,6 +128,7 @@ pub fn modulo(n: Integer, modulus: Integer) -> Integer {
 
 pub fn divides_exactly(divisor: Integer, n: Integer) -> Bool {
   require divisor.sign() > 0
+  claim result == divides(divisor.value(), n.value())
 
   modulo(n, divisor).is_zero()
 }

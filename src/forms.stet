@@ -122,24 +122,38 @@ pub fn Form.after(self, change: Change) -> Form {
 // Returns none unless `k` divides every coefficient.
 pub fn Form.divided(self, k: Integer) -> Form? {
   require k.sign() > 0
+  claim (result is not none) == theory.divides_form(k.value(), @exact())
+  claim if result is some(form) { theory.multiple(k.value(), form.exact()) == @exact() }
 
   if not (divides_exactly(k, @a) and divides_exactly(k, @b) and divides_exactly(k, @c)) {
     return none
   }
 
-  Form { a: exact_quotient(@a, k), b: exact_quotient(@b, k), c: exact_quotient(@c, k) }
+  (a, b, c) = (exact_quotient(@a, k), exact_quotient(@b, k), exact_quotient(@c, k))
+  proof theory.multiple_is_positive(k.value(), theory.Quadratic {
+    a: a.value(),
+    b: b.value(),
+    c: c.value(),
+  })
+
+  Form { a, b, c }
 }
 
 // Returns the form at (px, y).
 pub fn Form.stretched(self, p: Integer) -> Form {
   require p.sign() > 0
+  claim result.exact() == theory.substituted(@exact(), theory.stretch(p.value()))
 
+  proof theory.stretch_scales_discriminant(@exact(), p.value())
   Form { a: @a.mul(p).mul(p), b: @b.mul(p), c: @c }
 }
 
 // Returns the form at (px, y), divided by p, which has to divide c.
 pub fn Form.neighbor(self, p: Integer) -> Form {
   require p.sign() > 0
+  claim theory.multiple(p.value(), result.exact())
+    == theory.substituted(@exact(), theory.stretch(p.value()))
+  claim result.exact_discriminant() == @exact_discriminant()
 
   Form { a: @a.mul(p), b: @b, c: exact_quotient(@c, p) }
 }

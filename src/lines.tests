@@ -1,6 +1,6 @@
 import ./samples { discriminants, form_of, integer, reduced_triples }
 
-fn is_on(line: Change, x: Int, y: Int, p: Int) -> Bool {
+fn has_point(line: Change, x: Int, y: Int, p: Int) -> Bool {
   divides_exactly(integer(p), line.s.mul_int(x).sub(line.q.mul_int(y)))
 }
 
@@ -14,7 +14,7 @@ test "each zero of a form, apart from the origin, is on just one of its zero lin
       for at in 1..p * p {
         (x, y) = (at / p, at % p)
         is_zero = (a * x * x + b * x * y + c * y * y) % p == 0
-        expect found.count(line => is_on(line, x, y, p)) == Int(is_zero)
+        expect found.count(line => has_point(line, x, y, p)) == Int(is_zero)
       }
     }
   }

@@ -2,17 +2,28 @@
 import big { Integer }
 import ./changes { Change }
 import ./euclid { gcd_row }
+import ./theory { Vector }
 
 pub data Point { x: Integer, y: Integer }
 
+pub spec fn Point.exact(self) -> Vector { Vector { x: @x.value(), y: @y.value() } }
+
 pub fn Point.of(x: Int, y: Int) -> Point {
+  claim result.exact() == Vector { x, y }
+
   Point { x: Integer.from_int(x), y: Integer.from_int(y) }
 }
 
-pub fn Point.times(self, k: Integer) -> Point { Point { x: @x.mul(k), y: @y.mul(k) } }
+pub fn Point.times(self, k: Integer) -> Point {
+  claim result.exact() == Vector { x: k.value() * @x.value(), y: k.value() * @y.value() }
+
+  Point { x: @x.mul(k), y: @y.mul(k) }
+}
 
 // Returns this point in the variables X and Y of a change.
 pub fn Point.after(self, change: Change) -> Point {
+  claim result.exact() == theory.image(theory.inverse(change.exact()), @exact())
+
   Point { x: change.s.mul(@x).sub(change.q.mul(@y)), y: change.p.mul(@y).sub(change.r.mul(@x)) }
 }
 

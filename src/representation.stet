@@ -11,6 +11,7 @@ import ./primes
 import ./primitivity { is_form_of }
 import ./products
 import ./reduction { reduce }
+import ./takings { Taking, is_in_conductor }
 import ./theory { Quadratic }
 import ./uniqueness
 
@@ -32,17 +33,6 @@ spec fn is_right(found: Representation, discriminant: Int, value: Int) -> Bool {
 // They differ only in the sign of b, and the positive one is first.
 spec fn are_in_order(first: Quadratic, second: Quadratic) -> Bool {
   first.b > 0 and second == theory.opposite(first)
-}
-
-// Any form, and any point at which to take its value.
-spec data Taking { form: Quadratic, x: Int, y: Int }
-
-spec fn Taking.value(self) -> Int { theory.value_at(@form, @x, @y) }
-
-// `d` is p² times another discriminant.
-spec fn is_in_conductor(p: Int, d: Int) -> Bool {
-  opaque
-  any inner: Quadratic { d == p * p * theory.discriminant(inner) }
 }
 
 spec fn Outcome.lists(self, f: Quadratic) -> Bool {

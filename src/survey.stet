@@ -1,11 +1,11 @@
 // Finds every reduced primitive form of a discriminant that takes a value, and where it does.
 import big { Integer }
-import ./euclid { divides_exactly, exact_quotient, modulo }
+import ./euclid { divides_exactly, exact_quotient }
 import ./forms { Form }
 import ./lines { Modulus }
 import ./points
 import ./solving { Solutions }
-import ./ways { Way }
+import ./ways { Way, divides_conductor }
 
 // Returns the forms in order, or none if they have more than `limit` solutions in all. `primes` has
 // to have every prime of `n`.
@@ -61,11 +61,4 @@ fn primitive_ways(discriminant: Integer, n: Integer, primes: [Integer], room: Si
 
   all_lines = lines.all(prime.to_int() else panic("a longer prime leaves no room"))
   below.flat_map(way => all_lines.filter_map(line => way.lifted(line, prime)))
-}
-
-// Returns true if the discriminant is the prime's square times another.
-fn divides_conductor(prime: Integer, discriminant: Integer) -> Bool {
-  square = prime.mul(prime)
-  divides_exactly(square, discriminant)
-    and modulo(exact_quotient(discriminant, square), Integer.from_int(4)).to_int() is some(0 | 1)
 }

@@ -8,6 +8,8 @@ pub spec data Quadratic { a: Int, b: Int, c: Int }
 // The change of variables x = pX + qY, y = rX + sY.
 pub spec data Matrix { p: Int, q: Int, r: Int, s: Int }
 
+pub spec data Vector { x: Int, y: Int }
+
 pub spec fn value_at(f: Quadratic, x: Int, y: Int) -> Int {
   f.a * x * x + f.b * x * y + f.c * y * y
 }
@@ -24,6 +26,16 @@ pub proof fn two_coefficients_decide(f: Quadratic, g: Quadratic) {
 pub spec fn divides_form(d: Int, f: Quadratic) -> Bool {
   divides(d, f.a) and divides(d, f.b) and divides(d, f.c)
 }
+
+pub spec fn divides_point(d: Int, v: Vector) -> Bool { divides(d, v.x) and divides(d, v.y) }
+
+// x and y have no common factor.
+pub spec fn is_proper(v: Vector) -> Bool {
+  opaque
+  every d: divisors.Number { d.value <= 1 or not divides_point(d.value, v) }
+}
+
+pub spec fn solves(f: Quadratic, n: Int, v: Vector) -> Bool { value_at(f, v.x, v.y) == n }
 
 // The coefficients have no common factor.
 pub spec fn is_primitive(f: Quadratic) -> Bool {
@@ -90,6 +102,17 @@ pub spec fn form_with(a: Int, b: Int, d: Int) -> Quadratic {
 // A form of the inverse class.
 pub spec fn opposite(f: Quadratic) -> Quadratic { Quadratic { a: f.a, b: -f.b, c: f.c } }
 
+pub spec fn multiple(k: Int, f: Quadratic) -> Quadratic {
+  Quadratic { a: k * f.a, b: k * f.b, c: k * f.c }
+}
+
+pub proof fn multiple_is_positive(k: Int, f: Quadratic) {
+  require k > 0
+  claim is_positive_definite(multiple(k, f)) == is_positive_definite(f)
+
+  prove discriminant(multiple(k, f)) == k * k * discriminant(f)
+}
+
 // The reduced form of a discriminant that takes the value 1.
 pub spec fn principal(d: Int) -> Quadratic {
   if d % 2 == 0 {
@@ -117,6 +140,11 @@ pub proof fn substitutions_chain(f: Quadratic, m: Matrix, n: Matrix) {
   claim substituted(substituted(f, m), n) == substituted(f, product(m, n))
 }
 
+// The point (x, y) that a change makes from (X, Y).
+pub spec fn image(m: Matrix, v: Vector) -> Vector {
+  Vector { x: m.p * v.x + m.q * v.y, y: m.r * v.x + m.s * v.y }
+}
+
 // The change that undoes `m`, if its determinant is 1.
 pub spec fn inverse(m: Matrix) -> Matrix { Matrix { p: m.s, q: -m.q, r: -m.r, s: m.p } }
 
@@ -128,6 +156,15 @@ pub proof fn inverse_undoes(f: Quadratic, m: Matrix) {
 
 // Replaces x with x + ky.
 pub spec fn shift(k: Int) -> Matrix { Matrix { p: 1, q: k, r: 0, s: 1 } }
+
+// Replaces x with kx.
+pub spec fn stretch(k: Int) -> Matrix { Matrix { p: k, q: 0, r: 0, s: 1 } }
+
+pub proof fn stretch_scales_discriminant(f: Quadratic, k: Int) {
+  require k > 0, is_positive_definite(f)
+  claim discriminant(substituted(f, stretch(k))) == k * k * discriminant(f)
+  claim is_positive_definite(substituted(f, stretch(k)))
+}
 
 // Replaces x with -y, and y with x.
 pub spec fn turn() -> Matrix { Matrix { p: 0, q: -1, r: 1, s: 0 } }

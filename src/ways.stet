@@ -4,46 +4,174 @@
 // There's one way to take the value 1, and the others are built from it a prime at a time: on a
 // line where p divides a form, that form is p times a neighbor of the same discriminant. Each step
 // is reduced, so only the points grow long.
+part proofs/ways
+
 import big { Integer }
 import ./changes { Change }
-import ./euclid { divides_exactly, exact_quotient }
+import ./divisors { divides, is_prime, quotient }
+import ./euclid { divides_exactly, exact_quotient, modulo }
 import ./forms { Form }
 import ./lines { Modulus }
 import ./points { Point }
 import ./reduction { reduce }
+import ./takings { Taking, are_alike, is_in_conductor, leads_to, turns }
+import ./theory { Matrix, Quadratic, Vector, determinant, divides_point, is_primitive }
 
 pub data Way { form: Form, point: Point }
 
-// Returns each way to take the value `n`. `primes` has to have every prime of `n`, and none of them
-// may divide the conductor. The work is least if the smallest is first.
+pub spec fn Way.exact(self) -> Taking {
+  opaque
+  Taking { form: @form.exact(), x: @point.x.value(), y: @point.y.value() }
+}
+
+// Each is a reduced form of discriminant `d`, at a point where it takes the value `n`.
+pub spec fn are_right(ways: [Way], d: Int, n: Int) -> Bool {
+  opaque
+  every way in ways {
+    way.exact().is_of(d, n) and theory.is_reduced(way.exact().form)
+  }
+}
+
+pub spec fn are_primitive(ways: [Way]) -> Bool {
+  opaque
+  every way in ways { is_primitive(way.exact().form) }
+}
+
+pub spec fn covers(ways: [Way], t: Taking) -> Bool {
+  opaque
+  any way in ways { are_alike(way.exact(), t) }
+}
+
+pub spec fn are_primes(primes: [Integer]) -> Bool {
+  every p in primes { is_prime(p.value()) }
+}
+
+// Returns each way to take the value `n`. `primes` has to have every prime of `n`, and none of
+// those may divide the conductor. The work is least if the smallest is first.
 pub fn coprime_ways(discriminant: Integer, n: Integer, primes: [Integer]) -> List<Way> {
+  spec d = discriminant.value()
+  claim are_right(result, d, n.value())
+  claim if are_primes(primes) {
+    are_primitive(result) and every t: Taking {
+      if t.is_of(d, n.value()) { covers(result, t) }
+    }
+  }
+
+  ways_by_primes(discriminant, n, primes.filter(p => not divides_conductor(p, discriminant)))
+}
+
+fn ways_by_primes(discriminant: Integer, n: Integer, primes: [Integer]) -> List<Way> {
+  spec d = discriminant.value()
+  proved require every p in primes { not is_in_conductor(p.value(), d) }
+  claim are_right(result, d, n.value())
+  claim if are_primes(primes) {
+    are_primitive(result) and every t: Taking {
+      if t.is_of(d, n.value()) { covers(result, t) }
+    }
+  }
+
   [prime, ..] = primes else {
     if n.to_int() != 1 { panic("a number is a product of its primes") }
-    return [Way { form: Form.principal(discriminant), point: Point.of(1, 0) }]
+    return ways_for_one(discriminant)
   }
 
   // Every way is a power of the prime times a way whose point it doesn't divide.
+  (largest_scale, rest) = without_squares(n, prime)
+  spec p = prime.value()
+  spec is_sure = are_primes(primes)
+  spec var value = rest.value()
+  modulus = Modulus.new(prime, discriminant)
+  var layer = if divides_exactly(prime, rest) {
+    less = exact_quotient(rest, prime)
+    below = ways_by_primes(discriminant, less, primes[1..])
+    above = neighbors(below, modulus)
+    proof next_layer(below, above, d, less.value(), p, is_sure)
+    above
+  } else {
+    ways_by_primes(discriminant, rest, primes[1..])
+  }
+
+  var found = List<Way>(), scale = largest_scale
+  proof nothing_is_divisible(found, d, n.value(), scale.value(), value, p, is_sure)
+  while scale.to_int() != 1 {
+    invariant scale.value() > 0 and n.value() == scale.value() * scale.value() * value
+    invariant is_layer(layer, d, value, p, is_sure)
+    invariant has_multiples(found, d, n.value(), scale.value() * p, is_sure)
+
+    more = scaled(layer, scale)
+    proof one_more_layer(found, layer, more, d, n.value(), value, scale.value(), p, is_sure)
+    found.append(more)
+
+    between = neighbors(layer, modulus)
+    proof next_layer(layer, between, d, value, p, is_sure)
+    layer = neighbors(between, modulus)
+    proof next_layer(between, layer, d, value * p, p, is_sure)
+    smaller = exact_quotient(scale, prime)
+    proof square_moves(smaller.value(), p, value, value * p * p)
+    spec value = value * p * p
+    scale = smaller
+  }
+
+  proof one_more_layer(found, layer, layer, d, n.value(), value, 1, p, is_sure)
+  proof all_are_multiples_of_one(found + layer, d, n.value(), is_sure)
+  found + layer
+}
+
+// Returns true if the discriminant is the prime's square times another.
+pub fn divides_conductor(prime: Integer, discriminant: Integer) -> Bool {
+  require prime.sign() > 0
+  claim result == is_in_conductor(prime.value(), discriminant.value())
+
+  square = prime.mul(prime)
+  proof takings.conductor_by_residue(prime.value(), discriminant.value())
+  if not divides_exactly(square, discriminant) { return false }
+  inner = exact_quotient(discriminant, square)
+  prove inner.value() == quotient(discriminant.value(), square.value())
+  modulo(inner, Integer.from_int(4)).to_int() is some(0 | 1)
+}
+
+// Writes `n` as the square of a power of the prime, times a number that has the prime at most once.
+fn without_squares(n: Integer, prime: Integer) -> (Integer, Integer) {
+  require prime.sign() > 0
+  claim result.0.value() > 0 and n.value() == result.0.value() * result.0.value() * result.1.value()
+  claim not divides(prime.value() * prime.value(), result.1.value())
+
   square = prime.mul(prime)
   var scale = Integer.from_int(1), rest = n
   while divides_exactly(square, rest) {
-    (scale, rest) = (scale.mul(prime), exact_quotient(rest, square))
+    invariant scale.value() > 0 and n.value() == scale.value() * scale.value() * rest.value()
+
+    less = exact_quotient(rest, square)
+    proof square_moves(scale.value(), prime.value(), less.value(), rest.value())
+    (scale, rest) = (scale.mul(prime), less)
   }
 
-  modulus = Modulus.new(prime, discriminant)
-  var layer = if divides_exactly(prime, rest) {
-    neighbors(coprime_ways(discriminant, exact_quotient(rest, prime), primes[1..]), modulus)
-  } else {
-    coprime_ways(discriminant, rest, primes[1..])
+  (scale, rest)
+}
+
+fn ways_for_one(discriminant: Integer) -> List<Way> {
+  spec d = discriminant.value()
+  claim are_right(result, d, 1) and are_primitive(result)
+  claim every t: Taking {
+    if t.is_of(d, 1) { covers(result, t) }
   }
 
-  var found = List<Way>()
-  while scale.to_int() != 1 {
-    found.append(layer.map(way => Way { form: way.form, point: way.point.times(scale) }))
-    layer = neighbors(neighbors(layer, modulus), modulus)
-    scale = exact_quotient(scale, prime)
+  way = Way { form: Form.principal(discriminant), point: Point.of(1, 0) }
+  prove way.exact() == Taking { form: theory.principal(d), x: 1, y: 0 }
+  proof unfold is_primitive(theory.principal(d))
+  prove every t: Taking {
+    if t.is_of(d, 1) { are_alike(way.exact(), t) }
+  } by {
+    takings.one_is_principal(t, d)
   }
 
-  found + layer
+  [way]
+}
+
+fn scaled(ways: [Way], k: Integer) -> List<Way> {
+  claim are_scaled(result, ways, k.value())
+
+  ways.map(way => Way { form: way.form, point: way.point.times(k) })
 }
 
 // Returns all of the form's points that make this same way. Only a multiple of x² + y² or of
@@ -65,15 +193,91 @@ pub fn Way.points(self) -> List<Point> {
 
 // Multiplies the value by the prime, and leaves out the ways whose points it would divide.
 fn neighbors(ways: [Way], modulus: Modulus) -> List<Way> {
-  ways.flat_map(way => {
-    modulus.zero_lines(way.form).filter_map(line => way.neighbor(line, modulus.prime))
-  })
+  spec p = modulus.prime.value()
+  proved require every way in ways { modulus.suits(theory.discriminant(way.exact().form)) }
+  claim are_neighbors(result, ways, p)
+
+  var found = List<Way>()
+  for i, way in ways {
+    invariant are_neighbors(found, ways[..i], p)
+
+    more = way.neighbors(modulus)
+    proof more_neighbors(found, more, ways[..i], way, p)
+    found.append(more)
+  }
+
+  found
+}
+
+fn Way.neighbors(self, modulus: Modulus) -> List<Way> {
+  spec p = modulus.prime.value()
+  proved require modulus.suits(theory.discriminant(@exact().form))
+  claim every way in result { is_neighbor(way.exact(), @exact(), p) }
+  claim every t: Taking {
+    if is_wanted(t, @exact(), p) { covers(result, t) }
+  }
+
+  zero_lines = modulus.zero_lines(@form)
+  var found = List<Way>()
+  for i, line in zero_lines {
+    invariant every way in found { is_neighbor(way.exact(), @exact(), p) }
+    invariant every t: Taking {
+      if not divides_point(p, t.point())
+          and any done in zero_lines[..i] { is_along(done.exact(), @exact(), t, p, p) } {
+        any way in found { are_alike(way.exact(), t) }
+      }
+    }
+
+    if @neighbor(line, modulus.prime) is some(way) { found.push(way) }
+  }
+
+  prove every t: Taking {
+    if is_wanted(t, @exact(), p) {
+      any line in zero_lines { is_along(line.exact(), @exact(), t, p, p) }
+    }
+  } by {
+    neighbor_is_on_zero_line(@exact(), t, zero_lines, p)
+  }
+
+  found
 }
 
 fn Way.neighbor(self, line: Change, prime: Integer) -> Way? {
+  spec p = prime.value()
+  claim if result is some(way) { is_neighbor(way.exact(), @exact(), p) }
+  claim every t: Taking {
+    if is_along(line.exact(), @exact(), t, p, p) and not divides_point(p, t.point()) {
+      result is some(way) and are_alike(way.exact(), t)
+    }
+  }
+
   point = @point.after(line)
-  if divides_exactly(prime, point.x) { return none }
-  reduced(@form.after(line).neighbor(prime), Point { x: point.x, y: point.y.mul(prime) })
+  if divides_exactly(prime, point.x) {
+    prove every t: Taking {
+      if is_along(line.exact(), @exact(), t, p, p) { divides_point(p, t.point()) }
+    } by {
+      step_keeps_divisor(line.exact(), @exact(), t, p)
+    }
+
+    return none
+  }
+
+  next = Way {
+    form: @form.after(line).neighbor(prime),
+    point: Point { x: point.x, y: point.y.mul(prime) },
+  }
+
+  way = next.reduced()
+  prove is_step(line.exact(), @exact(), next.exact(), p, p)
+  proof step_gives_neighbor(line.exact(), @exact(), next.exact(), way.exact(), p)
+  prove every t: Taking {
+    if is_along(line.exact(), @exact(), t, p, p) { are_alike(way.exact(), t) }
+  } by {
+    step_is_alike(line.exact(), @exact(), next.exact(), t, p, p)
+    takings.leads_on(way.exact(), next.exact(), t, 1, 1, 1, 1)
+  }
+
+  way
 }
 
 // Restricts a primitive form to a line, which multiplies its discriminant and the way's value by
@@ -82,10 +286,17 @@ pub fn Way.lifted(self, line: Change, prime: Integer) -> Way? {
   form = @form.after(line)
   if divides_exactly(prime, form.c) { return none }
   point = @point.after(line)
-  reduced(form.stretched(prime), Point { x: point.x, y: point.y.mul(prime) })
+  Way { form: form.stretched(prime), point: Point { x: point.x, y: point.y.mul(prime) } }.reduced()
 }
 
-fn reduced(form: Form, point: Point) -> Way {
-  reduction = reduce(form)
-  Way { form: reduction.form, point: point.after(reduction.change) }
+fn Way.reduced(self) -> Way {
+  claim are_alike(result.exact(), @exact()) and are_alike(@exact(), result.exact())
+  claim theory.is_reduced(result.exact().form)
+
+  reduction = reduce(@form)
+  spec m = reduction.change.exact()
+  way = Way { form: reduction.form, point: @point.after(reduction.change) }
+  prove way.exact() == @exact().after(m)
+  proof takings.change_is_alike(@exact(), m)
+  way
 }

@@ -2,7 +2,9 @@ import ./samples {
   discriminants, form_of, integer, primes_dividing, reduced_triples, solutions_by_search,
 }
 
-fn divides_conductor(p: Int, d: Int) -> Bool { d % (p * p) == 0 and (d / (p * p)).floor_mod(4) < 2 }
+fn is_conductor_prime(p: Int, d: Int) -> Bool {
+  d % (p * p) == 0 and (d / (p * p)).floor_mod(4) < 2
+}
 
 // A way stands for this many points, since that many changes leave its form as it is.
 fn symmetries(discriminant: Int) -> Int {
@@ -13,7 +15,7 @@ test "each form has as many ways as a search finds, and each takes the value" {
   for d in discriminants(100) {
     for n in 1..=100 {
       primes = primes_dividing(n)
-      if primes.any(p => divides_conductor(p, d)) { continue }
+      if primes.any(p => is_conductor_prime(p, d)) { continue }
       found = coprime_ways(integer(d), integer(n), primes.map(integer))
       expect found.all(way => way.form.value_at(way.point.x, way.point.y) == integer(n))
       for (a, b, c) in reduced_triples(d) {

@@ -1,0 +1,331 @@
+// Why no way is left out. Each one has a neighbor below it, and is reached from that by a zero
+// line.
+part of ways
+
+// `to` is `from` restricted to the line, with its form divided by `k`.
+spec fn is_step(line: Matrix, from: Taking, to: Taking, p: Int, k: Int) -> Bool {
+  opaque
+  determinant(line) == 1 and p > 0 and turns_after_line(from.after(line), to, p, k)
+}
+
+spec fn turns_after_line(aligned: Taking, to: Taking, p: Int, k: Int) -> Bool {
+  theory.multiple(k, to.form) == theory.substituted(aligned.form, theory.stretch(p))
+    and to.x == aligned.x
+    and to.y == p * aligned.y
+}
+
+// A substitution of prime determinant leads to `to`, and its points are those on the line.
+spec fn is_along(line: Matrix, from: Taking, to: Taking, p: Int, k: Int) -> Bool {
+  opaque
+  determinant(line) == 1 and is_prime(p) and any m: Matrix {
+    determinant(m) == p and turns(m, from, to, k) and lines.is_on(line, takings.axis_of(m), p)
+  }
+}
+
+spec fn is_neighbor(next: Taking, from: Taking, p: Int) -> Bool {
+  opaque
+  next.is_of(theory.discriminant(from.form), from.value() * p)
+    and theory.is_reduced(next.form)
+    and if is_regular(p, theory.discriminant(from.form)) and is_primitive(from.form) {
+      is_primitive(next.form)
+    }
+}
+
+spec fn is_regular(p: Int, d: Int) -> Bool { is_prime(p) and not is_in_conductor(p, d) }
+
+// `t` is a neighbor that mustn't be left out.
+spec fn is_wanted(t: Taking, from: Taking, p: Int) -> Bool {
+  opaque
+  is_regular(p, theory.discriminant(from.form))
+    and leads_to(from, t, p, p)
+    and not divides_point(p, t.point())
+}
+
+spec fn are_neighbors(next: [Way], ways: [Way], p: Int) -> Bool {
+  opaque
+  (every way in next {
+    any from in ways { is_neighbor(way.exact(), from.exact(), p) }
+  })
+    and every from in ways {
+      every t: Taking {
+        if is_wanted(t, from.exact(), p) { covers(next, t) }
+      }
+    }
+}
+
+spec fn are_scaled(more: [Way], ways: [Way], k: Int) -> Bool {
+  more.size == ways.size and every i in 0..ways.size { more[i].exact() == ways[i].exact().times(k) }
+}
+
+// If the primes are sure, these have every way whose point `p` doesn't divide.
+spec fn is_layer(ways: [Way], d: Int, n: Int, p: Int, is_sure: Bool) -> Bool {
+  are_right(ways, d, n)
+    and if is_sure {
+      are_primitive(ways) and every t: Taking {
+        if t.is_of(d, n) and not divides_point(p, t.point()) { covers(ways, t) }
+      }
+    }
+}
+
+// If the primes are sure, these have every way whose point `k` divides.
+spec fn has_multiples(ways: [Way], d: Int, n: Int, k: Int, is_sure: Bool) -> Bool {
+  opaque
+  are_right(ways, d, n)
+    and if is_sure {
+      are_primitive(ways) and every t: Taking {
+        if t.is_of(d, n) and divides_point(k, t.point()) { covers(ways, t) }
+      }
+    }
+}
+
+proof fn step_turns(line: Matrix, from: Taking, next: Taking, p: Int, k: Int) {
+  require is_step(line, from, next, p, k)
+  claim turns(theory.product(line, theory.stretch(p)), from, next, k)
+
+  prove turns(line, from, from.after(line), 1)
+  prove turns(theory.stretch(p), from.after(line), next, k)
+
+  takings.turns_chain(line, theory.stretch(p), from, from.after(line), next, 1, k)
+}
+
+proof fn step_is_alike(line: Matrix, from: Taking, next: Taking, t: Taking, p: Int, k: Int) {
+  require is_step(line, from, next, p, k), is_along(line, from, t, p, k), k > 0
+  claim are_alike(next, t)
+
+  step_turns(line, from, next, p, k)
+  prove every m: Matrix {
+    if determinant(m) == p and turns(m, from, t, k) and lines.is_on(line, takings.axis_of(m), p) {
+      are_alike(next, t)
+    }
+  } by {
+    takings.ends_are_alike(
+      theory.product(line, theory.stretch(p)),
+      takings.rest_after_line(m, line),
+      from,
+      next,
+      t,
+      k,
+    )
+  }
+}
+
+proof fn step_keeps_divisor(line: Matrix, from: Taking, t: Taking, p: Int) {
+  require is_along(line, from, t, p, p), divides(p, from.after(line).x)
+  claim divides_point(p, t.point())
+
+  prove every m: Matrix {
+    if determinant(m) == p and turns(m, from, t, p) and lines.is_on(line, takings.axis_of(m), p) {
+      divides_point(p, t.point())
+    }
+  } by {
+    (rest, aligned) = (takings.rest_after_line(m, line), from.after(line))
+    takings.changes_chain(from, line, theory.stretch(p))
+    takings.changes_chain(from, theory.product(line, theory.stretch(p)), rest)
+    prove t.point() == from.after(m).point()
+    divisors.divides_multiple(p, rest.s * quotient(aligned.x, p) - rest.q * aligned.y, t.x)
+    divisors.divides_multiple(p, rest.p * aligned.y - rest.r * quotient(aligned.x, p), t.y)
+  }
+}
+
+proof fn step_gives_neighbor(line: Matrix, from: Taking, next: Taking, reduced: Taking, p: Int) {
+  require is_step(line, from, next, p, p), are_alike(next, reduced), theory.is_reduced(reduced.form)
+  require theory.is_positive_definite(from.form)
+  claim is_neighbor(reduced, from, p)
+
+  aligned = from.after(line)
+  takings.change_is_alike(from, line)
+  takings.alike_agree(from, aligned, p)
+  stretched_neighbor(aligned, next, p)
+  takings.alike_agree(next, reduced, p)
+  if is_regular(p, theory.discriminant(from.form)) and is_primitive(from.form) {
+    if theory.divides_form(p, next.form) { takings.multiple_is_in_conductor(p, next.form) }
+    takings.primitive_apart_from(p, next.form, aligned.form)
+  }
+}
+
+proof fn stretched_neighbor(aligned: Taking, next: Taking, p: Int) {
+  require p > 0, turns_after_line(aligned, next, p, p), theory.is_positive_definite(aligned.form)
+  claim next.is_of(theory.discriminant(aligned.form), aligned.value() * p)
+
+  prove next.form.a == p * aligned.form.a
+    and next.form.b == aligned.form.b
+    and p * next.form.c == aligned.form.c
+}
+
+proof fn neighbor_is_on_zero_line(from: Taking, t: Taking, zero_lines: [Change], p: Int) {
+  require is_wanted(t, from, p)
+  require every v: Vector {
+    if lines.is_zero_of(from.form, v, p) { lines.is_on_any(zero_lines, v, p) }
+  }
+
+  claim any line in zero_lines { is_along(line.exact(), from, t, p, p) }
+
+  if theory.divides_form(p, from.form) { takings.multiple_is_in_conductor(p, from.form) }
+  prove every m: Matrix {
+    if determinant(m) == p and turns(m, from, t, p) {
+      any line in zero_lines { is_along(line.exact(), from, t, p, p) }
+    }
+  } by {
+    divisors.divides_multiple(p, t.form.a, theory.value_at(from.form, m.p, m.r))
+    divisors.divides_multiple(p, t.form.c, theory.value_at(from.form, m.q, m.s))
+    prove lines.is_zero_of(from.form, takings.axis_of(m), p)
+    some_line_leads(zero_lines, m, from, t, p, p)
+  }
+}
+
+proof fn some_line_leads(some_lines: [Change], m: Matrix, from: Taking, t: Taking, p: Int, k: Int) {
+  require is_prime(p),
+    determinant(m) == p,
+    turns(m, from, t, k),
+    lines.is_on_any(some_lines, takings.axis_of(m), p)
+  claim any line in some_lines { is_along(line.exact(), from, t, p, k) }
+
+  prove every line in some_lines {
+    if lines.is_on(line.exact(), takings.axis_of(m), p) { is_along(line.exact(), from, t, p, k) }
+  } by {
+    unfold is_along(line.exact(), from, t, p, k)
+  }
+}
+
+proof fn covers_joined(first: [Way], second: [Way]) {
+  claim every t: Taking {
+    covers(first + second, t) == (covers(first, t) or covers(second, t))
+  }
+}
+
+proof fn more_neighbors(had: [Way], more: [Way], done: [Way], from: Way, p: Int) {
+  require are_neighbors(had, done, p),
+    every way in more { is_neighbor(way.exact(), from.exact(), p) }
+  require every t: Taking {
+    if is_wanted(t, from.exact(), p) { covers(more, t) }
+  }
+
+  claim are_neighbors(had + more, done + [from], p)
+
+  covers_joined(had, more)
+}
+
+proof fn next_layer(layer: [Way], next: [Way], d: Int, n: Int, p: Int, is_sure: Bool) {
+  require is_layer(layer, d, n, p, is_sure),
+    are_neighbors(next, layer, p),
+    not is_sure or is_regular(p, d)
+  claim is_layer(next, d, n * p, p, is_sure)
+
+  prove every t: Taking {
+    if is_sure and t.is_of(d, n * p) and not divides_point(p, t.point()) { covers(next, t) }
+  } by {
+    below = takings.neighbor_below(t, d, n, p)
+    prove covers(layer, below)
+    prove every way in layer {
+      if are_alike(way.exact(), below) { is_wanted(t, way.exact(), p) }
+    } by {
+      takings.leads_on(way.exact(), below, t, 1, 1, p, p)
+    }
+  }
+}
+
+// Returns the taking whose point is `k` times smaller.
+spec fn shrunk(t: Taking, k: Int, d: Int, n: Int) -> Taking {
+  opaque
+
+  require divides_point(k, t.point()), t.is_of(d, k * k * n)
+  claim result.times(k) == t and result.is_of(d, n)
+
+  small = Taking { form: t.form, x: quotient(t.x, k), y: quotient(t.y, k) }
+  proof scaling_squares(small, k)
+  prove k * k * small.value() == k * k * n
+  small
+}
+
+proof fn square_moves(scale: Int, p: Int, less: Int, more: Int) {
+  require more == less * (p * p)
+  claim scale * scale * more == (scale * p) * (scale * p) * less
+}
+
+proof fn scaling_squares(t: Taking, k: Int) { claim t.times(k).value() == k * k * t.value() }
+
+proof fn scaling_keeps_alike(one: Taking, other: Taking, k: Int) {
+  require are_alike(one, other)
+  claim are_alike(one.times(k), other.times(k))
+
+  prove every m: Matrix {
+    if determinant(m) == 1 and turns(m, one, other, 1) { are_alike(one.times(k), other.times(k)) }
+  } by {
+    takings.leads_by(m, one.times(k), other.times(k), 1)
+  }
+}
+
+proof fn nothing_is_divisible(
+  found: [Way],
+  d: Int,
+  n: Int,
+  scale: Int,
+  rest: Int,
+  p: Int,
+  is_sure: Bool,
+) {
+  require found.size == 0, scale > 0, p > 0, n == scale * scale * rest, not divides(p * p, rest)
+  claim has_multiples(found, d, n, scale * p, is_sure)
+
+  prove every t: Taking { not (t.is_of(d, n) and divides_point(scale * p, t.point())) } by {
+    if t.is_of(d, n) and divides_point(scale * p, t.point()) {
+      small = Taking { form: t.form, x: quotient(t.x, scale * p), y: quotient(t.y, scale * p) }
+      scaling_squares(small, scale * p)
+      prove scale * scale * rest == scale * scale * (p * p * small.value())
+      divisors.divides_multiple(p * p, small.value(), rest)
+    }
+  }
+}
+
+proof fn one_more_layer(
+  had: [Way],
+  layer: [Way],
+  more: [Way],
+  d: Int,
+  n: Int,
+  value: Int,
+  scale: Int,
+  p: Int,
+  is_sure: Bool,
+) {
+  require scale > 0, p > 0, n == scale * scale * value, is_layer(layer, d, value, p, is_sure)
+  require has_multiples(had, d, n, scale * p, is_sure), are_scaled(more, layer, scale)
+  claim has_multiples(had + more, d, n, scale, is_sure)
+
+  covers_joined(had, more)
+  prove every i in 0..layer.size { more[i].exact().is_of(d, n) } by {
+    scaling_squares(layer[i].exact(), scale)
+  }
+
+  prove are_right(more, d, n) and (not is_sure or are_primitive(more))
+  prove every t: Taking {
+    if is_sure and t.is_of(d, n) and divides_point(scale, t.point()) {
+      covers(had, t) or covers(more, t)
+    }
+  } by {
+    small = shrunk(t, scale, d, value)
+    if divides_point(p, small.point()) {
+      divisors.divides_multiple(scale * p, quotient(small.x, p), t.x)
+      divisors.divides_multiple(scale * p, quotient(small.y, p), t.y)
+    } else {
+      prove covers(layer, small)
+      prove every i in 0..layer.size {
+        if are_alike(layer[i].exact(), small) { are_alike(more[i].exact(), t) }
+      } by {
+        scaling_keeps_alike(layer[i].exact(), small, scale)
+      }
+    }
+  }
+}
+
+proof fn all_are_multiples_of_one(ways: [Way], d: Int, n: Int, is_sure: Bool) {
+  require has_multiples(ways, d, n, 1, is_sure)
+  claim are_right(ways, d, n)
+  claim if is_sure {
+    are_primitive(ways) and every t: Taking {
+      if t.is_of(d, n) { covers(ways, t) }
+    }
+  }
+
+  prove every t: Taking { divides_point(1, t.point()) }
+}

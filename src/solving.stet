@@ -1,12 +1,17 @@
 // Finds every solution of f(x, y) = n for one form.
+part proofs/solving
+
 import big { Integer }
 import ./changes { Change }
+import ./divisors { divides, is_prime, quotient }
 import ./euclid { divides_exactly, exact_quotient }
 import ./forms { Form }
 import ./lines { Modulus }
-import ./points { Point }
+import ./points { Point, are_in_order, are_solutions, has_every_solution }
 import ./reduction { reduce }
-import ./ways
+import ./theory { Matrix, Quadratic, Vector, image, solves }
+import ./uniqueness
+import ./ways { are_primes }
 
 // A form, and each point at which it takes some value.
 pub data Solutions { form: Form, points: List<Point> }
@@ -16,57 +21,133 @@ data Equation { form: Form, n: Integer, first: Point, second: Point }
 
 // Returns the solutions in order. `primes` has to have every prime of `n`.
 pub fn solve(form: Form, n: Integer, primes: [Integer]) -> List<Point> {
-  var equation = Equation { form, n, first: Point.of(1, 0), second: Point.of(0, 1) }.reduced()
+  spec f = form.exact()
+  require n.sign() > 0
+  claim are_solutions(result, f, n.value()) and are_in_order(result)
+  claim if are_primes(primes) { has_every_solution(result, f, n.value()) }
+
+  given = Equation { form, n, first: Point.of(1, 0), second: Point.of(0, 1) }
+  var equation = given.reduced()
+  spec is_sure = are_primes(primes)
+  proof starts_as_given(given.exact(), equation.exact(), is_sure)
 
   // This keeps the coefficients short from here on, since a reduced form is at least c off the
   // axis.
-  if n.compare(equation.form.c) < 0 { return equation.original_points(equation.on_axis()) }
+  if n.compare(equation.form.c) < 0 {
+    found = equation.on_axis()
+    answer = equation.original_points(found)
+    proof maps_back(equation.exact(), found, answer, f, n.value(), is_sure)
+    return answer
+  }
 
   for prime in primes {
-    while equation.narrowed(prime) is some(next) { equation = next }
+    invariant equation.exact().stands_for(f, n.value(), is_sure)
+
+    while equation.narrowed(prime) is some(next) {
+      invariant equation.exact().stands_for(f, n.value(), is_sure)
+
+      equation = next
+    }
   }
 
   coprime = equation.reduced()
-  coprime.original_points(coprime.among_ways(primes))
+  found = coprime.among_ways(primes)
+  answer = coprime.original_points(found)
+  proof maps_back(coprime.exact(), found, answer, f, n.value(), is_sure)
+  answer
 }
 
 // Returns the solutions for a reduced form whose discriminant is coprime to n.
 fn Equation.among_ways(self, primes: [Integer]) -> List<Point> {
-  found = ways.coprime_ways(@form.discriminant(), @n, primes)
-  found.filter(way => way.form.has_same_coefficients(@form)).flat_map(way => way.points())
+  proved require theory.is_reduced(@exact().form)
+  claim are_solutions(result, @exact().form, @exact().n)
+  claim if are_primes(primes) { has_every_solution(result, @exact().form, @exact().n) }
+
+  all = ways.coprime_ways(@form.discriminant(), @n, primes)
+  own = all.filter(way => way.form.has_same_coefficients(@form))
+  found = ways.all_points(own)
+  proof ways.points_are_solutions(found, own, all, @form.exact(), @n.value())
+  found
 }
 
 // Returns the solutions that have Y = 0.
 fn Equation.on_axis(self) -> List<Point> {
+  spec f = @exact().form
+  spec n = @exact().n
+  proved require theory.is_reduced(f), n < f.c
+  claim are_solutions(result, f, n) and has_every_solution(result, f, n)
+
   division = @n.div_rem_floor(@form.a) else panic("a is positive")
-  point = Point { x: division.quotient.magnitude.sqrt().to_integer(), y: Integer.from_int(0) }
-  if @form.value_at(point.x, point.y) == @n { [point, point.opposite()] } else { [] }
+  point = Point { x: square_root(division.quotient), y: Integer.from_int(0) }
+  prove every v: Vector {
+    if solves(f, n, v) {
+      v.y == 0 and (v.x == point.x.value() or v.x == -point.x.value())
+    }
+  } by {
+    uniqueness.least_values(f, v.x, v.y)
+    root_is_exact(f.a, v.x, division.quotient.value(), division.remainder.value(), point.x.value())
+  }
+
+  if @form.value_at(point.x, point.y).compare(@n) != 0 { return [] }
+  [point, point.opposite()]
+}
+
+// Rounds down. The library doesn't prove its root, so this checks it.
+fn square_root(n: Integer) -> Integer {
+  claim result.value() >= 0
+  claim result.value() * result.value() <= n.value() < (result.value() + 1) * (result.value() + 1)
+
+  root = n.magnitude.sqrt().to_integer()
+  excess = n.sub(root.mul(root))
+  if excess.sign() < 0 or excess.compare(root.mul_int(2)) > 0 {
+    panic("a square root is rounded down")
+  }
+
+  root
 }
 
 // Takes a prime out of n, if it also divides the discriminant, and keeps the same solutions.
 // They're all on one line, so there's no search, however many square roots the discriminant has
 // modulo n.
 fn Equation.narrowed(self, prime: Integer) -> Equation? {
+  spec p = prime.value()
+  claim if result is some(next) { next.exact().narrows(@exact(), is_prime(p)) }
+
   discriminant = @form.discriminant()
   if not divides_exactly(prime, @n) or not divides_exactly(prime, discriminant) { return none }
 
   n = exact_quotient(@n, prime)
-  if @form.divided(prime) is some(form) { return Equation { ..self, form, n } }
+  if @form.divided(prime) is some(form) {
+    next = Equation { ..self, form, n }
+    proof division_narrows(next.exact(), @exact(), p)
+    return next
+  }
 
   [line] = Modulus.new(prime, discriminant).zero_lines(@form)
     else panic("a prime of the discriminant gives one line")
   aligned = @after(line)
-  Equation {
+  next = Equation {
     form: aligned.form.neighbor(prime),
     n,
     first: aligned.first.times(prime),
     second: aligned.second,
   }
+
+  proof line_narrows(next.exact(), @exact(), line.exact(), p)
+  next
 }
 
-fn Equation.reduced(self) -> Equation { @after(reduce(@form).change) }
+fn Equation.reduced(self) -> Equation {
+  claim result.exact().narrows(@exact(), true) and theory.is_reduced(result.exact().form)
+
+  change = reduce(@form).change
+  proof change_narrows(@exact(), change.exact())
+  @after(change)
+}
 
 fn Equation.after(self, change: Change) -> Equation {
+  claim result.exact() == @exact().after(change.exact())
+
   Equation {
     form: @form.after(change),
     n: @n,
@@ -76,9 +157,19 @@ fn Equation.after(self, change: Change) -> Equation {
 }
 
 fn Equation.original(self, x: Integer, y: Integer) -> Point {
+  claim result.exact() == image(@exact().basis, Vector { x: x.value(), y: y.value() })
+
   Point { x: @first.x.mul(x).add(@second.x.mul(y)), y: @first.y.mul(x).add(@second.y.mul(y)) }
 }
 
 fn Equation.original_points(self, solutions: [Point]) -> List<Point> {
-  points.in_order(solutions.map(point => @original(point.x, point.y)))
+  claim are_in_order(result) and are_images(result, solutions, @exact().basis)
+
+  images = solutions.map(point => @original(point.x, point.y))
+  prove every i in 0..solutions.size {
+    images[i].exact() == image(@exact().basis, solutions[i].exact())
+  }
+
+  prove are_images(images, solutions, @exact().basis)
+  points.in_order(images)
 }

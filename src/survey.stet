@@ -24,10 +24,7 @@ pub fn solve(
     form = found[start].form
     var end = start + 1
     while end < found.size and found[end].form.has_same_coefficients(form) { end += 1 }
-    list.push(Solutions {
-      form,
-      points: points.in_order(found[start..end].flat_map(way => way.points())),
-    })
+    list.push(Solutions { form, points: points.in_order(ways.all_points(found[start..end])) })
 
     start = end
   }

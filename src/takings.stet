@@ -145,6 +145,18 @@ pub proof fn alike_agree(one: Taking, other: Taking, p: Int) {
   }
 }
 
+pub proof fn reduced_alike_are_equal(one: Taking, other: Taking) {
+  require are_alike(one, other),
+    is_positive_definite(one.form),
+    theory.is_reduced(one.form),
+    theory.is_reduced(other.form)
+  claim one.form == other.form
+
+  alike_agree(one, other, 1)
+  uniqueness.any_reduction_will_do(one.form, theory.shift(0))
+  uniqueness.any_reduction_will_do(other.form, theory.shift(0))
+}
+
 proof fn change_keeps(t: Taking, m: Matrix, p: Int) {
   require determinant(m) == 1, is_positive_definite(t.form)
   claim t.after(m).is_of(discriminant(t.form), t.value())

@@ -35,6 +35,29 @@ pub spec fn is_proper(v: Vector) -> Bool {
   every d: divisors.Number { d.value <= 1 or not divides_point(d.value, v) }
 }
 
+pub proof fn proper_by_gcd(v: Vector, gcd: Int) {
+  require divisors.is_gcd(gcd, max(v.x, -v.x), v.y)
+  claim is_proper(v) == (gcd == 1)
+
+  prove every d: divisors.Number { divides(d.value, v.x) == divides(d.value, max(v.x, -v.x)) } by {
+    if divides(d.value, v.x) { divisors.divides_product(d.value, v.x, -1) }
+    if divides(d.value, -v.x) { divisors.divides_product(d.value, -v.x, -1) }
+  }
+
+  prove divides_point(divisors.Number { value: gcd }.value, v)
+
+  unfold is_proper(v)
+}
+
+pub proof fn proper_on_axis(v: Vector) {
+  require v.x == 0
+  claim is_proper(v) == (v.y == 1 or v.y == -1)
+
+  d = divisors.Number { value: max(2, max(v.y, -v.y)) }
+  prove v.y == 1 or v.y == -1 or divides_point(d.value, v)
+  unfold is_proper(v)
+}
+
 pub spec fn solves(f: Quadratic, n: Int, v: Vector) -> Bool { value_at(f, v.x, v.y) == n }
 
 // The coefficients have no common factor.

@@ -126,7 +126,44 @@ proof fn middle_is_fixed(f: Quadratic, g: Quadratic, m: Matrix) {
   prove m.r == 0  // Off the x axis, the value would be at least c.
 }
 
-proof fn least_values(f: Quadratic, x: Int, y: Int) {
+// The changes that leave a reduced form as it is.
+pub proof fn symmetries_are_few(f: Quadratic, m: Matrix) {
+  require is_reduced(f), determinant(m) == 1, substituted(f, m) == f
+  claim m.r is 0 | 1 | -1 and m.q == -m.r
+  claim if m.r == 0 {
+    m.p == m.s and m.p is 1 | -1
+  } else {
+    f.a == f.c
+      and ((f.b == 0 and m.p == 0 and m.s == 0)
+        or (f.b == f.a and m.s == m.p + m.r and (m.p == 0 or m.s == 0)))
+  }
+
+  g = substituted(f, m)
+  prove 2 * m.s * g.a - m.r * g.b == (2 * f.a * m.p + f.b * m.r) * determinant(m)
+  prove 2 * m.r * g.c - m.s * g.b == -(2 * f.a * m.q + f.b * m.s) * determinant(m)
+  prove f.a * (m.s - m.p) == f.b * m.r and f.a * m.q == -f.c * m.r
+  least_values(f, m.p, m.r)
+  if m.r != 0 {
+    prove f.a == f.c and m.q == -m.r
+    small_entries(f.a, f.b, m.p, m.r, m.s)
+  } else {
+    prove m.q == 0 and m.s == m.p
+  }
+}
+
+proof fn small_entries(a: Int, b: Int, p: Int, r: Int, s: Int) {
+  require 0 <= b <= a, a > 0, r != 0, a * (s - p) == b * r, p * s + r * r == 1
+  claim r is 1 | -1
+  claim (b == 0 and p == 0 and s == 0) or (b == a and s == p + r and (p == 0 or s == 0))
+
+  prove if r > 0 { 0 <= s - p <= r } else { r <= s - p <= 0 }
+  prove (s - p) * (s - p) <= r * r
+  prove (s + p) * (s + p) + 4 * r * r - (s - p) * (s - p) == 4
+  prove r is 1 | -1
+  prove p == 0 or s == 0
+}
+
+pub proof fn least_values(f: Quadratic, x: Int, y: Int) {
   require is_reduced(f)
   claim if y != 0 { value_at(f, x, y) >= f.c }
   claim if x != 0 { value_at(f, x, y) >= f.a }

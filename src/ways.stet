@@ -16,6 +16,7 @@ import ./points { Point }
 import ./reduction { reduce }
 import ./takings { Taking, are_alike, is_in_conductor, leads_to, turns }
 import ./theory { Matrix, Quadratic, Vector, determinant, divides_point, is_primitive }
+import ./uniqueness
 
 pub data Way { form: Form, point: Point }
 
@@ -40,6 +41,26 @@ pub spec fn are_primitive(ways: [Way]) -> Bool {
 pub spec fn covers(ways: [Way], t: Taking) -> Bool {
   opaque
   any way in ways { are_alike(way.exact(), t) }
+}
+
+// Some change of variables leaves the reduced form as it is, and moves its point to `v`.
+pub spec fn is_symmetric(t: Taking, v: Vector) -> Bool {
+  opaque
+  theory.is_reduced(t.form) and are_alike(t, Taking { form: t.form, x: v.x, y: v.y })
+}
+
+pub spec fn are_points_of(found: [Point], ways: [Way]) -> Bool {
+  opaque
+  (every point in found {
+    any way in ways {
+      theory.solves(way.exact().form, way.exact().value(), point.exact())
+    }
+  })
+    and every way in ways {
+      every v: Vector {
+        if is_symmetric(way.exact(), v) { points.lists(found, v) }
+      }
+    }
 }
 
 pub spec fn are_primes(primes: [Integer]) -> Bool {
@@ -174,21 +195,50 @@ fn scaled(ways: [Way], k: Integer) -> List<Way> {
   ways.map(way => Way { form: way.form, point: way.point.times(k) })
 }
 
-// Returns all of the form's points that make this same way. Only a multiple of x² + y² or of
-// x² + xy + y² has more than two.
-pub fn Way.points(self) -> List<Point> {
-  (form, x, y) = (@form, @point.x, @point.y)
-  var found: List<Point> = [@point]
-  if form.a.compare(form.c) == 0 {
-    if form.b.is_zero() {
-      found.push(Point { x: y.neg(), y: x })
-    } else if form.b.compare(form.a) == 0 {
-      found.push(Point { x: y.neg(), y: x.add(y) })
-      found.push(Point { x: x.add(y), y: x.neg() })
-    }
+// Returns the points of some ways that have the same form.
+pub fn all_points(ways: [Way]) -> List<Point> {
+  claim are_points_of(result, ways)
+
+  var found = List<Point>()
+  for i, way in ways {
+    invariant are_points_of(found, ways[..i])
+
+    more = way.points()
+    proof more_points(found, more, ways[..i], way)
+    found.append(more)
   }
 
-  found + found.map(point => point.opposite())
+  found
+}
+
+// Returns all of the form's points that make this same way. Only a multiple of x² + y² or of
+// x² + xy + y² has more than two.
+fn Way.points(self) -> List<Point> {
+  claim points.are_solutions(result, @exact().form, @exact().value())
+  claim every v: Vector {
+    if is_symmetric(@exact(), v) { points.lists(result, v) }
+  }
+
+  prove every v: Vector {
+    if is_symmetric(@exact(), v) { is_turned(@exact(), v) }
+  } by {
+    symmetric_is_turned(@exact(), v)
+  }
+
+  (x, y) = (@point.x, @point.y)
+  has_equal_ends = @form.a.compare(@form.c) == 0
+  found: List<Point> = if has_equal_ends and @form.b.is_zero() {
+    quarter = Point { x: y.neg(), y: x }
+    [@point.opposite(), quarter.opposite(), @point, quarter]
+  } else if has_equal_ends and @form.b.compare(@form.a) == 0 {
+    (ahead, behind) = (Point { x: y.neg(), y: x.add(y) }, Point { x: x.add(y), y: x.neg() })
+    [@point.opposite(), ahead.opposite(), behind.opposite(), @point, ahead, behind]
+  } else {
+    [@point.opposite(), @point]
+  }
+
+  proof turned_are_solutions(@exact(), found)
+  found
 }
 
 // Multiplies the value by the prime, and leaves out the ways whose points it would divide.

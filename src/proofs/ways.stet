@@ -329,3 +329,90 @@ proof fn all_are_multiples_of_one(ways: [Way], d: Int, n: Int, is_sure: Bool) {
 
   prove every t: Taking { divides_point(1, t.point()) }
 }
+
+spec fn is_either_sign(v: Vector, x: Int, y: Int) -> Bool {
+  (v.x == x and v.y == y) or (v.x == -x and v.y == -y)
+}
+
+spec fn is_turned(t: Taking, v: Vector) -> Bool {
+  is_either_sign(v, t.x, t.y)
+    or (t.form.a == t.form.c and t.form.b == 0 and is_either_sign(v, -t.y, t.x))
+    or (t.form.a == t.form.c
+      and t.form.b == t.form.a
+      and (is_either_sign(v, -t.y, t.x + t.y) or is_either_sign(v, t.x + t.y, -t.x)))
+}
+
+proof fn symmetric_is_turned(t: Taking, v: Vector) {
+  require is_symmetric(t, v)
+  claim is_turned(t, v)
+
+  prove every m: Matrix {
+    if determinant(m) == 1 and turns(m, t, Taking { form: t.form, x: v.x, y: v.y }, 1) {
+      is_turned(t, v)
+    }
+  } by {
+    uniqueness.symmetries_are_few(t.form, m)
+  }
+}
+
+proof fn turned_are_solutions(t: Taking, found: [Point]) {
+  require every point in found { is_turned(t, point.exact()) }
+  claim points.are_solutions(found, t.form, t.value())
+
+  prove every point in found { theory.solves(t.form, t.value(), point.exact()) } by {
+    turn_keeps_value(t, point.exact())
+  }
+}
+
+proof fn turn_keeps_value(t: Taking, v: Vector) {
+  require is_turned(t, v)
+  claim theory.solves(t.form, t.value(), v)
+}
+
+proof fn more_points(had: [Point], more: [Point], done: [Way], way: Way) {
+  require are_points_of(had, done),
+    points.are_solutions(more, way.exact().form, way.exact().value())
+  require every v: Vector {
+    if is_symmetric(way.exact(), v) { points.lists(more, v) }
+  }
+
+  claim are_points_of(had + more, done + [way])
+}
+
+// If `own` is just the ways that have a reduced form, their points are its solutions.
+pub proof fn points_are_solutions(found: [Point], own: [Way], all: [Way], f: Quadratic, n: Int) {
+  spec d = theory.discriminant(f)
+
+  require are_points_of(found, own),
+    are_right(all, d, n),
+    theory.is_reduced(f),
+    theory.is_positive_definite(f)
+  require every way in own { way.exact().form == f and way.exact().value() == n }
+  require every way in all {
+    if way.exact().form == f {
+      any same in own { same.exact() == way.exact() }
+    }
+  }
+
+  claim points.are_solutions(found, f, n)
+  claim if every t: Taking {
+    if t.form == f and t.is_of(d, n) { covers(all, t) }
+  } {
+    points.has_every_solution(found, f, n)
+  }
+
+  prove every v: Vector {
+    if covers(all, Taking { form: f, x: v.x, y: v.y }) { points.lists(found, v) }
+  } by {
+    t = Taking { form: f, x: v.x, y: v.y }
+    prove every way in all {
+      if are_alike(way.exact(), t) { way.exact().form == f and is_symmetric(way.exact(), v) }
+    } by {
+      takings.reduced_alike_are_equal(way.exact(), t)
+    }
+  }
+
+  prove every v: Vector {
+    if theory.solves(f, n, v) { Taking { form: f, x: v.x, y: v.y }.is_of(d, n) }
+  }
+}

@@ -81,6 +81,8 @@ pub fn Form.has_same_coefficients(self, other: Form) -> Bool {
 // Forms of one discriminant are listed in order of a, then of the size of b, with a positive b
 // first.
 pub fn Form.comes_before(self, other: Form) -> Bool {
+  claim result == theory.precedes(@exact(), other.exact())
+
   by_a = @a.compare(other.a)
   if by_a != 0 { return by_a < 0 }
   by_size = @b.magnitude.compare(other.b.magnitude)

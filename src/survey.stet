@@ -1,11 +1,42 @@
 // Finds every reduced primitive form of a discriminant that takes a value, and where it does.
+part proofs/survey
+
 import big { Integer }
+import ./divisors { divides, is_prime }
 import ./euclid { divides_exactly, exact_quotient }
 import ./forms { Form }
+import ./laws { is_class_of }
 import ./lines { Modulus }
-import ./points
+import ./points { Point }
 import ./solving { Solutions }
-import ./ways { Way, divides_conductor }
+import ./takings { Taking }
+import ./theory { Quadratic, Vector, is_primitive, precedes }
+import ./ways { Way, are_primes, are_the_primitive_ways, divides_conductor }
+
+// A reduced form of discriminant `d` that represents `n`. If the primes are sure, it's primitive,
+// and none of its solutions is left out.
+pub spec fn is_right(solutions: Solutions, d: Int, n: Int, is_sure: Bool) -> Bool {
+  opaque
+
+  (f, found) = (solutions.form.exact(), solutions.points)
+  theory.is_reduced(f)
+    and theory.discriminant(f) == d
+    and found.size > 0
+    and points.are_solutions(found, f, n)
+    and points.are_in_order(found)
+    and if is_sure { is_primitive(f) and points.has_every_solution(found, f, n) }
+}
+
+// They're in strict order, so no form is listed twice.
+pub spec fn are_in_order(list: [Solutions]) -> Bool {
+  every j in 0..list.size {
+    every i in 0..j { precedes(list[i].form.exact(), list[j].form.exact()) }
+  }
+}
+
+pub spec fn lists(list: [Solutions], f: Quadratic) -> Bool {
+  any solutions in list { solutions.form.exact() == f }
+}
 
 // Returns the forms in order, or none if they have more than `limit` solutions in all. `primes` has
 // to have every prime of `n`.
@@ -15,26 +46,65 @@ pub fn solve(
   primes: [Integer],
   limit: Size,
 ) -> List<Solutions>? {
+  spec d = discriminant.value()
+  claim if result is some(list) {
+    are_in_order(list)
+      and list.sum(solutions => solutions.points.size) <= limit
+      and every solutions in list { is_right(solutions, d, n.value(), are_primes(primes)) }
+  }
+
+  claim if result is some(list) and are_primes(primes) {
+    every t: Taking {
+      if is_class_of(t.form, d) and t.value() == n.value() { lists(list, t.form) }
+    }
+  }
+
   // Each way gives a point and its opposite, at least.
   var found = try primitive_ways(discriminant, n, primes, limit / 2)
+  spec unsorted = found
   found.sort_with((one, other) => one.form.comes_before(other.form))
+  proof order_is_ignored(unsorted, found, d, n.value(), are_primes(primes))
+  list = by_form(found)
+  proof groups_are_right(list, found, d, n.value(), are_primes(primes))
+  if list.sum(solutions => solutions.points.size) > limit { none } else { list }
+}
+
+fn by_form(sorted: [Way]) -> List<Solutions> {
+  proved require is_sorted(sorted)
+  claim are_groups(result, sorted, sorted.size)
 
   var list = List<Solutions>(), start = 0
-  while start < found.size {
-    form = found[start].form
-    var end = start + 1
-    while end < found.size and found[end].form.has_same_coefficients(form) { end += 1 }
-    list.push(Solutions { form, points: points.in_order(ways.all_points(found[start..end])) })
+  while start < sorted.size {
+    invariant 0 <= start <= sorted.size and are_groups(list, sorted, start)
 
+    form = sorted[start].form
+    var end = start + 1
+    while end < sorted.size and not form.comes_before(sorted[end].form) {
+      invariant start < end <= sorted.size
+        and every i in start..end { not precedes(form.exact(), sorted[i].form.exact()) }
+
+      end += 1
+    }
+
+    found = ways.all_points(sorted[start..end])
+    spec unsorted = found
+    solutions = Solutions { form, points: points.in_order(found) }
+    proof one_more_group(list, solutions, unsorted, sorted, start, end)
+    list.push(solutions)
     start = end
   }
 
-  if list.sum(solutions => solutions.points.size) > limit { none } else { list }
+  list
 }
 
 // Returns none if there are more ways than `room`. There can be billions, so that's found out
 // before any are made.
 fn primitive_ways(discriminant: Integer, n: Integer, primes: [Integer], room: Size) -> List<Way>? {
+  spec d = discriminant.value()
+  claim if result is some(found) {
+    are_the_primitive_ways(found, d, n.value(), are_primes(primes))
+  }
+
   prime = primes.first_where(
     p => divides_exactly(p, n) and divides_conductor(p, discriminant)
   ) else {
@@ -44,7 +114,11 @@ fn primitive_ways(discriminant: Integer, n: Integer, primes: [Integer], room: Si
 
   // Each way comes from one of a smaller discriminant, by a line on which that form isn't zero.
   square = prime.mul(prime)
-  if not divides_exactly(square, n) { return [] }
+  if not divides_exactly(square, n) {
+    proof ways.one_factor_is_too_few([], d, n.value(), prime.value(), are_primes(primes))
+    return []
+  }
+
   inner = exact_quotient(discriminant, square)
   zero_lines = Modulus.new(prime, inner).zero_lines(Form.principal(inner))
   inner_room = if prime.add_int(1 - zero_lines.size).to_int() is some(lifts) {
@@ -53,9 +127,18 @@ fn primitive_ways(discriminant: Integer, n: Integer, primes: [Integer], room: Si
     0
   }
 
-  below = try primitive_ways(inner, exact_quotient(n, square), primes, inner_room)
-  if below.is_empty() { return [] }
-
-  all_lines = lines.all(prime.to_int() else panic("a longer prime leaves no room"))
-  below.flat_map(way => all_lines.filter_map(line => way.lifted(line, prime)))
+  less = exact_quotient(n, square)
+  below = try primitive_ways(inner, less, primes, inner_room)
+  found = ways.lifts(below, prime)
+  proof ways.lifts_are_all(
+    below,
+    found,
+    inner.value(),
+    less.value(),
+    d,
+    n.value(),
+    prime.value(),
+    are_primes(primes),
+  )
+  found
 }

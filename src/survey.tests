@@ -1,4 +1,3 @@
-import ./points { Point }
 import ./representation
 import ./samples {
   discriminants, form_of, integer, is_plain_prime, primes_dividing, primitive_triples,

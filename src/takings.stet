@@ -336,6 +336,128 @@ pub spec fn neighbor_below(t: Taking, d: Int, n: Int, p: Int) -> Taking {
   below
 }
 
+// Returns the taking of a smaller discriminant that `t` is a restriction of.
+pub spec fn lift_below(t: Taking, d: Int, n: Int, p: Int) -> Taking {
+  opaque
+
+  require is_prime(p), t.is_of(d, n), is_primitive(t.form), is_in_conductor(p, d), divides(p, n)
+  claim is_positive_definite(result.form) and is_primitive(result.form)
+  claim p * p * discriminant(result.form) == d and p * p * result.value() == n
+  claim leads_to(result, t, p, 1)
+
+  flat = with_zero_line_upright(t, d, n, p)
+  f = flat.form
+  proof coefficients_are_divisible(f, p)
+  form = Quadratic { a: f.a, b: quotient(f.b, p), c: quotient(f.c, p * p) }
+  proof {
+    rest = form.b * flat.x * flat.y + p * form.c * flat.y * flat.y
+    prove n == f.a * flat.x * flat.x + p * rest
+    divisors.divides_multiple(p, quotient(n, p) - rest, f.a * flat.x * flat.x)
+    divisors.prime_divides_a_factor(p, f.a * flat.x, flat.x)
+    divisors.prime_divides_a_factor(p, f.a, flat.x)
+  }
+
+  below = Taking { form, x: quotient(flat.x, p), y: flat.y }
+  m = Matrix { p: 1, q: 0, r: 0, s: p }
+  prove below.after(m) == flat
+  proof restriction_scales(below, p)
+  proof leads_by(m, below, flat, 1)
+  proof leads_on(below, flat, t, p, 1, 1, 1)
+  below
+}
+
+proof fn restriction_scales(t: Taking, p: Int) {
+  spec after = t.after(Matrix { p: 1, q: 0, r: 0, s: p })
+
+  require p > 0, is_positive_definite(after.form), is_primitive(after.form)
+
+  claim p * p * discriminant(t.form) == discriminant(after.form)
+    and p * p * t.value() == after.value()
+  claim is_positive_definite(t.form) and is_primitive(t.form)
+
+  prove every d: divisors.Number { d.value <= 1 or not divides_form(d.value, t.form) } by {
+    if d.value > 1 and divides_form(d.value, t.form) {
+      divisors.divides_product(d.value, t.form.b, p)
+      divisors.divides_product(d.value, t.form.c, p * p)
+      theory.primitive_has_no_factor(after.form, d.value)
+    }
+  }
+
+  unfold is_primitive(t.form)
+}
+
+// Half of the sum of b and a square root of the discriminant modulo 4p².
+spec fn mean_with_root(f: Quadratic, p: Int) -> Int {
+  opaque
+
+  require p > 0, is_in_conductor(p, discriminant(f))
+  claim 2 * result == f.b + p * quotient(discriminant(f), p * p).floor_mod(2)
+
+  inner = quotient(discriminant(f), p * p)
+  proof conductor_by_residue(p, discriminant(f))
+  proof discriminant_residue(f)
+  proof square_keeps_parity(p, inner)
+  (f.b + p * inner.floor_mod(2)) / 2
+}
+
+proof fn square_keeps_parity(p: Int, n: Int) {
+  claim (p * p * n).floor_mod(2) == (p * n.floor_mod(2)).floor_mod(2)
+
+  (half, odd) = (p.floor_div(2), p.floor_mod(2))
+  prove p * p * n
+    == 2 * (p * p * n.floor_div(2) + n.floor_mod(2) * half * (2 * half + 2 * odd - 1))
+      + p * n.floor_mod(2)
+}
+
+// Returns a like taking whose one zero line modulo `p` is the y axis.
+spec fn with_zero_line_upright(t: Taking, d: Int, n: Int, p: Int) -> Taking {
+  opaque
+
+  require is_prime(p), t.is_of(d, n), is_primitive(t.form), is_in_conductor(p, d)
+  claim result.is_of(d, n) and is_primitive(result.form) and are_alike(result, t)
+  claim not divides(p, result.form.a) and divides(p, mean_with_root(result.form, p))
+
+  m = primitivity.change_to_coprime(t.form, p)
+  coprime = t.after(m)
+  proof change_is_alike(t, m)
+  proof alike_agree(t, coprime, p)
+  proof if divides(p, coprime.form.a) {
+    one = bezout(p, coprime.form.a)
+    divisors.divides_sum(p, one.first, p, one.second, coprime.form.a)
+    divisors.divisor_is_no_larger(p, 1)
+  }
+
+  (unit, mean) = (divisors.prime_bezout(p, coprime.form.a), mean_with_root(coprime.form, p))
+  shift = theory.shift(-mean * unit.second)
+  upright = coprime.after(shift)
+  proof change_is_alike(coprime, shift)
+  proof alike_agree(coprime, upright, p)
+  proof leads_on(upright, coprime, t, 1, 1, 1, 1)
+  prove mean_with_root(upright.form, p) == mean - mean * unit.second * coprime.form.a
+  proof divisors.divides_multiple(p, mean * unit.first, mean_with_root(upright.form, p))
+  upright
+}
+
+proof fn coefficients_are_divisible(f: Quadratic, p: Int) {
+  require is_prime(p), is_in_conductor(p, discriminant(f))
+  require not divides(p, f.a), divides(p, mean_with_root(f, p))
+  claim divides(p, f.b) and divides(p * p, f.c)
+
+  conductor_by_residue(p, discriminant(f))
+  (inner, u) = (quotient(discriminant(f), p * p), quotient(mean_with_root(f, p), p))
+  (odd, fourth) = (inner.floor_mod(2), inner.floor_div(4))
+  prove f.b == p * (2 * u - odd) and inner == 4 * fourth + odd and odd * odd == odd
+  divisors.divides_multiple(p, 2 * u - odd, f.b)
+  rest = u * u - u * odd - fourth
+  prove f.a * f.c == p * p * rest
+  divisors.divides_multiple(p, p * rest, f.a * f.c)
+  divisors.prime_divides_a_factor(p, f.a, f.c)
+  prove p * (f.a * quotient(f.c, p)) == p * (p * rest)
+  divisors.divides_multiple(p, rest, f.a * quotient(f.c, p))
+  divisors.prime_divides_a_factor(p, f.a, quotient(f.c, p))
+  divisors.divides_multiple(p * p, quotient(quotient(f.c, p), p), f.c)
+}
+
 // Every taking of the value 1 is the principal form's at (1, 0).
 pub proof fn one_is_principal(t: Taking, d: Int) {
   require t.is_of(d, 1)

@@ -117,6 +117,12 @@ pub spec fn is_reduced(f: Quadratic) -> Bool {
   -f.a < f.b <= f.a <= f.c and (f.a < f.c or f.b >= 0)
 }
 
+// The order in which the forms of a discriminant are listed.
+pub spec fn precedes(f: Quadratic, g: Quadratic) -> Bool {
+  (size, other_size) = (max(f.b, -f.b), max(g.b, -g.b))
+  f.a < g.a or (f.a == g.a and (size < other_size or (size == other_size and f.b > g.b)))
+}
+
 // The form of discriminant `d` that starts with `a` and `b`, if there's one.
 pub spec fn form_with(a: Int, b: Int, d: Int) -> Quadratic {
   Quadratic { a, b, c: if a > 0 { (b * b - d) / (4 * a) } else { 0 } }

@@ -4,7 +4,7 @@
 // There's one way to take the value 1, and the others are built from it a prime at a time: on a
 // line where p divides a form, that form is p times a neighbor of the same discriminant. Each step
 // is reduced, so only the points grow long.
-part proofs/ways
+part proofs/lifts, proofs/ways
 
 import big { Integer }
 import ./changes { Change }
@@ -59,6 +59,16 @@ pub spec fn are_points_of(found: [Point], ways: [Way]) -> Bool {
     and every way in ways {
       every v: Vector {
         if is_symmetric(way.exact(), v) { points.lists(found, v) }
+      }
+    }
+}
+
+// They're right. If the primes are sure, they're also primitive, and no primitive way is left out.
+pub spec fn are_the_primitive_ways(ways: [Way], d: Int, n: Int, is_sure: Bool) -> Bool {
+  are_right(ways, d, n)
+    and if is_sure {
+      are_primitive(ways) and every t: Taking {
+        if t.is_of(d, n) and is_primitive(t.form) { covers(ways, t) }
       }
     }
 }
@@ -330,13 +340,84 @@ fn Way.neighbor(self, line: Change, prime: Integer) -> Way? {
   way
 }
 
-// Restricts a primitive form to a line, which multiplies its discriminant and the way's value by
-// the prime's square. Returns none if that form isn't primitive.
-pub fn Way.lifted(self, line: Change, prime: Integer) -> Way? {
-  form = @form.after(line)
-  if divides_exactly(prime, form.c) { return none }
-  point = @point.after(line)
-  Way { form: form.stretched(prime), point: Point { x: point.x, y: point.y.mul(prime) } }.reduced()
+// Restricts each primitive form to every line that leaves it primitive. That multiplies both the
+// discriminant and the value by the prime's square.
+pub fn lifts(ways: [Way], prime: Integer) -> List<Way> {
+  spec p = prime.value()
+  claim are_lifts(result, ways, p)
+
+  if ways.is_empty() { return [] }
+  all_lines = lines.all(prime.to_int() else panic("there's room for the lifts"))
+  var found = List<Way>()
+  for i, way in ways {
+    invariant are_lifts(found, ways[..i], p)
+
+    more = way.lifts(all_lines, prime)
+    proof more_lifts(found, more, ways[..i], way, all_lines, p)
+    found.append(more)
+  }
+
+  found
+}
+
+fn Way.lifts(self, some_lines: [Change], prime: Integer) -> List<Way> {
+  spec p = prime.value()
+  claim every way in result { is_lift(way.exact(), @exact(), p) }
+  claim every t: Taking {
+    if is_primitive(t.form)
+        and any line in some_lines { is_along(line.exact(), @exact(), t, p, 1) } {
+      covers(result, t)
+    }
+  }
+
+  var found = List<Way>()
+  for i, line in some_lines {
+    invariant every way in found { is_lift(way.exact(), @exact(), p) }
+    invariant every t: Taking {
+      if is_primitive(t.form)
+          and any done in some_lines[..i] { is_along(done.exact(), @exact(), t, p, 1) } {
+        any way in found { are_alike(way.exact(), t) }
+      }
+    }
+
+    if @lift(line, prime) is some(way) { found.push(way) }
+  }
+
+  found
+}
+
+fn Way.lift(self, line: Change, prime: Integer) -> Way? {
+  spec p = prime.value()
+  claim if result is some(way) { is_lift(way.exact(), @exact(), p) }
+  claim every t: Taking {
+    if is_along(line.exact(), @exact(), t, p, 1) and is_primitive(t.form) {
+      result is some(way) and are_alike(way.exact(), t)
+    }
+  }
+
+  (form, point) = (@form.after(line), @point.after(line))
+  if divides_exactly(prime, form.c) {
+    prove every t: Taking {
+      if is_along(line.exact(), @exact(), t, p, 1) { not is_primitive(t.form) }
+    } by {
+      zero_line_is_not_primitive(line.exact(), @exact(), t, p)
+    }
+
+    return none
+  }
+
+  next = Way { form: form.stretched(prime), point: Point { x: point.x, y: point.y.mul(prime) } }
+  way = next.reduced()
+  prove is_step(line.exact(), @exact(), next.exact(), p, 1)
+  proof step_gives_lift(line.exact(), @exact(), next.exact(), way.exact(), p)
+  prove every t: Taking {
+    if is_along(line.exact(), @exact(), t, p, 1) { are_alike(way.exact(), t) }
+  } by {
+    step_is_alike(line.exact(), @exact(), next.exact(), t, p, 1)
+    takings.leads_on(way.exact(), next.exact(), t, 1, 1, 1, 1)
+  }
+
+  way
 }
 
 fn Way.reduced(self) -> Way {

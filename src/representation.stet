@@ -35,7 +35,7 @@ spec fn are_in_order(first: Quadratic, second: Quadratic) -> Bool {
   first.b > 0 and second == theory.opposite(first)
 }
 
-spec fn Outcome.lists(self, f: Quadratic) -> Bool {
+pub spec fn Outcome.lists(self, f: Quadratic) -> Bool {
   self is :represented(list) and list.any(found => found.form.exact() == f)
 }
 

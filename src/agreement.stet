@@ -1,0 +1,129 @@
+// The proofs that different questions get answers that agree. None of this runs.
+import big { Integer }
+import ./divisors { Number, is_prime }
+import ./forms { Form }
+import ./laws { is_class_of }
+import ./points { Point, are_in_order, are_solutions, has_every_solution }
+import ./representation { represent }
+import ./solving { Solutions }
+import ./survey
+import ./takings { Taking }
+import ./theory { Matrix, Quadratic, Vector, determinant, image, inverse, is_proper, substituted }
+import ./ways { are_primes }
+
+// Equivalent forms have as many solutions as each other, and as many proper ones.
+pub proof fn equivalent_forms_count_alike(
+  first: Form,
+  second: Form,
+  m: Matrix,
+  n: Integer,
+  primes: [Integer],
+  one: List<Point>,
+  other: List<Point>,
+) {
+  require determinant(m) == 1, substituted(first.exact(), m) == second.exact()
+  require n.value() > 0, are_primes(primes)
+  require solving.solve(first, n, primes) == one, solving.solve(second, n, primes) == other
+  claim one.size == other.size and points.proper_count(one) == points.proper_count(other)
+
+  theory.inverse_undoes(first.exact(), m)
+  has_no_more(other, one, first.exact(), m, n.value())
+  has_no_more(one, other, second.exact(), inverse(m), n.value())
+}
+
+// The change takes different solutions to different solutions, and proper ones to proper ones.
+proof fn has_no_more(sources: [Point], targets: [Point], f: Quadratic, m: Matrix, n: Int) {
+  require determinant(m) == 1, has_every_solution(targets, f, n)
+  require are_solutions(sources, substituted(f, m), n), are_in_order(sources)
+  claim sources.size <= targets.size
+    and points.proper_count(sources) <= points.proper_count(targets)
+
+  prove every point in sources {
+    points.lists(targets, image(m, point.exact()))
+      and is_proper(point.exact()) == is_proper(image(m, point.exact()))
+  } by {
+    theory.substitution_keeps_values(f, m, point.exact().x, point.exact().y)
+    change_keeps_proper(m, point.exact())
+  }
+
+  are_no_more(sources, targets, m)
+  (proper_sources, proper_targets) = (
+    sources.filter(point => is_proper(point.exact())),
+    targets.filter(point => is_proper(point.exact())),
+  )
+  are_no_more(proper_sources, proper_targets, m)
+}
+
+proof fn are_no_more(sources: [Point], targets: [Point], m: Matrix) {
+  require determinant(m) == 1, are_in_order(sources)
+  require every point in sources { points.lists(targets, image(m, point.exact())) }
+  claim sources.size <= targets.size
+
+  prove every point in sources { image(inverse(m), image(m, point.exact())) == point.exact() } by {
+    image_is_undone(m, point.exact())
+  }
+
+  pigeonhole(sources, point => image(m, point.exact()), targets.map(point => point.exact()))
+}
+
+proof fn image_is_undone(m: Matrix, v: Vector) {
+  require determinant(m) == 1
+  claim image(inverse(m), image(m, v)) == v
+}
+
+proof fn change_keeps_proper(m: Matrix, v: Vector) {
+  require determinant(m) == 1
+  claim is_proper(v) == is_proper(image(m, v))
+
+  image_is_undone(m, v)
+  prove every d: Number {
+    theory.divides_point(d.value, v) == theory.divides_point(d.value, image(m, v))
+  } by {
+    if theory.divides_point(d.value, v) { image_keeps_divisor(d.value, m, v) }
+    if theory.divides_point(d.value, image(m, v)) {
+      image_keeps_divisor(d.value, inverse(m), image(m, v))
+    }
+  }
+}
+
+proof fn image_keeps_divisor(d: Int, m: Matrix, v: Vector) {
+  require theory.divides_point(d, v)
+  claim theory.divides_point(d, image(m, v))
+
+  divisors.divides_sum(d, m.p, v.x, m.q, v.y)
+  divisors.divides_sum(d, m.r, v.x, m.s, v.y)
+}
+
+// For a prime, `solve` lists just the forms that `prime` does.
+pub proof fn prime_lists_alike(
+  discriminant: Integer,
+  prime: Integer,
+  primes: [Integer],
+  limit: Size,
+  list: List<Solutions>,
+  outcome: representation.Outcome,
+) {
+  require is_prime(prime.value()), are_primes(primes)
+  require survey.solve(discriminant, prime, primes, limit) == list,
+    represent(discriminant, prime) == outcome
+  claim every f: Quadratic { survey.lists(list, f) == outcome.lists(f) }
+
+  (d, p) = (discriminant.value(), prime.value())
+  prove every solutions in list { outcome.lists(solutions.form.exact()) } by {
+    unfold survey.is_right(solutions, d, p, true)
+    t = Taking {
+      form: solutions.form.exact(),
+      x: solutions.points[0].x.value(),
+      y: solutions.points[0].y.value(),
+    }
+
+    prove is_class_of(t.form, d) and t.value() == p and outcome.lists(t.form)
+  }
+
+  if outcome is :represented(listed) {
+    prove every found in listed { survey.lists(list, found.form.exact()) } by {
+      t = Taking { form: found.form.exact(), x: found.x.value(), y: found.y.value() }
+      prove is_class_of(t.form, d) and t.value() == p and survey.lists(list, t.form)
+    }
+  }
+}

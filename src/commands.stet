@@ -8,6 +8,7 @@ import ./forms { Form }
 import ./gauss
 import ./input
 import ./notation { PrintedChange }
+import ./points { Point }
 import ./powers
 import ./primes
 import ./products
@@ -265,7 +266,57 @@ pub fn prime(discriminant_text: Str, prime_text: Str) -> Answer {
 
 const max_solutions = 1_000_000
 
+spec fn gives_points(
+  answer: Answer,
+  f: theory.Quadratic,
+  found: [Point],
+  n: input.Factored,
+  with_points: Bool,
+) -> Bool {
+  lines = if found.size > 0 {
+    report.form_lines(f, found, n.value.value(), with_points)
+  } else {
+    notation.form_text(f)
+      + " doesn't represent ".bytes
+      + signed_decimal(n.value.value())
+      + "\n".bytes
+  }
+
+  answer.is_yes == (found.size > 0)
+    and answer.text.bytes == report.opening_lines(n.primes, theory.discriminant(f)) + lines
+}
+
+spec fn gives_forms(
+  answer: Answer,
+  d: Int,
+  found: [Solutions],
+  n: input.Factored,
+  with_points: Bool,
+) -> Bool {
+  lines = if found.size > 0 {
+    report.lines_of_forms(found, n.value.value(), with_points)
+  } else {
+    "no primitive form represents ".bytes + signed_decimal(n.value.value()) + "\n".bytes
+  }
+
+  answer.is_yes == (found.size > 0)
+    and answer.text.bytes == report.opening_lines(n.primes, d) + lines
+}
+
 pub fn solve(operand: Str, n_text: Str, with_points: Bool) -> Answer {
+  claim if succeeds and operand.has(',') {
+    input.form(operand) returns form
+      and input.factored(n_text) returns n
+      and gives_points(result, form.exact(), solving.solve(form, n.value, n.primes), n, with_points)
+  }
+
+  claim if succeeds and not operand.has(',') {
+    input.discriminant(operand) returns d
+      and input.factored(n_text) returns n
+      and survey.solve(d, n.value, n.primes, max_solutions) is some(found)
+      and gives_forms(result, d.value(), found, n, with_points)
+  }
+
   if operand.has(',') {
     solve_form(input.form(operand), input.factored(n_text), with_points)
   } else {
@@ -274,19 +325,28 @@ pub fn solve(operand: Str, n_text: Str, with_points: Bool) -> Answer {
 }
 
 fn solve_form(form: Form, n: input.Factored, with_points: Bool) -> Answer {
-  points = solving.solve(form, n.value, n.primes)
-  if points.size > max_solutions { fail input.Refusal.too_many_solutions }
+  claim if succeeds {
+    gives_points(result, form.exact(), solving.solve(form, n.value, n.primes), n, with_points)
+  }
+
+  found = solving.solve(form, n.value, n.primes)
+  if found.size > max_solutions { fail input.Refusal.too_many_solutions }
 
   var text = report.opening(n.primes, form.discriminant())
-  if points.is_empty() {
+  if found.is_empty() {
     return Answer { is_yes: false, text: text + "{form} doesn't represent {n.value}\n" }
   }
 
-  report.add_forms(edit text, [Solutions { form, points }], n.value, with_points)
+  report.add_forms(edit text, [Solutions { form, points: found }], n.value, with_points)
   Answer { is_yes: true, text }
 }
 
 fn solve_discriminant(discriminant: Integer, n: input.Factored, with_points: Bool) -> Answer {
+  claim if succeeds {
+    survey.solve(discriminant, n.value, n.primes, max_solutions) is some(list)
+      and gives_forms(result, discriminant.value(), list, n, with_points)
+  }
+
   found = survey.solve(discriminant, n.value, n.primes, max_solutions)
     else fail input.Refusal.too_many_solutions
 

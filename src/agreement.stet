@@ -1,6 +1,6 @@
 // The proofs that different questions get answers that agree. None of this runs.
 import big { Integer }
-import ./divisors { Number, is_prime }
+import ./divisors { is_prime }
 import ./forms { Form }
 import ./laws { is_class_of }
 import ./points { Point, are_in_order, are_solutions, has_every_solution }
@@ -42,7 +42,6 @@ proof fn has_no_more(sources: [Point], targets: [Point], f: Quadratic, m: Matrix
     points.lists(targets, image(m, point.exact()))
       and is_proper(point.exact()) == is_proper(image(m, point.exact()))
   } by {
-    theory.substitution_keeps_values(f, m, point.exact().x, point.exact().y)
     change_keeps_proper(m, point.exact())
   }
 
@@ -74,24 +73,6 @@ proof fn image_is_undone(m: Matrix, v: Vector) {
 proof fn change_keeps_proper(m: Matrix, v: Vector) {
   require determinant(m) == 1
   claim is_proper(v) == is_proper(image(m, v))
-
-  image_is_undone(m, v)
-  prove every d: Number {
-    theory.divides_point(d.value, v) == theory.divides_point(d.value, image(m, v))
-  } by {
-    if theory.divides_point(d.value, v) { image_keeps_divisor(d.value, m, v) }
-    if theory.divides_point(d.value, image(m, v)) {
-      image_keeps_divisor(d.value, inverse(m), image(m, v))
-    }
-  }
-}
-
-proof fn image_keeps_divisor(d: Int, m: Matrix, v: Vector) {
-  require theory.divides_point(d, v)
-  claim theory.divides_point(d, image(m, v))
-
-  divisors.divides_sum(d, m.p, v.x, m.q, v.y)
-  divisors.divides_sum(d, m.r, v.x, m.s, v.y)
 }
 
 // For a prime, `solve` lists just the forms that `prime` does.
@@ -121,9 +102,6 @@ pub proof fn prime_lists_alike(
   }
 
   if outcome is :represented(listed) {
-    prove every found in listed { survey.lists(list, found.form.exact()) } by {
-      t = Taking { form: found.form.exact(), x: found.x.value(), y: found.y.value() }
-      prove is_class_of(t.form, d) and t.value() == p and survey.lists(list, t.form)
-    }
+    prove every found in listed { survey.lists(list, found.form.exact()) }
   }
 }

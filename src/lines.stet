@@ -107,11 +107,7 @@ pub fn all(prime: Size) -> List<Change> {
   prove every v: Vector {
     if is_prime(prime) { is_on_any(found, v, prime) }
   } by {
-    if divides(prime, v.y) {
-      prove is_on(found[prime].exact(), v, prime)
-    } else {
-      prove is_on(found[slope_of(v, prime)].exact(), v, prime)
-    }
+    if not divides(prime, v.y) { prove is_on(found[slope_of(v, prime)].exact(), v, prime) }
   }
 
   found

@@ -50,9 +50,7 @@ pub fn opening(primes_of_n: [Integer], discriminant: Integer) -> Text {
   claim result.bytes == opening_lines(primes_of_n, discriminant.value())
 
   var text = ""
-  for i, p in primes_of_n {
-    invariant text.bytes == primes_of_n[..i].flat_map(done => notice_for(done.value()))
-
+  for p in primes_of_n {
     if p.magnitude.bit_length() > primes.certain_bits {
       text.add("assuming that {p} is prime: it passes the Baillie-PSW test\n")
     }
@@ -64,11 +62,7 @@ pub fn opening(primes_of_n: [Integer], discriminant: Integer) -> Text {
 pub fn add_forms(edit text: Text, found: [Solutions], n: Integer, with_points: Bool) {
   claim text.bytes == (old text).bytes + lines_of_forms(found, n.value(), with_points)
 
-  for i, solutions in found {
-    invariant text.bytes == (old text).bytes + lines_of_forms(found[..i], n.value(), with_points)
-
-    add_form(edit text, solutions, n, with_points)
-  }
+  for solutions in found { add_form(edit text, solutions, n, with_points) }
 }
 
 fn add_form(edit text: Text, solutions: Solutions, n: Integer, with_points: Bool) {

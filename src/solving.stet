@@ -43,11 +43,7 @@ pub fn solve(form: Form, n: Integer, primes: [Integer]) -> List<Point> {
   for prime in primes {
     invariant equation.exact().stands_for(f, n.value(), is_sure)
 
-    while equation.narrowed(prime) is some(next) {
-      invariant equation.exact().stands_for(f, n.value(), is_sure)
-
-      equation = next
-    }
+    while equation.narrowed(prime) is some(next) { equation = next }
   }
 
   coprime = equation.reduced()
@@ -165,11 +161,5 @@ fn Equation.original(self, x: Integer, y: Integer) -> Point {
 fn Equation.original_points(self, solutions: [Point]) -> List<Point> {
   claim are_in_order(result) and are_images(result, solutions, @exact().basis)
 
-  images = solutions.map(point => @original(point.x, point.y))
-  prove every i in 0..solutions.size {
-    images[i].exact() == image(@exact().basis, solutions[i].exact())
-  }
-
-  prove are_images(images, solutions, @exact().basis)
-  points.in_order(images)
+  points.in_order(solutions.map(point => @original(point.x, point.y)))
 }

@@ -75,16 +75,12 @@ fn by_form(sorted: [Way]) -> List<Solutions> {
 
   var list = List<Solutions>(), start = 0
   while start < sorted.size {
+    // Each form so far has all of its ways, since the rest come later in the order.
     invariant 0 <= start <= sorted.size and are_groups(list, sorted, start)
 
     form = sorted[start].form
     var end = start + 1
-    while end < sorted.size and not form.comes_before(sorted[end].form) {
-      invariant start < end <= sorted.size
-        and every i in start..end { not precedes(form.exact(), sorted[i].form.exact()) }
-
-      end += 1
-    }
+    while end < sorted.size and not form.comes_before(sorted[end].form) { end += 1 }
 
     found = ways.all_points(sorted[start..end])
     spec unsorted = found

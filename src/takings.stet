@@ -52,8 +52,6 @@ pub spec fn is_in_conductor(p: Int, d: Int) -> Bool {
 pub proof fn leads_by(m: Matrix, from: Taking, to: Taking, k: Int) {
   require turns(m, from, to, k)
   claim leads_to(from, to, determinant(m), k)
-
-  unfold leads_to(from, to, determinant(m), k)
 }
 
 pub proof fn change_is_alike(t: Taking, m: Matrix) {
@@ -114,8 +112,6 @@ pub proof fn leads_on(
     }
   } by {
     turns_chain(m, n, first, second, third, j, k)
-    theory.determinants_multiply(m, n)
-    leads_by(product(m, n), first, third, j * k)
   }
 }
 
@@ -136,7 +132,6 @@ pub proof fn alike_agree(one: Taking, other: Taking, p: Int) {
         and divides_point(p, one.point()) == divides_point(p, other.point())
     }
   } by {
-    prove other == one.after(m)
     change_is_alike(one, m)
     change_is_undone(one, m)
     uniqueness.change_keeps_class(one.form, m)
@@ -164,14 +159,7 @@ proof fn change_keeps(t: Taking, m: Matrix, p: Int) {
   claim if divides_point(p, t.point()) { divides_point(p, t.after(m).point()) }
 
   theory.substitution_stays_positive(t.form, m)
-  theory.substitution_keeps_discriminant(t.form, m)
-  theory.substitution_keeps_values(t.form, m, t.after(m).x, t.after(m).y)
-  prove theory.image(m, t.after(m).point()) == t.point()
   if is_primitive(t.form) { primitivity.change_stays_primitive(t.form, m) }
-  if divides_point(p, t.point()) {
-    divisors.divides_sum(p, m.s, t.x, -m.q, t.y)
-    divisors.divides_sum(p, m.p, t.y, -m.r, t.x)
-  }
 }
 
 proof fn change_is_undone(t: Taking, m: Matrix) {
@@ -179,7 +167,6 @@ proof fn change_is_undone(t: Taking, m: Matrix) {
   claim t.after(m).after(inverse(m)) == t
 
   changes_chain(t, m, inverse(m))
-  prove product(m, inverse(m)) == theory.shift(0)
 }
 
 // Returns a change after which the point is on the x axis.
@@ -201,7 +188,6 @@ pub proof fn multiple_is_in_conductor(p: Int, f: Quadratic) {
 
   inner = Quadratic { a: quotient(f.a, p), b: quotient(f.b, p), c: quotient(f.c, p) }
   prove discriminant(f) == p * p * discriminant(inner)
-  unfold is_in_conductor(p, discriminant(f))
 }
 
 pub proof fn conductor_by_residue(p: Int, d: Int) {
@@ -281,11 +267,6 @@ proof fn first_row_is_divisible(p: Int, line: Matrix, w: Matrix) {
   require not divides_point(p, theory.image(line, Vector { x: w.p, y: w.r }))
   claim divides(p, w.q)
 
-  if divides(p, w.r) {
-    divisors.divides_sum(p, line.p, w.p, line.q, w.r)
-    divisors.divides_sum(p, line.r, w.p, line.s, w.r)
-  }
-
   divisors.divides_multiple(p, quotient(w.p, p) * w.s - 1, w.q * w.r)
   divisors.prime_divides_a_factor(p, w.q, w.r)
 }
@@ -306,10 +287,8 @@ pub proof fn ends_are_alike(
   claim are_alike(one, other)
 
   changes_chain(from, m, rest)
-  multiple_is_kept(k, one.form, rest)
   prove multiple(k, substituted(one.form, rest)) == multiple(k, other.form)
   prove one.after(rest) == other
-  change_is_alike(one, rest)
 }
 
 // Returns a taking that has `t` as a neighbor.
@@ -379,11 +358,8 @@ proof fn restriction_scales(t: Taking, p: Int) {
     if d.value > 1 and divides_form(d.value, t.form) {
       divisors.divides_product(d.value, t.form.b, p)
       divisors.divides_product(d.value, t.form.c, p * p)
-      theory.primitive_has_no_factor(after.form, d.value)
     }
   }
-
-  unfold is_primitive(t.form)
 }
 
 // Half of the sum of b and a square root of the discriminant modulo 4p².
@@ -447,15 +423,11 @@ proof fn coefficients_are_divisible(f: Quadratic, p: Int) {
   (inner, u) = (quotient(discriminant(f), p * p), quotient(mean_with_root(f, p), p))
   (odd, fourth) = (inner.floor_mod(2), inner.floor_div(4))
   prove f.b == p * (2 * u - odd) and inner == 4 * fourth + odd and odd * odd == odd
-  divisors.divides_multiple(p, 2 * u - odd, f.b)
   rest = u * u - u * odd - fourth
-  prove f.a * f.c == p * p * rest
   divisors.divides_multiple(p, p * rest, f.a * f.c)
   divisors.prime_divides_a_factor(p, f.a, f.c)
-  prove p * (f.a * quotient(f.c, p)) == p * (p * rest)
   divisors.divides_multiple(p, rest, f.a * quotient(f.c, p))
   divisors.prime_divides_a_factor(p, f.a, quotient(f.c, p))
-  divisors.divides_multiple(p * p, quotient(quotient(f.c, p), p), f.c)
 }
 
 // Every taking of the value 1 is the principal form's at (1, 0).
@@ -464,7 +436,6 @@ pub proof fn one_is_principal(t: Taking, d: Int) {
   claim are_alike(Taking { form: theory.principal(d), x: 1, y: 0 }, t)
 
   m = Matrix { p: t.x, q: -t.form.c * t.y, r: t.y, s: t.form.a * t.x + t.form.b * t.y }
-  prove determinant(m) == 1
   flat = t.after(m)
   change_is_alike(t, m)
   theory.substitution_keeps_discriminant(t.form, m)
@@ -480,9 +451,7 @@ proof fn unit_form_is_principal(f: Quadratic) {
   claim substituted(f, theory.shift(-f.b.floor_div(2))) == theory.principal(discriminant(f))
 
   shift = theory.shift(-f.b.floor_div(2))
-  g = substituted(f, shift)
   theory.substitution_keeps_discriminant(f, shift)
-  prove g.a == 1 and g.b is 0 | 1
 }
 
 // A form is primitive if it's a primitive one's multiple by a prime, apart from that prime.

@@ -38,15 +38,6 @@ pub spec fn is_proper(v: Vector) -> Bool {
 pub proof fn proper_by_gcd(v: Vector, gcd: Int) {
   require divisors.is_gcd(gcd, max(v.x, -v.x), v.y)
   claim is_proper(v) == (gcd == 1)
-
-  prove every d: divisors.Number { divides(d.value, v.x) == divides(d.value, max(v.x, -v.x)) } by {
-    if divides(d.value, v.x) { divisors.divides_product(d.value, v.x, -1) }
-    if divides(d.value, -v.x) { divisors.divides_product(d.value, -v.x, -1) }
-  }
-
-  prove divides_point(divisors.Number { value: gcd }.value, v)
-
-  unfold is_proper(v)
 }
 
 pub proof fn proper_on_axis(v: Vector) {
@@ -138,8 +129,6 @@ pub spec fn multiple(k: Int, f: Quadratic) -> Quadratic {
 pub proof fn multiple_is_positive(k: Int, f: Quadratic) {
   require k > 0
   claim is_positive_definite(multiple(k, f)) == is_positive_definite(f)
-
-  prove discriminant(multiple(k, f)) == k * k * discriminant(f)
 }
 
 // The reduced form of a discriminant that takes the value 1.

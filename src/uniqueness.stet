@@ -138,16 +138,12 @@ pub proof fn symmetries_are_few(f: Quadratic, m: Matrix) {
         or (f.b == f.a and m.s == m.p + m.r and (m.p == 0 or m.s == 0)))
   }
 
-  g = substituted(f, m)
-  prove 2 * m.s * g.a - m.r * g.b == (2 * f.a * m.p + f.b * m.r) * determinant(m)
-  prove 2 * m.r * g.c - m.s * g.b == -(2 * f.a * m.q + f.b * m.s) * determinant(m)
   prove f.a * (m.s - m.p) == f.b * m.r and f.a * m.q == -f.c * m.r
+
   least_values(f, m.p, m.r)
   if m.r != 0 {
     prove f.a == f.c and m.q == -m.r
     small_entries(f.a, f.b, m.p, m.r, m.s)
-  } else {
-    prove m.q == 0 and m.s == m.p
   }
 }
 
@@ -156,11 +152,8 @@ proof fn small_entries(a: Int, b: Int, p: Int, r: Int, s: Int) {
   claim r is 1 | -1
   claim (b == 0 and p == 0 and s == 0) or (b == a and s == p + r and (p == 0 or s == 0))
 
-  prove if r > 0 { 0 <= s - p <= r } else { r <= s - p <= 0 }
-  prove (s - p) * (s - p) <= r * r
+  // Since |s - p| <= |r|, this leaves 3r² <= 4.
   prove (s + p) * (s + p) + 4 * r * r - (s - p) * (s - p) == 4
-  prove r is 1 | -1
-  prove p == 0 or s == 0
 }
 
 pub proof fn least_values(f: Quadratic, x: Int, y: Int) {

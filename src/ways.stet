@@ -126,7 +126,11 @@ fn ways_by_primes(discriminant: Integer, n: Integer, primes: [Integer]) -> List<
   proof nothing_is_divisible(found, d, n.value(), scale.value(), value, p, is_sure)
   while scale.to_int() != 1 {
     invariant scale.value() > 0 and n.value() == scale.value() * scale.value() * value
+
+    // The layer has each way for `value` whose point the prime doesn't divide.
     invariant is_layer(layer, d, value, p, is_sure)
+
+    // Each way for `n` whose point a higher power than `scale` divides has been found.
     invariant has_multiples(found, d, n.value(), scale.value() * p, is_sure)
 
     more = scaled(layer, scale)
@@ -137,14 +141,11 @@ fn ways_by_primes(discriminant: Integer, n: Integer, primes: [Integer]) -> List<
     proof next_layer(layer, between, d, value, p, is_sure)
     layer = neighbors(between, modulus)
     proof next_layer(between, layer, d, value * p, p, is_sure)
-    smaller = exact_quotient(scale, prime)
-    proof square_moves(smaller.value(), p, value, value * p * p)
     spec value = value * p * p
-    scale = smaller
+    scale = exact_quotient(scale, prime)
   }
 
   proof one_more_layer(found, layer, layer, d, n.value(), value, 1, p, is_sure)
-  proof all_are_multiples_of_one(found + layer, d, n.value(), is_sure)
   found + layer
 }
 
@@ -172,9 +173,7 @@ fn without_squares(n: Integer, prime: Integer) -> (Integer, Integer) {
   while divides_exactly(square, rest) {
     invariant scale.value() > 0 and n.value() == scale.value() * scale.value() * rest.value()
 
-    less = exact_quotient(rest, square)
-    proof square_moves(scale.value(), prime.value(), less.value(), rest.value())
-    (scale, rest) = (scale.mul(prime), less)
+    (scale, rest) = (scale.mul(prime), exact_quotient(rest, square))
   }
 
   (scale, rest)
@@ -210,13 +209,7 @@ pub fn all_points(ways: [Way]) -> List<Point> {
   claim are_points_of(result, ways)
 
   var found = List<Point>()
-  for i, way in ways {
-    invariant are_points_of(found, ways[..i])
-
-    more = way.points()
-    proof more_points(found, more, ways[..i], way)
-    found.append(more)
-  }
+  for way in ways { found.append(way.points()) }
 
   found
 }
@@ -259,8 +252,6 @@ fn neighbors(ways: [Way], modulus: Modulus) -> List<Way> {
 
   var found = List<Way>()
   for i, way in ways {
-    invariant are_neighbors(found, ways[..i], p)
-
     more = way.neighbors(modulus)
     proof more_neighbors(found, more, ways[..i], way, p)
     found.append(more)
@@ -280,7 +271,6 @@ fn Way.neighbors(self, modulus: Modulus) -> List<Way> {
   zero_lines = modulus.zero_lines(@form)
   var found = List<Way>()
   for i, line in zero_lines {
-    invariant every way in found { is_neighbor(way.exact(), @exact(), p) }
     invariant every t: Taking {
       if not divides_point(p, t.point())
           and any done in zero_lines[..i] { is_along(done.exact(), @exact(), t, p, p) } {
@@ -350,8 +340,6 @@ pub fn lifts(ways: [Way], prime: Integer) -> List<Way> {
   all_lines = lines.all(prime.to_int() else panic("there's room for the lifts"))
   var found = List<Way>()
   for i, way in ways {
-    invariant are_lifts(found, ways[..i], p)
-
     more = way.lifts(all_lines, prime)
     proof more_lifts(found, more, ways[..i], way, all_lines, p)
     found.append(more)
@@ -371,15 +359,7 @@ fn Way.lifts(self, some_lines: [Change], prime: Integer) -> List<Way> {
   }
 
   var found = List<Way>()
-  for i, line in some_lines {
-    invariant every way in found { is_lift(way.exact(), @exact(), p) }
-    invariant every t: Taking {
-      if is_primitive(t.form)
-          and any done in some_lines[..i] { is_along(done.exact(), @exact(), t, p, 1) } {
-        any way in found { are_alike(way.exact(), t) }
-      }
-    }
-
+  for line in some_lines {
     if @lift(line, prime) is some(way) { found.push(way) }
   }
 
@@ -427,7 +407,6 @@ fn Way.reduced(self) -> Way {
   reduction = reduce(@form)
   spec m = reduction.change.exact()
   way = Way { form: reduction.form, point: @point.after(reduction.change) }
-  prove way.exact() == @exact().after(m)
   proof takings.change_is_alike(@exact(), m)
   way
 }

@@ -36,7 +36,6 @@ proof fn zero_line_is_not_primitive(line: Matrix, from: Taking, t: Taking, p: In
   next = aligned.after(theory.stretch(p))
   theory.substitution_stays_positive(from.form, line)
   theory.stretch_scales_discriminant(aligned.form, p)
-  prove is_step(line, from, next, p, 1)
   step_is_alike(line, from, next, t, p, 1)
   takings.alike_agree(next, t, p)
   divisors.divides_multiple(p, aligned.form.a * p, next.form.a)

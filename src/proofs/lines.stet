@@ -14,20 +14,17 @@ spec fn slope_of(v: Vector, p: Int) -> Int {
   k
 }
 
-// Off the x axis, a zero gives a form that starts with a multiple of p, and its b is a root.
+// A zero gives an equivalent form whose a or c is a multiple of p, and that form's b is a root.
 proof fn zero_gives_root(f: Quadratic, v: Vector, p: Int) {
   require is_zero_of(f, v, p)
   claim fermat.is_square_modulo(theory.discriminant(f), 4 * p)
 
-  unfold is_zero_of(f, v, p)
   d = theory.discriminant(f)
   value = theory.value_at(f, v.x, v.y)
   if divides(p, v.y) {
     divisors.divides_sum(p, 1, value, -(f.b * v.x + f.c * v.y), v.y)
-    prove value - (f.b * v.x + f.c * v.y) * v.y == f.a * v.x * v.x
     divisors.prime_divides_a_factor(p, f.a * v.x, v.x)
     divisors.prime_divides_a_factor(p, f.a, v.x)
-    divisors.divides_multiple(4 * p, quotient(f.a, p) * f.c, f.b * f.b - d)
     fermat.has_root(d, 4 * p, f.b)
   } else {
     k = slope_of(v, p)
@@ -35,9 +32,7 @@ proof fn zero_gives_root(f: Quadratic, v: Vector, p: Int) {
     divisors.divides_sum(p, 1, value, -(f.a * (v.x + k * v.y) + f.b * v.y), v.x - k * v.y)
     prove value - (f.a * (v.x + k * v.y) + f.b * v.y) * (v.x - k * v.y) == at_slope * v.y * v.y
     divisors.prime_divides_a_factor(p, at_slope * v.y, v.y)
-    divisors.prime_divides_a_factor(p, at_slope, v.y)
     b = 2 * f.a * k + f.b
-    divisors.divides_multiple(4 * p, f.a * quotient(at_slope, p), b * b - d)
     fermat.has_root(d, 4 * p, b)
   }
 }
@@ -49,12 +44,8 @@ proof fn factors_without_a(f: Quadratic, v: Vector, p: Int) {
   unfold is_zero_of(f, v, p)
   other = f.b * v.x + f.c * v.y
   divisors.divides_sum(p, 1, theory.value_at(f, v.x, v.y), -v.x * v.x, f.a)
-  prove divides(p, v.y * other)
   divisors.prime_divides_a_factor(p, v.y, other)
-  if divides(p, f.b) and divides(p, other) {
-    divisors.divides_sum(p, 1, other, -v.x, f.b)
-    divisors.prime_divides_a_factor(p, f.c, v.y)
-  }
+  if divides(p, f.b) and divides(p, other) { divisors.prime_divides_a_factor(p, f.c, v.y) }
 }
 
 proof fn factors_with_a(f: Quadratic, v: Vector, p: Int, root: Int, u: Int) {
@@ -63,21 +54,13 @@ proof fn factors_with_a(f: Quadratic, v: Vector, p: Int, root: Int, u: Int) {
   claim divides(p, f.a * v.x + u * v.y)
     or (not divides(p, root) and divides(p, f.a * v.x + (f.b - u) * v.y))
 
-  unfold is_zero_of(f, v, p)
   (one, other) = (f.a * v.x + u * v.y, f.a * v.x + (f.b - u) * v.y)
   excess = f.a * f.c - u * (f.b - u)
-  divisors.divides_multiple(p, quotient(root * root - theory.discriminant(f), 4 * p), excess)
   divisors.divides_sum(p, f.a, theory.value_at(f, v.x, v.y), -v.y * v.y, excess)
-  prove divides(p, one * other)
   divisors.prime_divides_a_factor(p, one, other)
-  if divides(p, root) and divides(p, other) { divisors.divides_sum(p, 1, other, v.y, root) }
 }
 
 proof fn solved_for_x(u: Int, w: Int, inverse: Int, k: Int, v: Vector, p: Int) {
   require divides(p, 1 - inverse * u), divides(p, -(inverse * w) - k), divides(p, u * v.x + w * v.y)
   claim divides(p, v.x - k * v.y)
-
-  rest = v.x * (1 - inverse * u) + v.y * (-(inverse * w) - k)
-  divisors.divides_sum(p, v.x, 1 - inverse * u, v.y, -(inverse * w) - k)
-  divisors.divides_sum(p, 1, rest, inverse, u * v.x + w * v.y)
 }

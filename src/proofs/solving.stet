@@ -45,20 +45,9 @@ spec fn are_images(images: [Point], sources: [Point], basis: Matrix) -> Bool {
   }
 }
 
-proof fn gives_image(e: Statement, w: Vector) {
-  require solves(e.form, e.n, w)
-  claim e.gives(image(e.basis, w))
-
-  unfold e.gives(image(e.basis, w))
-}
-
 proof fn starts_as_given(given: Statement, reduced: Statement, is_sure: Bool) {
   require given.basis == theory.shift(0), reduced.narrows(given, true)
   claim reduced.stands_for(given.form, given.n, is_sure)
-
-  prove every v: Vector { given.gives(v) == solves(given.form, given.n, v) } by {
-    if solves(given.form, given.n, v) { gives_image(given, v) }
-  }
 }
 
 proof fn maps_back(
@@ -73,18 +62,8 @@ proof fn maps_back(
   require are_solutions(found, e.form, e.n), not is_sure or has_every_solution(found, e.form, e.n)
   claim are_solutions(answer, f, n) and (not is_sure or has_every_solution(answer, f, n))
 
-  prove every source in found { e.gives(image(e.basis, source.exact())) } by {
-    gives_image(e, source.exact())
-  }
-
-  prove every point in answer { solves(f, n, point.exact()) } by {
-    prove points.lists(answer, point.exact())
-  }
-
   prove every v: Vector {
     if is_sure and e.gives(v) { points.lists(answer, v) }
-  } by {
-    unfold e.gives(v)
   }
 }
 
@@ -101,7 +80,6 @@ proof fn substitution_at(next: Statement, e: Statement, m: Matrix, k: Int, w: Ve
   claim solves(next.form, next.n, w) == solves(e.form, e.n, image(m, w))
   claim image(next.basis, w) == image(e.basis, image(m, w))
 
-  theory.substitution_keeps_values(e.form, m, w.x, w.y)
   prove theory.value_at(theory.multiple(k, next.form), w.x, w.y)
     == k * theory.value_at(next.form, w.x, w.y)
 }
@@ -119,26 +97,12 @@ proof fn substitution_narrows(next: Statement, e: Statement, m: Matrix, k: Int, 
     if solves(next.form, next.n, w) { e.gives(image(next.basis, w)) }
   } by {
     substitution_at(next, e, m, k, w)
-    gives_image(e, image(m, w))
   }
 
   prove every v: Vector {
     if is_sure and solves(e.form, e.n, v) { next.gives(image(e.basis, v)) }
   } by {
     substitution_at(next, e, m, k, source_of(m, v))
-    gives_image(next, source_of(m, v))
-  }
-
-  prove every v: Vector {
-    if next.gives(v) { e.gives(v) }
-  } by {
-    unfold next.gives(v)
-  }
-
-  prove every v: Vector {
-    if is_sure and e.gives(v) { next.gives(v) }
-  } by {
-    unfold e.gives(v)
   }
 }
 
@@ -164,10 +128,6 @@ proof fn change_narrows(e: Statement, m: Matrix) {
   require theory.determinant(m) == 1
   claim e.after(m).narrows(e, true)
 
-  prove every v: Vector { image(m, source_of(m, v)) == v } by {
-    prove theory.divides_point(1, image(theory.inverse(m), v))
-  }
-
   substitution_narrows(e.after(m), e, m, 1, true)
 }
 
@@ -176,9 +136,6 @@ proof fn division_narrows(next: Statement, e: Statement, p: Int) {
   claim next.narrows(e, true)
 
   m = theory.shift(0)
-  prove every v: Vector { image(m, source_of(m, v)) == v } by {
-    prove theory.divides_point(1, image(theory.inverse(m), v))
-  }
 
   substitution_narrows(next, e, m, p, true)
 }
@@ -198,20 +155,12 @@ proof fn line_narrows(next: Statement, e: Statement, line: Matrix, p: Int) {
 
   m = theory.product(line, theory.stretch(p))
   theory.substitutions_chain(e.form, line, theory.stretch(p))
-  theory.determinants_multiply(line, theory.stretch(p))
   prove is_substituted(next, e, m, p)
   prove every v: Vector {
     if is_prime(p) and solves(e.form, e.n, v) { image(m, source_of(m, v)) == v }
   } by {
     divisors.divides_multiple(p, next.n, e.n)
-    if theory.divides_point(p, v) {
-      divisors.divides_sum(p, line.s, v.x, -line.q, v.y)
-    } else {
-      prove lines.is_zero_of(e.form, v, p)
-    }
-
-    divisors.divides_multiple(p, line.p * v.y - line.r * v.x, image(theory.inverse(m), v).y)
-    prove theory.divides_point(p, image(theory.inverse(m), v))
+    if theory.divides_point(p, v) { divisors.divides_sum(p, line.s, v.x, -line.q, v.y) }
   }
 
   substitution_narrows(next, e, m, p, is_prime(p))
@@ -223,6 +172,4 @@ proof fn root_is_exact(a: Int, x: Int, whole: Int, left: Int, root: Int) {
     0 <= root,
     root * root <= whole < (root + 1) * (root + 1)
   claim x == root or x == -root
-
-  prove whole == x * x
 }

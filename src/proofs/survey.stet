@@ -69,13 +69,9 @@ proof fn one_more_group(
   prove every i in 0..start { precedes(sorted[i].form.exact(), f) }
   prove every i in start..end { ties(sorted[i].form.exact(), f) }
   prove every i in end..sorted.size { precedes(f, sorted[i].form.exact()) }
-  prove every point in next.points { points.lists(found, point.exact()) } by {
-    prove points.lists(next.points, point.exact())
-  }
+  prove every point in next.points { points.lists(found, point.exact()) }
 
-  prove ways.are_points_of(next.points, sorted[start..end])
   prove is_group_at(next, sorted, Span { start, end })
-  prove is_group(next, sorted)
 }
 
 proof fn group_is_right(
@@ -98,16 +94,9 @@ proof fn group_is_right(
     theory.two_coefficients_decide(f, sorted[i].exact().form)
   }
 
-  prove every i in 0..sorted.size {
-    if sorted[i].exact().form == f {
-      span.start <= i < span.end and own[i - span.start].exact() == sorted[i].exact()
-    }
-  }
-
   ways.points_are_solutions(solutions.points, own, sorted, f, n)
   takings.change_is_alike(first, theory.shift(0))
   prove ways.is_symmetric(own[0].exact(), first.point())
-  prove points.lists(solutions.points, first.point())
 }
 
 proof fn groups_are_right(list: [Solutions], sorted: [Way], d: Int, n: Int, is_sure: Bool) {
@@ -128,7 +117,6 @@ proof fn groups_are_right(list: [Solutions], sorted: [Way], d: Int, n: Int, is_s
   prove every t: Taking {
     if is_sure and is_class_of(t.form, d) and t.value() == n { lists(list, t.form) }
   } by {
-    prove t.is_of(d, n) and ways.covers(sorted, t)
     prove every way in sorted {
       if takings.are_alike(way.exact(), t) { way.form.exact() == t.form }
     } by {
@@ -137,8 +125,6 @@ proof fn groups_are_right(list: [Solutions], sorted: [Way], d: Int, n: Int, is_s
 
     prove every solutions in list {
       if ties(t.form, solutions.form.exact()) { t.form == solutions.form.exact() }
-    } by {
-      theory.two_coefficients_decide(t.form, solutions.form.exact())
     }
   }
 }

@@ -82,9 +82,6 @@ proof fn step_turns(line: Matrix, from: Taking, next: Taking, p: Int, k: Int) {
   require is_step(line, from, next, p, k)
   claim turns(theory.product(line, theory.stretch(p)), from, next, k)
 
-  prove turns(line, from, from.after(line), 1)
-  prove turns(theory.stretch(p), from.after(line), next, k)
-
   takings.turns_chain(line, theory.stretch(p), from, from.after(line), next, 1, k)
 }
 
@@ -119,7 +116,6 @@ proof fn step_keeps_divisor(line: Matrix, from: Taking, t: Taking, p: Int) {
     }
   } by {
     (rest, aligned) = (takings.rest_after_line(m, line), from.after(line))
-    takings.changes_chain(from, line, theory.stretch(p))
     takings.changes_chain(from, theory.product(line, theory.stretch(p)), rest)
     prove t.point() == from.after(m).point()
     divisors.divides_multiple(p, rest.s * quotient(aligned.x, p) - rest.q * aligned.y, t.x)
@@ -166,10 +162,7 @@ proof fn neighbor_is_on_zero_line(from: Taking, t: Taking, zero_lines: [Change],
       any line in zero_lines { is_along(line.exact(), from, t, p, p) }
     }
   } by {
-    divisors.divides_multiple(p, t.form.a, theory.value_at(from.form, m.p, m.r))
-    divisors.divides_multiple(p, t.form.c, theory.value_at(from.form, m.q, m.s))
     prove lines.is_zero_of(from.form, takings.axis_of(m), p)
-    some_line_leads(zero_lines, m, from, t, p, p)
   }
 }
 
@@ -179,12 +172,6 @@ proof fn some_line_leads(some_lines: [Change], m: Matrix, from: Taking, t: Takin
     turns(m, from, t, k),
     lines.is_on_any(some_lines, takings.axis_of(m), p)
   claim any line in some_lines { is_along(line.exact(), from, t, p, k) }
-
-  prove every line in some_lines {
-    if lines.is_on(line.exact(), takings.axis_of(m), p) { is_along(line.exact(), from, t, p, k) }
-  } by {
-    unfold is_along(line.exact(), from, t, p, k)
-  }
 }
 
 proof fn covers_joined(first: [Way], second: [Way]) {
@@ -201,8 +188,6 @@ proof fn more_neighbors(had: [Way], more: [Way], done: [Way], from: Way, p: Int)
   }
 
   claim are_neighbors(had + more, done + [from], p)
-
-  covers_joined(had, more)
 }
 
 proof fn next_layer(layer: [Way], next: [Way], d: Int, n: Int, p: Int, is_sure: Bool) {
@@ -237,22 +222,11 @@ spec fn shrunk(t: Taking, k: Int, d: Int, n: Int) -> Taking {
   small
 }
 
-proof fn square_moves(scale: Int, p: Int, less: Int, more: Int) {
-  require more == less * (p * p)
-  claim scale * scale * more == (scale * p) * (scale * p) * less
-}
-
 proof fn scaling_squares(t: Taking, k: Int) { claim t.times(k).value() == k * k * t.value() }
 
 proof fn scaling_keeps_alike(one: Taking, other: Taking, k: Int) {
   require are_alike(one, other)
   claim are_alike(one.times(k), other.times(k))
-
-  prove every m: Matrix {
-    if determinant(m) == 1 and turns(m, one, other, 1) { are_alike(one.times(k), other.times(k)) }
-  } by {
-    takings.leads_by(m, one.times(k), other.times(k), 1)
-  }
 }
 
 proof fn nothing_is_divisible(
@@ -270,7 +244,6 @@ proof fn nothing_is_divisible(
   prove every t: Taking { not (t.is_of(d, n) and divides_point(scale * p, t.point())) } by {
     if t.is_of(d, n) and divides_point(scale * p, t.point()) {
       small = Taking { form: t.form, x: quotient(t.x, scale * p), y: quotient(t.y, scale * p) }
-      scaling_squares(small, scale * p)
       prove scale * scale * rest == scale * scale * (p * p * small.value())
       divisors.divides_multiple(p * p, small.value(), rest)
     }
@@ -297,7 +270,6 @@ proof fn one_more_layer(
     scaling_squares(layer[i].exact(), scale)
   }
 
-  prove are_right(more, d, n) and (not is_sure or are_primitive(more))
   prove every t: Taking {
     if is_sure and t.is_of(d, n) and divides_point(scale, t.point()) {
       covers(had, t) or covers(more, t)
@@ -305,10 +277,8 @@ proof fn one_more_layer(
   } by {
     small = shrunk(t, scale, d, value)
     if divides_point(p, small.point()) {
-      divisors.divides_multiple(scale * p, quotient(small.x, p), t.x)
       divisors.divides_multiple(scale * p, quotient(small.y, p), t.y)
     } else {
-      prove covers(layer, small)
       prove every i in 0..layer.size {
         if are_alike(layer[i].exact(), small) { are_alike(more[i].exact(), t) }
       } by {
@@ -316,18 +286,6 @@ proof fn one_more_layer(
       }
     }
   }
-}
-
-proof fn all_are_multiples_of_one(ways: [Way], d: Int, n: Int, is_sure: Bool) {
-  require has_multiples(ways, d, n, 1, is_sure)
-  claim are_right(ways, d, n)
-  claim if is_sure {
-    are_primitive(ways) and every t: Taking {
-      if t.is_of(d, n) { covers(ways, t) }
-    }
-  }
-
-  prove every t: Taking { divides_point(1, t.point()) }
 }
 
 spec fn is_either_sign(v: Vector, x: Int, y: Int) -> Bool {
@@ -359,24 +317,7 @@ proof fn turned_are_solutions(t: Taking, found: [Point]) {
   require every point in found { is_turned(t, point.exact()) }
   claim points.are_solutions(found, t.form, t.value())
 
-  prove every point in found { theory.solves(t.form, t.value(), point.exact()) } by {
-    turn_keeps_value(t, point.exact())
-  }
-}
-
-proof fn turn_keeps_value(t: Taking, v: Vector) {
-  require is_turned(t, v)
-  claim theory.solves(t.form, t.value(), v)
-}
-
-proof fn more_points(had: [Point], more: [Point], done: [Way], way: Way) {
-  require are_points_of(had, done),
-    points.are_solutions(more, way.exact().form, way.exact().value())
-  require every v: Vector {
-    if is_symmetric(way.exact(), v) { points.lists(more, v) }
-  }
-
-  claim are_points_of(had + more, done + [way])
+  prove every point in found { theory.solves(t.form, t.value(), point.exact()) }
 }
 
 // If `own` is just the ways that have a reduced form, their points are its solutions.
@@ -410,9 +351,5 @@ pub proof fn points_are_solutions(found: [Point], own: [Way], all: [Way], f: Qua
     } by {
       takings.reduced_alike_are_equal(way.exact(), t)
     }
-  }
-
-  prove every v: Vector {
-    if theory.solves(f, n, v) { Taking { form: f, x: v.x, y: v.y }.is_of(d, n) }
   }
 }

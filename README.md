@@ -1,8 +1,8 @@
 # qform
 
 A command for binary quadratic forms Ax² + Bxy + Cy² of negative discriminant B² - 4AC, in integers
-of any size. It reduces and composes them, finds which represent a prime, and works out the class
-group that they make.
+of any size. It reduces and composes them, finds where they take a given value, and works out the
+class group that they make.
 
 Build it with `stet build -o tmp/qform`, and put that file on your path. Write a form as `2,1,3`, or
 in quotes as it's printed: `'(2, 1, 3)'`.
@@ -68,10 +68,41 @@ group's identity, and one of -1 the inverse.
       (3, -2, 5) = g1^3, order 4
     complete: every reduced primitive form is exactly one product of the generators
 
-The exit code is 0 for an answer, 1 if the forms aren't equivalent or none represents the prime, 2
-for input that's refused, and 3 if the output couldn't be written. But if its reader stops early, as
-`head` does, `group` ends quietly with 141. A failed check exits with 101, and running out of memory
-with 102.
+## Solving f(x, y) = N
+`solve` lists every integer solution, by largest x and then largest y. One is proper if x and y have
+no common factor. The form needn't be reduced or primitive, and the answer is in its own variables.
+Give a discriminant in its place to get an answer for each reduced primitive form that represents N.
+`--summary` leaves out the solutions.
+
+    $ qform solve 1,0,5 9
+    discriminant: -20
+    (1, 0, 5) represents 9: 6 solutions, 4 proper
+      (3, 0)
+      (2, 1) proper
+      (2, -1) proper
+      (-2, 1) proper
+      (-2, -1) proper
+      (-3, 0)
+
+    $ qform solve -23 '2^2*6' --summary
+    discriminant: -23
+    (1, 1, 6) represents 24: 4 solutions, 0 proper
+    (2, 1, 3) represents 24: 6 solutions, 4 proper
+    (2, -1, 3) represents 24: 6 solutions, 4 proper
+
+N is a positive integer, or a product without spaces, whose bases may repeat and needn't be primes.
+The program factors each base. Once the primes below a million are divided out, what's left has to
+be below 2^64 or pass the test for a prime. If it doesn't, write the number as a product of its
+factors. The answer starts by naming each factor from 2^64 up that it assumes to be a prime.
+
+N can have up to 1,000 digits and 200,000 divisors. An answer can have up to 1,000,000 solutions in
+all, with `--summary` too.
+
+## Exit codes
+The exit code is 0 for an answer, 1 if the forms aren't equivalent or the number isn't represented,
+2 for input that's refused, and 3 if the output couldn't be written. But if its reader stops early,
+as `head` does, `group` ends quietly with 141. A failed check exits with 101, and running out of
+memory with 102.
 
 ## Speed
 | On four cores | Takes |
@@ -80,6 +111,11 @@ with 102.
 | A power with a 1,024-bit discriminant | 7 µs for each bit of the exponent |
 | A group near -10^12, with a million classes | 0.2 s |
 | A group near -10^15, with 86 million classes | 10 s and 1.4 GB, or 30 s with its list |
+| Solving for an N below 2^64, with a discriminant of 100 digits | up to 2 s and 350 MB |
+| Solving for an N of 1,000 digits, with a few thousand divisors | 0.2 s |
+| Solving for an N of 1,000 digits, with most of a million solutions | 15 s and 1 GB |
+
+`solve` holds its whole answer in memory, which can be gigabytes for a very long discriminant.
 
 ## How far to trust it
 The proofs are about answers that are given. A check that fails stops the program, so it can cost
@@ -103,6 +139,14 @@ you an answer, but can't give you a wrong one.
 - If your number really is a prime, `prime` leaves out no such form, and says no only if there's
   none, for a reason that's true. From 2^64 up, a yes and a no both start by saying that the number
   is assumed to be a prime.
+- Each solution that `solve` lists gives N in the form that's printed above it. The solutions are in
+  order, none is listed twice, just the proper ones are marked, and the counts are those of the list.
+  A discriminant's forms are reduced, have that discriminant, and are in order, each with a solution.
+- If the factors that were found for N really are primes, no solution is left out, so a no means
+  that there are none. A discriminant's forms are then just the reduced primitive ones that
+  represent N, and for a prime they're those that `prime` lists. Equivalent forms get the same two
+  counts. A yes and a no both start by naming those factors from 2^64 up. Finding the factors is
+  only tested.
 
 **Proved,** but not all the way to the printed text:
 - A group's list has every reduced primitive form of the discriminant, once each and in order, and
@@ -113,9 +157,10 @@ you an answer, but can't give you a wrong one.
   Euclid's algorithm give the greatest common divisor.
 
 The claims use the definitions in src/theory.stet, gauss.stet, divisors.stet, exponents.stet,
-structure.stet and notation.stet. It's also proved that Gauss's definition allows just one product
-of two classes (products.stet), and that this makes them an abelian group (laws.stet). The proofs
-assume the claims of Stet's own libraries, such as its long integers.
+structure.stet and notation.stet, and for `solve` those at the top of points.stet, survey.stet and
+report.stet. It's also proved that Gauss's definition allows just one product of two classes
+(products.stet), and that this makes them an abelian group (laws.stet). The proofs assume the claims
+of Stet's own libraries, such as its long integers.
 
 **Checked on every call,** which the proofs above rely on:
 - That a group's generators are right. The search for them isn't proved, so every product of them is
@@ -123,12 +168,15 @@ assume the claims of Stet's own libraries, such as its long integers.
 - That certain divisions leave no remainder, and that Lehmer's steps leave no carry. This is also
   what checks a square root modulo a long prime.
 - That a number has no such root, by Euler's criterion, whenever the Jacobi symbol says so.
+- That the factors found for N account for all of it, that the square roots which `solve` uses are
+  right, and that a prime of the discriminant gives a form just one line of zeros.
 
 **Only tested:**
 - That valid input gets an answer: that those checks pass, that nothing else overflows, and that the
   commands end.
 - The test for a prime. It's Baillie-PSW, which is known to be exact below 2^64.
+- Factoring N, and that `solve` refuses just what's past its limits.
 - Reading the operands and refusing bad ones, and the exit codes other than for a yes or no from
-  `equivalent` and `prime`.
+  `equivalent`, `prime` and `solve`.
 - The wording of a group.
 - Which generators are chosen.

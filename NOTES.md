@@ -1,7 +1,10 @@
 # Notes
 
 ## Open questions about the spec
-None.
+- **What does `--proper` print for a form that represents N, but never properly?** The ticket has no
+  such case. The form keeps its heading, as in `(1, 0, 1) represents 4: 0 proper solutions`, since
+  "doesn't represent" would be false, and leaving it out of a discriminant's list would break rule 8.
+  If every heading has 0, the answer is a no, and the exit code is 1.
 
 ## Rules that must always hold
 1. No operation changes my form's discriminant.
@@ -13,10 +16,13 @@ None.
    one product of the generators.
 6. A form that's said to represent my prime does so at the x and y given, and none is left out.
 7. Every solution that `solve` lists gives N in the form as it's printed, none is listed twice, and
-   none is left out. So a no means that there are none.
+   none is left out. So a no means that there are none. With `--proper`, that goes for the proper
+   ones, but I'm never told that N isn't represented when it is.
 8. For a discriminant, `solve` leaves out no reduced primitive form that represents N. For a prime,
    they're the forms that `prime` lists.
 9. Equivalent forms get the same two counts from `solve`.
+10. The solutions listed with `--proper` are exactly those that are marked proper without it, in the
+    same order, and each heading's count is the number of them.
 
 ## Other rules
 - Only a change of variables of determinant +1 counts, so (2, 1, 3) and (2, -1, 3) aren't equivalent.
@@ -38,3 +44,4 @@ None.
 - N's limits apply to its value, even where the answer would be a no. Its length is checked first,
   then whether it can be factored, and then its divisors.
 - A solution such as (0, 1) is proper, and one such as (0, 5) isn't.
+- `--proper` changes nothing about what's refused, so the limit on solutions counts both kinds.

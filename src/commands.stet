@@ -13,7 +13,7 @@ import ./powers
 import ./primes
 import ./products
 import ./reduction
-import ./report
+import ./report { View }
 import ./representation
 import ./solving { Solutions }
 import ./sums
@@ -271,10 +271,10 @@ spec fn gives_points(
   f: theory.Quadratic,
   found: [Point],
   n: input.Factored,
-  with_points: Bool,
+  view: View,
 ) -> Bool {
   lines = if found.size > 0 {
-    report.form_lines(f, found, n.value.value(), with_points)
+    report.form_lines(f, found, n.value.value(), view)
   } else {
     notation.form_text(f)
       + " doesn't represent ".bytes
@@ -282,7 +282,7 @@ spec fn gives_points(
       + "\n".bytes
   }
 
-  answer.is_yes == (found.size > 0)
+  answer.is_yes == report.counts_any(found, view)
     and answer.text.bytes == report.opening_lines(n.primes, theory.discriminant(f)) + lines
 }
 
@@ -291,42 +291,42 @@ spec fn gives_forms(
   d: Int,
   found: [Solutions],
   n: input.Factored,
-  with_points: Bool,
+  view: View,
 ) -> Bool {
   lines = if found.size > 0 {
-    report.lines_of_forms(found, n.value.value(), with_points)
+    report.lines_of_forms(found, n.value.value(), view)
   } else {
     "no primitive form represents ".bytes + signed_decimal(n.value.value()) + "\n".bytes
   }
 
-  answer.is_yes == (found.size > 0)
+  answer.is_yes == found.any(solutions => report.counts_any(solutions.points, view))
     and answer.text.bytes == report.opening_lines(n.primes, d) + lines
 }
 
-pub fn solve(operand: Str, n_text: Str, with_points: Bool) -> Answer {
+pub fn solve(operand: Str, n_text: Str, view: View) -> Answer {
   claim if succeeds and operand.has(',') {
     input.form(operand) returns form
       and input.factored(n_text) returns n
-      and gives_points(result, form.exact(), solving.solve(form, n.value, n.primes), n, with_points)
+      and gives_points(result, form.exact(), solving.solve(form, n.value, n.primes), n, view)
   }
 
   claim if succeeds and not operand.has(',') {
     input.discriminant(operand) returns d
       and input.factored(n_text) returns n
       and survey.solve(d, n.value, n.primes, max_solutions) is some(found)
-      and gives_forms(result, d.value(), found, n, with_points)
+      and gives_forms(result, d.value(), found, n, view)
   }
 
   if operand.has(',') {
-    solve_form(input.form(operand), input.factored(n_text), with_points)
+    solve_form(input.form(operand), input.factored(n_text), view)
   } else {
-    solve_discriminant(input.discriminant(operand), input.factored(n_text), with_points)
+    solve_discriminant(input.discriminant(operand), input.factored(n_text), view)
   }
 }
 
-fn solve_form(form: Form, n: input.Factored, with_points: Bool) -> Answer {
+fn solve_form(form: Form, n: input.Factored, view: View) -> Answer {
   claim if succeeds {
-    gives_points(result, form.exact(), solving.solve(form, n.value, n.primes), n, with_points)
+    gives_points(result, form.exact(), solving.solve(form, n.value, n.primes), n, view)
   }
 
   found = solving.solve(form, n.value, n.primes)
@@ -337,14 +337,14 @@ fn solve_form(form: Form, n: input.Factored, with_points: Bool) -> Answer {
     return Answer { is_yes: false, text: text + "{form} doesn't represent {n.value}\n" }
   }
 
-  report.add_forms(edit text, [Solutions { form, points: found }], n.value, with_points)
-  Answer { is_yes: true, text }
+  is_yes = report.add_forms(edit text, [Solutions { form, points: found }], n.value, view)
+  Answer { is_yes, text }
 }
 
-fn solve_discriminant(discriminant: Integer, n: input.Factored, with_points: Bool) -> Answer {
+fn solve_discriminant(discriminant: Integer, n: input.Factored, view: View) -> Answer {
   claim if succeeds {
     survey.solve(discriminant, n.value, n.primes, max_solutions) is some(list)
-      and gives_forms(result, discriminant.value(), list, n, with_points)
+      and gives_forms(result, discriminant.value(), list, n, view)
   }
 
   found = survey.solve(discriminant, n.value, n.primes, max_solutions)
@@ -355,8 +355,8 @@ fn solve_discriminant(discriminant: Integer, n: input.Factored, with_points: Boo
     return Answer { is_yes: false, text: text + "no primitive form represents {n.value}\n" }
   }
 
-  report.add_forms(edit text, found, n.value, with_points)
-  Answer { is_yes: true, text }
+  is_yes = report.add_forms(edit text, found, n.value, view)
+  Answer { is_yes, text }
 }
 
 fn bilinear_text(e: composition.Bilinear) -> Text {

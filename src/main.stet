@@ -5,6 +5,7 @@ import ./commands
 import ./groups { Group }
 import ./input
 import ./listing
+import ./report
 
 // Reduces and composes binary quadratic forms. Write the form Ax^2 + Bxy + Cy^2 as A,B,C.
 type Command =
@@ -22,6 +23,13 @@ type Command =
 
 data SolveOptions {
   summary: Bool,  // leave out the solutions, and keep their counts
+  proper: Bool,   // list and count only the solutions whose x and y have no common factor
+}
+
+fn SolveOptions.view(self) -> report.View {
+  claim result.with_points == not @summary and result.only_proper == @proper
+
+  report.View { with_points: not @summary, only_proper: @proper }
 }
 
 data GroupOptions {
@@ -55,8 +63,7 @@ fn run(command: Command) -> u8 {
       :compose(form, others) => io.printed() == commands.compose(form, others).bytes
       :power(form, exponent) => io.printed() == commands.power(form, exponent).bytes
       :prime(discriminant, prime) => is_printed(commands.prime(discriminant, prime), result)
-      :solve(operand, n, options) =>
-        is_printed(commands.solve(operand, n, not options.summary), result)
+      :solve(operand, n, options) => is_printed(commands.solve(operand, n, options.view()), result)
       :group(_, _) => true
     }
   }
@@ -68,8 +75,7 @@ fn run(command: Command) -> u8 {
     :compose(form, others) => io.write_stdout(commands.compose(form, others))
     :power(form, exponent) => io.write_stdout(commands.power(form, exponent))
     :prime(discriminant, prime) => return print_answer(commands.prime(discriminant, prime))
-    :solve(operand, n, options) =>
-      return print_answer(commands.solve(operand, n, with_points: not options.summary))
+    :solve(operand, n, options) => return print_answer(commands.solve(operand, n, options.view()))
     :group(discriminant, options) => {
       group = Group.new(input.modest_discriminant(discriminant))
       io.with_stdout(add => listing.write(group, with_forms: not options.summary, add))

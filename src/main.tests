@@ -254,6 +254,125 @@ test "solve refuses bad operands, and says what each limit is" with scenarios {
   })
 }
 
+test "solve --proper lists and counts just the proper solutions" with scenarios {
+  with_tool(() => {
+    expect run_command("solve 1,0,5 9 --proper") == printed([
+      "discriminant: -20",
+      "(1, 0, 5) represents 9: 4 proper solutions",
+      "  (2, 1)",
+      "  (2, -1)",
+      "  (-2, 1)",
+      "  (-2, -1)",
+    ])
+    expect run_command("solve 1,0,1 5^6 --proper") == printed([
+      "discriminant: -4",
+      "(1, 0, 1) represents 15625: 8 proper solutions",
+      "  (117, 44)",
+      "  (117, -44)",
+      "  (44, 117)",
+      "  (44, -117)",
+      "  (-44, 117)",
+      "  (-44, -117)",
+      "  (-117, 44)",
+      "  (-117, -44)",
+    ])
+    expect run_command("solve '(26, 34, 12)' 48 --proper") == printed([
+      "discriminant: -92",
+      "(26, 34, 12) represents 48: 4 proper solutions",
+      "  (5, -7)",
+      "  (2, -1)",
+      "  (-2, 1)",
+      "  (-5, 7)",
+    ])
+    expect run_command("solve -23 12 --proper") == printed([
+      "discriminant: -23",
+      "(1, 1, 6) represents 12: 4 proper solutions",
+      "  (3, -1)",
+      "  (2, 1)",
+      "  (-2, -1)",
+      "  (-3, 1)",
+      "(2, 1, 3) represents 12: 2 proper solutions",
+      "  (1, -2)",
+      "  (-1, 2)",
+      "(2, -1, 3) represents 12: 2 proper solutions",
+      "  (1, 2)",
+      "  (-1, -2)",
+    ])
+  })
+}
+
+test "solve takes --proper and --summary together, in either order" with scenarios {
+  with_tool(() => {
+    options = each("--summary --proper", "--proper --summary")
+    expect run_command("solve -23 156 {options}") == printed([
+      "discriminant: -23",
+      "(1, 1, 6) represents 156: 4 proper solutions",
+      "(2, 1, 3) represents 156: 6 proper solutions",
+      "(2, -1, 3) represents 156: 6 proper solutions",
+    ])
+    expect run_command("solve -4 5^2*18446744073709551629 {options}") == printed([
+      "assuming that 18446744073709551629 is prime: it passes the Baillie-PSW test",
+      "discriminant: -4",
+      "(1, 0, 1) represents 461168601842738790725: 16 proper solutions",
+    ])
+  })
+}
+
+test "solve --proper gives the usual no if there's no solution at all" with scenarios {
+  with_tool(() => {
+    expect run_command("solve 1,0,5 3 --proper")
+      == printed(["discriminant: -20", "(1, 0, 5) doesn't represent 3"], exit_code: 1)
+    expect run_command("solve -20 11 --proper")
+      == printed(["discriminant: -20", "no primitive form represents 11"], exit_code: 1)
+  })
+}
+
+test "solve --proper keeps the heading of a form with only improper solutions" with scenarios {
+  with_tool(() => {
+    expect run_command("solve {each("1,0,1", "-4")} 4 --proper {each("", "--summary")}")
+      == printed(["discriminant: -4", "(1, 0, 1) represents 4: 0 proper solutions"], exit_code: 1)
+
+    // One form with a proper solution makes it a yes, whether that comes first or last.
+    expect run_command("solve -23 24 --proper --summary") == printed([
+      "discriminant: -23",
+      "(1, 1, 6) represents 24: 0 proper solutions",
+      "(2, 1, 3) represents 24: 4 proper solutions",
+      "(2, -1, 3) represents 24: 4 proper solutions",
+    ])
+    expect run_command("solve -23 8 --proper") == printed([
+      "discriminant: -23",
+      "(1, 1, 6) represents 8: 4 proper solutions",
+      "  (2, -1)",
+      "  (1, 1)",
+      "  (-1, -1)",
+      "  (-2, 1)",
+      "(2, 1, 3) represents 8: 0 proper solutions",
+      "(2, -1, 3) represents 8: 0 proper solutions",
+    ])
+  })
+}
+
+test "--proper is for solve alone, whose limit still counts every solution" with scenarios {
+  with_tool(() => {
+    n = "7^5*13*19*31*37*43*61*67*73*79*97*103*109*127*139*151"
+    expect run_command("solve -3 {n} --proper --summary") == refused(:too_many_solutions)
+    expect run_command("solve --help").stdout.contains("--proper")
+
+    for command in [
+      "reduce 2,1,3",
+      "transform 2,1,3 2,1,1,1",
+      "equivalent 2,1,3 2,1,3",
+      "compose 2,1,3 2,1,3",
+      "power 2,1,3 2",
+      "prime -23 13",
+      "group -23",
+    ] {
+      done = run_command("{command} --proper")
+      expect done.exit_code == 2 and done.stdout == "" and done.stderr.contains("--proper")
+    }
+  })
+}
+
 const complete = "complete: every reduced primitive form is exactly one product of the generators"
 
 test "group prints the structure, and each form in terms of the generators" with scenarios {

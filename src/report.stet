@@ -6,6 +6,9 @@ import ./primes
 import ./solving { Solutions }
 import ./theory { Quadratic, Vector }
 
+// How much of an answer is shown: whether solutions are listed, and which are listed and counted.
+pub data View { with_points: Bool, only_proper: Bool }
+
 spec fn notice_for(p: Int) -> [u8] {
   if big.bit_size(max(p, -p)) <= 64 { return [] }
   "assuming that ".bytes + signed_decimal(p) + " is prime: it passes the Baillie-PSW test\n".bytes
@@ -18,31 +21,45 @@ pub spec fn opening_lines(primes_of_n: [Integer], d: Int) -> [u8] {
     + "\n".bytes
 }
 
-spec fn point_line(v: Vector) -> [u8] {
+spec fn point_line(v: Vector, is_marked: Bool) -> [u8] {
   opaque
-  ending = if theory.is_proper(v) { " proper\n".bytes } else { "\n".bytes }
+  ending = if is_marked { " proper\n".bytes } else { "\n".bytes }
   "  (".bytes + signed_decimal(v.x) + ", ".bytes + signed_decimal(v.y) + ")".bytes + ending
 }
 
-spec fn heading(f: Quadratic, found: [Point], n: Int) -> [u8] {
-  notation.form_text(f)
-    + " represents ".bytes
-    + signed_decimal(n)
-    + ": ".bytes
-    + signed_decimal(found.size)
-    + " solutions, ".bytes
-    + signed_decimal(points.proper_count(found))
-    + " proper\n".bytes
+spec fn point_lines(found: [Point], view: View) -> [u8] {
+  if view.only_proper {
+    found
+      .filter(point => theory.is_proper(point.exact()))
+      .flat_map(point => point_line(point.exact(), false))
+  } else {
+    found.flat_map(point => point_line(point.exact(), theory.is_proper(point.exact())))
+  }
 }
 
-pub spec fn form_lines(f: Quadratic, found: [Point], n: Int, with_points: Bool) -> [u8] {
+spec fn heading(f: Quadratic, found: [Point], n: Int, view: View) -> [u8] {
+  proper = signed_decimal(points.proper_count(found))
+  counts = if view.only_proper {
+    proper + " proper solutions\n".bytes
+  } else {
+    signed_decimal(found.size) + " solutions, ".bytes + proper + " proper\n".bytes
+  }
+
+  notation.form_text(f) + " represents ".bytes + signed_decimal(n) + ": ".bytes + counts
+}
+
+pub spec fn form_lines(f: Quadratic, found: [Point], n: Int, view: View) -> [u8] {
   opaque
-  heading(f, found, n)
-    + if with_points { found.flat_map(point => point_line(point.exact())) } else { [] }
+  heading(f, found, n, view) + if view.with_points { point_lines(found, view) } else { [] }
 }
 
-pub spec fn lines_of_forms(list: [Solutions], n: Int, with_points: Bool) -> [u8] {
-  list.flat_map(solutions => form_lines(solutions.form.exact(), solutions.points, n, with_points))
+pub spec fn lines_of_forms(list: [Solutions], n: Int, view: View) -> [u8] {
+  list.flat_map(solutions => form_lines(solutions.form.exact(), solutions.points, n, view))
+}
+
+// There's a solution of the kind that was asked for.
+pub spec fn counts_any(found: [Point], view: View) -> Bool {
+  if view.only_proper { points.proper_count(found) > 0 } else { found.size > 0 }
 }
 
 // Returns a line for each prime that's only a probable one, and then the discriminant's line.
@@ -59,35 +76,55 @@ pub fn opening(primes_of_n: [Integer], discriminant: Integer) -> Text {
   text + "discriminant: {discriminant}\n"
 }
 
-pub fn add_forms(edit text: Text, found: [Solutions], n: Integer, with_points: Bool) {
-  claim text.bytes == (old text).bytes + lines_of_forms(found, n.value(), with_points)
+// Returns true if it counted any solution. A form whose solutions are all left out keeps its
+// heading, since it still represents `n`.
+pub fn add_forms(edit text: Text, found: [Solutions], n: Integer, view: View) -> Bool {
+  claim text.bytes == (old text).bytes + lines_of_forms(found, n.value(), view)
+  claim result == found.any(solutions => counts_any(solutions.points, view))
 
-  for solutions in found { add_form(edit text, solutions, n, with_points) }
+  var has_any = false
+  for solutions in found {
+    if add_form(edit text, solutions, n, view) { has_any = true }
+  }
+
+  has_any
 }
 
-fn add_form(edit text: Text, solutions: Solutions, n: Integer, with_points: Bool) {
+fn add_form(edit text: Text, solutions: Solutions, n: Integer, view: View) -> Bool {
   claim text.bytes
-    == (old text).bytes
-      + form_lines(solutions.form.exact(), solutions.points, n.value(), with_points)
+    == (old text).bytes + form_lines(solutions.form.exact(), solutions.points, n.value(), view)
+  claim result == counts_any(solutions.points, view)
 
   are_proper = solutions.points.map(point => point.is_proper())
   (count, proper) = (solutions.points.size, are_proper.count(is_proper => is_proper))
-  text.add("{solutions.form} represents {n}: {count} solutions, {proper} proper\n")
-  if with_points {
+  text.add("{solutions.form} represents {n}: ")
+  text.add(
+    if view.only_proper {
+      "{proper} proper solutions\n"
+    } else {
+      "{count} solutions, {proper} proper\n"
+    }
+  )
+
+  if view.with_points {
     spec start = text.bytes
     for i, point in solutions.points {
-      invariant text.bytes
-        == start + solutions.points[..i].flat_map(done => point_line(done.exact()))
+      invariant text.bytes == start + point_lines(solutions.points[..i], view)
 
-      add_point(edit text, point, are_proper[i])
+      if not view.only_proper {
+        add_point(edit text, point, is_marked: are_proper[i])
+      } else if are_proper[i] {
+        add_point(edit text, point, is_marked: false)
+      }
     }
   }
+
+  if view.only_proper { proper > 0 } else { count > 0 }
 }
 
-fn add_point(edit text: Text, point: Point, is_proper: Bool) {
-  proved require is_proper == theory.is_proper(point.exact())
-  claim text.bytes == (old text).bytes + point_line(point.exact())
+fn add_point(edit text: Text, point: Point, is_marked: Bool) {
+  claim text.bytes == (old text).bytes + point_line(point.exact(), is_marked)
 
   text.add("  ({point.x}, {point.y})")
-  text.add(if is_proper { " proper\n" } else { "\n" })
+  text.add(if is_marked { " proper\n" } else { "\n" })
 }

@@ -4,6 +4,7 @@ import ./divisors { is_prime }
 import ./forms { Form }
 import ./laws { is_class_of }
 import ./points { Point, are_in_order, are_solutions, has_every_solution }
+import ./report { View, counts_any }
 import ./representation { represent }
 import ./solving { Solutions }
 import ./survey
@@ -103,5 +104,42 @@ pub proof fn prime_lists_alike(
 
   if outcome is :represented(listed) {
     prove every found in listed { survey.lists(list, found.form.exact()) }
+  }
+}
+
+// A full answer for a discriminant counts a solution just if some class has one of the wanted kind.
+pub proof fn counts_just_what_exists(list: [Solutions], d: Int, n: Int, view: View) {
+  require every solutions in list { survey.is_right(solutions, d, n, true) }
+  require every t: Taking {
+    if is_class_of(t.form, d) and t.value() == n { survey.lists(list, t.form) }
+  }
+
+  claim list.any(solutions => counts_any(solutions.points, view)) == any t: Taking {
+    is_class_of(t.form, d) and t.value() == n and view.wants(t.point())
+  }
+
+  prove every solutions in list {
+    if counts_any(solutions.points, view) {
+      any t: Taking {
+        is_class_of(t.form, d) and t.value() == n and view.wants(t.point())
+      }
+    }
+  } by {
+    unfold survey.is_right(solutions, d, n, true)
+    if solutions.points.first_where(point => view.wants(point.exact())) is some(point) {
+      t = Taking { form: solutions.form.exact(), x: point.x.value(), y: point.y.value() }
+      prove is_class_of(t.form, d) and t.value() == n and view.wants(t.point())
+    }
+  }
+
+  prove every t: Taking {
+    if is_class_of(t.form, d) and t.value() == n and view.wants(t.point()) {
+      list.any(solutions => counts_any(solutions.points, view))
+    }
+  } by {
+    if list.first_where(solutions => solutions.form.exact() == t.form) is some(solutions) {
+      unfold survey.is_right(solutions, d, n, true)
+      prove points.lists(solutions.points, t.point())
+    }
   }
 }

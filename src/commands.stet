@@ -1,5 +1,6 @@
 // Each command reads its operands, works out its answer and words it.
 import big { Integer }
+import ./agreement
 import ./changes { Change }
 import ./composition
 import ./equivalence
@@ -7,6 +8,7 @@ import ./exponents
 import ./forms { Form }
 import ./gauss
 import ./input
+import ./laws
 import ./notation { PrintedChange }
 import ./points { Point }
 import ./powers
@@ -18,8 +20,10 @@ import ./representation
 import ./solving { Solutions }
 import ./sums
 import ./survey
+import ./takings
 import ./theory
 import ./uniqueness
+import ./ways
 
 // The reply to a question whose answer may be no.
 pub data Answer { is_yes: Bool, text: Text }
@@ -329,6 +333,13 @@ fn solve_form(form: Form, n: input.Factored, view: View) -> Answer {
     gives_points(result, form.exact(), solving.solve(form, n.value, n.primes), n, view)
   }
 
+  // A no never hides a solution of the kind that was asked for, and a yes always has one.
+  claim if succeeds and ways.are_primes(n.primes) {
+    result.is_yes == any v: theory.Vector {
+      theory.solves(form.exact(), n.value.value(), v) and view.wants(v)
+    }
+  }
+
   found = solving.solve(form, n.value, n.primes)
   if found.size > max_solutions { fail input.Refusal.too_many_solutions }
 
@@ -347,6 +358,15 @@ fn solve_discriminant(discriminant: Integer, n: input.Factored, view: View) -> A
       and gives_forms(result, discriminant.value(), list, n, view)
   }
 
+  // The same goes for the reduced primitive forms of a discriminant, taken together.
+  claim if succeeds and ways.are_primes(n.primes) {
+    result.is_yes == any t: takings.Taking {
+      laws.is_class_of(t.form, discriminant.value())
+        and t.value() == n.value.value()
+        and view.wants(t.point())
+    }
+  }
+
   found = survey.solve(discriminant, n.value, n.primes, max_solutions)
     else fail input.Refusal.too_many_solutions
 
@@ -356,6 +376,10 @@ fn solve_discriminant(discriminant: Integer, n: input.Factored, view: View) -> A
   }
 
   is_yes = report.add_forms(edit text, found, n.value, view)
+  proof if ways.are_primes(n.primes) {
+    agreement.counts_just_what_exists(found, discriminant.value(), n.value.value(), view)
+  }
+
   Answer { is_yes, text }
 }
 

@@ -9,6 +9,8 @@ import ./theory { Quadratic, Vector }
 // How much of an answer is shown: whether solutions are listed, and which are listed and counted.
 pub data View { with_points: Bool, only_proper: Bool }
 
+pub spec fn View.wants(self, v: Vector) -> Bool { not @only_proper or theory.is_proper(v) }
+
 spec fn notice_for(p: Int) -> [u8] {
   if big.bit_size(max(p, -p)) <= 64 { return [] }
   "assuming that ".bytes + signed_decimal(p) + " is prime: it passes the Baillie-PSW test\n".bytes

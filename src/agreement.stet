@@ -139,6 +139,8 @@ pub proof fn counts_just_what_exists(list: [Solutions], d: Int, n: Int, view: Vi
   } by {
     if list.first_where(solutions => solutions.form.exact() == t.form) is some(solutions) {
       unfold survey.is_right(solutions, d, n, true)
+
+      // The form is listed with all of its solutions, so this one is counted.
       prove points.lists(solutions.points, t.point())
     }
   }

@@ -66,8 +66,24 @@ def total_by_formula(d, factors):
     return total
 
 
+def check_proper(operand, n, plain):
+    """With --proper, the answer is what a student would pick out of the plain one."""
+    expected = []
+    for line in plain.stdout.splitlines():
+        if line.startswith("  "):
+            if line.endswith(" proper"):
+                expected.append(line.removesuffix(" proper"))
+        else:
+            expected.append(re.sub(r": \d+ solutions, (\d+) proper$", r": \1 proper solutions", line))
+    done = run(operand, n, "--proper")
+    assert done.stdout.splitlines() == expected
+    assert done.returncode == (0 if any(line.startswith("  ") for line in expected) else 1)
+
+
 def check_discriminant(d, factors):
-    answer = checked_answer(run(d, factors), product(factors))
+    done = run(d, factors)
+    answer = checked_answer(done, product(factors))
+    check_proper(d, factors, done)
     assert all(-a < b <= a <= c and (a < c or b >= 0) and math.gcd(a, b, c) == 1 for a, b, c in answer)
     assert list(answer) == sorted(answer, key=lambda form: (form[0], abs(form[1]), -form[1]))
     assert sum(map(len, answer.values())) == total_by_formula(d, factors)
@@ -85,7 +101,9 @@ def check_disguised(form, factors, points):
     doubled = {**factors, 2: factors.get(2, 0) + 1}
     if math.prod(e + 1 for e in doubled.values()) > 200_000 or product(doubled) >= 10**1000:
         other, doubled = tuple(k // 2 for k in other), factors
-    found = checked_answer(run(other, doubled), product(doubled))[other]
+    done = run(other, doubled)
+    found = checked_answer(done, product(doubled))[other]
+    check_proper(other, doubled, done)
     assert sorted(((p * x + q * y, r * x + s * y) for x, y in found), reverse=True) == points
 
 
@@ -114,6 +132,9 @@ def check_limit_on_solutions():
     # These have 2 * 500,001 and 6 * 166,668 solutions.
     check_refused(run(-7 * 166_667**2 * 166_667 * 3, {2: 2, 166_667: 2}, "--summary"), "1,000,000")
     check_refused(run((1, 1, 1), {7: 42, 13: 18, 19: 16, 31: 2, 37: 1, 43: 1}, "--summary"), "1,000,000")
+
+    # Only 6 * 2^6 of those are proper, but the limit counts the rest too.
+    check_refused(run((1, 1, 1), {7: 42, 13: 18, 19: 16, 31: 2, 37: 1, 43: 1}, "--proper"), "1,000,000")
 
 
 def check_long_numbers():

@@ -90,19 +90,31 @@ Give a discriminant in its place to get an answer for each reduced primitive for
     (2, 1, 3) represents 24: 6 solutions, 4 proper
     (2, -1, 3) represents 24: 6 solutions, 4 proper
 
+`--proper` lists and counts only the proper solutions, and works with `--summary` too. A form that
+represents N, but never properly, keeps its heading, with "0 proper solutions". If no form has a
+proper solution, the answer is a no.
+
+    $ qform solve 1,0,5 9 --proper
+    discriminant: -20
+    (1, 0, 5) represents 9: 4 proper solutions
+      (2, 1)
+      (2, -1)
+      (-2, 1)
+      (-2, -1)
+
 N is a positive integer, or a product without spaces, whose bases may repeat and needn't be primes.
 The program factors each base. Once the primes below a million are divided out, what's left has to
 be below 2^64 or pass the test for a prime. If it doesn't, write the number as a product of its
 factors. The answer starts by naming each factor from 2^64 up that it assumes to be a prime.
 
 N can have up to 1,000 digits and 200,000 divisors. An answer can have up to 1,000,000 solutions in
-all, with `--summary` too.
+all, with `--summary` too. That counts both kinds, even with `--proper`.
 
 ## Exit codes
-The exit code is 0 for an answer, 1 if the forms aren't equivalent or the number isn't represented,
-2 for input that's refused, and 3 if the output couldn't be written. But if its reader stops early,
-as `head` does, `group` ends quietly with 141. A failed check exits with 101, and running out of
-memory with 102.
+The exit code is 0 for an answer, and 1 if the forms aren't equivalent, the number isn't represented,
+or `--proper` finds no proper solution. It's 2 for input that's refused, and 3 if the output couldn't
+be written. But if its reader stops early, as `head` does, `group` ends quietly with 141. A failed
+check exits with 101, and running out of memory with 102.
 
 ## Speed
 | On four cores | Takes |
@@ -147,6 +159,10 @@ you an answer, but can't give you a wrong one.
   represent N, and for a prime they're those that `prime` lists. Equivalent forms get the same two
   counts. A yes and a no both start by naming those factors from 2^64 up. Finding the factors is
   only tested.
+- Those two describe `solve` without `--proper`. With it, the same forms are listed, each with just
+  the solutions that would have been marked proper, in the same order, and with their number. The
+  answer is a yes just if one of those numbers isn't 0. So if the factors really are primes, it's a
+  no just if there's no proper solution, and "doesn't represent" still means that there's none at all.
 
 **Proved,** but not all the way to the printed text:
 - A group's list has every reduced primitive form of the discriminant, once each and in order, and
@@ -175,7 +191,7 @@ of Stet's own libraries, such as its long integers.
 - That valid input gets an answer: that those checks pass, that nothing else overflows, and that the
   commands end.
 - The test for a prime. It's Baillie-PSW, which is known to be exact below 2^64.
-- Factoring N, and that `solve` refuses just what's past its limits.
+- Factoring N, and that `solve` refuses just what's past its limits, with or without `--proper`.
 - Reading the operands and refusing bad ones, and the exit codes other than for a yes or no from
   `equivalent`, `prime` and `solve`.
 - The wording of a group.

@@ -131,68 +131,71 @@ check exits with 101, and running out of memory with 102.
 
 ## How far to trust it
 The proofs are about answers that are given. A check that fails stops the program, so it can cost
-you an answer, but can't give you a wrong one.
+you an answer, but can't give you a wrong one. Reading what you type is only tested, so each proof
+starts from the numbers and options that were read.
 
-**Proved,** for integers of any size, from the operands as they're read to the text that's printed:
+**Proved,** for integers of any size, all the way to the text that's printed:
 - Reduction always ends, in a reduced form of the same discriminant. Equivalent forms reduce to
   identical coefficients, and other forms never do.
-- The change of variables that `reduce` or `equivalent` prints, read as you'd read it, has
-  determinant 1 and turns the first form into exactly the second.
+- The change of variables that `reduce` or `equivalent` prints has determinant 1, and turns the
+  first form into exactly the second.
 - `equivalent` says no only if there's no such change at all. The discriminants or reduced forms
   that it then prints are those of your two forms, in your order, and they differ.
 - `transform` makes the substitution that it's given, and keeps the discriminant.
 - `compose` multiplies by each form in turn, and its last line is the last step's product. Each step
-  gives a reduced primitive form of the same discriminant. The identity that's printed for it meets
-  Gauss's definition: it holds at all x, y, z and w, with the right signs.
+  gives a reduced primitive form of the same discriminant. The identity that's printed for it holds
+  at all x, y, z and w, and meets Gauss's condition on signs.
 - A power is the reduced form of the product of that many copies of the form, or of its inverse.
-- `prime` lists one form, or two that differ only in the sign of B, with the positive one first.
-  Each is reduced and primitive, has the discriminant, and takes the value at its point. The first
-  of x and y that isn't 0 is positive.
-- If your number really is a prime, `prime` leaves out no such form, and says no only if there's
-  none, for a reason that's true. From 2^64 up, a yes and a no both start by saying that the number
-  is assumed to be a prime.
+- A yes from `prime` lists one form, or two that differ only in the sign of B, with the positive one
+  first. Each is reduced and primitive, has your discriminant, and takes your number at the (x, y)
+  that's given. The first of x and y that isn't 0 is positive.
 - Each solution that `solve` lists gives N in the form that's printed above it. The solutions are in
   order, none is listed twice, just the proper ones are marked, and the counts are those of the list.
-  A discriminant's forms are reduced, have that discriminant, and are in order, each with a solution.
-- If the factors that were found for N really are primes, no solution is left out, so a no means
-  that there are none. A discriminant's forms are then just the reduced primitive ones that
-  represent N, and for a prime they're those that `prime` lists. Equivalent forms get the same two
-  counts. A yes and a no both start by naming those factors from 2^64 up. Finding the factors is
-  only tested.
-- Those two describe `solve` without `--proper`. With it, the same forms are listed, each with just
-  the solutions that would have been marked proper, in the same order, and with their number. The
-  answer is a yes just if one of those numbers isn't 0. So if the factors really are primes, it's a
-  no just if there's no proper solution, and "doesn't represent" still means that there's none at all.
+- The forms that `solve` lists for a discriminant are reduced, have that discriminant, are in order,
+  and each represent N.
+- `--proper` keeps the same forms, and lists and counts just the solutions that are marked proper
+  without it, in the same order. The answer is a no just when it counts none.
+- `--summary` leaves out the solutions, and keeps the rest of the answer.
+
+**Proved in the same way, if the primes really are primes.** That means the number that you give to
+`prime`, and the factors that `solve` finds for N. The test for a prime isn't proved. It's
+Baillie-PSW, which is known to be exact below 2^64. From there up, a yes and a no both start by
+saying what's assumed to be a prime.
+- `prime` leaves out no reduced primitive form that represents your number. It says no only if
+  there's none, and the reason that it gives is true.
+- `solve` leaves out no solution, so a no means that there's none. With `--proper`, a no means that
+  there's no proper one, but "doesn't represent" still means that there's none at all.
+- For a discriminant, `solve` lists just the reduced primitive forms that represent N. If N is a
+  prime, they're those that `prime` lists.
+- Equivalent forms get the same counts from `solve`.
 
 **Proved,** but not all the way to the printed text:
-- A group's list has every reduced primitive form of the discriminant, once each and in order, and
-  nothing else. Each is exactly one product of the generators, and has the exponents and the order
-  that are worked out for it. The generators' orders are the invariant factors.
-- The composition that a group uses is Gauss's, always ends, and never overflows a machine word.
-- A form passes as primitive just when its coefficients have no common factor. Both versions of
-  Euclid's algorithm give the greatest common divisor.
+- The list that `group` works out has every reduced primitive form of the discriminant, once each
+  and in order, and nothing else.
+- The products that `group` works out are Gauss's. Finding one always ends, and never overflows.
+- Once a group's generators have passed the check below, each form's exponents and order are right.
+- A form passes as primitive just when its coefficients have no common factor.
+- Gauss's definition allows just one product of two classes, and that makes them an abelian group.
 
-The claims use the definitions in src/theory.stet, gauss.stet, divisors.stet, exponents.stet,
-structure.stet and notation.stet, and for `solve` those at the top of points.stet, survey.stet and
-report.stet. It's also proved that Gauss's definition allows just one product of two classes
-(products.stet), and that this makes them an abelian group (laws.stet). The proofs assume the claims
-of Stet's own libraries, such as its long integers.
-
-**Checked on every call,** which the proofs above rely on:
-- That a group's generators are right. The search for them isn't proved, so every product of them is
-  multiplied out and looked up in the list.
-- That certain divisions leave no remainder, and that Lehmer's steps leave no carry. This is also
-  what checks a square root modulo a long prime.
-- That a number has no such root, by Euler's criterion, whenever the Jacobi symbol says so.
-- That the factors found for N account for all of it, that the square roots which `solve` uses are
-  right, and that a prime of the discriminant gives a form just one line of zeros.
+**Checked on every call,** by checks that the proofs rely on:
+- That every form of a group is exactly one product of the generators, and that their orders give
+  its structure. The search for generators isn't proved, so every product of them is multiplied out
+  and looked up in the list.
+- That the factors which `solve` works from account for all of N.
+- Some steps of the arithmetic, such as that a division leaves no remainder, that a square root is
+  right, or that a number has no square root modulo a prime.
 
 **Only tested:**
 - That valid input gets an answer: that those checks pass, that nothing else overflows, and that the
   commands end.
-- The test for a prime. It's Baillie-PSW, which is known to be exact below 2^64.
-- Factoring N, and that `solve` refuses just what's past its limits, with or without `--proper`.
-- Reading the operands and refusing bad ones, and the exit codes other than for a yes or no from
-  `equivalent`, `prime` and `solve`.
-- The wording of a group.
+- Reading the operands and options, which includes multiplying out N, and refusing bad ones.
+- The test for a prime, factoring N, and that `solve` refuses just what's past its limits.
+- Printing a group: that every form gets its line, and that the lines say what was worked out.
 - Which generators are chosen.
+- The exit codes, other than for a yes or a no from `equivalent`, `prime` and `solve`.
+
+The claims about what's printed are in src/commands.stet and main.stet. They and the others use the
+definitions in theory.stet, gauss.stet, divisors.stet, exponents.stet, structure.stet and
+notation.stet, and for `solve` those at the top of points.stet, survey.stet and report.stet. The
+proofs about Gauss's definition are in products.stet and laws.stet. All of the proofs assume the
+claims of Stet's own libraries, such as its long integers.

@@ -38,3 +38,35 @@ No wrong answer and no panic was found. There's one small bug, in an exit code.
   prime of 6,000 digits, and N near its limits on digits and divisors.
 - Odd operands and options, strong pseudoprimes, a printed form passed back in, a full disk and a
   closed output.
+
+## 2027-01-09, second review, at b4e6075
+No new bug was found. The code is the same as in the review above, and its one bug is still there.
+
+### For the owner to decide
+- **Should `prime` be quicker to refuse a very long number with a small factor?** `qform prime -4 N`,
+  with N = 10^40002 + 1 written out, took 6 minutes to refuse it, although 101 divides N. This isn't
+  counted as a bug, since no speed is promised for `prime`, and few users have such a number. But
+  README.md doesn't say that `prime` slows down at such lengths. The real prime 2^9689 - 1 took
+  0.6 s, and 2^44497 - 1, which has 13,395 digits, took 43 s.
+
+### What was tried
+The first four were checked against a separate model in Python.
+- `solve` on input too long for brute force: 6,634 pairs of a discriminant and an N, of up to about
+  700 digits each, compared byte for byte, for the discriminant and for one unreduced form. The model
+  works from the square roots of the discriminant. N's primes lay around word boundaries, and often
+  divided the conductor. `--proper` and `--summary` were mixed in.
+- What `group` prints, for 2,575 discriminants down to -8 × 10^13, with up to seven cyclic factors:
+  class numbers by the conductor formula, each generator's order, and that no form or product is
+  repeated in lists of up to 1.5 million lines. 42,838 of those lines were multiplied out, including
+  those where one part of a long list joins the next.
+- 1,200 powers and chains of products, with coefficients of up to 4,096 bits, some with long runs of
+  zeros or ones, or with a large factor shared by A and B.
+- 1,500 generated strong pseudoprimes to base 2, the prime after each, and some Lucas pseudoprimes.
+- An answer of 4.4 GB from `solve`, through a pipe. It came whole, with the right total of solutions,
+  in 4 minutes and 6 GB of memory. That's the gap that the review above puts to the owner.
+- For time and failed checks: a conductor of 2^1660, an N of 65,000 bases, an N of 17 long primes,
+  a power with a discriminant of 130,000 digits, and ten more groups, down to exactly -10^15.
+- Long answers from `group`, `solve` and `compose` sent to a terminal, a slow non-blocking pipe and a
+  file that fills five bytes early, run on one core, paused and resumed, and ended by signals. Each
+  was either whole or had an exit code that said it wasn't.
+- Signed zeros, other scripts' digits, bytes that aren't UTF-8, and options before or between operands.

@@ -1,10 +1,7 @@
 # Notes
 
 ## Open questions about the spec
-- **What does `--proper` print for a form that represents N, but never properly?** The ticket has no
-  such case. The form keeps its heading, as in `(1, 0, 1) represents 4: 0 proper solutions`, since
-  "doesn't represent" would be false, and leaving it out of a discriminant's list would break rule 8.
-  If every heading has 0, the answer is a no, and the exit code is 1.
+None.
 
 ## Rules that must always hold
 1. No operation changes my form's discriminant.

@@ -331,6 +331,8 @@ test "solve --proper keeps the heading of a form with only improper solutions" w
   with_tool(() => {
     expect run_command("solve {each("1,0,1", "-4")} 4 --proper {each("", "--summary")}")
       == printed(["discriminant: -4", "(1, 0, 1) represents 4: 0 proper solutions"], exit_code: 1)
+    expect run_command("solve 1,0,1 9 --proper")
+      == printed(["discriminant: -4", "(1, 0, 1) represents 9: 0 proper solutions"], exit_code: 1)
 
     // One form with a proper solution makes it a yes, whether that comes first or last.
     expect run_command("solve -23 24 --proper --summary") == printed([
@@ -338,6 +340,20 @@ test "solve --proper keeps the heading of a form with only improper solutions" w
       "(1, 1, 6) represents 24: 0 proper solutions",
       "(2, 1, 3) represents 24: 4 proper solutions",
       "(2, -1, 3) represents 24: 4 proper solutions",
+    ])
+    expect run_command("solve -23 24 --proper") == printed([
+      "discriminant: -23",
+      "(1, 1, 6) represents 24: 0 proper solutions",
+      "(2, 1, 3) represents 24: 4 proper solutions",
+      "  (3, 1)",
+      "  (3, -2)",
+      "  (-3, 2)",
+      "  (-3, -1)",
+      "(2, -1, 3) represents 24: 4 proper solutions",
+      "  (3, 2)",
+      "  (3, -1)",
+      "  (-3, 1)",
+      "  (-3, -2)",
     ])
     expect run_command("solve -23 8 --proper") == printed([
       "discriminant: -23",

@@ -1,11 +1,14 @@
 #!/usr/bin/env python3
 """Checks that very long numbers don't tie up the machine. Time is the processor's, so other load doesn't count."""
+import math
 import os
+import random
 import resource
 import subprocess
 import sys
 
 sys.set_int_max_str_digits(0)
+random.seed(1)
 
 # x² + y² takes this value at 524,288 points.
 SEVENTEEN_PRIMES = "5*13*17*29*37*41*53*61*73*89*97*101*109*113*137*149*157"
@@ -31,6 +34,31 @@ def fibonacci_form(n):
     return (low + high, 2 * high, low)
 
 
+def seconds_so_far():
+    return sum(resource.getrusage(resource.RUSAGE_CHILDREN)[:2])
+
+
+def disguised(form, digits):
+    """An equivalent form, whose coefficients have about that many digits."""
+    p = r = 0
+    while math.gcd(p, r) != 1:
+        p, r = (random.randrange(1, 10 ** (digits // 2)) for _ in range(2))
+    s = pow(p, -1, r)
+    q = (p * s - 1) // r
+    a, b, c = form
+    return (a * p * p + b * p * r + c * r * r, 2 * a * p * q + b * (p * s + q * r) + 2 * c * r * s, a * q * q + b * q * s + c * s * s)
+
+
+def rich_value(form):
+    """A value that a form takes thousands of times: its a, times 13 primes that the principal form takes."""
+    a, b, c = form
+    if (k := math.gcd(a, b, c)) > 1:
+        return f"{k}*" + rich_value((a // k, b // k, c // k))
+    values = {x * x + b * x * y + a * c * y * y for x in range(40) for y in range(1, 8)}
+    primes = [p for p in sorted(values) if p > 23 and all(p % d for d in range(2, p))]
+    return "*".join(map(str, [a, *random.sample(primes, 13)]))
+
+
 def check_summary_of_fibonacci_form():
     form = fibonacci_form(14401)
     done = run("solve", form, SEVENTEEN_PRIMES, "--summary", seconds=10)
@@ -38,4 +66,19 @@ def check_summary_of_fibonacci_form():
     assert (done.returncode, done.stdout) == (0, f"discriminant: -4\n{form} represents {counts}\n")
 
 
+def check_summaries():
+    """A form's summary is its reduced form's, and costs about as much as that and the reduction."""
+    for digits in [1000, 10_000, 43_000]:
+        for options in [["--summary"], ["--summary", "--proper"]]:
+            reduced = random.choice([(1, 0, 1), (1, 1, 1), (1, 1, 2), (2, 2, 3), (2, -1, 3), (6, 0, 6), (1, 0, 9)])
+            n = rich_value(reduced)
+            form, start = disguised(reduced, digits), seconds_so_far()
+            run("reduce", form)
+            short = run("solve", reduced, n, *options)
+            assert f"{reduced} represents" in short.stdout
+            long = run("solve", form, n, *options, seconds=1 + math.ceil(2 * (seconds_so_far() - start)))
+            assert (long.returncode, long.stdout) == (short.returncode, short.stdout.replace(str(reduced), str(form)))
+
+
 check_summary_of_fibonacci_form()
+check_summaries()

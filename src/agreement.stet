@@ -10,6 +10,7 @@ import ./solving { Solutions }
 import ./survey
 import ./takings { Taking }
 import ./theory { Matrix, Quadratic, Vector, determinant, image, inverse, is_proper, substituted }
+import ./uniqueness
 import ./ways { are_primes }
 
 // Equivalent forms have as many solutions as each other, and as many proper ones.
@@ -24,7 +25,8 @@ pub proof fn equivalent_forms_count_alike(
 ) {
   require determinant(m) == 1, substituted(first.exact(), m) == second.exact()
   require n.value() > 0, are_primes(primes)
-  require solving.solve(first, n, primes) == one, solving.solve(second, n, primes) == other
+  require solving.solve(first, n, primes).points() == one,
+    solving.solve(second, n, primes).points() == other
   claim one.size == other.size and points.proper_count(one) == points.proper_count(other)
 
   theory.inverse_undoes(first.exact(), m)
@@ -32,16 +34,24 @@ pub proof fn equivalent_forms_count_alike(
   has_no_more(one, other, second.exact(), inverse(m), n.value())
 }
 
-// The change takes different solutions to different solutions, and proper ones to proper ones.
 proof fn has_no_more(sources: [Point], targets: [Point], f: Quadratic, m: Matrix, n: Int) {
   require determinant(m) == 1, has_every_solution(targets, f, n)
   require are_solutions(sources, substituted(f, m), n), are_in_order(sources)
   claim sources.size <= targets.size
     and points.proper_count(sources) <= points.proper_count(targets)
 
+  counts_no_more(sources, targets, m)
+}
+
+// The change takes different points to different points, and proper ones to proper ones.
+pub proof fn counts_no_more(sources: [Point], targets: [Point], m: Matrix) {
+  require determinant(m) == 1, are_in_order(sources)
+  require every point in sources { points.lists(targets, image(m, point.exact())) }
+  claim sources.size <= targets.size
+    and points.proper_count(sources) <= points.proper_count(targets)
+
   prove every point in sources {
-    points.lists(targets, image(m, point.exact()))
-      and is_proper(point.exact()) == is_proper(image(m, point.exact()))
+    is_proper(point.exact()) == is_proper(image(m, point.exact()))
   } by {
     change_keeps_proper(m, point.exact())
   }
@@ -66,7 +76,7 @@ proof fn are_no_more(sources: [Point], targets: [Point], m: Matrix) {
   pigeonhole(sources, point => image(m, point.exact()), targets.map(point => point.exact()))
 }
 
-proof fn image_is_undone(m: Matrix, v: Vector) {
+pub proof fn image_is_undone(m: Matrix, v: Vector) {
   require determinant(m) == 1
   claim image(inverse(m), image(m, v)) == v
 }
@@ -104,6 +114,32 @@ pub proof fn prime_lists_alike(
 
   if outcome is :represented(listed) {
     prove every found in listed { survey.lists(list, found.form.exact()) }
+  }
+}
+
+// A form has a solution of the wanted kind just if its reduced form's list counts one.
+pub proof fn reduced_form_counts_what_exists(short: [Point], f: Quadratic, n: Int, view: View) {
+  require theory.is_positive_definite(f)
+  require are_solutions(short, uniqueness.reduced(f), n),
+    has_every_solution(short, uniqueness.reduced(f), n)
+  claim counts_any(short, view) == any v: Vector { theory.solves(f, n, v) and view.wants(v) }
+
+  m = uniqueness.reducing_change(f)
+  if short.first_where(point => view.wants(point.exact())) is some(point) {
+    v = image(m, point.exact())
+    change_keeps_proper(m, point.exact())
+    theory.substitution_keeps_values(f, m, point.exact().x, point.exact().y)
+    prove theory.solves(f, n, v) and view.wants(v)
+  }
+
+  prove every v: Vector {
+    if theory.solves(f, n, v) and view.wants(v) { counts_any(short, view) }
+  } by {
+    w = image(inverse(m), v)
+    change_keeps_proper(inverse(m), v)
+    image_is_undone(inverse(m), v)
+    theory.substitution_keeps_values(f, m, w.x, w.y)
+    prove points.lists(short, w)
   }
 }
 

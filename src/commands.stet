@@ -311,7 +311,9 @@ pub fn solve(operand: Str, n_text: Str, view: View) -> Answer {
   claim if succeeds and operand.has(',') {
     input.form(operand) returns form
       and input.factored(n_text) returns n
-      and gives_points(result, form.exact(), solving.solve(form, n.value, n.primes), n, view)
+      and if solving.solve(form, n.value, n.primes).points() returns found {
+        gives_points(result, form.exact(), found, n, view)
+      }
   }
 
   claim if succeeds and not operand.has(',') {
@@ -330,7 +332,9 @@ pub fn solve(operand: Str, n_text: Str, view: View) -> Answer {
 
 fn solve_form(form: Form, n: input.Factored, view: View) -> Answer {
   claim if succeeds {
-    gives_points(result, form.exact(), solving.solve(form, n.value, n.primes), n, view)
+    if solving.solve(form, n.value, n.primes).points() returns found {
+      gives_points(result, form.exact(), found, n, view)
+    }
   }
 
   // A no never hides a solution of the kind that was asked for, and a yes always has one.
@@ -340,15 +344,19 @@ fn solve_form(form: Form, n: input.Factored, view: View) -> Answer {
     }
   }
 
-  found = solving.solve(form, n.value, n.primes)
-  if found.size > max_solutions { fail input.Refusal.too_many_solutions }
+  solved = solving.solve(form, n.value, n.primes)
+  if solved.short.size > max_solutions { fail input.Refusal.too_many_solutions }
+
+  proof if ways.are_primes(n.primes) {
+    agreement.reduced_form_counts_what_exists(solved.short, form.exact(), n.value.value(), view)
+  }
 
   var text = report.opening(n.primes, form.discriminant())
-  if found.is_empty() {
+  if solved.short.is_empty() {
     return Answer { is_yes: false, text: text + "{form} doesn't represent {n.value}\n" }
   }
 
-  is_yes = report.add_forms(edit text, [Solutions { form, points: found }], n.value, view)
+  is_yes = report.add_solved(edit text, form, solved, n.value, view)
   Answer { is_yes, text }
 }
 

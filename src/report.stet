@@ -1,9 +1,10 @@
 // Words the answer to `solve`.
 import big { Integer }
+import ./forms { Form }
 import ./notation
 import ./points { Point }
 import ./primes
-import ./solving { Solutions }
+import ./solving { Solutions, Solved }
 import ./theory { Quadratic, Vector }
 
 // How much of an answer is shown: whether solutions are listed, and which are listed and counted.
@@ -39,12 +40,11 @@ spec fn point_lines(found: [Point], view: View) -> [u8] {
   }
 }
 
-spec fn heading(f: Quadratic, found: [Point], n: Int, view: View) -> [u8] {
-  proper = signed_decimal(points.proper_count(found))
+spec fn heading(f: Quadratic, count: Int, proper: Int, n: Int, view: View) -> [u8] {
   counts = if view.only_proper {
-    proper + " proper solutions\n".bytes
+    signed_decimal(proper) + " proper solutions\n".bytes
   } else {
-    signed_decimal(found.size) + " solutions, ".bytes + proper + " proper\n".bytes
+    signed_decimal(count) + " solutions, ".bytes + signed_decimal(proper) + " proper\n".bytes
   }
 
   notation.form_text(f) + " represents ".bytes + signed_decimal(n) + ": ".bytes + counts
@@ -52,7 +52,8 @@ spec fn heading(f: Quadratic, found: [Point], n: Int, view: View) -> [u8] {
 
 pub spec fn form_lines(f: Quadratic, found: [Point], n: Int, view: View) -> [u8] {
   opaque
-  heading(f, found, n, view) + if view.with_points { point_lines(found, view) } else { [] }
+  heading(f, found.size, points.proper_count(found), n, view)
+    + if view.with_points { point_lines(found, view) } else { [] }
 }
 
 pub spec fn lines_of_forms(list: [Solutions], n: Int, view: View) -> [u8] {
@@ -92,21 +93,48 @@ pub fn add_forms(edit text: Text, found: [Solutions], n: Integer, view: View) ->
   has_any
 }
 
+// Does the same for one form. Its points may be very long, so they're only made to be listed.
+pub fn add_solved(
+  edit text: Text,
+  form: Form,
+  take solved: Solved,
+  n: Integer,
+  view: View,
+) -> Bool {
+  claim if (old solved).points() returns found {
+    text.bytes == (old text).bytes + form_lines(form.exact(), found, n.value(), view)
+  }
+
+  claim result == counts_any((old solved).short, view)
+
+  if view.with_points {
+    return add_form(edit text, Solutions { form, points: solved.points() }, n, view)
+  }
+
+  (count, proper) = (solved.short.size, solved.short.count(point => point.is_proper()))
+  prove proper == points.proper_count(solved.short)
+  proof heading_is_all(form.exact(), count, proper, n.value(), view)
+  add_heading(edit text, form, count, proper, n, view)
+}
+
+// If no solution is listed, any with the same counts get the same lines.
+proof fn heading_is_all(f: Quadratic, count: Int, proper: Int, n: Int, view: View) {
+  require not view.with_points
+  claim every found: List<Point> {
+    if found.size == count and points.proper_count(found) == proper {
+      form_lines(f, found, n, view) == heading(f, count, proper, n, view)
+    }
+  }
+}
+
 fn add_form(edit text: Text, solutions: Solutions, n: Integer, view: View) -> Bool {
   claim text.bytes
     == (old text).bytes + form_lines(solutions.form.exact(), solutions.points, n.value(), view)
   claim result == counts_any(solutions.points, view)
 
   are_proper = solutions.points.map(point => point.is_proper())
-  (count, proper) = (solutions.points.size, are_proper.count(is_proper => is_proper))
-  text.add("{solutions.form} represents {n}: ")
-  text.add(
-    if view.only_proper {
-      "{proper} proper solutions\n"
-    } else {
-      "{count} solutions, {proper} proper\n"
-    }
-  )
+  proper = are_proper.count(is_proper => is_proper)
+  has_any = add_heading(edit text, solutions.form, are_proper.size, proper, n, view)
 
   if view.with_points {
     spec start = text.bytes
@@ -120,6 +148,29 @@ fn add_form(edit text: Text, solutions: Solutions, n: Integer, view: View) -> Bo
       }
     }
   }
+
+  has_any
+}
+
+fn add_heading(
+  edit text: Text,
+  form: Form,
+  count: Int,
+  proper: Int,
+  n: Integer,
+  view: View,
+) -> Bool {
+  claim text.bytes == (old text).bytes + heading(form.exact(), count, proper, n.value(), view)
+  claim result == if view.only_proper { proper > 0 } else { count > 0 }
+
+  text.add("{form} represents {n}: ")
+  text.add(
+    if view.only_proper {
+      "{proper} proper solutions\n"
+    } else {
+      "{count} solutions, {proper} proper\n"
+    }
+  )
 
   if view.only_proper { proper > 0 } else { count > 0 }
 }

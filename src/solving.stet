@@ -2,6 +2,7 @@
 part proofs/solving
 
 import big { Integer }
+import ./agreement
 import ./changes { Change }
 import ./divisors { divides, is_prime, quotient }
 import ./euclid { divides_exactly, exact_quotient }
@@ -19,17 +20,53 @@ pub data Solutions { form: Form, points: List<Point> }
 // The equation form(X, Y) = n, where (X, Y) stands for the point X first + Y second.
 data Equation { form: Form, n: Integer, first: Point, second: Point }
 
-// Returns the solutions in order. `primes` has to have every prime of `n`.
-pub fn solve(form: Form, n: Integer, primes: [Integer]) -> List<Point> {
+// A form's solutions, in the variables of its reduced form. They're short there, however long the
+// form is, and have the same counts.
+pub type Solved { pub readonly short: List<Point>, change: Change }
+  claim are_in_order(@short)
+
+// Returns the solutions in the form's own variables. For a long form, this is most of the work.
+pub fn Solved.points(take self) -> List<Point> {
+  spec short = (old self).short
+  spec m = (old self).change.exact()
+  claim are_in_order(result) and are_images(result, short, m)
+  claim result.size == short.size and points.proper_count(result) == points.proper_count(short)
+
+  var moved = take @short
+  for edit point in moved { point = point.before(@change) }
+
+  found = points.in_order(moved)
+  proof images_count_alike(found, short, m)
+  found
+}
+
+// `primes` has to have every prime of `n`.
+pub fn solve(form: Form, n: Integer, primes: [Integer]) -> Solved {
   spec f = form.exact()
   require n.sign() > 0
+  claim are_solutions(result.short, uniqueness.reduced(f), n.value())
+  claim if are_primes(primes) {
+    has_every_solution(result.short, uniqueness.reduced(f), n.value())
+  }
+
+  claim are_solutions(result.points(), f, n.value()) and are_in_order(result.points())
+  claim if are_primes(primes) { has_every_solution(result.points(), f, n.value()) }
+
+  reduction = reduce(form)
+  solved = Solved { short: solve_reduced(reduction.form, n, primes), change: reduction.change }
+  proof images_solve(solved.short, f, solved.change.exact(), n.value(), are_primes(primes))
+  solved
+}
+
+fn solve_reduced(form: Form, n: Integer, primes: [Integer]) -> List<Point> {
+  spec f = form.exact()
+  proved require theory.is_reduced(f), n.sign() > 0
   claim are_solutions(result, f, n.value()) and are_in_order(result)
   claim if are_primes(primes) { has_every_solution(result, f, n.value()) }
 
-  given = Equation { form, n, first: Point.of(1, 0), second: Point.of(0, 1) }
-  var equation = given.reduced()
+  var equation = Equation { form, n, first: Point.of(1, 0), second: Point.of(0, 1) }
   spec is_sure = are_primes(primes)
-  proof starts_as_given(given.exact(), equation.exact(), is_sure)
+  proof starts_as_given(equation.exact(), is_sure)
 
   // This keeps the coefficients short from here on, since a reduced form is at least c off the
   // axis.

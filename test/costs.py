@@ -3,6 +3,7 @@
 import math
 import os
 import random
+import re
 import resource
 import subprocess
 import sys
@@ -80,5 +81,32 @@ def check_summaries():
             assert (long.returncode, long.stdout) == (short.returncode, short.stdout.replace(str(reduced), str(form)))
 
 
+def check_too_long(operand, n, *options):
+    done = run("solve", operand, n, *options)
+    assert (done.returncode, done.stdout) == (2, "") and "1,000,000,000" in done.stderr
+    assert ("--summary" in done.stderr) == isinstance(operand, tuple)
+
+
+def check_no(d, n, *options):
+    done = run("solve", d, n, *options)
+    assert (done.returncode, done.stdout) == (1, f"discriminant: {d}\nno primitive form represents {n}\n")
+
+
+def check_long_operands():
+    check_too_long(-4 * 499_979**2 * 10**9988, "499979^2", "--summary")
+    check_too_long(1 - 73_604_223_752_502_643_200 * 10**2700, 18_401_055_938_125_660_800, "--proper")
+    check_too_long(fibonacci_form(14401), SEVENTEEN_PRIMES)
+    check_no(1 - 575_032_998_066_426_900 * (10**130_000 + 1), 18_401_055_938_125_660_800)
+
+    # A long form is still answered if it has few solutions.
+    form = a, b, c = fibonacci_form(5001)
+    done = run("solve", form, 2)
+    points = sorted(((int(x), int(y)) for x, y in re.findall(r"^  \((.*), (.*)\) proper$", done.stdout, re.M)), reverse=True)
+    assert len(set(points)) == 4 and all(a * x * x + b * x * y + c * y * y == 2 for x, y in points)
+    lines = ["discriminant: -4", f"{form} represents 2: 4 solutions, 4 proper", *(f"  {point} proper" for point in points)]
+    assert (done.returncode, done.stdout.splitlines()) == (0, lines)
+
+
 check_summary_of_fibonacci_form()
 check_summaries()
+check_long_operands()

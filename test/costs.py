@@ -8,6 +8,8 @@ import resource
 import subprocess
 import sys
 
+from dirichlet import MOST_DIVISORS, kronecker, product, total_by_formula
+
 sys.set_int_max_str_digits(0)
 random.seed(1)
 
@@ -107,6 +109,69 @@ def check_long_operands():
     assert (done.returncode, done.stdout.splitlines()) == (0, lines)
 
 
+def long_discriminant(digits, symbols):
+    """Draws one of about that length, whose Kronecker symbol at each of some primes is as given."""
+    d, step = -4 * random.randrange(10 ** (digits - 1), 10**digits) + symbols.get(2, 0) ** 2, 4
+    for p, symbol in sorted(symbols.items()):
+        while kronecker(d, p) != symbol:
+            d -= step
+        step *= p
+    return d
+
+
+def check_any_discriminant():
+    """With N below 2^64, a no or a refusal is quick, whichever of N's primes decides it."""
+    for odd_one in MOST_DIVISORS:
+        for symbol, conductor in [(-1, 1), (0, 1), (1, 1), (1, odd_one), (-1, 6)]:
+            symbols = {**dict.fromkeys(MOST_DIVISORS, 1), odd_one: symbol}
+            d = long_discriminant(random.randrange(60_000, 131_000), symbols) * conductor**2
+            options = random.sample(["--summary", "--proper"], random.randrange(3))
+            total = total_by_formula(d, MOST_DIVISORS)
+            if total == 0:
+                check_no(d, product(MOST_DIVISORS), *options)
+            else:
+                assert total * 60_000 > 10**9
+                check_too_long(d, product(MOST_DIVISORS), *options)
+
+
+def check_any_form():
+    """So it is for the longest forms, even if the no is only that none of many solutions is proper."""
+    # This discriminant has one class. 3 is inert in it, and the other primes split.
+    many = {2: 9, 11: 2, 23: 1, 29: 1, 37: 1, 43: 1, 53: 1, 67: 1, 71: 1}
+    form, n = disguised((1, 1, 2), 43_000), product(many)
+    for times, verdict in [(3, f"doesn't represent {3 * n}"), (9, f"represents {9 * n}: 0 proper solutions")]:
+        done = run("solve", form, times * n, "--proper")
+        assert (done.returncode, done.stdout) == (1, f"discriminant: -7\n{form} {verdict}\n")
+
+    k = 10**43_000
+    assert 79 * n < 2**64 and total_by_formula(-7, {**many, 79: 1}) * 86_000 > 10**9
+    check_too_long((1, 2 * k + 1, k * k + k + 2), 79 * n)
+
+
+def check_exact_limit():
+    """Solutions times digits may come to 10^9 and no more, however the operand is written."""
+    n = 3**2 * 5**99 * 13**124  # x² + y² takes this 50,000 times, and never properly.
+    for k, is_within in [(10**10_000 - 1, True), (10**10_000, False)]:
+        # The longest coefficient has 20,000 digits, or one more.
+        for a, b, c in [(1, 2 * k, k * k + 1), (k * k + 1, -2 * k, 1)]:
+            if is_within:
+                done = run("solve", f"(+00{a}, {b}, +00{c})", n, "--proper")
+                assert done.returncode == 1 and done.stdout.endswith(f"represents {n}: 0 proper solutions\n")
+            else:
+                check_too_long((a, b, c), n, "--proper")
+            assert run("solve", (a, b, c), n, "--summary").stdout.endswith(": 50000 solutions, 0 proper\n")
+
+    factors = {2: 9, 3: 9, 5: 9, 7: 9, 11: 4, 13: 1}
+    within, past = (1 - 4 * product(factors) * 10 ** (digits - len(str(4 * product(factors)))) for digits in [5000, 5001])
+    assert len(str(-within)) == 5000 and total_by_formula(within, factors) == total_by_formula(past, factors) == 200_000
+    check_too_long(past, product(factors), "--summary")
+    done = run("solve", f"-00{-within}", product(factors), "--summary", seconds=60)
+    assert done.returncode == 0 and done.stdout.count(": 2 solutions, ") == 100_000
+
+
 check_summary_of_fibonacci_form()
 check_summaries()
 check_long_operands()
+check_any_discriminant()
+check_any_form()
+check_exact_limit()

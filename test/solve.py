@@ -7,15 +7,10 @@ import re
 import subprocess
 import sys
 
+from dirichlet import MOST_DIVISORS, product, total_by_formula
+
 sys.set_int_max_str_digits(0)
 random.seed(1)
-
-# No number below 2^64 has more divisors.
-MOST_DIVISORS = {2: 7, 3: 4, 5: 2, 7: 2, 11: 1, 13: 1, 17: 1, 19: 1, 23: 1, 29: 1, 31: 1, 37: 1, 41: 1}
-
-
-def product(factors):
-    return math.prod(p**e for p, e in factors.items())
 
 
 def run(operand, n, *options):
@@ -45,25 +40,6 @@ def checked_answer(done, n):
         assert b * b - 4 * a * c == d and form not in answer
         answer[form] = points
     return answer
-
-
-def kronecker(d, p):
-    if d % p == 0:
-        return 0
-    return 1 if (d % 8 == 1 if p == 2 else pow(d, p // 2, p) == 1) else -1
-
-
-def total_by_formula(d, factors):
-    """How many solutions the reduced primitive forms of a discriminant have between them."""
-    total = {-3: 6, -4: 4}.get(d, 2)
-    for p, e in factors.items():
-        while e > 0 and d % p**2 == 0 and d // p**2 % 4 < 2:
-            if e == 1:
-                return 0
-            d, e = d // p**2, e - 2
-            total *= p - kronecker(d, p)
-        total *= sum(kronecker(d, p) ** i for i in range(e + 1))
-    return total
 
 
 def check_proper(operand, n, plain):

@@ -47,6 +47,17 @@ pub fn square_root(n: Integer, prime: Integer) -> Integer? {
   modulo(scaled_root.mul(gcd_row(prime, Integer.from_int(t)).factor), prime)
 }
 
+// The Kronecker symbol, which is 1 if the prime splits, -1 if it's inert, and 0 if it divides the
+// discriminant.
+pub fn kronecker(discriminant: Integer, prime: Integer) -> Int {
+  if prime.to_int() != 2 { return jacobi(discriminant, prime) }
+  match modulo(discriminant, Integer.from_int(8)).to_int() {
+    some(1) => 1
+    some(5) => -1
+    else => 0
+  }
+}
+
 // The strong test of Miller and Rabin, to base 2, for an odd `n`.
 fn passes_strong_test(n: Integer) -> Bool {
   minus_one = n.sub_int(1)

@@ -93,8 +93,8 @@ fn by_form(sorted: [Way]) -> List<Solutions> {
   list
 }
 
-// Returns none if there are more ways than `room`. There can be billions, so that's found out
-// before any are made.
+// Returns none if there are more ways than `room`. There can be billions, or each can be very
+// long, so that's found out before any are made.
 fn primitive_ways(discriminant: Integer, n: Integer, primes: [Integer], room: Size) -> List<Way>? {
   spec d = discriminant.value()
   claim if result is some(found) {
@@ -104,8 +104,8 @@ fn primitive_ways(discriminant: Integer, n: Integer, primes: [Integer], room: Si
   prime = primes.first_where(
     p => divides_exactly(p, n) and divides_conductor(p, discriminant)
   ) else {
-    found = ways.coprime_ways(discriminant, n, primes)
-    return if found.size > room { none } else { found }
+    if ways.coprime_count(discriminant, n, primes) > room { return none }
+    return ways.coprime_ways(discriminant, n, primes)
   }
 
   // Each way comes from one of a smaller discriminant, by a line on which that form isn't zero.

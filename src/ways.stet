@@ -10,9 +10,11 @@ import big { Integer }
 import ./changes { Change }
 import ./divisors { divides, is_prime, quotient }
 import ./euclid { divides_exactly, exact_quotient, modulo }
+import ./factoring
 import ./forms { Form }
 import ./lines { Modulus }
 import ./points { Point }
+import ./primes { kronecker }
 import ./reduction { reduce }
 import ./takings { Taking, are_alike, is_in_conductor, leads_to, turns }
 import ./theory { Matrix, Quadratic, Vector, determinant, divides_point, is_primitive }
@@ -91,6 +93,19 @@ pub fn coprime_ways(discriminant: Integer, n: Integer, primes: [Integer]) -> Lis
   ways_by_primes(discriminant, n, primes.filter(p => not divides_conductor(p, discriminant)))
 }
 
+// Returns how many ways `coprime_ways` finds, by Dirichlet's formula, without making any.
+pub fn coprime_count(discriminant: Integer, n: Integer, primes: [Integer]) -> Int {
+  var count = 1
+  for prime in primes {
+    (times, _) = factoring.without_prime(n, prime)
+    symbol = kronecker(discriminant, prime)
+    if symbol > 0 { count *= times + 1 }
+    if symbol < 0 and times % 2 == 1 { return 0 }
+  }
+
+  count
+}
+
 fn ways_by_primes(discriminant: Integer, n: Integer, primes: [Integer]) -> List<Way> {
   spec d = discriminant.value()
   proved require every p in primes { not is_in_conductor(p.value(), d) }
@@ -112,14 +127,18 @@ fn ways_by_primes(discriminant: Integer, n: Integer, primes: [Integer]) -> List<
   spec is_sure = are_primes(primes)
   spec var value = rest.value()
   modulus = Modulus.new(prime, discriminant)
-  var layer = if divides_exactly(prime, rest) {
+  var layer: List<Way> = if not divides_exactly(prime, rest) {
+    ways_by_primes(discriminant, rest, primes[1..])
+  } else if modulus.root is none {
+    // No way has a neighbor, so those for the other primes, which may be many, aren't made.
+    proof inert_layer_is_empty([], modulus, d, value, is_sure)
+    []
+  } else {
     less = exact_quotient(rest, prime)
     below = ways_by_primes(discriminant, less, primes[1..])
     above = neighbors(below, modulus)
     proof next_layer(below, above, d, less.value(), p, is_sure)
     above
-  } else {
-    ways_by_primes(discriminant, rest, primes[1..])
   }
 
   var found = List<Way>(), scale = largest_scale

@@ -15,7 +15,7 @@ spec fn slope_of(v: Vector, p: Int) -> Int {
 }
 
 // A zero gives an equivalent form whose a or c is a multiple of p, and that form's b is a root.
-proof fn zero_gives_root(f: Quadratic, v: Vector, p: Int) {
+pub proof fn zero_gives_root(f: Quadratic, v: Vector, p: Int) {
   require is_zero_of(f, v, p)
   claim fermat.is_square_modulo(theory.discriminant(f), 4 * p)
 

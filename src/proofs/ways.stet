@@ -209,6 +209,24 @@ proof fn next_layer(layer: [Way], next: [Way], d: Int, n: Int, p: Int, is_sure: 
   }
 }
 
+proof fn inert_layer_is_empty(layer: [Way], modulus: Modulus, d: Int, n: Int, is_sure: Bool) {
+  spec p = modulus.prime.value()
+
+  require layer.size == 0, modulus.suits(d), modulus.root is none, divides(p, n)
+  require not is_sure or is_regular(p, d)
+
+  claim is_layer(layer, d, n, p, is_sure)
+
+  prove every t: Taking {
+    not is_sure or not t.is_of(d, n) or divides_point(p, t.point())
+  } by {
+    if is_sure and t.is_of(d, n) and not divides_point(p, t.point()) {
+      if theory.divides_form(p, t.form) { takings.multiple_is_in_conductor(p, t.form) }
+      lines.zero_gives_root(t.form, t.point(), p)
+    }
+  }
+}
+
 // Returns the taking whose point is `k` times smaller.
 spec fn shrunk(t: Taking, k: Int, d: Int, n: Int) -> Taking {
   opaque

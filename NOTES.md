@@ -20,6 +20,7 @@ None.
 9. Equivalent forms get the same two counts from `solve`.
 10. The solutions listed with `--proper` are exactly those that are marked proper without it, in the
     same order, and each heading's count is the number of them.
+11. `solve` refuses just what's past its limits, and then prints nothing on standard output.
 
 ## Other rules
 - Only a change of variables of determinant +1 counts, so (2, 1, 3) and (2, -1, 3) aren't equivalent.
@@ -41,4 +42,6 @@ None.
 - N's limits apply to its value, even where the answer would be a no. Its length is checked first,
   then whether it can be factored, and then its divisors.
 - A solution such as (0, 1) is proper, and one such as (0, 5) isn't.
-- `--proper` changes nothing about what's refused, so the limit on solutions counts both kinds.
+- `--proper` changes nothing about what's refused, even where it would leave no solution to list.
+- Past both limits on solutions, a discriminant gets the message for the one that allows fewer. A
+  form gets the one for 1,000,000, since `--summary` wouldn't help.

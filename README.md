@@ -108,7 +108,10 @@ be below 2^64 or pass the test for a prime. If it doesn't, write the number as a
 factors. The answer starts by naming each factor from 2^64 up that it assumes to be a prime.
 
 N can have up to 1,000 digits and 200,000 divisors. An answer can have up to 1,000,000 solutions in
-all, with `--summary` too. That counts both kinds, even with `--proper`.
+all, with `--summary` too. And its solutions, times the digits of the discriminant or of the form's
+longest coefficient, whichever you gave, can come to 1,000,000,000 at most. Signs and leading zeros
+don't count. That last limit doesn't hold for a form with `--summary`. Both limits on solutions count
+both kinds, even with `--proper`.
 
 ## Exit codes
 The exit code is 0 for an answer, and 1 if the forms aren't equivalent, the number isn't represented,

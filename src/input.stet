@@ -25,6 +25,8 @@ pub table Refusal       | message: LogLine {
   too_hard_to_factor    | "N is too hard to factor, so write it as a product of its factors, such as 2^3*5*13"
   too_many_divisors     | "N can't have more than 200,000 divisors"
   too_many_solutions    | "an answer can't have more than 1,000,000 solutions in all"
+  answer_too_long       | "an answer's solutions times the digits of the discriminant can't come to more than 1,000,000,000"
+  list_too_long         | "the solutions times the digits of the longest coefficient can't come to more than 1,000,000,000, so use --summary"
 }
 
 const max_digits = 1000

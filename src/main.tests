@@ -254,6 +254,15 @@ test "solve refuses bad operands, and says what each limit is" with scenarios {
   })
 }
 
+test "solve refuses a long discriminant with many solutions, after N's limits" with scenarios {
+  with_tool(() => {
+    d = "-999916001764{"0".repeat(9988)}"  // This is -4 * 499979² * 10^9988.
+    expect run_command("solve {d} 499979^2 {each("", "--summary", "--proper")}")
+      == refused(:answer_too_long)
+    expect run_command("solve {d} 499979^2*30^58") == refused(:too_many_divisors)
+  })
+}
+
 test "solve --proper lists and counts just the proper solutions" with scenarios {
   with_tool(() => {
     expect run_command("solve 1,0,5 9 --proper") == printed([

@@ -107,11 +107,13 @@ pub fn add_solved(
 
   claim result == counts_any((old solved).short, view)
 
-  if view.with_points {
+  if view.with_points and (not view.only_proper or solved.short.any(point => point.is_proper())) {
     return add_form(edit text, Solutions { form, points: solved.points() }, n, view)
   }
 
-  (count, proper) = (solved.short.size, solved.short.count(point => point.is_proper()))
+  // A list only gets here if it has no proper solution.
+  count = solved.short.size
+  proper = if view.with_points { 0 } else { solved.short.count(point => point.is_proper()) }
   prove proper == points.proper_count(solved.short)
   proof heading_is_all(form.exact(), count, proper, n.value(), view)
   add_heading(edit text, form, count, proper, n, view)
@@ -119,7 +121,7 @@ pub fn add_solved(
 
 // If no solution is listed, any with the same counts get the same lines.
 proof fn heading_is_all(f: Quadratic, count: Int, proper: Int, n: Int, view: View) {
-  require not view.with_points
+  require not view.with_points or (view.only_proper and proper == 0)
   claim every found: List<Point> {
     if found.size == count and points.proper_count(found) == proper {
       form_lines(f, found, n, view) == heading(f, count, proper, n, view)

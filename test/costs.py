@@ -169,9 +169,20 @@ def check_exact_limit():
     assert done.returncode == 0 and done.stdout.count(": 2 solutions, ") == 100_000
 
 
+def check_not_a_prime(n):
+    done = run("prime", -4, n)
+    assert (done.returncode, done.stdout, done.stderr) == (2, "", run("prime", -4, 91).stderr)
+
+
+def check_long_composites():
+    check_not_a_prime(10**40_002 + 1)
+    check_not_a_prime(999_983 * (2**44_497 - 1))
+
+
 check_summary_of_fibonacci_form()
 check_summaries()
 check_long_operands()
 check_any_discriminant()
 check_any_form()
 check_exact_limit()
+check_long_composites()

@@ -179,6 +179,16 @@ def check_long_composites():
     check_not_a_prime(999_983 * (2**44_497 - 1))
 
 
+def check_any_small_factor():
+    """One prime below a million gets a number of any length refused, though it has no other."""
+    for digits in [20, 300, 1200, 2400, 2500, 5000, 20_000, 60_000, 131_000]:
+        for low, high in [(2, 1000), (1000, 999_983), (999_900, 999_983)]:
+            p = random.randrange(low, high)
+            while any(p % d == 0 for d in range(2, math.isqrt(p) + 1)):
+                p += 1
+            check_not_a_prime(p * 1_000_003 ** (digits // 6))
+
+
 check_summary_of_fibonacci_form()
 check_summaries()
 check_long_operands()
@@ -186,3 +196,4 @@ check_any_discriminant()
 check_any_form()
 check_exact_limit()
 check_long_composites()
+check_any_small_factor()

@@ -1,10 +1,7 @@
 // Finds the primes that divide a number, by trial division and then Pollard's rho method.
 import big { Integer }
-import ./census
 import ./euclid { divides_exactly, exact_quotient }
-import ./primes { is_probable_prime }
-
-const trial_limit = 1_000_000
+import ./primes { is_probable_prime, remainder }
 
 // The rho method takes one greatest common divisor for this many of its steps.
 const steps_per_gcd = 128
@@ -12,9 +9,7 @@ const steps_per_gcd = 128
 // Returns the distinct primes that divide any of some positive numbers, smallest first. Returns
 // none if what trial division leaves of one is a composite that doesn't fit in a word.
 pub fn primes_of(numbers: [Integer]) -> List<Integer>? {
-  least_factors = census.least_factors_up_to(trial_limit)
-  small_primes = List.filled_by(trial_limit, n => n).filter(n => n >= 2 and least_factors[n] == 0)
-
+  small_primes = primes.below_a_million()
   var found = List<Integer>()
   for number in numbers {
     rest = divide_out(small_primes, number, edit found)
@@ -55,12 +50,6 @@ fn divide_out(small_primes: [Int], n: Integer, edit found: List<Integer>) -> Int
   }
 
   rest
-}
-
-fn remainder(n: Integer, divisor: u64) -> u64 {
-  var carry: u64 = 0
-  for _, limb in reverse n.magnitude.limbs { carry = carry.div_wide(limb, divisor).1 }
-  carry
 }
 
 // Adds the primes of a number that trial division has left.

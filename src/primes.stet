@@ -1,5 +1,6 @@
 // Prime tests, and square roots modulo a prime, for numbers of any size.
 import big { Integer }
+import ./census
 import ./divisors { is_prime }
 import ./euclid { gcd_row, modulo }
 import ./fermat
@@ -9,6 +10,9 @@ pub const certain_bits = 64
 
 const trial_limit = 100
 
+// Past this length, trying every prime below a million costs little beside the strong test.
+const long_bits = 8000
+
 // The Baillie-PSW test.
 pub fn is_probable_prime(n: Integer) -> Bool {
   if n.compare(Integer.from_int(2)) < 0 { return false }
@@ -16,7 +20,33 @@ pub fn is_probable_prime(n: Integer) -> Bool {
     if modulo(n, Integer.from_int(divisor)).is_zero() { return n.to_int() == divisor }
   }
 
+  if n.magnitude.bit_length() > long_bits and has_small_factor(n) { return false }
   passes_strong_test(n) and passes_lucas_test(n)
+}
+
+pub fn below_a_million() -> List<Int> {
+  limit = 1_000_000
+  least_factors = census.least_factors_up_to(limit)
+  List.filled_by(limit, n => n).filter(n => n >= 2 and least_factors[n] == 0)
+}
+
+// Returns a positive number modulo a word.
+pub fn remainder(n: Integer, divisor: u64) -> u64 {
+  var carry: u64 = 0
+  for _, limb in reverse n.magnitude.limbs { carry = carry.div_wide(limb, divisor).1 }
+  carry
+}
+
+// Three of the primes fit in a word, so one pass over `n` tries them all.
+fn has_small_factor(n: Integer) -> Bool {
+  for some_primes in below_a_million().chunks(3) {
+    var product = 1
+    for p in some_primes { product *= p }
+    rest = remainder(n, u64(product))
+    if some_primes.any(p => rest % u64(p) == 0) { return true }
+  }
+
+  false
 }
 
 // Returns a square root of `n` modulo an odd prime, or none if there's none.

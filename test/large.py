@@ -97,7 +97,7 @@ def check_powers():
 
 
 def check_long_primes():
-    for d, prime in [(-3, 2**4423 - 1), (-4, 2**255 - 19), (1 - 4 * (2**521 - 1) * 3**300, 2**521 - 1)]:
+    for d, prime in [(-3, 2**4423 - 1), (-3, 2**9689 - 1), (-4, 2**255 - 19), (1 - 4 * (2**521 - 1) * 3**300, 2**521 - 1)]:
         found = re.findall(r"(\(.*\)) represents \d+ at \((-?\d+), (-?\d+)\)", run("prime", d, prime))
         assert len(found) == (1 if d in (-3, -4) else 2)
         for text, x, y in found:

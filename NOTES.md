@@ -21,6 +21,7 @@ None.
 10. The solutions listed with `--proper` are exactly those that are marked proper without it, in the
     same order, and each heading's count is the number of them.
 11. `solve` refuses just what's past its limits, and then prints nothing on standard output.
+12. Output that couldn't be written gets the same exit code, whether it's help or an answer.
 
 ## Other rules
 - Only a change of variables of determinant +1 counts, so (2, 1, 3) and (2, -1, 3) aren't equivalent.

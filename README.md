@@ -115,9 +115,9 @@ both kinds, even with `--proper`.
 
 ## Exit codes
 The exit code is 0 for an answer, and 1 if the forms aren't equivalent, the number isn't represented,
-or `--proper` finds no proper solution. It's 2 for input that's refused, and 3 if the output couldn't
-be written. But if its reader stops early, as `head` does, `group` ends quietly with 141. A failed
-check exits with 101, and running out of memory with 102.
+or `--proper` finds no proper solution. It's 2 for input that's refused, and 3 if an answer or the
+help couldn't be written. But if the reader of its answer stops early, as `head` does, `group` ends
+quietly with 141. A failed check exits with 101, and running out of memory with 102.
 
 ## Speed
 | On four cores | Takes |

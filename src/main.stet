@@ -85,9 +85,19 @@ fn run(command: Command) -> u8 {
   0
 }
 
+fn read_and_run() -> u8 {
+  // The library would print the help in a way that can't report lost output.
+  command = cli.read<Command>("qform", prints_help: false) catch e {
+    if e.reason is not :help { return cli.report(e) }
+    io.write_stdout(e.help.map(line => "{line}\n").join(""))
+    return 0
+  }
+
+  run(command)
+}
+
 fn main() -> u8 {
-  command = cli.read<Command>("qform") catch e { return cli.report(e) }
-  run(command) catch e {
+  read_and_run() catch e {
     match e {
       input.Refusal(refusal) => io.report(exit_refused, "qform: {refusal.message}")
       io.Error(error) => io.report(exit_output_lost, "qform: the output is incomplete: {error}")

@@ -76,7 +76,7 @@ proof fn are_no_more(sources: [Point], targets: [Point], m: Matrix) {
   pigeonhole(sources, point => image(m, point.exact()), targets.map(point => point.exact()))
 }
 
-pub proof fn image_is_undone(m: Matrix, v: Vector) {
+proof fn image_is_undone(m: Matrix, v: Vector) {
   require determinant(m) == 1
   claim image(inverse(m), image(m, v)) == v
 }
@@ -126,6 +126,7 @@ pub proof fn reduced_form_counts_what_exists(short: [Point], f: Quadratic, n: In
 
   m = uniqueness.reducing_change(f)
   if short.first_where(point => view.wants(point.exact())) is some(point) {
+    // A listed point of the wanted kind stands for one of the form's own.
     v = image(m, point.exact())
     change_keeps_proper(m, point.exact())
     theory.substitution_keeps_values(f, m, point.exact().x, point.exact().y)

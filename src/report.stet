@@ -115,18 +115,7 @@ pub fn add_solved(
   count = solved.short.size
   proper = if view.with_points { 0 } else { solved.short.count(point => point.is_proper()) }
   prove proper == points.proper_count(solved.short)
-  proof heading_is_all(form.exact(), count, proper, n.value(), view)
   add_heading(edit text, form, count, proper, n, view)
-}
-
-// If no solution is listed, any with the same counts get the same lines.
-proof fn heading_is_all(f: Quadratic, count: Int, proper: Int, n: Int, view: View) {
-  require not view.with_points or (view.only_proper and proper == 0)
-  claim every found: List<Point> {
-    if found.size == count and points.proper_count(found) == proper {
-      form_lines(f, found, n, view) == heading(f, count, proper, n, view)
-    }
-  }
 }
 
 fn add_form(edit text: Text, solutions: Solutions, n: Integer, view: View) -> Bool {

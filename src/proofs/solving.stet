@@ -59,11 +59,6 @@ proof fn images_count_alike(images: [Point], sources: [Point], m: Matrix) {
     points.lists(sources, image(theory.inverse(m), point.exact()))
   } by {
     prove points.lists(images, point.exact())
-    prove every source in sources {
-      image(theory.inverse(m), image(m, source.exact())) == source.exact()
-    } by {
-      agreement.image_is_undone(m, source.exact())
-    }
   }
 
   agreement.counts_no_more(sources, images, m)

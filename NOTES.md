@@ -1,7 +1,9 @@
 # Notes
 
 ## Open questions about the spec
-None.
+- **Does "a no should take a few seconds" cover a discriminant's no from `--proper`, when every
+  heading has 0?** It's taken not to, since each heading has to be printed with its form, and within
+  the limits that can be 500 MB. The longest, at 130,000 digits, takes 11 s and 700 MB.
 
 ## Rules that must always hold
 1. No operation changes my form's discriminant.

@@ -129,8 +129,19 @@ quietly with 141. A failed check exits with 101, and running out of memory with 
 | Solving for an N below 2^64, with a discriminant of 100 digits | up to 2 s and 350 MB |
 | Solving for an N of 1,000 digits, with a few thousand divisors | 0.2 s |
 | Solving for an N of 1,000 digits, with most of a million solutions | 15 s and 1 GB |
+| Refusing an N below 2^64, or finding that it isn't represented, for an operand of any length | up to 2 s |
+| The summary for a form | as long as reducing it, plus the summary for its reduced form |
+| An answer at the limit of 1,000,000,000, for a discriminant | up to 20 s and 1 GB |
+| The same for a form of 2,000 digits, or of 43,000 | 40 s or 5 minutes, and 1.5 GB |
+| `prime` refusing a number of any length that has a prime factor below a million | up to 1 s |
 
-`solve` holds its whole answer in memory, which can be gigabytes for a very long discriminant.
+`solve` holds its whole answer in memory. With `--proper`, a discriminant's no still has a heading
+for each form that represents N, so it costs as much as any other answer of that length.
+
+If a very long number has no prime factor below a million, the test for a prime is slow. Refusing a
+composite takes 12 s at 10,000 digits, 90 s at 20,000 and 10 minutes at 40,000. At that rate it would
+take about five hours at 131,000, which is the most that a command line holds. A real prime takes a
+few times as long.
 
 ## How far to trust it
 The proofs are about answers that are given. A check that fails stops the program, so it can cost
@@ -159,6 +170,7 @@ starts from the numbers and options that were read.
 - `--proper` keeps the same forms, and lists and counts just the solutions that are marked proper
   without it, in the same order. The answer is a no just when it counts none.
 - `--summary` leaves out the solutions, and keeps the rest of the answer.
+- No answer from `solve` is past either limit on solutions.
 
 **Proved in the same way, if the primes really are primes.** That means the number that you give to
 `prime`, and the factors that `solve` finds for N. The test for a prime isn't proved. It's
@@ -192,9 +204,10 @@ saying what's assumed to be a prime.
 - That valid input gets an answer: that those checks pass, that nothing else overflows, and that the
   commands end.
 - Reading the operands and options, which includes multiplying out N, and refusing bad ones.
-- The test for a prime, factoring N, and that `solve` refuses just what's past its limits.
+- The test for a prime, factoring N, N's limits, and that `solve` refuses nothing within its limits.
+- That a no, a refusal and a form's summary are quick for very long numbers.
 - Printing a group: that every form gets its line, and that the lines say what was worked out.
-- Which generators are chosen.
+- Which generators are chosen, and printing the help.
 - The exit codes, other than for a yes or a no from `equivalent`, `prime` and `solve`.
 
 The claims about what's printed are in src/commands.stet and main.stet. They and the others use the

@@ -20,6 +20,13 @@ test "reduce prints the representative, and how to get there" with scenarios {
       "  x = -X + Y",
       "  y = X - 2Y",
     ])
+    expect run_command("reduce 77,112,41") == printed([
+      "discriminant: -84",
+      "reduced: (5, 4, 5)",
+      "change of variables:",
+      "  x = 2X + 3Y",
+      "  y = -3X - 4Y",
+    ])
     expect run_command("reduce 5,0,1").stdout.ends_with("  x = -Y\n  y = X\n")
     expect run_command("reduce -1,1,-1") == refused(:not_positive_definite)
   })
@@ -31,6 +38,8 @@ test "transform applies a change of variables" with scenarios {
       == printed(["discriminant: -23", "transformed: (13, 17, 6)"])
     expect run_command("transform 2,1,3 -1,0,0,-1")
       == printed(["discriminant: -23", "transformed: (2, 1, 3)"])
+    expect run_command("transform '(4, 4, 6)' -2,3,1,-2")
+      == printed(["discriminant: -80", "transformed: (14, -44, 36)"])
     expect run_command("transform 2,1,3 0,1,1,0") == refused(:wrong_determinant)
     expect run_command("transform 2,1,3 1,0,1") == refused(:not_a_change)
   })
@@ -40,6 +49,8 @@ test "equivalent gives a change of variables, or the reason that there's none" w
   with_tool(() => {
     expect run_command("equivalent 2,1,3 13,17,6")
       == printed(["equivalent", "change of variables:", "  x = -2X - Y", "  y = -X - Y"])
+    expect run_command("equivalent 122,143,42 21,-109,142")
+      == printed(["equivalent", "change of variables:", "  x = -X + 4Y", "  y = X - 5Y"])
     expect run_command("equivalent 13,17,6 2,-1,3")
       == printed(["not equivalent: they reduce to (2, 1, 3) and (2, -1, 3)"], exit_code: 1)
     expect run_command("equivalent 1,0,1 1,1,1")
@@ -57,6 +68,16 @@ test "compose prints each step's substitution" with scenarios {
       "  Y = xw + yz",
       "product: (1, 0, 1)",
     ])
+    expect run_command("compose 3,2,22 9,10,10 2,2,33") == printed([
+      "discriminant: -260",
+      "(3, 2, 22) at (x, y) * (9, 10, 10) at (z, w) = (3, -2, 22) at (X, Y)",
+      "  X = 3xz + 2xw + 2yz - 6yw",
+      "  Y = xw + 3yz + 2yw",
+      "(3, -2, 22) at (x, y) * (2, 2, 33) at (z, w) = (6, -2, 11) at (X, Y)",
+      "  X = xz + xw - 11yw",
+      "  Y = 3xw + 2yz",
+      "product: (6, -2, 11)",
+    ])
     cube = run_command("compose 2,1,3 13,17,6 2,1,3").stdout
     expect cube.contains("\n(2, -1, 3) at (x, y) * (2, 1, 3) at (z, w) = (1, 1, 6) at (X, Y)\n")
     expect cube.ends_with("product: (1, 1, 6)\n")
@@ -71,6 +92,10 @@ test "compose prints each step's substitution" with scenarios {
 test "power takes any integer as its exponent" with scenarios {
   with_tool(() => {
     expect run_command("power 2,1,6 2") == printed(["discriminant: -47", "power: (3, -1, 4)"])
+    expect run_command("power 2,1,9 -1000000000000000000000000000003") == printed([
+      "discriminant: -71",
+      "power: (3, 1, 6)",
+    ])
     expect run_command("power 2,1,6 0").stdout.ends_with("power: (1, 1, 12)\n")
     expect run_command("power 2,1,6 -1").stdout.ends_with("power: (2, -1, 6)\n")
 
@@ -102,6 +127,11 @@ test "prime says when it rests on a probable prime" with scenarios {
     // These are the primes on either side of 2^64.
     expect run_command("prime -4 18446744073709551557").stdout.starts_with("(1, 0, 1) represents")
     expect run_command("prime -4 18446744073709551629").stdout.starts_with("assuming that")
+    expect run_command("prime -23 18446744073709551757") == printed([
+      "assuming that the number is prime: it passes the Baillie-PSW test",
+      "(2, 1, 3) represents 18446744073709551757 at (2471696770, -1910535607)",
+      "(2, -1, 3) represents 18446744073709551757 at (2471696770, 1910535607)",
+    ])
     expect run_command("prime -3 18446744073709551629") == printed(
       [
         "assuming that the number is prime: it passes the Baillie-PSW test",
@@ -150,6 +180,8 @@ test "solve lists each solution of a form, in its own variables" with scenarios 
     ])
     expect run_command("solve 1,0,5 3")
       == printed(["discriminant: -20", "(1, 0, 5) doesn't represent 3"], exit_code: 1)
+    expect run_command("solve 13,17,6 312 --summary")
+      == printed(["discriminant: -23", "(13, 17, 6) represents 312: 10 solutions, 4 proper"])
     expect run_command("solve 1,0,5 9 --summary")
       == printed(["discriminant: -20", "(1, 0, 5) represents 9: 6 solutions, 4 proper"])
   })
@@ -412,6 +444,23 @@ test "group prints the structure, and each form in terms of the generators" with
       "  (2, 0, 7) = g1^2, order 2",
       "  (3, 2, 5) = g1, order 4",
       "  (3, -2, 5) = g1^3, order 4",
+      complete,
+    ])
+    expect run_command("group -260") == printed([
+      "discriminant: -260",
+      "class number: 8",
+      "structure: C4 x C2",
+      "generator g1: (3, 2, 22), order 4",
+      "generator g2: (2, 2, 33), order 2",
+      "forms:",
+      "  (1, 0, 65) = 1, order 1",
+      "  (2, 2, 33) = g2, order 2",
+      "  (3, 2, 22) = g1, order 4",
+      "  (3, -2, 22) = g1^3, order 4",
+      "  (5, 0, 13) = g1^2 g2, order 2",
+      "  (6, 2, 11) = g1 g2, order 4",
+      "  (6, -2, 11) = g1^3 g2, order 4",
+      "  (9, 8, 9) = g1^2, order 2",
       complete,
     ])
     expect run_command("group -163 --summary")

@@ -1,7 +1,6 @@
 // Each command reads its operands, works out its answer and words it.
 import big { Integer }
 import ./agreement
-import ./changes { Change }
 import ./composition
 import ./equivalence
 import ./exponents
@@ -24,6 +23,7 @@ import ./takings
 import ./theory
 import ./uniqueness
 import ./ways
+import ./wording
 
 // The reply to a question whose answer may be no.
 pub data Answer { is_yes: Bool, text: Text }
@@ -32,66 +32,37 @@ pub fn reduce(form_text: Str) -> Text {
   claim if succeeds {
     input.form(form_text) returns given and any change: PrintedChange {
       result.bytes
-          == notation.form_lines("reduced", uniqueness.reduced(given.exact())) + change.lines()
+          == notation.labeled_form_lines("reduced", uniqueness.reduced(given.exact()))
+            + change.lines()
         and change.turns(given.exact(), uniqueness.reduced(given.exact()))
     }
   }
 
-  reduced = reduction.reduce(input.form(form_text))
-  "discriminant: {reduced.form.discriminant()}\nreduced: {reduced.form}\n"
-    + change_lines(reduced.change)
+  wording.reduce_text(reduction.reduce(input.form(form_text)))
 }
 
 pub fn transform(form_text: Str, change_text: Str) -> Text {
   claim if succeeds {
     input.form(form_text) returns given
       and input.change(change_text) returns change
-      and result.bytes
-        == notation.form_lines("transformed", theory.substituted(given.exact(), change.exact()))
+      and result.bytes == notation.labeled_form_lines(
+        "transformed",
+        theory.substituted(given.exact(), change.exact()),
+      )
   }
 
-  transformed = input.form(form_text).after(input.change(change_text))
-  "discriminant: {transformed.discriminant()}\ntransformed: {transformed}\n"
-}
-
-// A yes comes with a change between the forms. A no gives what differs between them.
-spec fn is_verdict(answer: Answer, f: theory.Quadratic, g: theory.Quadratic) -> Bool {
-  if answer.is_yes {
-    return any change: PrintedChange {
-      answer.text.bytes == "equivalent\n".bytes + change.lines() and change.turns(f, g)
-    }
-  }
-
-  (one, other) = (uniqueness.reduced(f), uniqueness.reduced(g))
-  (d, e) = (theory.discriminant(f), theory.discriminant(g))
-  reason = if d != e {
-    "their discriminants are ".bytes + signed_decimal(d) + " and ".bytes + signed_decimal(e)
-  } else {
-    "they reduce to ".bytes + notation.form_text(one) + " and ".bytes + notation.form_text(other)
-  }
-
-  one != other and answer.text.bytes == "not equivalent: ".bytes + reason + "\n".bytes
+  wording.transform_text(input.form(form_text).after(input.change(change_text)))
 }
 
 pub fn equivalent(first_text: Str, second_text: Str) -> Answer {
   claim if succeeds {
     input.form(first_text) returns first
       and input.form(second_text) returns second
-      and is_verdict(result, first.exact(), second.exact())
+      and wording.is_verdict(result.text.bytes, result.is_yes, first.exact(), second.exact())
   }
 
-  match equivalence.decide(input.form(first_text), input.form(second_text)) {
-    :equivalent(change) => Answer { is_yes: true, text: "equivalent\n" + change_lines(change) }
-    :different(first, second) => {
-      reason = if first.discriminant().compare(second.discriminant()) != 0 {
-        "their discriminants are {first.discriminant()} and {second.discriminant()}"
-      } else {
-        "they reduce to {first} and {second}"
-      }
-
-      Answer { is_yes: false, text: "not equivalent: {reason}\n" }
-    }
-  }
+  verdict = equivalence.decide(input.form(first_text), input.form(second_text))
+  Answer { is_yes: verdict is :equivalent(_), text: wording.equivalent_text(verdict) }
 }
 
 // The lines give an identity that shows what the product of `f` and `g` is.
@@ -196,11 +167,11 @@ pub fn power(form_text: Str, exponent_text: Str) -> Text {
   claim if succeeds {
     input.primitive_form(form_text) returns base
       and input.exponent(exponent_text) returns n
-      and result.bytes == notation.form_lines("power", exponents.raised(base.exact(), n.value()))
+      and result.bytes
+        == notation.labeled_form_lines("power", exponents.raised(base.exact(), n.value()))
   }
 
-  form = powers.power(input.primitive_form(form_text), input.exponent(exponent_text))
-  "discriminant: {form.discriminant()}\npower: {form}\n"
+  wording.power_text(powers.power(input.primitive_form(form_text), input.exponent(exponent_text)))
 }
 
 const probable_prime_notice = "assuming that the number is prime: it passes the Baillie-PSW test\n"
@@ -442,15 +413,4 @@ fn bilinear_text(e: composition.Bilinear) -> Text {
   claim notation.is_bilinear(result.bytes, e.exact())
 
   sums.text([(e.xz, "xz"), (e.xw, "xw"), (e.yz, "yz"), (e.yw, "yw")])
-}
-
-fn change_lines(change: Change) -> Text {
-  claim any printed: PrintedChange {
-    result.bytes == printed.lines() and printed.matrix == change.exact() and printed.is_faithful()
-  }
-
-  x = sums.text([(change.p, "X"), (change.q, "Y")])
-  y = sums.text([(change.r, "X"), (change.s, "Y")])
-  prove PrintedChange { matrix: change.exact(), x: x.bytes, y: y.bytes }.is_faithful()
-  "change of variables:\n  x = {x}\n  y = {y}\n"
 }

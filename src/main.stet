@@ -4,8 +4,8 @@ import io
 import ./commands
 import ./groups { Group }
 import ./input
-import ./listing
 import ./report
+import ./wording
 
 // Reduces and composes binary quadratic forms. Write the form Ax^2 + Bxy + Cy^2 as A,B,C.
 type Command =
@@ -78,7 +78,7 @@ fn run(command: Command) -> u8 {
     :solve(operand, n, options) => return print_answer(commands.solve(operand, n, options.view()))
     :group(discriminant, options) => {
       group = Group.new(input.modest_discriminant(discriminant))
-      io.with_stdout(add => listing.write(group, with_forms: not options.summary, add))
+      io.with_stdout(add => wording.write_group(group, with_forms: not options.summary, add))
     }
   }
 

@@ -58,7 +58,7 @@ pub spec fn form_text(f: Quadratic) -> [u8] {
 }
 
 // The line for a form's discriminant, and then the form with its label.
-pub spec fn form_lines(label: [u8], f: Quadratic) -> [u8] {
+pub spec fn labeled_form_lines(label: [u8], f: Quadratic) -> [u8] {
   "discriminant: ".bytes
     + signed_decimal(theory.discriminant(f))
     + "\n".bytes

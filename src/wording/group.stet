@@ -1,11 +1,10 @@
-// Words a class group. There can be millions of lines, so they're handed over a part at a time.
-import parallel
-import ./groups { Group, Member }
+// The answer to `group`. There can be millions of lines, so they're handed over a part at a time.
+part of wording
 
 const lines_per_job = 1 << 12
 const jobs_per_batch = 64
 
-pub fn write<E>(group: Group, with_forms: Bool, add: fn([u8]) fails E) {
+pub fn write_group<E>(group: Group, with_forms: Bool, add: fn([u8]) fails E) {
   size = group.census.size()
   factors = group.generators.map(generator => "C{generator.order}")
   add("discriminant: {group.census.discriminant}\nclass number: {size}\n")
@@ -19,7 +18,7 @@ pub fn write<E>(group: Group, with_forms: Bool, add: fn([u8]) fails E) {
     for batch_start in 0..size by lines_per_job * jobs_per_batch {
       parts = parallel.filled_by(
         jobs_per_batch,
-        job => form_lines(group, batch_start + job * lines_per_job),
+        job => members_text(group, batch_start + job * lines_per_job),
       )
       for part in parts { add(part) }
     }
@@ -28,16 +27,16 @@ pub fn write<E>(group: Group, with_forms: Bool, add: fn([u8]) fails E) {
   add("complete: every reduced primitive form is exactly one product of the generators\n")
 }
 
-fn form_lines(group: Group, start: Int) -> Text {
+fn members_text(group: Group, start: Int) -> Text {
   var text = ""
   for index in start..min(start + lines_per_job, group.census.size()) {
-    add_form_line(edit text, group.member_at(index))
+    add_member(edit text, group.member_at(index))
   }
 
   text
 }
 
-fn add_form_line(edit text: Text, member: Member) {
+fn add_member(edit text: Text, member: Member) {
   text.add("  {member.class} =")
   if member.class.is_identity() { text.add(" 1") }
   for i, exponent in member.exponents {

@@ -1,11 +1,11 @@
 // Each command reads its operands, works out its answer and words it.
 import big { Integer }
 import ./agreement
+import ./chains { Chain, Step, is_chain, product_after }
 import ./composition
 import ./equivalence
 import ./exponents
 import ./forms { Form }
-import ./gauss
 import ./input
 import ./laws
 import ./notation { PrintedChange }
@@ -17,7 +17,6 @@ import ./reduction
 import ./report { View }
 import ./representation
 import ./solving { Solutions }
-import ./sums
 import ./survey
 import ./takings
 import ./theory
@@ -65,64 +64,23 @@ pub fn equivalent(first_text: Str, second_text: Str) -> Answer {
   Answer { is_yes: verdict is :equivalent(_), text: wording.equivalent_text(verdict) }
 }
 
-// The lines give an identity that shows what the product of `f` and `g` is.
-spec fn is_step(lines: [u8], f: theory.Quadratic, g: theory.Quadratic) -> Bool {
-  opaque
-  any printed: notation.PrintedProduct {
-    lines == printed.lines(f, g, products.times(f, g))
-      and printed.multiplies(f, g, products.times(f, g))
-  }
-}
-
-// A form that's multiplied in, the product that it gives, and what's printed for that.
-spec data Step { factor: theory.Quadratic, product: theory.Quadratic, lines: List<u8> }
-spec data Chain { steps: List<Step> }
-
-spec fn product_after(start: theory.Quadratic, steps: [Step]) -> theory.Quadratic {
-  if steps.last() is some(step) { step.product } else { start }
-}
-
-// There's a step for each operand in turn, which multiplies the product so far by it.
-spec fn is_chain(steps: [Step], start: theory.Quadratic, operands: [Text]) -> Bool {
-  steps.size == operands.size and every i in 0..steps.size {
-    input.primitive_form(operands[i]) returns factor
-      and steps[i].factor == factor.exact()
-      and steps[i].product == products.times(product_after(start, steps[..i]), steps[i].factor)
-      and is_step(steps[i].lines, product_after(start, steps[..i]), steps[i].factor)
-  }
-}
-
-spec fn opening_lines(start: theory.Quadratic, steps: [Step]) -> [u8] {
-  "discriminant: ".bytes
-    + signed_decimal(theory.discriminant(start))
-    + "\n".bytes
-    + steps.flat_map(step => step.lines)
-}
-
-spec fn chain_lines(start: theory.Quadratic, steps: [Step]) -> [u8] {
-  opening_lines(start, steps)
-    + "product: ".bytes
-    + notation.form_text(product_after(start, steps))
-    + "\n".bytes
-}
-
 // Multiplies from left to right, and reduces after each step.
 pub fn compose(first_text: Str, other_texts: [Text]) -> Text {
   claim if succeeds {
     input.primitive_form(first_text) returns first and any chain: Chain {
       is_chain(chain.steps, first.exact(), other_texts)
-        and result.bytes == chain_lines(first.exact(), chain.steps)
+        and result.bytes == wording.compose_lines(first.exact(), chain.steps)
     }
   }
 
   var so_far = input.primitive_form(first_text)
-  var text = "discriminant: {so_far.discriminant()}\n"
+  var text = wording.discriminant_text(so_far.discriminant())
   spec start = so_far.exact()
   spec var steps: [Step] = []
   for i, other_text in other_texts {
     invariant is_chain(steps, start, other_texts[..i])
       and so_far.exact() == product_after(start, steps)
-    invariant text.bytes == opening_lines(start, steps)
+    invariant text.bytes == wording.steps_lines(start, steps)
 
     factor = input.primitive_form(other_text)
     (product, lines) = compose_step(so_far, factor)
@@ -133,7 +91,7 @@ pub fn compose(first_text: Str, other_texts: [Text]) -> Text {
   }
 
   prove is_chain(Chain { steps }.steps, start, other_texts)
-  text + "product: {so_far}\n"
+  text + wording.product_text(so_far)
 }
 
 // Returns the product, and the identity that shows it to be right.
@@ -146,20 +104,11 @@ fn compose_step(first: Form, second: Form) -> (Form, Text) {
     result.0.exact() == products.times(f, g) and theory.is_primitive(result.0.exact())
   }
 
-  claim if succeeds { is_step(result.1.bytes, f, g) }
+  claim if succeeds { chains.is_step(result.1.bytes, f, g) }
 
   product = composition.compose(first, second) else fail input.Refusal.mixed_discriminants
-  (x, y) = (bilinear_text(product.substitution.x), bilinear_text(product.substitution.y))
-  proof products.product_is_a_class(first.exact(), second.exact())
-  spec printed_here = notation.PrintedProduct {
-    substitution: product.substitution.exact(),
-    x: x.bytes,
-    y: y.bytes,
-  }
-
-  prove printed_here.multiplies(first.exact(), second.exact(), product.form.exact())
-  lines =
-    "{first} at (x, y) * {second} at (z, w) = {product.form} at (X, Y)\n  X = {x}\n  Y = {y}\n"
+  proof products.product_is_a_class(f, g)
+  lines = wording.step_text(first, second, product)
   (product.form, lines)
 }
 
@@ -406,11 +355,4 @@ fn solve_discriminant(discriminant: Integer, n: input.Factored, view: View) -> A
   }
 
   Answer { is_yes, text }
-}
-
-fn bilinear_text(e: composition.Bilinear) -> Text {
-  proved require e.exact() != gauss.Bilinear { xz: 0, xw: 0, yz: 0, yw: 0 }
-  claim notation.is_bilinear(result.bytes, e.exact())
-
-  sums.text([(e.xz, "xz"), (e.xw, "xw"), (e.yz, "yz"), (e.yw, "yw")])
 }

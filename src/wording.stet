@@ -1,15 +1,20 @@
 // Words the answer to every command. The longer answers each have a part, named for the command.
 //
-// A function that ends in `_text` makes what's printed. A spec function that ends in `_lines` says
-// what that has to be, and is kept apart from it so that one slip can't change both.
-part wording/group
+// A function that ends in `_text` makes what's printed. A spec function that ends in `_line` or
+// `_lines` says what that has to be, and is kept apart so that one slip can't change both.
+part wording/compose, wording/group
 
+import big { Integer }
 import parallel
+import ./chains { Step }
 import ./changes { Change }
+import ./composition
 import ./equivalence { Verdict }
 import ./forms { Form }
+import ./gauss
 import ./groups { Group, Member }
 import ./notation { PrintedChange }
+import ./products
 import ./reduction { Reduction }
 import ./sums
 import ./theory { Quadratic }
@@ -57,10 +62,16 @@ pub fn equivalent_text(verdict: Verdict) -> Text {
   }
 }
 
+spec fn discriminant_line(d: Int) -> [u8] {
+  "discriminant: ".bytes + signed_decimal(d) + "\n".bytes
+}
+
+pub fn discriminant_text(d: Integer) -> Text { "discriminant: {d}\n" }
+
 fn labeled_form_text(label: Str, form: Form) -> Text {
   claim result.bytes == notation.labeled_form_lines(label.bytes, form.exact())
 
-  "discriminant: {form.discriminant()}\n{label}: {form}\n"
+  discriminant_text(form.discriminant()) + "{label}: {form}\n"
 }
 
 fn change_text(change: Change) -> Text {

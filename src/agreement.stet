@@ -4,13 +4,13 @@ import ./divisors { is_prime }
 import ./forms { Form }
 import ./laws { is_class_of }
 import ./points { Point, are_in_order, are_solutions, has_every_solution }
-import ./report { View, counts_any }
 import ./representation { represent }
 import ./solving { Solutions }
 import ./survey
 import ./takings { Taking }
 import ./theory { Matrix, Quadratic, Vector, determinant, image, inverse, is_proper, substituted }
 import ./uniqueness
+import ./views { View, counts_any }
 import ./ways { are_primes }
 
 // Equivalent forms have as many solutions as each other, and as many proper ones.

@@ -14,13 +14,13 @@ import ./powers
 import ./primes
 import ./products
 import ./reduction
-import ./report { View }
 import ./representation
 import ./solving { Solutions }
 import ./survey
 import ./takings
 import ./theory
 import ./uniqueness
+import ./views { View }
 import ./ways
 import ./wording
 
@@ -221,7 +221,7 @@ spec fn gives_points(
   view: View,
 ) -> Bool {
   lines = if found.size > 0 {
-    report.form_lines(f, found, n.value.value(), view)
+    wording.entry_lines(f, found, n.value.value(), view)
   } else {
     notation.form_text(f)
       + " doesn't represent ".bytes
@@ -229,8 +229,8 @@ spec fn gives_points(
       + "\n".bytes
   }
 
-  answer.is_yes == report.counts_any(found, view)
-    and answer.text.bytes == report.opening_lines(n.primes, theory.discriminant(f)) + lines
+  answer.is_yes == views.counts_any(found, view)
+    and answer.text.bytes == wording.opening_lines(n.primes, theory.discriminant(f)) + lines
 }
 
 spec fn gives_forms(
@@ -241,13 +241,13 @@ spec fn gives_forms(
   view: View,
 ) -> Bool {
   lines = if found.size > 0 {
-    report.lines_of_forms(found, n.value.value(), view)
+    wording.entries_lines(found, n.value.value(), view)
   } else {
     "no primitive form represents ".bytes + signed_decimal(n.value.value()) + "\n".bytes
   }
 
-  answer.is_yes == found.any(solutions => report.counts_any(solutions.points, view))
-    and answer.text.bytes == report.opening_lines(n.primes, d) + lines
+  answer.is_yes == found.any(solutions => views.counts_any(solutions.points, view))
+    and answer.text.bytes == wording.opening_lines(n.primes, d) + lines
 }
 
 pub fn solve(operand: Str, n_text: Str, view: View) -> Answer {
@@ -307,12 +307,12 @@ fn solve_form(form: Form, n: input.Factored, view: View) -> Answer {
     agreement.reduced_form_counts_what_exists(solved.short, form.exact(), n.value.value(), view)
   }
 
-  var text = report.opening(n.primes, form.discriminant())
+  var text = wording.opening_text(n.primes, form.discriminant())
   if solved.short.is_empty() {
     return Answer { is_yes: false, text: text + "{form} doesn't represent {n.value}\n" }
   }
 
-  is_yes = report.add_solved(edit text, form, solved, n.value, view)
+  is_yes = wording.add_solved(edit text, form, solved, n.value, view)
   Answer { is_yes, text }
 }
 
@@ -344,12 +344,12 @@ fn solve_discriminant(discriminant: Integer, n: input.Factored, view: View) -> A
     }
   }
 
-  var text = report.opening(n.primes, discriminant)
+  var text = wording.opening_text(n.primes, discriminant)
   if found.is_empty() {
     return Answer { is_yes: false, text: text + "no primitive form represents {n.value}\n" }
   }
 
-  is_yes = report.add_forms(edit text, found, n.value, view)
+  is_yes = wording.add_forms(edit text, found, n.value, view)
   proof if ways.are_primes(n.primes) {
     agreement.counts_just_what_exists(found, discriminant.value(), n.value.value(), view)
   }

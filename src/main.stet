@@ -4,7 +4,7 @@ import io
 import ./commands
 import ./groups { Group }
 import ./input
-import ./report
+import ./views { View }
 import ./wording
 
 // Reduces and composes binary quadratic forms. Write the form Ax^2 + Bxy + Cy^2 as A,B,C.
@@ -26,10 +26,10 @@ data SolveOptions {
   proper: Bool,   // list and count only the solutions whose x and y have no common factor
 }
 
-fn SolveOptions.view(self) -> report.View {
+fn SolveOptions.view(self) -> View {
   claim result.with_points == not @summary and result.only_proper == @proper
 
-  report.View { with_points: not @summary, only_proper: @proper }
+  View { with_points: not @summary, only_proper: @proper }
 }
 
 data GroupOptions {

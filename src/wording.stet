@@ -2,7 +2,7 @@
 //
 // A function that ends in `_text` makes what's printed. A spec function that ends in `_line` or
 // `_lines` says what that has to be, and is kept apart so that one slip can't change both.
-part wording/compose, wording/group
+part wording/compose, wording/group, wording/solve
 
 import big { Integer }
 import parallel
@@ -14,11 +14,15 @@ import ./forms { Form }
 import ./gauss
 import ./groups { Group, Member }
 import ./notation { PrintedChange }
+import ./points { Point }
+import ./primes
 import ./products
 import ./reduction { Reduction }
+import ./solving { Solutions, Solved }
 import ./sums
-import ./theory { Quadratic }
+import ./theory { Quadratic, Vector }
 import ./uniqueness
+import ./views { View, counts_any }
 
 pub fn reduce_text(reduced: Reduction) -> Text {
   labeled_form_text("reduced", reduced.form) + change_text(reduced.change)

@@ -1,16 +1,5 @@
-// Words the answer to `solve`.
-import big { Integer }
-import ./forms { Form }
-import ./notation
-import ./points { Point }
-import ./primes
-import ./solving { Solutions, Solved }
-import ./theory { Quadratic, Vector }
-
-// How much of an answer is shown: whether solutions are listed, and which are listed and counted.
-pub data View { with_points: Bool, only_proper: Bool }
-
-pub spec fn View.wants(self, v: Vector) -> Bool { not @only_proper or theory.is_proper(v) }
+// The answer to `solve`.
+part of wording
 
 spec fn notice_for(p: Int) -> [u8] {
   if big.bit_size(max(p, -p)) <= 64 { return [] }
@@ -18,10 +7,7 @@ spec fn notice_for(p: Int) -> [u8] {
 }
 
 pub spec fn opening_lines(primes_of_n: [Integer], d: Int) -> [u8] {
-  primes_of_n.flat_map(p => notice_for(p.value()))
-    + "discriminant: ".bytes
-    + signed_decimal(d)
-    + "\n".bytes
+  primes_of_n.flat_map(p => notice_for(p.value())) + discriminant_line(d)
 }
 
 spec fn point_line(v: Vector, is_marked: Bool) -> [u8] {
@@ -50,23 +36,18 @@ spec fn heading(f: Quadratic, count: Int, proper: Int, n: Int, view: View) -> [u
   notation.form_text(f) + " represents ".bytes + signed_decimal(n) + ": ".bytes + counts
 }
 
-pub spec fn form_lines(f: Quadratic, found: [Point], n: Int, view: View) -> [u8] {
+pub spec fn entry_lines(f: Quadratic, found: [Point], n: Int, view: View) -> [u8] {
   opaque
   heading(f, found.size, points.proper_count(found), n, view)
     + if view.with_points { point_lines(found, view) } else { [] }
 }
 
-pub spec fn lines_of_forms(list: [Solutions], n: Int, view: View) -> [u8] {
-  list.flat_map(solutions => form_lines(solutions.form.exact(), solutions.points, n, view))
-}
-
-// There's a solution of the kind that was asked for.
-pub spec fn counts_any(found: [Point], view: View) -> Bool {
-  if view.only_proper { points.proper_count(found) > 0 } else { found.size > 0 }
+pub spec fn entries_lines(list: [Solutions], n: Int, view: View) -> [u8] {
+  list.flat_map(solutions => entry_lines(solutions.form.exact(), solutions.points, n, view))
 }
 
 // Returns a line for each prime that's only a probable one, and then the discriminant's line.
-pub fn opening(primes_of_n: [Integer], discriminant: Integer) -> Text {
+pub fn opening_text(primes_of_n: [Integer], discriminant: Integer) -> Text {
   claim result.bytes == opening_lines(primes_of_n, discriminant.value())
 
   var text = ""
@@ -76,13 +57,13 @@ pub fn opening(primes_of_n: [Integer], discriminant: Integer) -> Text {
     }
   }
 
-  text + "discriminant: {discriminant}\n"
+  text + discriminant_text(discriminant)
 }
 
 // Returns true if it counted any solution. A form whose solutions are all left out keeps its
 // heading, since it still represents `n`.
 pub fn add_forms(edit text: Text, found: [Solutions], n: Integer, view: View) -> Bool {
-  claim text.bytes == (old text).bytes + lines_of_forms(found, n.value(), view)
+  claim text.bytes == (old text).bytes + entries_lines(found, n.value(), view)
   claim result == found.any(solutions => counts_any(solutions.points, view))
 
   var has_any = false
@@ -102,7 +83,7 @@ pub fn add_solved(
   view: View,
 ) -> Bool {
   claim if (old solved).points() returns found {
-    text.bytes == (old text).bytes + form_lines(form.exact(), found, n.value(), view)
+    text.bytes == (old text).bytes + entry_lines(form.exact(), found, n.value(), view)
   }
 
   claim result == counts_any((old solved).short, view)
@@ -120,7 +101,7 @@ pub fn add_solved(
 
 fn add_form(edit text: Text, solutions: Solutions, n: Integer, view: View) -> Bool {
   claim text.bytes
-    == (old text).bytes + form_lines(solutions.form.exact(), solutions.points, n.value(), view)
+    == (old text).bytes + entry_lines(solutions.form.exact(), solutions.points, n.value(), view)
   claim result == counts_any(solutions.points, view)
 
   are_proper = solutions.points.map(point => point.is_proper())

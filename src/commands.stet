@@ -11,7 +11,6 @@ import ./laws
 import ./notation { PrintedChange }
 import ./points { Point }
 import ./powers
-import ./primes
 import ./products
 import ./reduction
 import ./representation
@@ -123,69 +122,19 @@ pub fn power(form_text: Str, exponent_text: Str) -> Text {
   wording.power_text(powers.power(input.primitive_form(form_text), input.exponent(exponent_text)))
 }
 
-const probable_prime_notice = "assuming that the number is prime: it passes the Baillie-PSW test\n"
-
-spec fn notice_for(p: Int) -> [u8] {
-  if big.bit_size(max(p, -p)) > 64 { probable_prime_notice.bytes } else { [] }
-}
-
-spec fn line_for(found: representation.Representation, p: Int) -> [u8] {
-  notation.form_text(found.form.exact())
-    + " represents ".bytes
-    + signed_decimal(p)
-    + " at (".bytes
-    + signed_decimal(found.x.value())
-    + ", ".bytes
-    + signed_decimal(found.y.value())
-    + ")\n".bytes
-}
-
-// A no rests on the number being a prime, so it needs the notice as much as a yes does.
-spec fn gives_outcome(answer: Answer, outcome: representation.Outcome, d: Int, p: Int) -> Bool {
-  lines = match outcome {
-    :represented(list) => list.flat_map(found => line_for(found, p))
-    :inert => "no form represents ".bytes
-      + signed_decimal(p)
-      + ": ".bytes
-      + signed_decimal(d)
-      + " isn't a square modulo ".bytes
-      + signed_decimal(4 * p)
-      + "\n".bytes
-    :divides_conductor => "no primitive form represents ".bytes
-      + signed_decimal(p)
-      + ": it divides the conductor\n".bytes
-  }
-
-  answer.is_yes == (outcome is :represented(_)) and answer.text.bytes == notice_for(p) + lines
-}
-
 pub fn prime(discriminant_text: Str, prime_text: Str) -> Answer {
   claim if succeeds {
     input.discriminant(discriminant_text) returns d
       and input.prime(prime_text) returns p
-      and gives_outcome(result, representation.represent(d, p), d.value(), p.value())
+      and result.is_yes == (representation.represent(d, p) is :represented(_))
+      and result.text.bytes
+        == wording.prime_lines(representation.represent(d, p), d.value(), p.value())
   }
 
   discriminant = input.discriminant(discriminant_text)
   p = input.prime(prime_text)
   outcome = representation.represent(discriminant, p)
-
-  var text = ""
-  if p.magnitude.bit_length() > primes.certain_bits { text.add(probable_prime_notice) }
-
-  match outcome {
-    :represented(list) => for i, found in list {
-      invariant text.bytes
-        == notice_for(p.value()) + list[..i].flat_map(done => line_for(done, p.value()))
-
-      text.add("{found.form} represents {p} at ({found.x}, {found.y})\n")
-    }
-    :inert =>
-      text.add("no form represents {p}: {discriminant} isn't a square modulo {p.mul_int(4)}\n")
-    :divides_conductor => text.add("no primitive form represents {p}: it divides the conductor\n")
-  }
-
-  Answer { is_yes: outcome is :represented(_), text }
+  Answer { is_yes: outcome is :represented(_), text: wording.prime_text(outcome, discriminant, p) }
 }
 
 const max_solutions = 1_000_000

@@ -6,7 +6,7 @@ import ./euclid { gcd_row, modulo }
 import ./fermat
 
 // No composite of up to this many bits passes `is_probable_prime`, and no longer one is known to.
-pub const certain_bits = 64
+const certain_bits = 64
 
 const trial_limit = 100
 
@@ -23,6 +23,10 @@ pub fn is_probable_prime(n: Integer) -> Bool {
   if n.magnitude.bit_length() > long_bits and has_small_factor(n) { return false }
   passes_strong_test(n) and passes_lucas_test(n)
 }
+
+// Returns true if a number that has passed the test could still be a composite, for all that's
+// known.
+pub fn is_only_probable(n: Integer) -> Bool { n.magnitude.bit_length() > certain_bits }
 
 pub fn below_a_million() -> List<Int> {
   limit = 1_000_000

@@ -2,7 +2,7 @@
 //
 // A function that ends in `_text` makes what's printed. A spec function that ends in `_line` or
 // `_lines` says what that has to be, and is kept apart so that one slip can't change both.
-part wording/compose, wording/group, wording/solve
+part wording/compose, wording/group, wording/prime, wording/solve
 
 import big { Integer }
 import parallel
@@ -18,6 +18,7 @@ import ./points { Point }
 import ./primes
 import ./products
 import ./reduction { Reduction }
+import ./representation { Outcome, Representation }
 import ./solving { Solutions, Solved }
 import ./sums
 import ./theory { Quadratic, Vector }
@@ -71,6 +72,20 @@ spec fn discriminant_line(d: Int) -> [u8] {
 }
 
 pub fn discriminant_text(d: Integer) -> Text { "discriminant: {d}\n" }
+
+// It's empty for a prime below 2^64.
+spec fn notice_line(name: [u8], p: Int) -> [u8] {
+  if big.bit_size(max(p, -p)) <= 64 { return [] }
+  "assuming that ".bytes + name + " is prime: it passes the Baillie-PSW test\n".bytes
+}
+
+// Says what an answer assumes of `p`, if that's only a probable prime.
+fn notice_text(name: Str, p: Integer) -> Text {
+  claim result.bytes == notice_line(name.bytes, p.value())
+
+  if not primes.is_only_probable(p) { return "" }
+  "assuming that {name} is prime: it passes the Baillie-PSW test\n"
+}
 
 fn labeled_form_text(label: Str, form: Form) -> Text {
   claim result.bytes == notation.labeled_form_lines(label.bytes, form.exact())

@@ -1,13 +1,9 @@
 // The answer to `solve`.
 part of wording
 
-spec fn notice_for(p: Int) -> [u8] {
-  if big.bit_size(max(p, -p)) <= 64 { return [] }
-  "assuming that ".bytes + signed_decimal(p) + " is prime: it passes the Baillie-PSW test\n".bytes
-}
-
 pub spec fn opening_lines(primes_of_n: [Integer], d: Int) -> [u8] {
-  primes_of_n.flat_map(p => notice_for(p.value())) + discriminant_line(d)
+  primes_of_n.flat_map(p => notice_line(signed_decimal(p.value()), p.value()))
+    + discriminant_line(d)
 }
 
 spec fn point_line(v: Vector, is_marked: Bool) -> [u8] {
@@ -51,12 +47,7 @@ pub fn opening_text(primes_of_n: [Integer], discriminant: Integer) -> Text {
   claim result.bytes == opening_lines(primes_of_n, discriminant.value())
 
   var text = ""
-  for p in primes_of_n {
-    if p.magnitude.bit_length() > primes.certain_bits {
-      text.add("assuming that {p} is prime: it passes the Baillie-PSW test\n")
-    }
-  }
-
+  for p in primes_of_n { text.add(notice_text("{p}", p)) }
   text + discriminant_text(discriminant)
 }
 

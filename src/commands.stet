@@ -8,6 +8,7 @@ import ./exponents
 import ./forms { Form }
 import ./input
 import ./laws
+import ./limits { is_within_limits }
 import ./notation { PrintedChange }
 import ./points { Point }
 import ./powers
@@ -137,31 +138,6 @@ pub fn prime(discriminant_text: Str, prime_text: Str) -> Answer {
   Answer { is_yes: outcome is :represented(_), text: wording.prime_text(outcome, discriminant, p) }
 }
 
-const max_solutions = 1_000_000
-
-// The limit on an answer's solutions times the digits of its operand.
-const max_bulk = 1_000_000_000
-
-spec fn digits_of(n: Int) -> Int { signed_decimal(max(n, -n)).size }
-
-spec fn is_within_limits(solutions: Int, digits: Int) -> Bool {
-  solutions <= 1_000_000 and solutions * digits <= 1_000_000_000
-}
-
-fn digit_count(n: Integer) -> Int {
-  claim result == digits_of(n.value()) and result > 0
-
-  "{n.abs()}".size
-}
-
-fn longest_coefficient(form: Form) -> Int {
-  max(digit_count(form.a), max(digit_count(form.b), digit_count(form.c)))
-}
-
-fn most_solutions(discriminant: Integer) -> Size {
-  min(max_solutions, max_bulk / digit_count(discriminant))
-}
-
 spec fn gives_points(
   answer: Answer,
   f: theory.Quadratic,
@@ -211,7 +187,7 @@ pub fn solve(operand: Str, n_text: Str, view: View) -> Answer {
   claim if succeeds and not operand.has(',') {
     input.discriminant(operand) returns d
       and input.factored(n_text) returns n
-      and survey.solve(d, n.value, n.primes, most_solutions(d)) is some(found)
+      and survey.solve(d, n.value, n.primes, limits.for_discriminant(d).solutions) is some(found)
       and gives_forms(result, d.value(), found, n, view)
   }
 
@@ -239,18 +215,11 @@ fn solve_form(form: Form, n: input.Factored, view: View) -> Answer {
   // It's refused just if it's past a limit, and a summary's length isn't held against it.
   claim succeeds == is_within_limits(
     solving.solve(form, n.value, n.primes).short.size,
-    if view.with_points {
-      max(digits_of(form.a.value()), max(digits_of(form.b.value()), digits_of(form.c.value())))
-    } else {
-      1
-    },
+    if view.with_points { limits.digits_of_form(form.exact()) } else { 1 },
   )
 
   solved = solving.solve(form, n.value, n.primes)
-  if solved.short.size > max_solutions { fail input.Refusal.too_many_solutions }
-  if view.with_points and solved.short.size * longest_coefficient(form) > max_bulk {
-    fail input.Refusal.list_too_long
-  }
+  limits.check_form(form, solved.short.size, is_listed: view.with_points)
 
   proof if ways.are_primes(n.primes) {
     agreement.reduced_form_counts_what_exists(solved.short, form.exact(), n.value.value(), view)
@@ -267,11 +236,12 @@ fn solve_form(form: Form, n: input.Factored, view: View) -> Answer {
 
 fn solve_discriminant(discriminant: Integer, n: input.Factored, view: View) -> Answer {
   claim if succeeds {
-    survey.solve(discriminant, n.value, n.primes, most_solutions(discriminant)) is some(list)
+    survey.solve(discriminant, n.value, n.primes, limits.for_discriminant(discriminant).solutions)
+        is some(list)
       and gives_forms(result, discriminant.value(), list, n, view)
       and is_within_limits(
         list.sum(solutions => solutions.points.size),
-        digits_of(discriminant.value()),
+        limits.digits_of(discriminant.value()),
       )
   }
 
@@ -284,14 +254,8 @@ fn solve_discriminant(discriminant: Integer, n: input.Factored, view: View) -> A
     }
   }
 
-  limit = most_solutions(discriminant)
-  found = survey.solve(discriminant, n.value, n.primes, limit) else {
-    fail if limit < max_solutions {
-      input.Refusal.answer_too_long
-    } else {
-      input.Refusal.too_many_solutions
-    }
-  }
+  limit = limits.for_discriminant(discriminant)
+  found = survey.solve(discriminant, n.value, n.primes, limit.solutions) else fail limit.refusal
 
   var text = wording.opening_text(n.primes, discriminant)
   if found.is_empty() {

@@ -5,8 +5,8 @@ import ./forms { Form }
 import ./laws { is_class_of }
 import ./points { Point, are_in_order, are_solutions, has_every_solution }
 import ./representation { represent }
-import ./solving { Solutions }
-import ./survey
+import ./solving
+import ./survey { Solutions }
 import ./takings { Taking }
 import ./theory { Matrix, Quadratic, Vector, determinant, image, inverse, is_proper, substituted }
 import ./uniqueness
@@ -25,8 +25,8 @@ pub proof fn equivalent_forms_count_alike(
 ) {
   require determinant(m) == 1, substituted(first.exact(), m) == second.exact()
   require n.value() > 0, are_primes(primes)
-  require solving.solve(first, n, primes).points() == one,
-    solving.solve(second, n, primes).points() == other
+  require solving.solve(first, n, primes).in_own_variables() == one,
+    solving.solve(second, n, primes).in_own_variables() == other
   claim one.size == other.size and points.proper_count(one) == points.proper_count(other)
 
   theory.inverse_undoes(first.exact(), m)

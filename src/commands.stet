@@ -15,8 +15,8 @@ import ./powers
 import ./products
 import ./reduction
 import ./representation
-import ./solving { Solutions }
-import ./survey
+import ./solving
+import ./survey { Solutions }
 import ./takings
 import ./theory
 import ./uniqueness
@@ -179,7 +179,7 @@ pub fn solve(operand: Str, n_text: Str, view: View) -> Answer {
   claim if succeeds and operand.has(',') {
     input.form(operand) returns form
       and input.factored(n_text) returns n
-      and if solving.solve(form, n.value, n.primes).points() returns found {
+      and if solving.solve(form, n.value, n.primes).in_own_variables() returns found {
         gives_points(result, form.exact(), found, n, view)
       }
   }
@@ -200,7 +200,7 @@ pub fn solve(operand: Str, n_text: Str, view: View) -> Answer {
 
 fn solve_form(form: Form, n: input.Factored, view: View) -> Answer {
   claim if succeeds {
-    if solving.solve(form, n.value, n.primes).points() returns found {
+    if solving.solve(form, n.value, n.primes).in_own_variables() returns found {
       gives_points(result, form.exact(), found, n, view)
     }
   }

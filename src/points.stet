@@ -58,13 +58,6 @@ pub fn Point.after(self, change: Change) -> Point {
   Point { x: change.s.mul(@x).sub(change.q.mul(@y)), y: change.p.mul(@y).sub(change.r.mul(@x)) }
 }
 
-// Returns the point that this one, in X and Y, stands for.
-pub fn Point.before(self, change: Change) -> Point {
-  claim result.exact() == theory.image(change.exact(), @exact())
-
-  Point { x: change.p.mul(@x).add(change.q.mul(@y)), y: change.r.mul(@x).add(change.s.mul(@y)) }
-}
-
 pub fn Point.opposite(self) -> Point {
   claim result.exact() == Vector { x: -@x.value(), y: -@y.value() }
 

@@ -3,6 +3,7 @@ part proofs/solving
 
 import big { Integer }
 import ./agreement
+import ./bases { Basis, are_images }
 import ./changes { Change }
 import ./divisors { divides, is_prime, quotient }
 import ./euclid { divides_exactly, exact_quotient }
@@ -14,34 +15,28 @@ import ./theory { Matrix, Quadratic, Vector, image, solves }
 import ./uniqueness
 import ./ways { are_primes }
 
-// A form, and each point at which it takes some value.
-pub data Solutions { form: Form, points: List<Point> }
-
-// The equation form(X, Y) = n, where (X, Y) stands for the point X first + Y second.
-data Equation { form: Form, n: Integer, first: Point, second: Point }
+// The equation form(X, Y) = n, where the basis says what (X, Y) stands for.
+data Equation { form: Form, n: Integer, basis: Basis }
 
 // A form's solutions, in the variables of its reduced form. They're short there, however long the
 // form is, and have the same counts.
-pub type Solved { pub readonly short: List<Point>, change: Change }
+pub type ReducedPoints { pub readonly short: List<Point>, change: Change }
   claim are_in_order(@short)
 
 // Returns the solutions in the form's own variables. For a long form, this is most of the work.
-pub fn Solved.points(take self) -> List<Point> {
+pub fn ReducedPoints.in_own_variables(take self) -> List<Point> {
   spec short = (old self).short
   spec m = (old self).change.exact()
   claim are_in_order(result) and are_images(result, short, m)
   claim result.size == short.size and points.proper_count(result) == points.proper_count(short)
 
-  var moved = take @short
-  for edit point in moved { point = point.before(@change) }
-
-  found = points.in_order(moved)
+  found = Basis.of(@change).images(take @short)
   proof images_count_alike(found, short, m)
   found
 }
 
 // `primes` has to have every prime of `n`.
-pub fn solve(form: Form, n: Integer, primes: [Integer]) -> Solved {
+pub fn solve(form: Form, n: Integer, primes: [Integer]) -> ReducedPoints {
   spec f = form.exact()
   require n.sign() > 0
   claim are_solutions(result.short, uniqueness.reduced(f), n.value())
@@ -49,11 +44,16 @@ pub fn solve(form: Form, n: Integer, primes: [Integer]) -> Solved {
     has_every_solution(result.short, uniqueness.reduced(f), n.value())
   }
 
-  claim are_solutions(result.points(), f, n.value()) and are_in_order(result.points())
-  claim if are_primes(primes) { has_every_solution(result.points(), f, n.value()) }
+  claim are_solutions(result.in_own_variables(), f, n.value())
+    and are_in_order(result.in_own_variables())
+  claim if are_primes(primes) { has_every_solution(result.in_own_variables(), f, n.value()) }
 
   reduction = reduce(form)
-  solved = Solved { short: solve_reduced(reduction.form, n, primes), change: reduction.change }
+  solved = ReducedPoints {
+    short: solve_reduced(reduction.form, n, primes),
+    change: reduction.change,
+  }
+
   proof images_solve(solved.short, f, solved.change.exact(), n.value(), are_primes(primes))
   solved
 }
@@ -64,7 +64,7 @@ fn solve_reduced(form: Form, n: Integer, primes: [Integer]) -> List<Point> {
   claim are_solutions(result, f, n.value()) and are_in_order(result)
   claim if are_primes(primes) { has_every_solution(result, f, n.value()) }
 
-  var equation = Equation { form, n, first: Point.of(1, 0), second: Point.of(0, 1) }
+  var equation = Equation { form, n, basis: Basis.of(Change.identity()) }
   spec is_sure = are_primes(primes)
   proof starts_as_given(equation.exact(), is_sure)
 
@@ -72,8 +72,9 @@ fn solve_reduced(form: Form, n: Integer, primes: [Integer]) -> List<Point> {
   // axis.
   if n.compare(equation.form.c) < 0 {
     found = equation.on_axis()
-    answer = equation.original_points(found)
-    proof maps_back(equation.exact(), found, answer, f, n.value(), is_sure)
+    spec sources = found
+    answer = equation.basis.images(found)
+    proof maps_back(equation.exact(), sources, answer, f, n.value(), is_sure)
     return answer
   }
 
@@ -85,8 +86,9 @@ fn solve_reduced(form: Form, n: Integer, primes: [Integer]) -> List<Point> {
 
   coprime = equation.reduced()
   found = coprime.among_ways(primes)
-  answer = coprime.original_points(found)
-  proof maps_back(coprime.exact(), found, answer, f, n.value(), is_sure)
+  spec sources = found
+  answer = coprime.basis.images(found)
+  proof maps_back(coprime.exact(), sources, answer, f, n.value(), is_sure)
   answer
 }
 
@@ -162,8 +164,7 @@ fn Equation.narrowed(self, prime: Integer) -> Equation? {
   next = Equation {
     form: aligned.form.neighbor(prime),
     n,
-    first: aligned.first.times(prime),
-    second: aligned.second,
+    basis: Basis { first: aligned.basis.first.times(prime), second: aligned.basis.second },
   }
 
   proof line_narrows(next.exact(), @exact(), line.exact(), p)
@@ -184,19 +185,9 @@ fn Equation.after(self, change: Change) -> Equation {
   Equation {
     form: @form.after(change),
     n: @n,
-    first: @original(change.p, change.r),
-    second: @original(change.q, change.s),
+    basis: Basis {
+      first: @basis.point_at(change.p, change.r),
+      second: @basis.point_at(change.q, change.s),
+    },
   }
-}
-
-fn Equation.original(self, x: Integer, y: Integer) -> Point {
-  claim result.exact() == image(@exact().basis, Vector { x: x.value(), y: y.value() })
-
-  Point { x: @first.x.mul(x).add(@second.x.mul(y)), y: @first.y.mul(x).add(@second.y.mul(y)) }
-}
-
-fn Equation.original_points(self, solutions: [Point]) -> List<Point> {
-  claim are_in_order(result) and are_images(result, solutions, @exact().basis)
-
-  points.in_order(solutions.map(point => @original(point.x, point.y)))
 }

@@ -5,7 +5,7 @@ import ./samples {
 }
 
 fn solved(form: Form, n: Int) -> List<Point> {
-  solve(form, integer(n), primes_dividing(n).map(integer)).points()
+  solve(form, integer(n), primes_dividing(n).map(integer)).in_own_variables()
 }
 
 fn expect_as_searched(a: Int, b: Int, c: Int, n: Int) {

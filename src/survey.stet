@@ -8,10 +8,12 @@ import ./forms { Form }
 import ./laws { is_class_of }
 import ./lines { Modulus }
 import ./points { Point }
-import ./solving { Solutions }
 import ./takings { Taking }
 import ./theory { Quadratic, Vector, is_primitive, precedes }
 import ./ways { Way, are_primes, are_the_primitive_ways, divides_conductor }
+
+// A form, and each point at which it takes some value.
+pub data Solutions { form: Form, points: List<Point> }
 
 // A reduced form of discriminant `d` that represents `n`. If the primes are sure, it's primitive,
 // and none of its solutions is left out.

@@ -19,8 +19,9 @@ import ./primes
 import ./products
 import ./reduction { Reduction }
 import ./representation { Outcome, Representation }
-import ./solving { Solutions, Solved }
+import ./solving { ReducedPoints }
 import ./sums
+import ./survey { Solutions }
 import ./theory { Quadratic, Vector }
 import ./uniqueness
 import ./views { View, counts_any }

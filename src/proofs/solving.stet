@@ -4,16 +4,7 @@ part of solving
 spec data Statement { form: Quadratic, n: Int, basis: Matrix }
 
 spec fn Equation.exact(self) -> Statement {
-  Statement {
-    form: @form.exact(),
-    n: @n.value(),
-    basis: Matrix {
-      p: @first.x.value(),
-      q: @second.x.value(),
-      r: @first.y.value(),
-      s: @second.y.value(),
-    },
-  }
+  Statement { form: @form.exact(), n: @n.value(), basis: @basis.exact() }
 }
 
 spec fn Statement.after(self, m: Matrix) -> Statement {
@@ -36,12 +27,6 @@ spec fn Statement.narrows(self, wider: Statement, is_sure: Bool) -> Bool {
 spec fn Statement.stands_for(self, f: Quadratic, n: Int, is_sure: Bool) -> Bool {
   every v: Vector {
     if @gives(v) { solves(f, n, v) } else { not is_sure or not solves(f, n, v) }
-  }
-}
-
-spec fn are_images(images: [Point], sources: [Point], basis: Matrix) -> Bool {
-  every v: Vector {
-    points.lists(images, v) == any source in sources { image(basis, source.exact()) == v }
   }
 }
 

@@ -69,18 +69,18 @@ pub fn add_forms(edit text: Text, found: [Solutions], n: Integer, view: View) ->
 pub fn add_solved(
   edit text: Text,
   form: Form,
-  take solved: Solved,
+  take solved: ReducedPoints,
   n: Integer,
   view: View,
 ) -> Bool {
-  claim if (old solved).points() returns found {
+  claim if (old solved).in_own_variables() returns found {
     text.bytes == (old text).bytes + entry_lines(form.exact(), found, n.value(), view)
   }
 
   claim result == counts_any((old solved).short, view)
 
   if view.with_points and (not view.only_proper or solved.short.any(point => point.is_proper())) {
-    return add_form(edit text, Solutions { form, points: solved.points() }, n, view)
+    return add_form(edit text, Solutions { form, points: solved.in_own_variables() }, n, view)
   }
 
   // A list only gets here if it has no proper solution.

@@ -1,13 +1,14 @@
 // Each command reads its operands, works out its answer and words it.
+part proofs/commands
+
 import big { Integer }
-import ./agreement
 import ./chains { Chain, Step, is_chain, product_after }
 import ./composition
 import ./equivalence
 import ./exponents
 import ./forms { Form }
 import ./input
-import ./laws
+import ./laws { is_class_of }
 import ./limits { is_within_limits }
 import ./notation { PrintedChange }
 import ./points { Point }
@@ -17,7 +18,7 @@ import ./reduction
 import ./representation
 import ./solving
 import ./survey { Solutions }
-import ./takings
+import ./takings { Taking }
 import ./theory
 import ./uniqueness
 import ./views { View }
@@ -221,9 +222,7 @@ fn solve_form(form: Form, n: input.Factored, view: View) -> Answer {
   solved = solving.solve(form, n.value, n.primes)
   limits.check_form(form, solved.short.size, is_listed: view.with_points)
 
-  proof if ways.are_primes(n.primes) {
-    agreement.reduced_form_counts_what_exists(solved.short, form.exact(), n.value.value(), view)
-  }
+  proof solved.short_counts_alike()
 
   var text = wording.opening_text(n.primes, form.discriminant())
   if solved.short.is_empty() {
@@ -247,8 +246,8 @@ fn solve_discriminant(discriminant: Integer, n: input.Factored, view: View) -> A
 
   // The same goes for the reduced primitive forms of a discriminant, taken together.
   claim if succeeds and ways.are_primes(n.primes) {
-    result.is_yes == any t: takings.Taking {
-      laws.is_class_of(t.form, discriminant.value())
+    result.is_yes == any t: Taking {
+      is_class_of(t.form, discriminant.value())
         and t.value() == n.value.value()
         and view.wants(t.point())
     }
@@ -264,7 +263,7 @@ fn solve_discriminant(discriminant: Integer, n: input.Factored, view: View) -> A
 
   is_yes = wording.add_forms(edit text, found, n.value, view)
   proof if ways.are_primes(n.primes) {
-    agreement.counts_just_what_exists(found, discriminant.value(), n.value.value(), view)
+    classes_count_what_exists(found, discriminant.value(), n.value.value(), view)
   }
 
   Answer { is_yes, text }

@@ -2,7 +2,6 @@
 part proofs/solving
 
 import big { Integer }
-import ./agreement
 import ./bases { Basis, are_images }
 import ./changes { Change }
 import ./divisors { divides, is_prime, quotient }
@@ -13,6 +12,7 @@ import ./points { Point, are_in_order, are_solutions, has_every_solution }
 import ./reduction { reduce }
 import ./theory { Matrix, Quadratic, Vector, image, solves }
 import ./uniqueness
+import ./vectors
 import ./ways { are_primes }
 
 // The equation form(X, Y) = n, where the basis says what (X, Y) stands for.
@@ -23,15 +23,25 @@ data Equation { form: Form, n: Integer, basis: Basis }
 pub type ReducedPoints { pub readonly short: List<Point>, change: Change }
   claim are_in_order(@short)
 
+// The solutions in the form's own variables.
+pub spec fn ReducedPoints.exact(self) -> [Vector] {
+  vectors.images(vectors.of(@short), @change.exact())
+}
+
+pub proof fn ReducedPoints.short_counts_alike(self) {
+  claim vectors.have_same_counts(vectors.of(@short), @exact())
+
+  vectors.change_keeps_counts(vectors.of(@short), @change.exact())
+}
+
 // Returns the solutions in the form's own variables. For a long form, this is most of the work.
 pub fn ReducedPoints.in_own_variables(take self) -> List<Point> {
-  spec short = (old self).short
-  spec m = (old self).change.exact()
-  claim are_in_order(result) and are_images(result, short, m)
-  claim result.size == short.size and points.proper_count(result) == points.proper_count(short)
+  claim vectors.of(result) == (old self).exact()
 
+  spec sources = @short
+  spec m = @change.exact()
   found = Basis.of(@change).images(take @short)
-  proof images_count_alike(found, short, m)
+  proof vectors.images_are_exact(found, sources, m)
   found
 }
 
@@ -39,23 +49,13 @@ pub fn ReducedPoints.in_own_variables(take self) -> List<Point> {
 pub fn solve(form: Form, n: Integer, primes: [Integer]) -> ReducedPoints {
   spec f = form.exact()
   require n.sign() > 0
-  claim are_solutions(result.short, uniqueness.reduced(f), n.value())
-  claim if are_primes(primes) {
-    has_every_solution(result.short, uniqueness.reduced(f), n.value())
-  }
-
-  claim are_solutions(result.in_own_variables(), f, n.value())
-    and are_in_order(result.in_own_variables())
-  claim if are_primes(primes) { has_every_solution(result.in_own_variables(), f, n.value()) }
+  claim vectors.is_solution_list(result.exact(), f, n.value(), is_whole: are_primes(primes))
 
   reduction = reduce(form)
-  solved = ReducedPoints {
-    short: solve_reduced(reduction.form, n, primes),
-    change: reduction.change,
-  }
-
-  proof images_solve(solved.short, f, solved.change.exact(), n.value(), are_primes(primes))
-  solved
+  short = solve_reduced(reduction.form, n, primes)
+  spec m = reduction.change.exact()
+  proof vectors.images_solve(vectors.of(short), f, m, n.value(), are_primes(primes))
+  ReducedPoints { short, change: reduction.change }
 }
 
 fn solve_reduced(form: Form, n: Integer, primes: [Integer]) -> List<Point> {

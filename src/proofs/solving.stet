@@ -35,39 +35,6 @@ proof fn starts_as_given(given: Statement, is_sure: Bool) {
   claim given.stands_for(given.form, given.n, is_sure)
 }
 
-proof fn images_count_alike(images: [Point], sources: [Point], m: Matrix) {
-  require theory.determinant(m) == 1, are_images(images, sources, m)
-  require are_in_order(images), are_in_order(sources)
-  claim images.size == sources.size and points.proper_count(images) == points.proper_count(sources)
-
-  prove every point in images {
-    points.lists(sources, image(theory.inverse(m), point.exact()))
-  } by {
-    prove points.lists(images, point.exact())
-  }
-
-  agreement.counts_no_more(sources, images, m)
-  agreement.counts_no_more(images, sources, theory.inverse(m))
-}
-
-// A change of variables takes the solutions of the form that it makes to just those of `f`.
-proof fn images_solve(sources: [Point], f: Quadratic, m: Matrix, n: Int, is_sure: Bool) {
-  spec given = Statement { form: f, n, basis: theory.shift(0) }
-
-  require theory.determinant(m) == 1, are_solutions(sources, theory.substituted(f, m), n)
-  require not is_sure or has_every_solution(sources, theory.substituted(f, m), n)
-
-  claim every images: List<Point> {
-    if are_images(images, sources, m) {
-      are_solutions(images, f, n) and (not is_sure or has_every_solution(images, f, n))
-    }
-  } by {
-    starts_as_given(given, is_sure)
-    change_narrows(given, m)
-    maps_back(given.after(m), sources, images, f, n, is_sure)
-  }
-}
-
 proof fn maps_back(
   e: Statement,
   found: [Point],

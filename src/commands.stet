@@ -7,23 +7,24 @@ import ./composition
 import ./equivalence
 import ./exponents
 import ./forms { Form }
-import ./input
+import ./input { Factored }
 import ./laws { is_class_of }
 import ./limits { is_within_limits }
 import ./notation { PrintedChange }
-import ./points { Point }
+import ./points
 import ./powers
 import ./products
 import ./reduction
 import ./representation
-import ./solving
+import ./solving { ReducedPoints }
 import ./survey { Solutions }
 import ./takings { Taking }
 import ./theory
 import ./uniqueness
+import ./vectors
 import ./views { View }
 import ./ways
-import ./wording
+import ./wording { Section, Subject, sections_of }
 
 // The reply to a question whose answer may be no.
 pub data Answer { is_yes: Bool, text: Text }
@@ -139,57 +140,42 @@ pub fn prime(discriminant_text: Str, prime_text: Str) -> Answer {
   Answer { is_yes: outcome is :represented(_), text: wording.prime_text(outcome, discriminant, p) }
 }
 
-spec fn gives_points(
+// The answer counts and lists those of `found` that the view asks for, and is a yes if there's any.
+spec fn gives_solutions(
   answer: Answer,
-  f: theory.Quadratic,
-  found: [Point],
-  n: input.Factored,
+  subject: Subject,
+  found: [Section],
+  n: Factored,
   view: View,
 ) -> Bool {
-  lines = if found.size > 0 {
-    wording.entry_lines(f, found, n.value.value(), view)
-  } else {
-    notation.form_text(f)
-      + " doesn't represent ".bytes
-      + signed_decimal(n.value.value())
-      + "\n".bytes
-  }
-
-  answer.is_yes == views.counts_any(found, view)
-    and answer.text.bytes == wording.opening_lines(n.primes, theory.discriminant(f)) + lines
+  counted = found.map(section => Section { ..section, points: view.counted(section.points) })
+  answer.is_yes == counted.any(section => section.points.size > 0)
+    and answer.text.bytes == wording.solve_lines(subject, counted, n, view)
 }
 
-spec fn gives_forms(
-  answer: Answer,
-  d: Int,
-  found: [Solutions],
-  n: input.Factored,
-  view: View,
-) -> Bool {
-  lines = if found.size > 0 {
-    wording.entries_lines(found, n.value.value(), view)
-  } else {
-    "no primitive form represents ".bytes + signed_decimal(n.value.value()) + "\n".bytes
-  }
-
-  answer.is_yes == found.any(solutions => views.counts_any(solutions.points, view))
-    and answer.text.bytes == wording.opening_lines(n.primes, d) + lines
+// A form that doesn't represent N gets no section.
+spec fn sections_for(form: Form, found: ReducedPoints) -> [Section] {
+  if found.exact().size > 0 { [Section { form: form.exact(), points: found.exact() }] } else { [] }
 }
 
 pub fn solve(operand: Str, n_text: Str, view: View) -> Answer {
   claim if succeeds and operand.has(',') {
     input.form(operand) returns form
       and input.factored(n_text) returns n
-      and if solving.solve(form, n.value, n.primes).in_own_variables() returns found {
-        gives_points(result, form.exact(), found, n, view)
-      }
+      and gives_solutions(
+        result,
+        :form(form),
+        sections_for(form, solving.solve(form, n.value, n.primes)),
+        n,
+        view,
+      )
   }
 
   claim if succeeds and not operand.has(',') {
     input.discriminant(operand) returns d
       and input.factored(n_text) returns n
       and survey.solve(d, n.value, n.primes, limits.for_discriminant(d).solutions) is some(found)
-      and gives_forms(result, d.value(), found, n, view)
+      and gives_solutions(result, :discriminant(d), sections_of(found), n, view)
   }
 
   if operand.has(',') {
@@ -199,11 +185,15 @@ pub fn solve(operand: Str, n_text: Str, view: View) -> Answer {
   }
 }
 
-fn solve_form(form: Form, n: input.Factored, view: View) -> Answer {
+fn solve_form(form: Form, n: Factored, view: View) -> Answer {
   claim if succeeds {
-    if solving.solve(form, n.value, n.primes).in_own_variables() returns found {
-      gives_points(result, form.exact(), found, n, view)
-    }
+    gives_solutions(
+      result,
+      :form(form),
+      sections_for(form, solving.solve(form, n.value, n.primes)),
+      n,
+      view,
+    )
   }
 
   // A no never hides a solution of the kind that was asked for, and a yes always has one.
@@ -215,29 +205,35 @@ fn solve_form(form: Form, n: input.Factored, view: View) -> Answer {
 
   // It's refused just if it's past a limit, and a summary's length isn't held against it.
   claim succeeds == is_within_limits(
-    solving.solve(form, n.value, n.primes).short.size,
+    solving.solve(form, n.value, n.primes).exact().size,
     if view.with_points { limits.digits_of_form(form.exact()) } else { 1 },
   )
 
-  solved = solving.solve(form, n.value, n.primes)
-  limits.check_form(form, solved.short.size, is_listed: view.with_points)
+  found = solving.solve(form, n.value, n.primes)
+  limits.check_form(form, found.count(), is_listed: view.with_points)
+  if found.count() == 0 { return solve_answer(:form(form), [], n, view) }
 
-  proof solved.short_counts_alike()
-
-  var text = wording.opening_text(n.primes, form.discriminant())
-  if solved.short.is_empty() {
-    return Answer { is_yes: false, text: text + "{form} doesn't represent {n.value}\n" }
+  spec all = found.exact()
+  solutions = Solutions { form, points: found.shown(view) }
+  proof wording.shown_alike_read_alike(
+    form.exact(),
+    vectors.of(solutions.points),
+    view.counted(all),
+    n.value.value(),
+    view,
+  )
+  proof if ways.are_primes(n.primes) {
+    list_counts_what_exists(all, form.exact(), n.value.value(), view)
   }
 
-  is_yes = wording.add_solved(edit text, form, solved, n.value, view)
-  Answer { is_yes, text }
+  solve_answer(:form(form), [solutions], n, view)
 }
 
-fn solve_discriminant(discriminant: Integer, n: input.Factored, view: View) -> Answer {
+fn solve_discriminant(discriminant: Integer, n: Factored, view: View) -> Answer {
   claim if succeeds {
     survey.solve(discriminant, n.value, n.primes, limits.for_discriminant(discriminant).solutions)
         is some(list)
-      and gives_forms(result, discriminant.value(), list, n, view)
+      and gives_solutions(result, :discriminant(discriminant), sections_of(list), n, view)
       and is_within_limits(
         list.sum(solutions => solutions.points.size),
         limits.digits_of(discriminant.value()),
@@ -254,17 +250,22 @@ fn solve_discriminant(discriminant: Integer, n: input.Factored, view: View) -> A
   }
 
   limit = limits.for_discriminant(discriminant)
-  found = survey.solve(discriminant, n.value, n.primes, limit.solutions) else fail limit.refusal
-
-  var text = wording.opening_text(n.primes, discriminant)
-  if found.is_empty() {
-    return Answer { is_yes: false, text: text + "no primitive form represents {n.value}\n" }
-  }
-
-  is_yes = wording.add_forms(edit text, found, n.value, view)
+  var found = survey.solve(discriminant, n.value, n.primes, limit.solutions) else fail limit.refusal
   proof if ways.are_primes(n.primes) {
     classes_count_what_exists(found, discriminant.value(), n.value.value(), view)
   }
 
-  Answer { is_yes, text }
+  for edit solutions in found { view.keep_counted(edit solutions.points) }
+
+  solve_answer(:discriminant(discriminant), found, n, view)
+}
+
+fn solve_answer(subject: Subject, counted: [Solutions], n: Factored, view: View) -> Answer {
+  claim result.is_yes == sections_of(counted).any(section => section.points.size > 0)
+  claim result.text.bytes == wording.solve_lines(subject, sections_of(counted), n, view)
+
+  Answer {
+    is_yes: counted.any(solutions => not solutions.points.is_empty()),
+    text: wording.solve_text(subject, counted, n, view),
+  }
 }

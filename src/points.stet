@@ -35,10 +35,6 @@ pub spec fn has_every_solution(points: [Point], f: Quadratic, n: Int) -> Bool {
   }
 }
 
-pub spec fn proper_count(points: [Point]) -> Int {
-  points.count(point => theory.is_proper(point.exact()))
-}
-
 pub fn Point.of(x: Int, y: Int) -> Point {
   claim result.exact() == Vector { x, y }
 

@@ -13,6 +13,7 @@ import ./reduction { reduce }
 import ./theory { Matrix, Quadratic, Vector, image, solves }
 import ./uniqueness
 import ./vectors
+import ./views { View }
 import ./ways { are_primes }
 
 // The equation form(X, Y) = n, where the basis says what (X, Y) stands for.
@@ -20,7 +21,7 @@ data Equation { form: Form, n: Integer, basis: Basis }
 
 // A form's solutions, in the variables of its reduced form. They're short there, however long the
 // form is, and have the same counts.
-pub type ReducedPoints { pub readonly short: List<Point>, change: Change }
+pub type ReducedPoints { short: List<Point>, change: Change }
   claim are_in_order(@short)
 
 // The solutions in the form's own variables.
@@ -28,21 +29,29 @@ pub spec fn ReducedPoints.exact(self) -> [Vector] {
   vectors.images(vectors.of(@short), @change.exact())
 }
 
-pub proof fn ReducedPoints.short_counts_alike(self) {
-  claim vectors.have_same_counts(vectors.of(@short), @exact())
+pub fn ReducedPoints.count(self) -> Size {
+  claim result == @exact().size
 
-  vectors.change_keeps_counts(vectors.of(@short), @change.exact())
+  proof vectors.change_keeps_counts(vectors.of(@short), @change.exact())
+  @short.size
 }
 
-// Returns the solutions in the form's own variables. For a long form, this is most of the work.
-pub fn ReducedPoints.in_own_variables(take self) -> List<Point> {
-  claim vectors.of(result) == (old self).exact()
+// Returns the solutions that a view counts. Putting them in a long form's own variables is most of
+// the work, so that's only done if they're to be listed.
+pub fn ReducedPoints.shown(take self, view: View) -> List<Point> {
+  spec m = (old self).change.exact()
+  claim view.shows_alike(vectors.of(result), view.counted((old self).exact()))
 
-  spec sources = @short
-  spec m = @change.exact()
-  found = Basis.of(@change).images(take @short)
-  proof vectors.images_are_exact(found, sources, m)
-  found
+  var counted = take @short
+  proof vectors.images_keep_proper_ones(vectors.of(counted), m)
+  view.keep_counted(edit counted)
+  proof vectors.change_keeps_counts(vectors.of(counted), m)
+  if not view.with_points { return counted }
+
+  spec sources = counted
+  listed = Basis.of(@change).images(counted)
+  proof vectors.images_are_exact(listed, sources, m)
+  listed
 }
 
 // `primes` has to have every prime of `n`.

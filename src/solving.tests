@@ -5,7 +5,8 @@ import ./samples {
 }
 
 fn solved(form: Form, n: Int) -> List<Point> {
-  solve(form, integer(n), primes_dividing(n).map(integer)).in_own_variables()
+  found = solve(form, integer(n), primes_dividing(n).map(integer))
+  found.shown(View { with_points: true, only_proper: false })
 }
 
 fn expect_as_searched(a: Int, b: Int, c: Int, n: Int) {

@@ -63,6 +63,12 @@ pub proof fn images_are_exact(found: [Point], sources: [Point], m: Matrix) {
   members_decide(of(found), images(of(sources), m))
 }
 
+pub proof fn proper_points_are_exact(list: [Point]) {
+  claim of(list.filter(point => is_proper(point.exact()))) == proper_ones(of(list))
+
+  if list.size > 0 { proper_points_are_exact(list[..list.size - 1]) }
+}
+
 pub proof fn images_keep_proper_ones(sources: [Vector], m: Matrix) {
   require determinant(m) == 1
   claim images(proper_ones(sources), m) == proper_ones(images(sources, m))

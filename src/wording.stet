@@ -13,18 +13,19 @@ import ./equivalence { Verdict }
 import ./forms { Form }
 import ./gauss
 import ./groups { Group, Member }
+import ./input { Factored }
 import ./notation { PrintedChange }
 import ./points { Point }
 import ./primes
 import ./products
 import ./reduction { Reduction }
 import ./representation { Outcome, Representation }
-import ./solving { ReducedPoints }
 import ./sums
 import ./survey { Solutions }
 import ./theory { Quadratic, Vector }
 import ./uniqueness
-import ./views { View, counts_any }
+import ./vectors
+import ./views { View }
 
 pub fn reduce_text(reduced: Reduction) -> Text {
   labeled_form_text("reduced", reduced.form) + change_text(reduced.change)

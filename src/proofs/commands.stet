@@ -1,6 +1,14 @@
 // Why `solve` says yes just when there is a solution of the kind that was asked for.
 part of commands
 
+proof fn list_counts_what_exists(found: [theory.Vector], f: theory.Quadratic, n: Int, view: View) {
+  require vectors.is_solution_list(found, f, n, is_whole: true)
+  claim (view.counted(found).size > 0)
+    == any v: theory.Vector { theory.solves(f, n, v) and view.wants(v) }
+
+  if view.counted(found).first() is some(v) { prove theory.solves(f, n, v) and view.wants(v) }
+}
+
 // A full answer for a discriminant counts a solution just if some class has one of the wanted kind.
 proof fn classes_count_what_exists(list: [Solutions], d: Int, n: Int, view: View) {
   require every solutions in list { survey.is_right(solutions, d, n, true) }
@@ -8,12 +16,13 @@ proof fn classes_count_what_exists(list: [Solutions], d: Int, n: Int, view: View
     if is_class_of(t.form, d) and t.value() == n { survey.lists(list, t.form) }
   }
 
-  claim list.any(solutions => views.counts_any(solutions.points, view)) == any t: Taking {
-    is_class_of(t.form, d) and t.value() == n and view.wants(t.point())
-  }
+  claim list.any(solutions => view.counted(vectors.of(solutions.points)).size > 0)
+    == any t: Taking {
+      is_class_of(t.form, d) and t.value() == n and view.wants(t.point())
+    }
 
   prove every solutions in list {
-    if views.counts_any(solutions.points, view) {
+    if view.counted(vectors.of(solutions.points)).size > 0 {
       any t: Taking {
         is_class_of(t.form, d) and t.value() == n and view.wants(t.point())
       }
@@ -28,7 +37,7 @@ proof fn classes_count_what_exists(list: [Solutions], d: Int, n: Int, view: View
 
   prove every t: Taking {
     if is_class_of(t.form, d) and t.value() == n and view.wants(t.point()) {
-      list.any(solutions => views.counts_any(solutions.points, view))
+      list.any(solutions => view.counted(vectors.of(solutions.points)).size > 0)
     }
   } by {
     if list.first_where(solutions => solutions.form.exact() == t.form) is some(solutions) {

@@ -1,9 +1,66 @@
 // The answer to `solve`.
 part of wording
 
-pub spec fn opening_lines(primes_of_n: [Integer], d: Int) -> [u8] {
-  primes_of_n.flat_map(p => notice_line(signed_decimal(p.value()), p.value()))
+// What `solve` was asked about.
+pub type Subject = form(Form) | discriminant(Integer)
+
+// A form that represents N, and some of its solutions.
+pub spec data Section { form: Quadratic, points: List<Vector> }
+
+pub spec fn sections_of(list: [Solutions]) -> [Section] {
+  list.map(solutions => Section {
+    form: solutions.form.exact(),
+    points: vectors.of(solutions.points),
+  })
+}
+
+// Each section has just the solutions that are counted. One that has none still gets its heading,
+// since its form represents N.
+pub spec fn solve_lines(subject: Subject, counted: [Section], n: Factored, view: View) -> [u8] {
+  value = n.value.value()
+  d = match subject {
+    :form(form) => form.exact_discriminant()
+    :discriminant(discriminant) => discriminant.value()
+  }
+
+  n.primes.flat_map(p => notice_line(signed_decimal(p.value()), p.value()))
     + discriminant_line(d)
+    + if counted.size > 0 {
+      counted.flat_map(section => section_lines(section, value, view))
+    } else {
+      denial_line(subject, value)
+    }
+}
+
+spec fn denial_line(subject: Subject, n: Int) -> [u8] {
+  start = match subject {
+    :form(form) => notation.form_text(form.exact()) + " doesn't represent ".bytes
+    :discriminant(_) => "no primitive form represents ".bytes
+  }
+
+  start + signed_decimal(n) + "\n".bytes
+}
+
+pub spec fn section_lines(section: Section, n: Int, view: View) -> [u8] {
+  opaque
+  heading_line(section, n, view)
+    + if view.with_points { point_lines(section.points, view) } else { [] }
+}
+
+spec fn heading_line(section: Section, n: Int, view: View) -> [u8] {
+  count = signed_decimal(section.points.size)
+  proper = signed_decimal(vectors.proper_ones(section.points).size)
+  counts = if view.only_proper {
+    count + " proper solutions\n".bytes
+  } else {
+    count + " solutions, ".bytes + proper + " proper\n".bytes
+  }
+
+  notation.form_text(section.form) + " represents ".bytes + signed_decimal(n) + ": ".bytes + counts
+}
+
+spec fn point_lines(found: [Vector], view: View) -> [u8] {
+  found.flat_map(v => point_line(v, is_marked: not view.only_proper and theory.is_proper(v)))
 }
 
 spec fn point_line(v: Vector, is_marked: Bool) -> [u8] {
@@ -12,130 +69,74 @@ spec fn point_line(v: Vector, is_marked: Bool) -> [u8] {
   "  (".bytes + signed_decimal(v.x) + ", ".bytes + signed_decimal(v.y) + ")".bytes + ending
 }
 
-spec fn point_lines(found: [Point], view: View) -> [u8] {
-  if view.only_proper {
-    found
-      .filter(point => theory.is_proper(point.exact()))
-      .flat_map(point => point_line(point.exact(), false))
-  } else {
-    found.flat_map(point => point_line(point.exact(), theory.is_proper(point.exact())))
-  }
+pub proof fn shown_alike_read_alike(
+  f: Quadratic,
+  one: [Vector],
+  other: [Vector],
+  n: Int,
+  view: View,
+) {
+  require view.shows_alike(one, other)
+  claim section_lines(Section { form: f, points: one }, n, view)
+    == section_lines(Section { form: f, points: other }, n, view)
 }
 
-spec fn heading(f: Quadratic, count: Int, proper: Int, n: Int, view: View) -> [u8] {
-  counts = if view.only_proper {
-    signed_decimal(proper) + " proper solutions\n".bytes
-  } else {
-    signed_decimal(count) + " solutions, ".bytes + signed_decimal(proper) + " proper\n".bytes
-  }
-
-  notation.form_text(f) + " represents ".bytes + signed_decimal(n) + ": ".bytes + counts
-}
-
-pub spec fn entry_lines(f: Quadratic, found: [Point], n: Int, view: View) -> [u8] {
-  opaque
-  heading(f, found.size, points.proper_count(found), n, view)
-    + if view.with_points { point_lines(found, view) } else { [] }
-}
-
-pub spec fn entries_lines(list: [Solutions], n: Int, view: View) -> [u8] {
-  list.flat_map(solutions => entry_lines(solutions.form.exact(), solutions.points, n, view))
-}
-
-// Returns a line for each prime that's only a probable one, and then the discriminant's line.
-pub fn opening_text(primes_of_n: [Integer], discriminant: Integer) -> Text {
-  claim result.bytes == opening_lines(primes_of_n, discriminant.value())
+pub fn solve_text(subject: Subject, counted: [Solutions], n: Factored, view: View) -> Text {
+  claim result.bytes == solve_lines(subject, sections_of(counted), n, view)
 
   var text = ""
-  for p in primes_of_n { text.add(notice_text("{p}", p)) }
-  text + discriminant_text(discriminant)
-}
+  for p in n.primes { text.add(notice_text("{p}", p)) }
+  text.add(match subject {
+    :form(form) => discriminant_text(form.discriminant())
+    :discriminant(discriminant) => discriminant_text(discriminant)
+  })
 
-// Returns true if it counted any solution. A form whose solutions are all left out keeps its
-// heading, since it still represents `n`.
-pub fn add_forms(edit text: Text, found: [Solutions], n: Integer, view: View) -> Bool {
-  claim text.bytes == (old text).bytes + entries_lines(found, n.value(), view)
-  claim result == found.any(solutions => counts_any(solutions.points, view))
+  if counted.is_empty() { return text + denial_text(subject, n.value) }
 
-  var has_any = false
-  for solutions in found {
-    if add_form(edit text, solutions, n, view) { has_any = true }
+  spec opening = text.bytes
+  for i, solutions in counted {
+    invariant text.bytes
+      == opening
+        + sections_of(counted)[..i].flat_map(done => section_lines(done, n.value.value(), view))
+
+    add_section(edit text, solutions, n.value, view)
   }
 
-  has_any
+  text
 }
 
-// Does the same for one form. Its points may be very long, so they're only made to be listed.
-pub fn add_solved(
-  edit text: Text,
-  form: Form,
-  take solved: ReducedPoints,
-  n: Integer,
-  view: View,
-) -> Bool {
-  claim if (old solved).in_own_variables() returns found {
-    text.bytes == (old text).bytes + entry_lines(form.exact(), found, n.value(), view)
+fn denial_text(subject: Subject, n: Integer) -> Text {
+  claim result.bytes == denial_line(subject, n.value())
+
+  match subject {
+    :form(form) => "{form} doesn't represent {n}\n"
+    :discriminant(_) => "no primitive form represents {n}\n"
   }
-
-  claim result == counts_any((old solved).short, view)
-
-  if view.with_points and (not view.only_proper or solved.short.any(point => point.is_proper())) {
-    return add_form(edit text, Solutions { form, points: solved.in_own_variables() }, n, view)
-  }
-
-  // A list only gets here if it has no proper solution.
-  count = solved.short.size
-  proper = if view.with_points { 0 } else { solved.short.count(point => point.is_proper()) }
-  prove proper == points.proper_count(solved.short)
-  add_heading(edit text, form, count, proper, n, view)
 }
 
-fn add_form(edit text: Text, solutions: Solutions, n: Integer, view: View) -> Bool {
-  claim text.bytes
-    == (old text).bytes + entry_lines(solutions.form.exact(), solutions.points, n.value(), view)
-  claim result == counts_any(solutions.points, view)
+fn add_section(edit text: Text, solutions: Solutions, n: Integer, view: View) {
+  spec section = Section { form: solutions.form.exact(), points: vectors.of(solutions.points) }
+  claim text.bytes == (old text).bytes + section_lines(section, n.value(), view)
 
-  are_proper = solutions.points.map(point => point.is_proper())
-  proper = are_proper.count(is_proper => is_proper)
-  has_any = add_heading(edit text, solutions.form, are_proper.size, proper, n, view)
-
-  if view.with_points {
-    spec start = text.bytes
-    for i, point in solutions.points {
-      invariant text.bytes == start + point_lines(solutions.points[..i], view)
-
-      if not view.only_proper {
-        add_point(edit text, point, is_marked: are_proper[i])
-      } else if are_proper[i] {
-        add_point(edit text, point, is_marked: false)
-      }
-    }
-  }
-
-  has_any
-}
-
-fn add_heading(
-  edit text: Text,
-  form: Form,
-  count: Int,
-  proper: Int,
-  n: Integer,
-  view: View,
-) -> Bool {
-  claim text.bytes == (old text).bytes + heading(form.exact(), count, proper, n.value(), view)
-  claim result == if view.only_proper { proper > 0 } else { count > 0 }
-
-  text.add("{form} represents {n}: ")
+  marks = solutions.points.map(point => not view.only_proper and point.is_proper())
+  text.add("{solutions.form} represents {n}: ")
   text.add(
     if view.only_proper {
-      "{proper} proper solutions\n"
+      "{marks.size} proper solutions\n"
     } else {
-      "{count} solutions, {proper} proper\n"
+      "{marks.size} solutions, {marks.count(is_marked => is_marked)} proper\n"
     }
   )
 
-  if view.only_proper { proper > 0 } else { count > 0 }
+  prove text.bytes == (old text).bytes + heading_line(section, n.value(), view)
+  if view.with_points {
+    spec start = text.bytes
+    for i, point in solutions.points {
+      invariant text.bytes == start + point_lines(section.points[..i], view)
+
+      add_point(edit text, point, is_marked: marks[i])
+    }
+  }
 }
 
 fn add_point(edit text: Text, point: Point, is_marked: Bool) {

@@ -4,12 +4,13 @@
 // is a whole number just when t is a root of t² + parity t + (parity - D) / 4 modulo a. The roots
 // modulo each a are built from those modulo its factors, so nothing is spent on a b that can't
 // work.
-part proofs/census, proofs/roots, proofs/sieve
+part proofs/census, proofs/roots
 
 import ./classes { Class, Discriminant }
 import ./divisors { divides, is_prime, quotient }
 import ./fermat
 import ./laws { is_class_of }
+import ./sieve
 import ./theory { Quadratic, form_with }
 import ./words
 
@@ -54,7 +55,7 @@ pub fn Census.new(discriminant: Discriminant) -> Census {
   claim result.discriminant == discriminant
 
   max_a = (-discriminant / 3).isqrt()
-  least_factors = least_factors_up_to(max_a)
+  least_factors = sieve.least_factors_up_to(max_a)
   var entries = List<Entry>(), starts: List<u32> = [0, 0]
   var roots = Roots { discriminant, values: [], starts: [0, 0] }
   var found = List<u32>(), repeated_primes = List<Int>()
@@ -72,7 +73,7 @@ pub fn Census.new(discriminant: Discriminant) -> Census {
       roots.find_for_prime(a, edit found)
       if discriminant % (a * a) == 0 { repeated_primes.push(a) }
     } else {
-      proof factor_splits(least_factors[a], a)
+      proof sieve.factor_splits(least_factors[a], a)
       roots.find_for_product(least_factors[a], a / least_factors[a], edit found)
     }
 
@@ -288,49 +289,4 @@ fn Roots.lift(self, roots: [u32], modulus: Int, prime: Int, edit found: List<u32
   }
 
   proof lifted_are_all(found, roots, modulus, prime, @discriminant)
-}
-
-// Returns the least prime factor of each composite up to `limit`, and 0 for any other number.
-pub fn least_factors_up_to(limit: Int) -> List<u16> {
-  claim result.size == limit + 1
-  claim every n in 2..limit + 1 {
-    if result[n] == 0 { is_prime(n) } else { is_factor(result[n], n) }
-  }
-
-  var factors = List.filled(limit + 1, u16(0))
-  end = max(limit.isqrt() + 1, 2)
-  for n in 2..end {
-    invariant every m in 2..limit + 1 {
-      if factors[m] == 0 { not is_crossed_out(m, n) } else { is_factor(factors[m], m) }
-    }
-
-    if factors[n] != 0 { continue }
-
-    var multiple = n * n
-    spec var count = n
-    prove every m in 2..multiple { not is_crossed_out(m, n + 1) or is_crossed_out(m, n) } by {
-      least_factor_is_small(m)
-    }
-
-    while multiple <= limit {
-      invariant every m in 2..limit + 1 {
-        if factors[m] == 0 {
-          not is_crossed_out(m, if m < multiple { n + 1 } else { n })
-        } else {
-          is_factor(factors[m], m)
-        }
-      }
-
-      proof next_multiple(n, count, multiple)
-      if factors[multiple] == 0 { factors[multiple] = u16(n) }
-      multiple += n
-      spec count += 1
-    }
-  }
-
-  prove every m in 2..limit + 1 { is_prime(m) or is_crossed_out(m, end) } by {
-    least_factor_is_small(m)
-  }
-
-  factors
 }

@@ -8,7 +8,7 @@ import ./divisors { divides, is_prime, quotient }
 import ./euclid { divides_exactly, exact_quotient, gcd_row, modulo }
 import ./fermat
 import ./forms { Form }
-import ./representation
+import ./primes
 import ./theory { Matrix, Quadratic, Vector, divides_point }
 
 // A prime, and a square root of some discriminant modulo 4p, if there's one.
@@ -45,7 +45,7 @@ pub spec fn is_zero_of(f: Quadratic, v: Vector, p: Int) -> Bool {
 pub fn Modulus.new(prime: Integer, discriminant: Integer) -> Modulus {
   claim result.prime == prime and result.suits(discriminant.value())
 
-  root = representation.middle_coefficient(discriminant, prime)
+  root = primes.middle_coefficient(discriminant, prime)
   if root is some(b) and not divides_exactly(prime.mul_int(4), b.mul(b).sub(discriminant)) {
     panic("a square root has the right square")
   }

@@ -1,9 +1,9 @@
 // Prime tests, and square roots modulo a prime, for numbers of any size.
 import big { Integer }
-import ./census
 import ./divisors { is_prime }
 import ./euclid { gcd_row, modulo }
 import ./fermat
+import ./sieve
 
 // No composite of up to this many bits passes `is_probable_prime`, and no longer one is known to.
 const certain_bits = 64
@@ -30,7 +30,7 @@ pub fn is_only_probable(n: Integer) -> Bool { n.magnitude.bit_length() > certain
 
 pub fn below_a_million() -> List<Int> {
   limit = 1_000_000
-  least_factors = census.least_factors_up_to(limit)
+  least_factors = sieve.least_factors_up_to(limit)
   List.filled_by(limit, n => n).filter(n => n >= 2 and least_factors[n] == 0)
 }
 
@@ -79,6 +79,31 @@ pub fn square_root(n: Integer, prime: Integer) -> Integer? {
   while jacobi(residue.mul_int(t * t).sub_int(4), prime) >= 0 { t += 1 }
   (scaled_root, _) = lucas_pair(residue.mul_int(t * t).sub_int(2), prime.shr(2), prime)
   modulo(scaled_root.mul(gcd_row(prime, Integer.from_int(t)).factor), prime)
+}
+
+// Returns a square root of the discriminant modulo 4p.
+pub fn middle_coefficient(discriminant: Integer, prime: Integer) -> Integer? {
+  spec d = discriminant.value()
+  spec p = prime.value()
+  claim if result is none and is_prime(p) { not fermat.is_square_modulo(d, 4 * p) }
+
+  if prime.to_int() == 2 {
+    residue = modulo(discriminant, Integer.from_int(8)).to_int()
+    if residue == 0 { return Integer.from_int(0) }
+    if residue == 1 { return Integer.from_int(1) }
+    if residue == 4 { return Integer.from_int(2) }
+    proof no_root_modulo_8(d)
+    return none
+  }
+
+  root = square_root(discriminant, prime) else return none
+
+  if root.magnitude.is_odd() == discriminant.magnitude.is_odd() { root } else { prime.sub(root) }
+}
+
+proof fn no_root_modulo_8(d: Int) {
+  require d % 8 != 0, (d - 1) % 8 != 0, (d - 4) % 8 != 0
+  claim not fermat.is_square_modulo(d, 8)
 }
 
 // The Kronecker symbol, which is 1 if the prime splits, -1 if it's inert, and 0 if it divides the

@@ -3,7 +3,6 @@ part proofs/representation
 
 import big { Integer }
 import ./divisors { Number, divides, is_prime, quotient }
-import ./euclid { modulo }
 import ./fermat { is_square_modulo }
 import ./forms { Form }
 import ./laws { is_class_of }
@@ -68,7 +67,7 @@ pub fn represent(discriminant: Integer, prime: Integer) -> Outcome {
 
   claim if is_prime(p) and result is :divides_conductor { is_in_conductor(p, d) }
 
-  b = middle_coefficient(discriminant, prime) else {
+  b = primes.middle_coefficient(discriminant, prime) else {
     prove every taking: Taking {
       not is_prime(p) or theory.discriminant(taking.form) != d or taking.value() != p
     } by {
@@ -104,26 +103,6 @@ pub fn represent(discriminant: Integer, prime: Integer) -> Outcome {
 
   if one.form.has_same_coefficients(other.form) { return :represented([one]) }
   if one.form.b.negative { :represented([other, one]) } else { :represented([one, other]) }
-}
-
-// Returns a square root of the discriminant modulo 4p.
-pub fn middle_coefficient(discriminant: Integer, prime: Integer) -> Integer? {
-  spec d = discriminant.value()
-  spec p = prime.value()
-  claim if result is none and is_prime(p) { not is_square_modulo(d, 4 * p) }
-
-  if prime.to_int() == 2 {
-    residue = modulo(discriminant, Integer.from_int(8)).to_int()
-    if residue == 0 { return Integer.from_int(0) }
-    if residue == 1 { return Integer.from_int(1) }
-    if residue == 4 { return Integer.from_int(2) }
-    proof no_root_modulo_8(d)
-    return none
-  }
-
-  root = primes.square_root(discriminant, prime) else return none
-
-  if root.magnitude.is_odd() == discriminant.magnitude.is_odd() { root } else { prime.sub(root) }
 }
 
 // A form's value at (1, 0) is its a. This follows that point through the reduction.

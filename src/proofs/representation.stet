@@ -45,11 +45,6 @@ proof fn discriminant_has_root(taking: Taking, p: Int) {
   fermat.has_root(theory.discriminant(g), 4 * p, g.b)
 }
 
-proof fn no_root_modulo_8(d: Int) {
-  require d % 8 != 0, (d - 1) % 8 != 0, (d - 4) % 8 != 0
-  claim not is_square_modulo(d, 8)
-}
-
 // Two forms that start with the prime have b² equal modulo 4p, so b is the same up to its sign.
 proof fn is_one_of_two(taking: Taking, known: Quadratic) {
   spec d = theory.discriminant(known)

@@ -1,11 +1,5 @@
 // Why the sieve leaves just the primes, and gives each composite a prime factor.
-part of census
-
-// What the sieve stores for a composite.
-spec fn is_factor(p: Int, n: Int) -> Bool {
-  opaque
-  is_prime(p) and p < n and divides(p, n)
-}
+part of sieve
 
 // A prime below `bound` crosses `n` out.
 spec fn is_crossed_out(n: Int, bound: Int) -> Bool {
@@ -30,7 +24,7 @@ proof fn next_multiple(p: Int, count: Int, multiple: Int) {
   }
 }
 
-proof fn factor_splits(p: Int, n: Int) {
+pub proof fn factor_splits(p: Int, n: Int) {
   require is_factor(p, n)
   claim is_prime(p) and not is_prime(n) and p * (n / p) == n
   claim 2 * p <= n and 2 <= n / p and 2 * (n / p) <= n

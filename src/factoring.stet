@@ -1,7 +1,8 @@
 // Finds the primes that divide a number, by trial division and then Pollard's rho method.
 import big { Integer }
 import ./euclid { divides_exactly, exact_quotient }
-import ./primes { is_probable_prime, remainder }
+import ./primes { is_probable_prime }
+import ./small_primes
 
 // The rho method takes one greatest common divisor for this many of its steps.
 const steps_per_gcd = 128
@@ -9,10 +10,10 @@ const steps_per_gcd = 128
 // Returns the distinct primes that divide any of some positive numbers, smallest first. Returns
 // none if what trial division leaves of one is a composite that doesn't fit in a word.
 pub fn primes_of(numbers: [Integer]) -> List<Integer>? {
-  small_primes = primes.below_a_million()
+  candidates = small_primes.all()
   var found = List<Integer>()
   for number in numbers {
-    rest = divide_out(small_primes, number, edit found)
+    rest = divide_out(candidates, number, edit found)
     if rest.magnitude.to_u64() is some(word) {
       split(word, edit found)
     } else if is_probable_prime(rest) {
@@ -29,7 +30,7 @@ pub fn primes_of(numbers: [Integer]) -> List<Integer>? {
 
 // Returns how many times a prime divides a positive number, and what's left.
 pub fn without_prime(n: Integer, prime: Integer) -> (Int, Integer) {
-  var times = 0, rest = n
+  var times = 0, rest = copy n
   while divides_exactly(prime, rest) {
     rest = exact_quotient(rest, prime)
     times += 1
@@ -40,13 +41,13 @@ pub fn without_prime(n: Integer, prime: Integer) -> (Int, Integer) {
 
 // Adds the small primes that divide `n` to `found`, and returns what's left. It stops early if
 // that's a prime or 1.
-fn divide_out(small_primes: [Int], n: Integer, edit found: List<Integer>) -> Integer {
-  var rest = n
-  for p in small_primes {
-    if rest.to_int() is some(word) and word < p * p { break }
-    if remainder(rest, u64(p)) != 0 { continue }
-    found.push(Integer.from_int(p))
-    rest = without_prime(rest, Integer.from_int(p)).1
+fn divide_out(candidates: [Int], n: Integer, edit found: List<Integer>) -> Integer {
+  var rest = n, untried = candidates
+  while small_primes.find_factor(rest, untried) is some(at) {
+    prime = Integer.from_int(untried[at])
+    rest = without_prime(rest, prime).1
+    found.push(prime)
+    untried = untried[at + 1..]
   }
 
   rest

@@ -3,55 +3,29 @@ import big { Integer }
 import ./divisors { is_prime }
 import ./euclid { gcd_row, modulo }
 import ./fermat
-import ./sieve
+import ./small_primes { find_factor }
 
 // No composite of up to this many bits passes `is_probable_prime`, and no longer one is known to.
 const certain_bits = 64
-
-const trial_limit = 100
 
 // Past this length, trying every prime below a million costs little beside the strong test.
 const long_bits = 8000
 
 // The Baillie-PSW test.
 pub fn is_probable_prime(n: Integer) -> Bool {
-  if n.compare(Integer.from_int(2)) < 0 { return false }
-  for divisor in 2..trial_limit {
-    if modulo(n, Integer.from_int(divisor)).is_zero() { return n.to_int() == divisor }
+  if n.compare(Integer.from_int(small_primes.quick_limit)) < 0 {
+    return n.to_int() is some(word) and small_primes.quick.has(word)
   }
 
-  if n.magnitude.bit_length() > long_bits and has_small_factor(n) { return false }
+  if find_factor(n, small_primes.quick) is not none { return false }
+  is_long = n.magnitude.bit_length() > long_bits
+  if is_long and find_factor(n, small_primes.all()) is not none { return false }
   passes_strong_test(n) and passes_lucas_test(n)
 }
 
 // Returns true if a number that has passed the test could still be a composite, for all that's
 // known.
 pub fn is_only_probable(n: Integer) -> Bool { n.magnitude.bit_length() > certain_bits }
-
-pub fn below_a_million() -> List<Int> {
-  limit = 1_000_000
-  least_factors = sieve.least_factors_up_to(limit)
-  List.filled_by(limit, n => n).filter(n => n >= 2 and least_factors[n] == 0)
-}
-
-// Returns a positive number modulo a word.
-pub fn remainder(n: Integer, divisor: u64) -> u64 {
-  var carry: u64 = 0
-  for _, limb in reverse n.magnitude.limbs { carry = carry.div_wide(limb, divisor).1 }
-  carry
-}
-
-// Three of the primes fit in a word, so one pass over `n` tries them all.
-fn has_small_factor(n: Integer) -> Bool {
-  for some_primes in below_a_million().chunks(3) {
-    var product = 1
-    for p in some_primes { product *= p }
-    rest = remainder(n, u64(product))
-    if some_primes.any(p => rest % u64(p) == 0) { return true }
-  }
-
-  false
-}
 
 // Returns a square root of `n` modulo an odd prime, or none if there's none.
 pub fn square_root(n: Integer, prime: Integer) -> Integer? {

@@ -23,18 +23,6 @@ test "it finds the Mersenne primes" {
   expect exponents == [2, 3, 5, 7, 13, 17, 19, 31, 61, 89, 107, 127]
 }
 
-test "trial division tries each prime below a million, and no other number" {
-  small_primes = below_a_million()
-  expect small_primes.size == 78_498
-
-  // 2^89 - 1 is a prime, and 1,000,003 is the first past the limit.
-  rough = integer(1).shl(89).sub_int(1).mul_int(1_000_003)
-  expect not has_small_factor(rough)
-  for p in small_primes.first_items(6) + small_primes.last_items(6) {
-    expect has_small_factor(rough.mul_int(p))
-  }
-}
-
 test "every square has a root modulo a small prime, and nothing else does" {
   for p in 3..200 {
     if not is_plain_prime(p) { continue }

@@ -1,32 +1,21 @@
 #!/usr/bin/env python3
 """Checks that very long numbers don't tie up the machine. Time is the processor's, so other load doesn't count."""
 import math
-import os
 import random
 import re
 import resource
-import subprocess
-import sys
+from functools import partial
 
 from dirichlet import MOST_DIVISORS, kronecker, product, total_by_formula
+from forms import disguised, value
+from program import run
 
-sys.set_int_max_str_digits(0)
 random.seed(1)
 
 # x² + y² takes this value at 524,288 points.
 SEVENTEEN_PRIMES = "5*13*17*29*37*41*53*61*73*89*97*101*109*113*137*149*157"
 
-
-def run(*words, seconds=5):
-    words = [",".join(map(str, word)) if isinstance(word, tuple) else str(word) for word in words]
-    done = subprocess.run(
-        [os.environ["PROGRAM"], *words],
-        capture_output=True,
-        text=True,
-        preexec_fn=lambda: resource.setrlimit(resource.RLIMIT_CPU, (seconds, seconds)),
-    )
-    assert done.returncode >= 0, f"{[word[:40] for word in words]} was stopped, at a limit of {seconds} s"
-    return done
+run_quickly = partial(run, cpu_seconds=5)
 
 
 def fibonacci_form(n):
@@ -41,17 +30,6 @@ def seconds_so_far():
     return sum(resource.getrusage(resource.RUSAGE_CHILDREN)[:2])
 
 
-def disguised(form, digits):
-    """An equivalent form, whose coefficients have about that many digits."""
-    p = r = 0
-    while math.gcd(p, r) != 1:
-        p, r = (random.randrange(1, 10 ** (digits // 2)) for _ in range(2))
-    s = pow(p, -1, r)
-    q = (p * s - 1) // r
-    a, b, c = form
-    return (a * p * p + b * p * r + c * r * r, 2 * a * p * q + b * (p * s + q * r) + 2 * c * r * s, a * q * q + b * q * s + c * s * s)
-
-
 def rich_value(form):
     """A value that a form takes thousands of times: its a, times 13 primes that the principal form takes."""
     a, b, c = form
@@ -64,7 +42,7 @@ def rich_value(form):
 
 def check_summary_of_fibonacci_form():
     form = fibonacci_form(14401)
-    done = run("solve", form, SEVENTEEN_PRIMES, "--summary", seconds=10)
+    done = run("solve", form, SEVENTEEN_PRIMES, "--summary", cpu_seconds=10)
     counts = "394883480165686450553660820385: 524288 solutions, 524288 proper"
     assert (done.returncode, done.stdout) == (0, f"discriminant: -4\n{form} represents {counts}\n")
 
@@ -76,21 +54,21 @@ def check_summaries():
             reduced = random.choice([(1, 0, 1), (1, 1, 1), (1, 1, 2), (2, 2, 3), (2, -1, 3), (6, 0, 6), (1, 0, 9)])
             n = rich_value(reduced)
             form, start = disguised(reduced, digits), seconds_so_far()
-            run("reduce", form)
-            short = run("solve", reduced, n, *options)
+            run_quickly("reduce", form)
+            short = run_quickly("solve", reduced, n, *options)
             assert f"{reduced} represents" in short.stdout
-            long = run("solve", form, n, *options, seconds=1 + math.ceil(2 * (seconds_so_far() - start)))
+            long = run("solve", form, n, *options, cpu_seconds=1 + math.ceil(2 * (seconds_so_far() - start)))
             assert (long.returncode, long.stdout) == (short.returncode, short.stdout.replace(str(reduced), str(form)))
 
 
 def check_too_long(operand, n, *options):
-    done = run("solve", operand, n, *options)
+    done = run_quickly("solve", operand, n, *options)
     assert (done.returncode, done.stdout) == (2, "") and "1,000,000,000" in done.stderr
     assert ("--summary" in done.stderr) == isinstance(operand, tuple)
 
 
 def check_no(d, n, *options):
-    done = run("solve", d, n, *options)
+    done = run_quickly("solve", d, n, *options)
     assert (done.returncode, done.stdout) == (1, f"discriminant: {d}\nno primitive form represents {n}\n")
 
 
@@ -101,10 +79,10 @@ def check_long_operands():
     check_no(1 - 575_032_998_066_426_900 * (10**130_000 + 1), 18_401_055_938_125_660_800)
 
     # A long form is still answered if it has few solutions.
-    form = a, b, c = fibonacci_form(5001)
-    done = run("solve", form, 2)
+    form = fibonacci_form(5001)
+    done = run_quickly("solve", form, 2)
     points = sorted(((int(x), int(y)) for x, y in re.findall(r"^  \((.*), (.*)\) proper$", done.stdout, re.M)), reverse=True)
-    assert len(set(points)) == 4 and all(a * x * x + b * x * y + c * y * y == 2 for x, y in points)
+    assert len(set(points)) == 4 and all(value(form, *point) == 2 for point in points)
     lines = ["discriminant: -4", f"{form} represents 2: 4 solutions, 4 proper", *(f"  {point} proper" for point in points)]
     assert (done.returncode, done.stdout.splitlines()) == (0, lines)
 
@@ -140,7 +118,7 @@ def check_any_form():
     many = {2: 9, 11: 2, 23: 1, 29: 1, 37: 1, 43: 1, 53: 1, 67: 1, 71: 1}
     form, n = disguised((1, 1, 2), 43_000), product(many)
     for times, verdict in [(3, f"doesn't represent {3 * n}"), (9, f"represents {9 * n}: 0 proper solutions")]:
-        done = run("solve", form, times * n, "--proper")
+        done = run_quickly("solve", form, times * n, "--proper")
         assert (done.returncode, done.stdout) == (1, f"discriminant: -7\n{form} {verdict}\n")
 
     k = 10**43_000
@@ -155,23 +133,23 @@ def check_exact_limit():
         # The longest coefficient has 20,000 digits, or one more.
         for a, b, c in [(1, 2 * k, k * k + 1), (k * k + 1, -2 * k, 1)]:
             if is_within:
-                done = run("solve", f"(+00{a}, {b}, +00{c})", n, "--proper")
+                done = run_quickly("solve", f"(+00{a}, {b}, +00{c})", n, "--proper")
                 assert done.returncode == 1 and done.stdout.endswith(f"represents {n}: 0 proper solutions\n")
             else:
                 check_too_long((a, b, c), n, "--proper")
-            assert run("solve", (a, b, c), n, "--summary").stdout.endswith(": 50000 solutions, 0 proper\n")
+            assert run_quickly("solve", (a, b, c), n, "--summary").stdout.endswith(": 50000 solutions, 0 proper\n")
 
     factors = {2: 9, 3: 9, 5: 9, 7: 9, 11: 4, 13: 1}
     within, past = (1 - 4 * product(factors) * 10 ** (digits - len(str(4 * product(factors)))) for digits in [5000, 5001])
     assert len(str(-within)) == 5000 and total_by_formula(within, factors) == total_by_formula(past, factors) == 200_000
     check_too_long(past, product(factors), "--summary")
-    done = run("solve", f"-00{-within}", product(factors), "--summary", seconds=60)
+    done = run("solve", f"-00{-within}", product(factors), "--summary", cpu_seconds=60)
     assert done.returncode == 0 and done.stdout.count(": 2 solutions, ") == 100_000
 
 
 def check_not_a_prime(n):
-    done = run("prime", -4, n)
-    assert (done.returncode, done.stdout, done.stderr) == (2, "", run("prime", -4, 91).stderr)
+    done = run_quickly("prime", -4, n)
+    assert (done.returncode, done.stdout, done.stderr) == (2, "", run_quickly("prime", -4, 91).stderr)
 
 
 def check_long_composites():

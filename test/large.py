@@ -1,19 +1,17 @@
 #!/usr/bin/env python3
 """Runs the built program on large inputs, and checks what it prints with Python's own integers."""
 import math
-import os
 import random
 import re
-import subprocess
-import sys
 
-sys.set_int_max_str_digits(0)
+from forms import discriminant, disguised, is_reduced, substituted, value
+from program import run
+
 random.seed(1)
 
 
-def run(*words):
-    words = [",".join(map(str, word)) if isinstance(word, tuple) else str(word) for word in words]
-    return subprocess.run([os.environ["PROGRAM"], *words], check=True, capture_output=True, text=True).stdout
+def answer_to(*words):
+    return run(*words, check=True).stdout
 
 
 def form_after(label, text):
@@ -31,39 +29,12 @@ def expression(name, text, **values):
     )
 
 
-def value(form, x, y):
-    return form[0] * x * x + form[1] * x * y + form[2] * y * y
-
-
-def discriminant(form):
-    return form[1] ** 2 - 4 * form[0] * form[2]
-
-
-def is_reduced(form):
-    a, b, c = form
-    return -a < b <= a <= c and (a < c or b >= 0)
-
-
-def substituted(form, p, q, r, s):
-    assert p * s - q * r == 1
-    a, c = value(form, p, r), value(form, q, s)
-    return (a, value(form, p + q, r + s) - a - c, c)
-
-
-def disguised(form, bits):
-    while True:
-        p, r = random.getrandbits(bits), random.getrandbits(bits)
-        if math.gcd(p, r) == 1:
-            s = pow(p, -1, r)
-            return substituted(form, p, (p * s - 1) // r, r, s)
-
-
 def printed_change(text):
     return [expression(name, text, X=x, Y=1 - x) for name in "xy" for x in (1, 0)]
 
 
 def checked_product(first, second):
-    text = run("compose", first, second)
+    text = answer_to("compose", first, second)
     product = form_after("product: ", text)
     at = {letter: random.getrandbits(64) for letter in "xyzw"}
     assert value(first, at["x"], at["y"]) * value(second, at["z"], at["w"]) == value(
@@ -74,17 +45,17 @@ def checked_product(first, second):
 
 
 def power(form, exponent):
-    return form_after("power: ", run("power", form, exponent))
+    return form_after("power: ", answer_to("power", form, exponent))
 
 
 def check_longest_forms():
     """Each of these nearly fills the 128 KB that Linux allows an argument."""
-    first, second = disguised((2, 1, 3), 72_000), disguised((2, 1, 3), 72_000)
-    text = run("reduce", first)
+    first, second = disguised((2, 1, 3), 43_350), disguised((2, 1, 3), 43_350)
+    text = answer_to("reduce", first)
     assert substituted(first, *printed_change(text)) == form_after("reduced: ", text) == (2, 1, 3)
-    assert substituted(first, *printed_change(run("equivalent", first, second))) == second
+    assert substituted(first, *printed_change(answer_to("equivalent", first, second))) == second
     assert checked_product(first, second) == (2, -1, 3)
-    assert form_after("transformed: ", run("transform", first, (0, -1, 1, 0))) == substituted(first, 0, -1, 1, 0)
+    assert form_after("transformed: ", answer_to("transform", first, (0, -1, 1, 0))) == substituted(first, 0, -1, 1, 0)
 
 
 def check_powers():
@@ -98,7 +69,7 @@ def check_powers():
 
 def check_long_primes():
     for d, prime in [(-3, 2**4423 - 1), (-3, 2**9689 - 1), (-4, 2**255 - 19), (1 - 4 * (2**521 - 1) * 3**300, 2**521 - 1)]:
-        found = re.findall(r"(\(.*\)) represents \d+ at \((-?\d+), (-?\d+)\)", run("prime", d, prime))
+        found = re.findall(r"(\(.*\)) represents \d+ at \((-?\d+), (-?\d+)\)", answer_to("prime", d, prime))
         assert len(found) == (1 if d in (-3, -4) else 2)
         for text, x, y in found:
             form = form_after("", text)
@@ -158,7 +129,7 @@ def check_some_lines(d, text):
 
 def check_wording_of_group(d):
     """Reads every line as a person would, since the claims on a group stop before its wording."""
-    text = run("group", d)
+    text = answer_to("group", d)
     generators = printed_generators(text)
     assert f"structure: {' x '.join(f'C{order}' for _, order in generators)}\n" in text
 
@@ -178,8 +149,8 @@ def check_wording_of_group(d):
 
 def check_chain():
     """Follows the steps from one to the next, by a product that shares nothing with the claims."""
-    forms = [disguised((2, 1, 3**50), 20), (3, 1, 2 * 3**49), disguised((6, -1, 3**49), 20), (9, 1, 2 * 3**48)]
-    text = run("compose", *forms)
+    forms = [disguised((2, 1, 3**50), 12), (3, 1, 2 * 3**49), disguised((6, -1, 3**49), 12), (9, 1, 2 * 3**48)]
+    text = answer_to("compose", *forms)
     so_far, lines = forms[0], []
     for form in forms[1:]:
         product = plain_product(so_far, form)
@@ -194,23 +165,23 @@ def check_groups():
         check_wording_of_group(d)
 
     prime = 10_000_000_019
-    text = run("group", -prime)
+    text = answer_to("group", -prime)
     listed = [form_after("", line) for line in text.splitlines() if line.startswith("  (")]
     assert len(set(listed)) == len(listed) == analytic_class_number(prime)
     assert all(is_reduced(form) and discriminant(form) == -prime for form in listed)
 
     # This list is printed in several batches.
-    text = run("group", -1_000_000_000_039)
+    text = answer_to("group", -1_000_000_000_039)
     listed = re.findall(r"^  (.*) = (.*),", text, re.M)
     assert len(listed) == len(dict(listed)) == len({product for _, product in listed}) > 10**6
     assert f"class number: {len(listed)}\n" in text
     check_some_lines(-1_000_000_000_039, text)
 
     # The limit. It's -40 f² for f = 2^6 5^7, and both primes divide 40, so h is f h(-40).
-    assert "class number: 10000000\n" in run("group", -(10**15), "--summary")
+    assert "class number: 10000000\n" in answer_to("group", -(10**15), "--summary")
 
     # By genus theory, twelve odd primes give eleven factors of even order.
-    text = run("group", -math.prod([3, 5, 7, 11, 13, 17, 19, 23, 29, 31, 37, 43]), "--summary")
+    text = answer_to("group", -math.prod([3, 5, 7, 11, 13, 17, 19, 23, 29, 31, 37, 43]), "--summary")
     assert sum(int(order) % 2 == 0 for order in re.findall(r"C(\d+)", text)) == 11
 
 

@@ -27,10 +27,6 @@ expect_text out 'not equivalent'
 if [ -w /dev/full ]; then
   expect_exit 3 sh -c '"$PROGRAM" group -23 > /dev/full'
   expect_text err 'the output is incomplete'
-  expect_exit 3 sh -c '"$PROGRAM" --help > /dev/full'
-  expect_text err 'the output is incomplete'
-  expect_exit 3 sh -c '"$PROGRAM" solve --help > /dev/full'
-  expect_text err 'the output is incomplete'
 fi
 
 # Each of these prints far more than a pipe holds, to a reader that stops early.

@@ -1,26 +1,18 @@
 #!/usr/bin/env python3
 """Runs `solve` on large inputs. Python checks each solution, and Dirichlet's formula says how many there are."""
 import math
-import os
 import random
 import re
-import subprocess
-import sys
 
 from dirichlet import MOST_DIVISORS, product, total_by_formula
+from forms import discriminant, is_reduced, random_change, substituted, value
+from program import run
 
-sys.set_int_max_str_digits(0)
 random.seed(1)
 
 
-def run(operand, n, *options):
-    operand = ",".join(map(str, operand)) if isinstance(operand, tuple) else str(operand)
-    n = "*".join(f"{p}^{e}" for p, e in n.items()) if isinstance(n, dict) else str(n)
-    return subprocess.run([os.environ["PROGRAM"], "solve", operand, n, *options], capture_output=True, text=True, timeout=60)
-
-
-def value(form, x, y):
-    return form[0] * x * x + form[1] * x * y + form[2] * y * y
+def solve(*words):
+    return run("solve", *words, timeout=60)
 
 
 def checked_answer(done, n):
@@ -30,14 +22,14 @@ def checked_answer(done, n):
     d, answer = int(opening.split("discriminant: ")[1]), {}
     for block in blocks:
         heading, *lines = block.splitlines()
-        form = a, b, c = tuple(map(int, heading[1 : heading.index(")")].split(", ")))
+        form = tuple(map(int, heading[1 : heading.index(")")].split(", ")))
         points = [tuple(map(int, line[3 : line.index(")")].split(", "))) for line in lines]
         proper = [math.gcd(*point) == 1 for point in points]
         assert heading.endswith(f") represents {n}: {len(points)} solutions, {sum(proper)} proper")
         assert [line.endswith(") proper") for line in lines] == proper
         assert points and points == sorted(set(points), reverse=True)
         assert all(value(form, *point) == n for point in points)
-        assert b * b - 4 * a * c == d and form not in answer
+        assert discriminant(form) == d and form not in answer
         answer[form] = points
     return answer
 
@@ -51,16 +43,16 @@ def check_proper(operand, n, plain):
                 expected.append(line.removesuffix(" proper"))
         else:
             expected.append(re.sub(r": \d+ solutions, (\d+) proper$", r": \1 proper solutions", line))
-    done = run(operand, n, "--proper")
+    done = solve(operand, n, "--proper")
     assert done.stdout.splitlines() == expected
     assert done.returncode == (0 if any(line.startswith("  ") for line in expected) else 1)
 
 
 def check_discriminant(d, factors):
-    done = run(d, factors)
+    done = solve(d, factors)
     answer = checked_answer(done, product(factors))
     check_proper(d, factors, done)
-    assert all(-a < b <= a <= c and (a < c or b >= 0) and math.gcd(a, b, c) == 1 for a, b, c in answer)
+    assert all(is_reduced(form) and math.gcd(*form) == 1 for form in answer)
     assert list(answer) == sorted(answer, key=lambda form: (form[0], abs(form[1]), -form[1]))
     assert sum(map(len, answer.values())) == total_by_formula(d, factors)
     for form in random.sample(list(answer), min(len(answer), 2)):
@@ -69,15 +61,12 @@ def check_discriminant(d, factors):
 
 def check_disguised(form, factors, points):
     """Twice an equivalent form takes twice the value, at the same points in its own variables."""
-    r = random.getrandbits(160) | 1
-    p, s = 2**150, pow(2, -150, r)
-    q = (p * s - 1) // r
-    a, c = value(form, p, r), value(form, q, s)
-    other = (2 * a, 2 * (value(form, p + q, r + s) - a - c), 2 * c)
+    p, q, r, s = change = random_change(96)
+    other = tuple(2 * k for k in substituted(form, *change))
     doubled = {**factors, 2: factors.get(2, 0) + 1}
     if math.prod(e + 1 for e in doubled.values()) > 200_000 or product(doubled) >= 10**1000:
         other, doubled = tuple(k // 2 for k in other), factors
-    done = run(other, doubled)
+    done = solve(other, doubled)
     found = checked_answer(done, product(doubled))[other]
     check_proper(other, doubled, done)
     assert sorted(((p * x + q * y, r * x + s * y) for x, y in found), reverse=True) == points
@@ -93,11 +82,11 @@ def check_words():
     check_discriminant(1 - splitting, MOST_DIVISORS)
     check_discriminant(1 - splitting * 10**84, MOST_DIVISORS)
     check_discriminant(-(10**87 + 3) * 6**12, {2: 14, 3: 12})
-    check_refused(run(-(10**80 + 3) * 4_294_967_291**2, 4_294_967_291**2), "1,000,000")
+    check_refused(solve(-(10**80 + 3) * 4_294_967_291**2, 4_294_967_291**2), "1,000,000")
 
     p = 4_294_967_291
-    assert checked_answer(run((1, 0, p * p), p * p), p * p) == {(1, 0, p * p): [(p, 0), (0, 1), (0, -1), (-p, 0)]}
-    assert run(-3 * 4**30, 2**61).returncode == 1  # There are 2^30 ways to take half of this value.
+    assert checked_answer(solve((1, 0, p * p), p * p), p * p) == {(1, 0, p * p): [(p, 0), (0, 1), (0, -1), (-p, 0)]}
+    assert solve(-3 * 4**30, 2**61).returncode == 1  # There are 2^30 ways to take half of this value.
 
 
 def check_limit_on_solutions():
@@ -106,11 +95,11 @@ def check_limit_on_solutions():
     check_discriminant(-20 * 5**12, exactly)
 
     # These have 2 * 500,001 and 6 * 166,668 solutions.
-    check_refused(run(-7 * 166_667**2 * 166_667 * 3, {2: 2, 166_667: 2}, "--summary"), "1,000,000")
-    check_refused(run((1, 1, 1), {7: 42, 13: 18, 19: 16, 31: 2, 37: 1, 43: 1}, "--summary"), "1,000,000")
+    check_refused(solve(-7 * 166_667**2 * 166_667 * 3, {2: 2, 166_667: 2}, "--summary"), "1,000,000")
+    check_refused(solve((1, 1, 1), {7: 42, 13: 18, 19: 16, 31: 2, 37: 1, 43: 1}, "--summary"), "1,000,000")
 
     # Only 6 * 2^6 of those are proper, but the limit counts the rest too.
-    check_refused(run((1, 1, 1), {7: 42, 13: 18, 19: 16, 31: 2, 37: 1, 43: 1}, "--proper"), "1,000,000")
+    check_refused(solve((1, 1, 1), {7: 42, 13: 18, 19: 16, 31: 2, 37: 1, 43: 1}, "--proper"), "1,000,000")
 
 
 def check_long_numbers():
@@ -118,14 +107,14 @@ def check_long_numbers():
     check_discriminant(-4, {5: 1430})
     check_discriminant(-3, {2**3217 - 1: 1, 7: 3, 2: 40})
     check_discriminant(1 - 24 * 10**5000, {2: 30, 3: 20})
-    assert len(checked_answer(run((1, 0, 4**1600), {2: 3300, 5: 1}), 2**3300 * 5)[1, 0, 4**1600]) == 8
+    assert len(checked_answer(solve((1, 0, 4**1600), {2: 3300, 5: 1}), 2**3300 * 5)[1, 0, 4**1600]) == 8
 
     # This nearly fills the 128 KB that Linux allows an argument.
     longest = (1, 1, 2 * math.prod(MOST_DIVISORS) * 10**130_000)
-    assert run(longest, MOST_DIVISORS).returncode == 1
+    assert solve(longest, MOST_DIVISORS).returncode == 1
 
     # Each base needs the rho method. Its primes are 3 modulo 4, and their exponents are even.
-    done = run((1, 0, 1), "*".join([str(4_294_967_279 * 4_294_967_291)] * 50))
+    done = solve((1, 0, 1), "*".join([str(4_294_967_279 * 4_294_967_291)] * 50))
     assert len(checked_answer(done, (4_294_967_279 * 4_294_967_291) ** 50)[1, 0, 1]) == 4
 
 

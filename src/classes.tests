@@ -1,21 +1,20 @@
 import random
-import ./composition { compose }
 import ./forms { Form }
 import ./powers
-import ./samples { discriminants, form_of, integer, primitive_triples }
+import ./samples { composed, discriminants, form_of, integer, primitive_triples }
 
 fn Class.long(self) -> Form { form_of(@a, @b, @c) }
 
-fn agrees_with_proved(f: Class, g: Class) -> Bool {
-  compose(f.long(), g.long()) is some(product) and product.form == f.times(g).long()
+fn agrees_with_compose(f: Class, g: Class) -> Bool {
+  composed(f.long(), g.long()) == f.times(g).long()
 }
 
-test "every product of two small forms agrees with the proved composition" {
+test "every product of two small forms agrees with composition in long integers" {
   for discriminant in discriminants(300) {
     classes = primitive_triples(discriminant).map(((a, b, c)) => Class { a, b, c })
     for f in classes {
       expect f.times(f.inverse()) == classes[0]
-      for g in classes { expect agrees_with_proved(f, g) }
+      for g in classes { expect agrees_with_compose(f, g) }
     }
   }
 }
@@ -38,6 +37,6 @@ test "products and powers at the largest discriminants agree with the long ones"
     base.power(0),
     base.power(rng.below(1 << 30)),
   ] {
-    expect agrees_with_proved(far, other)
+    expect agrees_with_compose(far, other)
   }
 }

@@ -1,5 +1,5 @@
 import random
-import ./samples { discriminants, form_of, primitive_triples, random_change }
+import ./samples { composed, discriminants, form_of, primitive_triples, random_change }
 
 // Dirichlet's composition, by search. It needs gcd(a1, a2) = 1.
 fn united(a1: Int, b1: Int, a2: Int, b2: Int, discriminant: Int) -> Form {
@@ -12,17 +12,13 @@ fn united(a1: Int, b1: Int, a2: Int, b2: Int, discriminant: Int) -> Form {
   panic("the Chinese remainder theorem gives a b")
 }
 
-fn times(first: Form, second: Form) -> Form {
-  (compose(first, second) else panic("the discriminants are equal")).form
-}
-
 test "it agrees with Dirichlet's united forms" {
   for discriminant in discriminants(200) {
     triples = primitive_triples(discriminant)
     for (a1, b1, c1) in triples {
       for (a2, b2, c2) in triples {
         if a1.gcd(a2) != 1 { continue }
-        expect times(form_of(a1, b1, c1), form_of(a2, b2, c2))
+        expect composed(form_of(a1, b1, c1), form_of(a2, b2, c2))
           == reduce(united(a1, b1, a2, b2, discriminant)).form
       }
     }
@@ -36,10 +32,10 @@ test "the classes form an abelian group, whichever forms stand for them" (seed: 
   principal = classes[0]
   (f, g) = (classes[rng.below(classes.size)], classes[rng.below(classes.size)])
   for h in classes {
-    expect times(times(f, g), h) == times(f, times(h, g))
-    expect times(h, principal) == h
-    expect classes.count(other => times(h, other) == principal) == 1
-    expect times(f.after(random_change(edit rng, 6)), h.after(random_change(edit rng, 6)))
-      == times(f, h)
+    expect composed(composed(f, g), h) == composed(f, composed(h, g))
+    expect composed(h, principal) == h
+    expect classes.count(other => composed(h, other) == principal) == 1
+    expect composed(f.after(random_change(edit rng, 6)), h.after(random_change(edit rng, 6)))
+      == composed(f, h)
   }
 }

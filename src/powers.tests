@@ -1,19 +1,14 @@
 import random
-import ./composition { compose }
 import ./samples {
-  discriminants, form_of, integer, primitive_triples, random_change, random_integer,
+  composed, discriminants, form_of, integer, primitive_triples, random_change, random_integer,
 }
 
-fn plain_product(first: Form, second: Form) -> Form {
-  (compose(first, second) else panic("the discriminants are equal")).form
-}
-
-// Squares and multiplies, with the proved composition.
+// Squares and multiplies, by `compose`.
 fn plain_power(base: Form, exponent: Nat) -> Form {
-  var so_far = plain_product(base, base.opposite())
+  var so_far = composed(base, base.opposite())
   for bit in reverse 0..exponent.bit_length() {
-    so_far = plain_product(so_far, so_far)
-    if exponent.has_bit(bit) { so_far = plain_product(so_far, base) }
+    so_far = composed(so_far, so_far)
+    if exponent.has_bit(bit) { so_far = composed(so_far, base) }
   }
 
   so_far
@@ -32,9 +27,9 @@ test "every product of two small forms agrees with plain composition" {
   for discriminant in discriminants(250) {
     classes = primitive_triples(discriminant).map(((a, b, c)) => form_of(a, b, c))
     for f in classes {
-      expect square(f, integer(discriminant)) == plain_product(f, f)
+      expect square(f, integer(discriminant)) == composed(f, f)
       for g in classes {
-        expect multiply(f, g, integer(discriminant)) == plain_product(f, g)
+        expect multiply(f, g, integer(discriminant)) == composed(f, g)
       }
     }
   }
@@ -46,7 +41,7 @@ test "a power agrees with plain squaring and multiplying" (seed: u64) {
   exponent = random_integer(edit rng, rng.below(70))
   expected = plain_power(base, exponent.magnitude)
   expect power(base, exponent) == expected
-  expect plain_product(power(base, exponent.neg()), expected) == power(base, integer(0))
+  expect composed(power(base, exponent.neg()), expected) == power(base, integer(0))
 }
 
 test "signed digits add up to their number" (n: u64) {

@@ -2,12 +2,18 @@
 import big { Integer, Nat }
 import random
 import ./changes { Change }
+import ./composition { compose }
 import ./forms { Form }
 
 pub fn integer(n: Int) -> Integer { Integer.from_int(n) }
 
 pub fn form_of(a: Int, b: Int, c: Int) -> Form {
   Form.of(integer(a), integer(b), integer(c)) else panic("a sample is positive definite")
+}
+
+// Returns the product that `compose` gives.
+pub fn composed(first: Form, second: Form) -> Form {
+  (compose(first, second) else panic("the discriminants are equal")).form
 }
 
 // Returns a number from 0 to 2^bits - 1.

@@ -1,6 +1,6 @@
 // Gauss's definition of composition, and the proof of which substitutions meet it. None of this
 // runs.
-import ./theory { Matrix, Quadratic, determinant, discriminant, substituted, value_at }
+import ./theory { Matrix, Quadratic, determinant, discriminant, multiple, substituted, value_at }
 
 // The coefficients of an expression that's linear in x and y, and also in z and w.
 pub spec data Bilinear { xz: Int, xw: Int, yz: Int, yw: Int }
@@ -86,12 +86,8 @@ spec fn with_x_and_y(s: Substitution, x: Int, y: Int) -> Matrix {
   }
 }
 
-spec fn scaled(f: Quadratic, k: Int) -> Quadratic {
-  Quadratic { a: k * f.a, b: k * f.b, c: k * f.c }
-}
-
 proof fn scaled_values(g: Quadratic, h: Quadratic, k: Int, m: Matrix, z: Int, w: Int) {
-  require substituted(h, m) == scaled(g, k)
+  require substituted(h, m) == multiple(k, g)
   claim k * value_at(g, z, w) == value_at(h, m.p * z + m.q * w, m.r * z + m.s * w)
 }
 
@@ -117,7 +113,7 @@ pub proof fn forms_are_determined(f: Quadratic, g: Quadratic, h: Quadratic, s: S
 
   m = with_x_and_y(s, 1, 0)
   becomes_multiple(f, g, h, s, 1, 0)
-  prove substituted(composite(s), m) == scaled(second_factor(s), first_factor(s).a)
+  prove substituted(composite(s), m) == multiple(first_factor(s).a, second_factor(s))
   change_cancels(composite(s), h, m)
 }
 
@@ -169,7 +165,7 @@ proof fn compare_discriminants(
 }
 
 proof fn discriminants_scale(g: Quadratic, h: Quadratic, k: Int, m: Matrix) {
-  require substituted(h, m) == scaled(g, k)
+  require substituted(h, m) == multiple(k, g)
   claim determinant(m) * determinant(m) * discriminant(h) == k * k * discriminant(g)
 
   prove discriminant(substituted(h, m)) == determinant(m) * determinant(m) * discriminant(h)
@@ -184,7 +180,7 @@ proof fn becomes_multiple(
   y: Int,
 ) {
   require is_product(f, g, h, s)
-  claim substituted(h, with_x_and_y(s, x, y)) == scaled(g, value_at(f, x, y))
+  claim substituted(h, with_x_and_y(s, x, y)) == multiple(value_at(f, x, y), g)
 
   prove multiplies_at(f, g, h, s, Point { x, y, z: 1, w: 0 })
   prove multiplies_at(f, g, h, s, Point { x, y, z: 0, w: 1 })
@@ -196,8 +192,8 @@ proof fn change_cancels(f: Quadratic, g: Quadratic, m: Matrix) {
   claim f == g
 
   square = determinant(m) * determinant(m)
-  prove substituted(substituted(f, m), theory.inverse(m)) == scaled(f, square)
-  prove substituted(substituted(g, m), theory.inverse(m)) == scaled(g, square)
+  prove substituted(substituted(f, m), theory.inverse(m)) == multiple(square, f)
+  prove substituted(substituted(g, m), theory.inverse(m)) == multiple(square, g)
 }
 
 pub spec fn combination(j: Int, e: Bilinear, k: Int, f: Bilinear) -> Bilinear {

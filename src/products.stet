@@ -6,8 +6,8 @@ import ./gauss {
 }
 import ./primitivity { Weights, is_form_of }
 import ./theory {
-  Matrix, Quadratic, determinant, discriminant, divides_form, is_positive_definite, is_primitive,
-  is_reduced, value_at,
+  Matrix, Quadratic, Vector, determinant, discriminant, divides_form, is_positive_definite,
+  is_primitive, is_reduced, value_at,
 }
 import ./uniqueness { reduced }
 
@@ -140,18 +140,16 @@ pub proof fn middles_have_one_parity(f: Quadratic, g: Quadratic) {
 }
 
 // The (X, Y) that a substitution gives to one of xz, xw, yz and yw.
-spec data Column { x: Int, y: Int }
-
-spec fn column(s: Substitution, index: Int) -> Column {
+spec fn column(s: Substitution, index: Int) -> Vector {
   match index {
-    0 => Column { x: s.x.xz, y: s.y.xz }
-    1 => Column { x: s.x.xw, y: s.y.xw }
-    2 => Column { x: s.x.yz, y: s.y.yz }
-    else => Column { x: s.x.yw, y: s.y.yw }
+    0 => Vector { x: s.x.xz, y: s.y.xz }
+    1 => Vector { x: s.x.xw, y: s.y.xw }
+    2 => Vector { x: s.x.yz, y: s.y.yz }
+    else => Vector { x: s.x.yw, y: s.y.yw }
   }
 }
 
-spec fn cross(u: Column, v: Column) -> Int { u.x * v.y - u.y * v.x }
+spec fn cross(u: Vector, v: Vector) -> Int { u.x * v.y - u.y * v.x }
 
 // The factors' coefficients fix the cross product of any two columns, and those have no common
 // factor. So each column of `t` is the same whole combination of the others as it is in `s`.
@@ -163,8 +161,8 @@ spec fn change_between(s: Substitution, t: Substitution) -> Matrix {
   claim determinant(result) == 1 and rewritten(s, result) == t
 
   w = primitivity.unit_weights(first_factor(s))
-  along_x = carried(s, t, w, Column { x: 1, y: 0 })
-  along_y = carried(s, t, w, Column { x: 0, y: 1 })
+  along_x = carried(s, t, w, Vector { x: 1, y: 0 })
+  along_y = carried(s, t, w, Vector { x: 0, y: 1 })
   proof {
     carries_column(s, t, w, column(s, 0), column(t, 0))
     carries_column(s, t, w, column(s, 1), column(t, 1))
@@ -176,21 +174,21 @@ spec fn change_between(s: Substitution, t: Substitution) -> Matrix {
   Matrix { p: along_y.y, q: -along_y.x, r: -along_x.y, s: along_x.x }
 }
 
-spec fn carried(s: Substitution, t: Substitution, w: Weights, v: Column) -> Column {
+spec fn carried(s: Substitution, t: Substitution, w: Weights, v: Vector) -> Vector {
   opaque
   j0 = w.a * cross(v, column(s, 1)) + w.b * cross(v, column(s, 3))
   j1 = w.a * cross(column(s, 0), v) + w.b * cross(column(s, 2), v)
   j2 = w.b * cross(v, column(s, 1)) + w.c * cross(v, column(s, 3))
   j3 = w.b * cross(column(s, 0), v) + w.c * cross(column(s, 2), v)
-  Column {
+  Vector {
     x: j0 * t.x.xz + j1 * t.x.xw + j2 * t.x.yz + j3 * t.x.yw,
     y: j0 * t.y.xz + j1 * t.y.xw + j2 * t.y.yz + j3 * t.y.yw,
   }
 }
 
-proof fn carries_column(s: Substitution, t: Substitution, w: Weights, from: Column, to: Column) {
-  spec along_x = carried(s, t, w, Column { x: 1, y: 0 })
-  spec along_y = carried(s, t, w, Column { x: 0, y: 1 })
+proof fn carries_column(s: Substitution, t: Substitution, w: Weights, from: Vector, to: Vector) {
+  spec along_x = carried(s, t, w, Vector { x: 1, y: 0 })
+  spec along_y = carried(s, t, w, Vector { x: 0, y: 1 })
 
   require w.a * first_factor(t).a + w.b * first_factor(t).b + w.c * first_factor(t).c == 1
   require cross(from, column(s, 0)) == cross(to, column(t, 0))
@@ -201,8 +199,8 @@ proof fn carries_column(s: Substitution, t: Substitution, w: Weights, from: Colu
   claim to.x == from.x * along_x.x + from.y * along_y.x
   claim to.y == from.x * along_x.y + from.y * along_y.y
 
-  unfold carried(s, t, w, Column { x: 1, y: 0 })
-  unfold carried(s, t, w, Column { x: 0, y: 1 })
+  unfold carried(s, t, w, Vector { x: 1, y: 0 })
+  unfold carried(s, t, w, Vector { x: 0, y: 1 })
   prove carried(t, t, w, to) == to
   prove carried(s, t, w, from) == carried(t, t, w, to)
 }

@@ -125,7 +125,7 @@ pub proof fn has_principal_class(f: Quadratic, d: Int) {
 }
 
 // A form whose a is 1 is in the principal class.
-pub proof fn one_is_principal(f: Quadratic, d: Int) {
+pub proof fn leading_one_is_principal(f: Quadratic, d: Int) {
   require f.a == 1, discriminant(f) == d, is_class_of(principal(d), d)
   claim is_form_of(f, d) and reduced(f) == principal(d)
 
@@ -140,7 +140,7 @@ pub proof fn has_identity(f: Quadratic, d: Int) {
 
   one = Quadratic { a: 1, b: f.b, c: f.a * f.c }
   has_principal_class(f, d)
-  one_is_principal(one, d)
+  leading_one_is_principal(one, d)
   united_product(one, f, f, d)
   only_classes_matter(one, f, d)
   commutes(f, principal(d), d)
@@ -164,7 +164,7 @@ pub proof fn has_inverse(f: Quadratic, d: Int) {
   only_classes_matter(f, opposite(f), d)
   uniqueness.change_keeps_class(product, theory.turn())
   has_principal_class(f, d)
-  one_is_principal(substituted(product, theory.turn()), d)
+  leading_one_is_principal(substituted(product, theory.turn()), d)
 }
 
 // A form of the class of `g`, united with `f` once that's shifted by `shift`.

@@ -74,8 +74,8 @@ fn solve_reduced(form: Form, n: Integer, primes: [Integer]) -> List<Point> {
   claim if are_primes(primes) { has_every_solution(result, f, n.value()) }
 
   var equation = Equation { form, n, basis: Basis.of(Change.identity()) }
-  spec is_sure = are_primes(primes)
-  proof starts_as_given(equation.exact(), is_sure)
+  spec factors_are_prime = are_primes(primes)
+  proof starts_as_given(equation.exact(), factors_are_prime)
 
   // This keeps the coefficients short from here on, since a reduced form is at least c off the
   // axis.
@@ -83,12 +83,12 @@ fn solve_reduced(form: Form, n: Integer, primes: [Integer]) -> List<Point> {
     found = equation.on_axis()
     spec sources = found
     answer = equation.basis.images(found)
-    proof maps_back(equation.exact(), sources, answer, f, n.value(), is_sure)
+    proof maps_back(equation.exact(), sources, answer, f, n.value(), factors_are_prime)
     return answer
   }
 
   for prime in primes {
-    invariant equation.exact().stands_for(f, n.value(), is_sure)
+    invariant equation.exact().stands_for(f, n.value(), factors_are_prime)
 
     while equation.narrowed(prime) is some(next) { equation = next }
   }
@@ -97,7 +97,7 @@ fn solve_reduced(form: Form, n: Integer, primes: [Integer]) -> List<Point> {
   found = coprime.among_ways(primes)
   spec sources = found
   answer = coprime.basis.images(found)
-  proof maps_back(coprime.exact(), sources, answer, f, n.value(), is_sure)
+  proof maps_back(coprime.exact(), sources, answer, f, n.value(), factors_are_prime)
   answer
 }
 
@@ -107,7 +107,7 @@ fn Equation.among_ways(self, primes: [Integer]) -> List<Point> {
   claim are_solutions(result, @exact().form, @exact().n)
   claim if are_primes(primes) { has_every_solution(result, @exact().form, @exact().n) }
 
-  all = ways.coprime_ways(@form.discriminant(), @n, primes)
+  all = ways.ways_outside_conductor(@form.discriminant(), @n, primes)
   own = all.filter(way => way.form.has_same_coefficients(@form))
   found = ways.all_points(own)
   proof ways.points_are_solutions(found, own, all, @form.exact(), @n.value())

@@ -15,9 +15,9 @@ import ./ways { Way, are_primes, are_the_primitive_ways, divides_conductor }
 // A form, and each point at which it takes some value.
 pub data Solutions { form: Form, points: List<Point> }
 
-// A reduced form of discriminant `d` that represents `n`. If the primes are sure, it's primitive,
-// and none of its solutions is left out.
-pub spec fn is_right(solutions: Solutions, d: Int, n: Int, is_sure: Bool) -> Bool {
+// A reduced form of discriminant `d` that represents `n`. If N's factors are prime, it's
+// primitive, and none of its solutions is left out.
+pub spec fn is_right(solutions: Solutions, d: Int, n: Int, factors_are_prime: Bool) -> Bool {
   opaque
 
   (f, found) = (solutions.form.exact(), solutions.points)
@@ -26,7 +26,7 @@ pub spec fn is_right(solutions: Solutions, d: Int, n: Int, is_sure: Bool) -> Boo
     and found.size > 0
     and points.are_solutions(found, f, n)
     and points.are_in_order(found)
-    and if is_sure { is_primitive(f) and points.has_every_solution(found, f, n) }
+    and if factors_are_prime { is_primitive(f) and points.has_every_solution(found, f, n) }
 }
 
 // They're in strict order, so no form is listed twice.
@@ -106,8 +106,8 @@ fn primitive_ways(discriminant: Integer, n: Integer, primes: [Integer], room: Si
   prime = primes.first_where(
     p => divides_exactly(p, n) and divides_conductor(p, discriminant)
   ) else {
-    if ways.coprime_count(discriminant, n, primes) > room { return none }
-    return ways.coprime_ways(discriminant, n, primes)
+    if ways.count_outside_conductor(discriminant, n, primes) > room { return none }
+    return ways.ways_outside_conductor(discriminant, n, primes)
   }
 
   // Each way comes from one of a smaller discriminant, by a line on which that form isn't zero.

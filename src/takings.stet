@@ -431,7 +431,7 @@ proof fn coefficients_are_divisible(f: Quadratic, p: Int) {
 }
 
 // Every taking of the value 1 is the principal form's at (1, 0).
-pub proof fn one_is_principal(t: Taking, d: Int) {
+pub proof fn value_one_is_principal(t: Taking, d: Int) {
   require t.is_of(d, 1)
   claim are_alike(Taking { form: theory.principal(d), x: 1, y: 0 }, t)
 

@@ -65,23 +65,27 @@ pub spec fn are_points_of(found: [Point], ways: [Way]) -> Bool {
     }
 }
 
-// They're right. If the primes are sure, they're also primitive, and no primitive way is left out.
-pub spec fn are_the_primitive_ways(ways: [Way], d: Int, n: Int, is_sure: Bool) -> Bool {
+// They're right. If N's factors are prime, they're also primitive, and no primitive way is left
+// out.
+pub spec fn are_the_primitive_ways(ways: [Way], d: Int, n: Int, factors_are_prime: Bool) -> Bool {
   are_right(ways, d, n)
-    and if is_sure {
+    and if factors_are_prime {
       are_primitive(ways) and every t: Taking {
         if t.is_of(d, n) and is_primitive(t.form) { covers(ways, t) }
       }
     }
 }
 
+// The factors that were found for N really are primes. That isn't proved, since they've only passed
+// the Baillie-PSW test, so each claim that no solution is left out supposes it. The lemmas here and
+// in solving.stet and survey.stet are told whether it holds, by `factors_are_prime`.
 pub spec fn are_primes(primes: [Integer]) -> Bool {
   every p in primes { is_prime(p.value()) }
 }
 
 // Returns each way to take the value `n`. `primes` has to have every prime of `n`, and none of
 // those may divide the conductor. The work is least if the smallest is first.
-pub fn coprime_ways(discriminant: Integer, n: Integer, primes: [Integer]) -> List<Way> {
+pub fn ways_outside_conductor(discriminant: Integer, n: Integer, primes: [Integer]) -> List<Way> {
   spec d = discriminant.value()
   claim are_right(result, d, n.value())
   claim if are_primes(primes) {
@@ -93,8 +97,8 @@ pub fn coprime_ways(discriminant: Integer, n: Integer, primes: [Integer]) -> Lis
   ways_by_primes(discriminant, n, primes.filter(p => not divides_conductor(p, discriminant)))
 }
 
-// Returns how many ways `coprime_ways` finds, by Dirichlet's formula, without making any.
-pub fn coprime_count(discriminant: Integer, n: Integer, primes: [Integer]) -> Int {
+// Returns how many ways `ways_outside_conductor` finds, by Dirichlet's formula, without making any.
+pub fn count_outside_conductor(discriminant: Integer, n: Integer, primes: [Integer]) -> Int {
   var count = 1
   for prime in primes {
     (times, _) = factoring.without_prime(n, prime)
@@ -124,47 +128,57 @@ fn ways_by_primes(discriminant: Integer, n: Integer, primes: [Integer]) -> List<
   // Every way is a power of the prime times a way whose point it doesn't divide.
   (largest_scale, rest) = without_squares(n, prime)
   spec p = prime.value()
-  spec is_sure = are_primes(primes)
+  spec factors_are_prime = are_primes(primes)
   spec var value = rest.value()
   modulus = Modulus.new(prime, discriminant)
   var layer: List<Way> = if not divides_exactly(prime, rest) {
     ways_by_primes(discriminant, rest, primes[1..])
   } else if modulus.root is none {
     // No way has a neighbor, so those for the other primes, which may be many, aren't made.
-    proof inert_layer_is_empty([], modulus, d, value, is_sure)
+    proof inert_layer_is_empty([], modulus, d, value, factors_are_prime)
     []
   } else {
     less = exact_quotient(rest, prime)
     below = ways_by_primes(discriminant, less, primes[1..])
     above = neighbors(below, modulus)
-    proof next_layer(below, above, d, less.value(), p, is_sure)
+    proof next_layer(below, above, d, less.value(), p, factors_are_prime)
     above
   }
 
   var found = List<Way>(), scale = largest_scale
-  proof nothing_is_divisible(found, d, n.value(), scale.value(), value, p, is_sure)
+  proof nothing_is_divisible(found, d, n.value(), scale.value(), value, p, factors_are_prime)
   while scale.to_int() != 1 {
     invariant scale.value() > 0 and n.value() == scale.value() * scale.value() * value
 
     // The layer has each way for `value` whose point the prime doesn't divide.
-    invariant is_layer(layer, d, value, p, is_sure)
+    invariant is_layer(layer, d, value, p, factors_are_prime)
 
     // Each way for `n` whose point a higher power than `scale` divides has been found.
-    invariant has_multiples(found, d, n.value(), scale.value() * p, is_sure)
+    invariant has_multiples(found, d, n.value(), scale.value() * p, factors_are_prime)
 
     more = scaled(layer, scale)
-    proof one_more_layer(found, layer, more, d, n.value(), value, scale.value(), p, is_sure)
+    proof one_more_layer(
+      found,
+      layer,
+      more,
+      d,
+      n.value(),
+      value,
+      scale.value(),
+      p,
+      factors_are_prime,
+    )
     found.append(more)
 
     between = neighbors(layer, modulus)
-    proof next_layer(layer, between, d, value, p, is_sure)
+    proof next_layer(layer, between, d, value, p, factors_are_prime)
     layer = neighbors(between, modulus)
-    proof next_layer(between, layer, d, value * p, p, is_sure)
+    proof next_layer(between, layer, d, value * p, p, factors_are_prime)
     spec value = value * p * p
     scale = exact_quotient(scale, prime)
   }
 
-  proof one_more_layer(found, layer, layer, d, n.value(), value, 1, p, is_sure)
+  proof one_more_layer(found, layer, layer, d, n.value(), value, 1, p, factors_are_prime)
   found + layer
 }
 
@@ -211,7 +225,7 @@ fn ways_for_one(discriminant: Integer) -> List<Way> {
   prove every t: Taking {
     if t.is_of(d, 1) { are_alike(way.exact(), t) }
   } by {
-    takings.one_is_principal(t, d)
+    takings.value_one_is_principal(t, d)
   }
 
   [way]

@@ -16,8 +16,8 @@ test "each form has as many ways as a search finds, and each takes the value" {
     for n in 1..=100 {
       primes = primes_dividing(n)
       if primes.any(p => is_conductor_prime(p, d)) { continue }
-      found = coprime_ways(integer(d), integer(n), primes.map(integer))
-      expect coprime_count(integer(d), integer(n), primes.map(integer)) == found.size
+      found = ways_outside_conductor(integer(d), integer(n), primes.map(integer))
+      expect count_outside_conductor(integer(d), integer(n), primes.map(integer)) == found.size
       expect found.all(way => way.form.value_at(way.point.x, way.point.y) == integer(n))
       for (a, b, c) in reduced_triples(d) {
         count = found.count(way => way.form == form_of(a, b, c))

@@ -101,16 +101,18 @@ proof fn lift_is_on_a_line(from: Taking, t: Taking, all_lines: [Change], p: Int)
 }
 
 // A primitive form's value can't have a prime of the conductor just once.
-pub proof fn one_factor_is_too_few(found: [Way], d: Int, n: Int, p: Int, is_sure: Bool) {
+pub proof fn one_factor_is_too_few(found: [Way], d: Int, n: Int, p: Int, factors_are_prime: Bool) {
   require found.size == 0,
-    not is_sure or is_prime(p),
+    not factors_are_prime or is_prime(p),
     is_in_conductor(p, d),
     divides(p, n),
     not divides(p * p, n)
-  claim are_the_primitive_ways(found, d, n, is_sure)
+  claim are_the_primitive_ways(found, d, n, factors_are_prime)
 
-  prove every t: Taking { not (is_sure and t.is_of(d, n) and is_primitive(t.form)) } by {
-    if is_sure and t.is_of(d, n) and is_primitive(t.form) {
+  prove every t: Taking {
+    not (factors_are_prime and t.is_of(d, n) and is_primitive(t.form))
+  } by {
+    if factors_are_prime and t.is_of(d, n) and is_primitive(t.form) {
       divisors.divides_multiple(p * p, takings.lift_below(t, d, n, p).value(), n)
     }
   }
@@ -124,18 +126,18 @@ pub proof fn lifts_are_all(
   d: Int,
   n: Int,
   p: Int,
-  is_sure: Bool,
+  factors_are_prime: Bool,
 ) {
-  require are_the_primitive_ways(below, inner, less, is_sure), are_lifts(found, below, p)
-  require not is_sure or is_prime(p),
+  require are_the_primitive_ways(below, inner, less, factors_are_prime), are_lifts(found, below, p)
+  require not factors_are_prime or is_prime(p),
     is_in_conductor(p, d),
     divides(p, n),
     d == p * p * inner,
     n == p * p * less
-  claim are_the_primitive_ways(found, d, n, is_sure)
+  claim are_the_primitive_ways(found, d, n, factors_are_prime)
 
   prove every t: Taking {
-    if is_sure and t.is_of(d, n) and is_primitive(t.form) { covers(found, t) }
+    if factors_are_prime and t.is_of(d, n) and is_primitive(t.form) { covers(found, t) }
   } by {
     lower = takings.lift_below(t, d, n, p)
     prove lower.is_of(inner, less)

@@ -17,22 +17,22 @@ spec fn Statement.gives(self, v: Vector) -> Bool {
   any w: Vector { solves(@form, @n, w) and image(@basis, w) == v }
 }
 
-// It gains no solution, and if the prime is sure it loses none.
-spec fn Statement.narrows(self, wider: Statement, is_sure: Bool) -> Bool {
+// It gains no solution, and if the factors that were taken out of n are prime, it loses none.
+spec fn Statement.narrows(self, wider: Statement, factors_are_prime: Bool) -> Bool {
   every v: Vector {
-    if @gives(v) { wider.gives(v) } else { not is_sure or not wider.gives(v) }
+    if @gives(v) { wider.gives(v) } else { not factors_are_prime or not wider.gives(v) }
   }
 }
 
-spec fn Statement.stands_for(self, f: Quadratic, n: Int, is_sure: Bool) -> Bool {
+spec fn Statement.stands_for(self, f: Quadratic, n: Int, factors_are_prime: Bool) -> Bool {
   every v: Vector {
-    if @gives(v) { solves(f, n, v) } else { not is_sure or not solves(f, n, v) }
+    if @gives(v) { solves(f, n, v) } else { not factors_are_prime or not solves(f, n, v) }
   }
 }
 
-proof fn starts_as_given(given: Statement, is_sure: Bool) {
+proof fn starts_as_given(given: Statement, factors_are_prime: Bool) {
   require given.basis == theory.shift(0)
-  claim given.stands_for(given.form, given.n, is_sure)
+  claim given.stands_for(given.form, given.n, factors_are_prime)
 }
 
 proof fn maps_back(
@@ -41,14 +41,15 @@ proof fn maps_back(
   answer: [Point],
   f: Quadratic,
   n: Int,
-  is_sure: Bool,
+  factors_are_prime: Bool,
 ) {
-  require e.stands_for(f, n, is_sure), are_images(answer, found, e.basis)
-  require are_solutions(found, e.form, e.n), not is_sure or has_every_solution(found, e.form, e.n)
-  claim are_solutions(answer, f, n) and (not is_sure or has_every_solution(answer, f, n))
+  require e.stands_for(f, n, factors_are_prime), are_images(answer, found, e.basis)
+  require are_solutions(found, e.form, e.n),
+    not factors_are_prime or has_every_solution(found, e.form, e.n)
+  claim are_solutions(answer, f, n) and (not factors_are_prime or has_every_solution(answer, f, n))
 
   prove every v: Vector {
-    if is_sure and e.gives(v) { points.lists(answer, v) }
+    if factors_are_prime and e.gives(v) { points.lists(answer, v) }
   }
 }
 
@@ -70,13 +71,19 @@ proof fn substitution_at(next: Statement, e: Statement, m: Matrix, k: Int, w: Ve
 }
 
 // No solution is lost so long as the substitution reaches each one.
-proof fn substitution_narrows(next: Statement, e: Statement, m: Matrix, k: Int, is_sure: Bool) {
+proof fn substitution_narrows(
+  next: Statement,
+  e: Statement,
+  m: Matrix,
+  k: Int,
+  factors_are_prime: Bool,
+) {
   require is_substituted(next, e, m, k)
   require every v: Vector {
-    if is_sure and solves(e.form, e.n, v) { image(m, source_of(m, v)) == v }
+    if factors_are_prime and solves(e.form, e.n, v) { image(m, source_of(m, v)) == v }
   }
 
-  claim next.narrows(e, is_sure)
+  claim next.narrows(e, factors_are_prime)
 
   prove every w: Vector {
     if solves(next.form, next.n, w) { e.gives(image(next.basis, w)) }
@@ -85,7 +92,7 @@ proof fn substitution_narrows(next: Statement, e: Statement, m: Matrix, k: Int, 
   }
 
   prove every v: Vector {
-    if is_sure and solves(e.form, e.n, v) { next.gives(image(e.basis, v)) }
+    if factors_are_prime and solves(e.form, e.n, v) { next.gives(image(e.basis, v)) }
   } by {
     substitution_at(next, e, m, k, source_of(m, v))
   }

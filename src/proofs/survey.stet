@@ -44,9 +44,10 @@ spec fn are_groups(list: [Solutions], sorted: [Way], end: Int) -> Bool {
     }
 }
 
-proof fn order_is_ignored(unsorted: [Way], sorted: [Way], d: Int, n: Int, is_sure: Bool) {
-  require are_the_primitive_ways(unsorted, d, n, is_sure), is_permutation(sorted, unsorted)
-  claim are_the_primitive_ways(sorted, d, n, is_sure)
+proof fn order_is_ignored(unsorted: [Way], sorted: [Way], d: Int, n: Int, factors_are_prime: Bool) {
+  require are_the_primitive_ways(unsorted, d, n, factors_are_prime),
+    is_permutation(sorted, unsorted)
+  claim are_the_primitive_ways(sorted, d, n, factors_are_prime)
 }
 
 proof fn one_more_group(
@@ -80,10 +81,11 @@ proof fn group_is_right(
   span: Span,
   d: Int,
   n: Int,
-  is_sure: Bool,
+  factors_are_prime: Bool,
 ) {
-  require is_group_at(solutions, sorted, span), are_the_primitive_ways(sorted, d, n, is_sure)
-  claim is_right(solutions, d, n, is_sure)
+  require is_group_at(solutions, sorted, span),
+    are_the_primitive_ways(sorted, d, n, factors_are_prime)
+  claim is_right(solutions, d, n, factors_are_prime)
 
   (f, own, first) =
     (solutions.form.exact(), sorted[span.start..span.end], sorted[span.start].exact())
@@ -99,23 +101,31 @@ proof fn group_is_right(
   prove ways.is_symmetric(own[0].exact(), first.point())
 }
 
-proof fn groups_are_right(list: [Solutions], sorted: [Way], d: Int, n: Int, is_sure: Bool) {
-  require are_groups(list, sorted, sorted.size), are_the_primitive_ways(sorted, d, n, is_sure)
-  claim are_in_order(list) and every solutions in list { is_right(solutions, d, n, is_sure) }
+proof fn groups_are_right(
+  list: [Solutions],
+  sorted: [Way],
+  d: Int,
+  n: Int,
+  factors_are_prime: Bool,
+) {
+  require are_groups(list, sorted, sorted.size),
+    are_the_primitive_ways(sorted, d, n, factors_are_prime)
+  claim are_in_order(list)
+    and every solutions in list { is_right(solutions, d, n, factors_are_prime) }
   claim every t: Taking {
-    if is_sure and is_class_of(t.form, d) and t.value() == n { lists(list, t.form) }
+    if factors_are_prime and is_class_of(t.form, d) and t.value() == n { lists(list, t.form) }
   }
 
-  prove every solutions in list { is_right(solutions, d, n, is_sure) } by {
+  prove every solutions in list { is_right(solutions, d, n, factors_are_prime) } by {
     prove every span: Span {
-      if is_group_at(solutions, sorted, span) { is_right(solutions, d, n, is_sure) }
+      if is_group_at(solutions, sorted, span) { is_right(solutions, d, n, factors_are_prime) }
     } by {
-      group_is_right(solutions, sorted, span, d, n, is_sure)
+      group_is_right(solutions, sorted, span, d, n, factors_are_prime)
     }
   }
 
   prove every t: Taking {
-    if is_sure and is_class_of(t.form, d) and t.value() == n { lists(list, t.form) }
+    if factors_are_prime and is_class_of(t.form, d) and t.value() == n { lists(list, t.form) }
   } by {
     prove every way in sorted {
       if takings.are_alike(way.exact(), t) { way.form.exact() == t.form }

@@ -57,21 +57,21 @@ spec fn are_scaled(more: [Way], ways: [Way], k: Int) -> Bool {
   more.size == ways.size and every i in 0..ways.size { more[i].exact() == ways[i].exact().times(k) }
 }
 
-// If the primes are sure, these have every way whose point `p` doesn't divide.
-spec fn is_layer(ways: [Way], d: Int, n: Int, p: Int, is_sure: Bool) -> Bool {
+// If N's factors are prime, these have every way whose point `p` doesn't divide.
+spec fn is_layer(ways: [Way], d: Int, n: Int, p: Int, factors_are_prime: Bool) -> Bool {
   are_right(ways, d, n)
-    and if is_sure {
+    and if factors_are_prime {
       are_primitive(ways) and every t: Taking {
         if t.is_of(d, n) and not divides_point(p, t.point()) { covers(ways, t) }
       }
     }
 }
 
-// If the primes are sure, these have every way whose point `k` divides.
-spec fn has_multiples(ways: [Way], d: Int, n: Int, k: Int, is_sure: Bool) -> Bool {
+// If N's factors are prime, these have every way whose point `k` divides.
+spec fn has_multiples(ways: [Way], d: Int, n: Int, k: Int, factors_are_prime: Bool) -> Bool {
   opaque
   are_right(ways, d, n)
-    and if is_sure {
+    and if factors_are_prime {
       are_primitive(ways) and every t: Taking {
         if t.is_of(d, n) and divides_point(k, t.point()) { covers(ways, t) }
       }
@@ -190,14 +190,16 @@ proof fn more_neighbors(had: [Way], more: [Way], done: [Way], from: Way, p: Int)
   claim are_neighbors(had + more, done + [from], p)
 }
 
-proof fn next_layer(layer: [Way], next: [Way], d: Int, n: Int, p: Int, is_sure: Bool) {
-  require is_layer(layer, d, n, p, is_sure),
+proof fn next_layer(layer: [Way], next: [Way], d: Int, n: Int, p: Int, factors_are_prime: Bool) {
+  require is_layer(layer, d, n, p, factors_are_prime),
     are_neighbors(next, layer, p),
-    not is_sure or is_regular(p, d)
-  claim is_layer(next, d, n * p, p, is_sure)
+    not factors_are_prime or is_regular(p, d)
+  claim is_layer(next, d, n * p, p, factors_are_prime)
 
   prove every t: Taking {
-    if is_sure and t.is_of(d, n * p) and not divides_point(p, t.point()) { covers(next, t) }
+    if factors_are_prime and t.is_of(d, n * p) and not divides_point(p, t.point()) {
+      covers(next, t)
+    }
   } by {
     below = takings.neighbor_below(t, d, n, p)
     prove covers(layer, below)
@@ -209,18 +211,24 @@ proof fn next_layer(layer: [Way], next: [Way], d: Int, n: Int, p: Int, is_sure: 
   }
 }
 
-proof fn inert_layer_is_empty(layer: [Way], modulus: Modulus, d: Int, n: Int, is_sure: Bool) {
+proof fn inert_layer_is_empty(
+  layer: [Way],
+  modulus: Modulus,
+  d: Int,
+  n: Int,
+  factors_are_prime: Bool,
+) {
   spec p = modulus.prime.value()
 
   require layer.size == 0, modulus.suits(d), modulus.root is none, divides(p, n)
-  require not is_sure or is_regular(p, d)
+  require not factors_are_prime or is_regular(p, d)
 
-  claim is_layer(layer, d, n, p, is_sure)
+  claim is_layer(layer, d, n, p, factors_are_prime)
 
   prove every t: Taking {
-    not is_sure or not t.is_of(d, n) or divides_point(p, t.point())
+    not factors_are_prime or not t.is_of(d, n) or divides_point(p, t.point())
   } by {
-    if is_sure and t.is_of(d, n) and not divides_point(p, t.point()) {
+    if factors_are_prime and t.is_of(d, n) and not divides_point(p, t.point()) {
       if theory.divides_form(p, t.form) { takings.multiple_is_in_conductor(p, t.form) }
       lines.zero_gives_root(t.form, t.point(), p)
     }
@@ -254,10 +262,10 @@ proof fn nothing_is_divisible(
   scale: Int,
   rest: Int,
   p: Int,
-  is_sure: Bool,
+  factors_are_prime: Bool,
 ) {
   require found.size == 0, scale > 0, p > 0, n == scale * scale * rest, not divides(p * p, rest)
-  claim has_multiples(found, d, n, scale * p, is_sure)
+  claim has_multiples(found, d, n, scale * p, factors_are_prime)
 
   prove every t: Taking { not (t.is_of(d, n) and divides_point(scale * p, t.point())) } by {
     if t.is_of(d, n) and divides_point(scale * p, t.point()) {
@@ -277,11 +285,14 @@ proof fn one_more_layer(
   value: Int,
   scale: Int,
   p: Int,
-  is_sure: Bool,
+  factors_are_prime: Bool,
 ) {
-  require scale > 0, p > 0, n == scale * scale * value, is_layer(layer, d, value, p, is_sure)
-  require has_multiples(had, d, n, scale * p, is_sure), are_scaled(more, layer, scale)
-  claim has_multiples(had + more, d, n, scale, is_sure)
+  require scale > 0,
+    p > 0,
+    n == scale * scale * value,
+    is_layer(layer, d, value, p, factors_are_prime)
+  require has_multiples(had, d, n, scale * p, factors_are_prime), are_scaled(more, layer, scale)
+  claim has_multiples(had + more, d, n, scale, factors_are_prime)
 
   covers_joined(had, more)
   prove every i in 0..layer.size { more[i].exact().is_of(d, n) } by {
@@ -289,7 +300,7 @@ proof fn one_more_layer(
   }
 
   prove every t: Taking {
-    if is_sure and t.is_of(d, n) and divides_point(scale, t.point()) {
+    if factors_are_prime and t.is_of(d, n) and divides_point(scale, t.point()) {
       covers(had, t) or covers(more, t)
     }
   } by {

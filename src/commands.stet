@@ -215,7 +215,7 @@ fn solve_form(form: Form, n: Factored, view: View) -> Answer {
 
   spec all = found.exact()
   solutions = Solutions { form, points: found.shown(view) }
-  proof wording.shown_alike_read_alike(
+  proof wording.only_what_is_shown_matters(
     form.exact(),
     vectors.of(solutions.points),
     view.counted(all),

@@ -20,7 +20,8 @@ import ./ways { are_primes }
 data Equation { form: Form, n: Integer, basis: Basis }
 
 // A form's solutions, in the variables of its reduced form. They're short there, however long the
-// form is, and have the same counts.
+// form is, and have the same counts. They're sorted there too, which rules out a repeat, so that
+// they can be counted and refused before any long one is made.
 pub type ReducedPoints { short: List<Point>, change: Change }
   claim are_in_order(@short)
 

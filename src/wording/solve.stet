@@ -23,13 +23,17 @@ pub spec fn solve_lines(subject: Subject, counted: [Section], n: Factored, view:
     :discriminant(discriminant) => discriminant.value()
   }
 
-  n.primes.flat_map(p => notice_line(signed_decimal(p.value()), p.value()))
+  notice_lines(n.primes)
     + discriminant_line(d)
     + if counted.size > 0 {
       counted.flat_map(section => section_lines(section, value, view))
     } else {
       denial_line(subject, value)
     }
+}
+
+spec fn notice_lines(factors: [Integer]) -> [u8] {
+  factors.flat_map(p => notice_line(signed_decimal(p.value()), p.value()))
 }
 
 spec fn denial_line(subject: Subject, n: Int) -> [u8] {
@@ -69,7 +73,7 @@ spec fn point_line(v: Vector, is_marked: Bool) -> [u8] {
   "  (".bytes + signed_decimal(v.x) + ", ".bytes + signed_decimal(v.y) + ")".bytes + ending
 }
 
-pub proof fn shown_alike_read_alike(
+pub proof fn only_what_is_shown_matters(
   f: Quadratic,
   one: [Vector],
   other: [Vector],
@@ -85,7 +89,13 @@ pub fn solve_text(subject: Subject, counted: [Solutions], n: Factored, view: Vie
   claim result.bytes == solve_lines(subject, sections_of(counted), n, view)
 
   var text = ""
-  for p in n.primes { text.add(notice_text("{p}", p)) }
+  for i, p in n.primes {
+    // Without this, the proof takes a long search.
+    invariant text.bytes == notice_lines(n.primes[..i])
+
+    text.add(notice_text("{p}", p))
+  }
+
   text.add(match subject {
     :form(form) => discriminant_text(form.discriminant())
     :discriminant(discriminant) => discriminant_text(discriminant)

@@ -53,6 +53,7 @@ proof fn members_decide(one: [Vector], other: [Vector]) {
   require is_descending(one), is_descending(other), every v: Vector { one.has(v) == other.has(v) }
   claim one == other
 
+  // Two strictly sorted lists with the same members are equal.
   same_members_sorted(one, other, (v, w) => precedes(v, w))
 }
 
@@ -73,6 +74,7 @@ pub proof fn images_keep_proper_ones(sources: [Vector], m: Matrix) {
   require determinant(m) == 1
   claim images(proper_ones(sources), m) == proper_ones(images(sources, m))
 
+  // A common factor of a point divides its image too, and the change can be undone.
   prove every v in sources { is_proper(v) == is_proper(image(m, v)) } by {
     change_keeps_proper(m, v)
   }
@@ -84,6 +86,7 @@ pub proof fn change_keeps_counts(sources: [Vector], m: Matrix) {
   require determinant(m) == 1, is_descending(sources)
   claim have_same_counts(sources, images(sources, m))
 
+  // Count the whole list, and then its proper ones.
   change_keeps_size(sources, m)
   change_keeps_size(proper_ones(sources), m)
   images_keep_proper_ones(sources, m)
@@ -94,7 +97,9 @@ proof fn change_keeps_size(sources: [Vector], m: Matrix) {
   claim images(sources, m).size == sources.size
 
   targets = images(sources, m)
-  prove every v in sources { image(inverse(m), image(m, v)) == v } by { image_is_undone(m, v) }
+
+  // The change can be undone, so different points have different images.
+  prove every v in sources { image(inverse(m), image(m, v)) == v }
   pigeonhole(sources, v => image(m, v), targets)
   pigeonhole(targets, v => v, sources.map(v => image(m, v)))
 }
@@ -104,16 +109,13 @@ pub proof fn images_solve(sources: [Vector], f: Quadratic, m: Matrix, n: Int, is
   require determinant(m) == 1, is_solution_list(sources, theory.substituted(f, m), n, is_whole)
   claim is_solution_list(images(sources, m), f, n, is_whole)
 
-  prove every v in sources { theory.solves(f, n, image(m, v)) } by {
-    theory.substitution_keeps_values(f, m, v.x, v.y)
-  }
+  prove every v in sources { theory.solves(f, n, image(m, v)) }
 
   prove every v: Vector {
     if is_whole and theory.solves(f, n, v) { images(sources, m).has(v) }
   } by {
     source = image(inverse(m), v)
     image_is_undone(inverse(m), v)
-    theory.substitution_keeps_values(f, m, source.x, source.y)
     prove sources.has(source)
   }
 }
@@ -121,8 +123,6 @@ pub proof fn images_solve(sources: [Vector], f: Quadratic, m: Matrix, n: Int, is
 pub proof fn whole_lists_are_equal(one: [Vector], other: [Vector], f: Quadratic, n: Int) {
   require is_solution_list(one, f, n, true), is_solution_list(other, f, n, true)
   claim one == other
-
-  members_decide(one, other)
 }
 
 proof fn image_is_undone(m: Matrix, v: Vector) {

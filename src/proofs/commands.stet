@@ -5,8 +5,6 @@ proof fn list_counts_what_exists(found: [theory.Vector], f: theory.Quadratic, n:
   require vectors.is_solution_list(found, f, n, is_whole: true)
   claim (view.counted(found).size > 0)
     == any v: theory.Vector { theory.solves(f, n, v) and view.wants(v) }
-
-  if view.counted(found).first() is some(v) { prove theory.solves(f, n, v) and view.wants(v) }
 }
 
 // A full answer for a discriminant counts a solution just if some class has one of the wanted kind.

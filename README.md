@@ -1,16 +1,41 @@
 # qform
 
-A command for binary quadratic forms Ax² + Bxy + Cy² of negative discriminant B² - 4AC, in integers
-of any size. It reduces and composes them, finds where they take a given value, and works out the
-class group that they make.
+qform is a command-line calculator for students of number theory. It works with binary quadratic
+forms, which are expressions Ax² + Bxy + Cy² whose discriminant B² - 4AC is negative. Many forms are
+the same after a change of variables, and the classes of such forms make a finite group. qform works
+out that group. It also reduces and composes forms, and finds where they take a given value, in
+integers of any size.
 
-Build it with `stet build -o tmp/qform`, and put that file on your path. Write a form as `2,1,3`, or
-in quotes as it's printed: `'(2, 1, 3)'`.
+## A first example
+With Stet installed, run these two commands in this folder. The first builds the program, and the
+second asks for the class group of discriminant -56.
+
+    $ stet build -o tmp/qform
+    $ tmp/qform group -56
+    discriminant: -56
+    class number: 4
+    structure: C4
+    generator g1: (3, 2, 5), order 4
+    forms:
+      (1, 0, 14) = 1, order 1
+      (2, 0, 7) = g1^2, order 2
+      (3, 2, 5) = g1, order 4
+      (3, -2, 5) = g1^3, order 4
+    complete: every reduced primitive form is exactly one product of the generators
+
+So there are four classes, and each is a power of (3, 2, 5), which is the form 3x² + 2xy + 5y². A
+class is shown by its one reduced form. The group has only the primitive forms, whose coefficients
+have no common factor. `group` takes a discriminant down to -10^15, and with `--summary` it leaves
+out the list of forms.
+
+The examples below suppose that you've put tmp/qform on your path. Write a form as `2,1,3`, or in
+quotes as it's printed: `'(2, 1, 3)'`. `qform --help` lists the commands.
 
 ## Reducing and comparing
-A form is reduced if -A < B ≤ A ≤ C, with B ≥ 0 if A = C. The change of variables has determinant 1,
-and putting it into the first form gives the second. `transform` does that for you: its P,Q,R,S
-means x = PX + QY and y = RX + SY.
+A form is reduced if -A < B ≤ A ≤ C, with B ≥ 0 if A = C. Two forms are equivalent if a change of
+variables of determinant +1 turns one into the other, and a determinant of -1 doesn't count. `reduce`
+and `equivalent` print such a change, and putting it into the first form gives the second.
+`transform` does that for you: its P,Q,R,S means x = PX + QY and y = RX + SY.
 
     $ qform reduce 13,17,6
     discriminant: -23
@@ -33,9 +58,9 @@ means x = PX + QY and y = RX + SY.
     not equivalent: they reduce to (2, 1, 3) and (2, -1, 3)
 
 ## Products and powers
-These take primitive forms, whose coefficients have no common factor. `compose` takes two or more,
-reduces after each step, and prints an identity that you can multiply out. A power of 0 is the
-group's identity, and one of -1 the inverse.
+`compose` and `power` take only primitive forms. `compose` takes two or more, reduces after each
+step, and prints an identity that you can multiply out. A power of 0 is the group's identity, and
+one of -1 is the inverse.
 
     $ qform compose 2,2,3 2,2,3
     discriminant: -20
@@ -48,25 +73,13 @@ group's identity, and one of -1 the inverse.
     discriminant: -47
     power: (3, -1, 4)
 
-## Primes and groups
-`prime` lists each reduced primitive form that takes the prime as a value, with one such (x, y).
-`group` takes a discriminant down to -10^15, and with `--summary` it leaves out the list of forms.
+## Representing a prime
+`prime` lists each reduced primitive form of a discriminant that takes the prime as a value, with
+one such (x, y).
 
     $ qform prime -23 13
     (2, 1, 3) represents 13 at (2, 1)
     (2, -1, 3) represents 13 at (2, -1)
-
-    $ qform group -56
-    discriminant: -56
-    class number: 4
-    structure: C4
-    generator g1: (3, 2, 5), order 4
-    forms:
-      (1, 0, 14) = 1, order 1
-      (2, 0, 7) = g1^2, order 2
-      (3, 2, 5) = g1, order 4
-      (3, -2, 5) = g1^3, order 4
-    complete: every reduced primitive form is exactly one product of the generators
 
 ## Solving f(x, y) = N
 `solve` lists every integer solution, by largest x and then largest y. One is proper if x and y have
@@ -107,11 +120,14 @@ The program factors each base. Once the primes below a million are divided out, 
 be below 2^64 or pass the test for a prime. If it doesn't, write the number as a product of its
 factors. The answer starts by naming each factor from 2^64 up that it assumes to be a prime.
 
-N can have up to 1,000 digits and 200,000 divisors. An answer can have up to 1,000,000 solutions in
-all, with `--summary` too. And its solutions, times the digits of the discriminant or of the form's
-longest coefficient, whichever you gave, can come to 1,000,000,000 at most. Signs and leading zeros
-don't count. That last limit doesn't hold for a form with `--summary`. Both limits on solutions count
-both kinds, even with `--proper`.
+`solve` refuses anything past these limits:
+- N can have up to 1,000 digits and 200,000 divisors.
+- An answer can have up to 1,000,000 solutions in all, with `--summary` too.
+- Its solutions, times the digits of the discriminant or of the form's longest coefficient, whichever
+  you gave, can come to 1,000,000,000 at most. Signs and leading zeros don't count. This limit
+  doesn't hold for a form with `--summary`.
+
+Both limits on solutions count the improper ones too, even with `--proper`.
 
 ## Exit codes
 The exit code is 0 for an answer, and 1 if the forms aren't equivalent, the number isn't represented,
@@ -120,98 +136,100 @@ help couldn't be written. But if the reader of its answer stops early, as `head`
 quietly with 141. A failed check exits with 101, and running out of memory with 102.
 
 ## Speed
+Most answers take less than a second, and so does reducing a form of 43,000 digits. These are the
+jobs to plan for.
+
 | On four cores | Takes |
 |-|-|
-| Reducing a form with coefficients of 43,000 digits | 0.3 s |
-| A power with a 1,024-bit discriminant | 7 µs for each bit of the exponent |
-| A group near -10^12, with a million classes | 0.2 s |
 | A group near -10^15, with 86 million classes | 10 s and 1.4 GB, or 30 s with its list |
 | Solving for an N below 2^64, with a discriminant of 100 digits | up to 2 s and 350 MB |
-| Solving for an N of 1,000 digits, with a few thousand divisors | 0.2 s |
-| Solving for an N of 1,000 digits, with most of a million solutions | 15 s and 1 GB |
-| Refusing an N below 2^64, or finding that it isn't represented, for an operand of any length | up to 2 s |
-| The summary for a form | as long as reducing it, plus the summary for its reduced form |
-| An answer at the limit of 1,000,000,000, for a discriminant | up to 20 s and 1 GB |
-| The same for a form of 2,000 digits, or of 43,000 | 40 s or 5 minutes, and 1.5 GB |
-| `prime` refusing a number of any length that has a prime factor below a million | up to 1 s |
+| An answer from `solve` that's near its limits | up to 40 s and 1.5 GB, or 5 minutes for a form of 43,000 digits |
+| `prime` refusing a number that has no prime factor below a million | 12 s at 10,000 digits, and 10 minutes at 40,000 |
 
-`solve` holds its whole answer in memory. With `--proper`, a discriminant's no still has a heading
-for each form that represents N, so it costs as much as any other answer of that length.
+`solve` holds its whole answer in memory. If you only need a long form's counts, `--summary` gives
+them about as quickly as for its reduced form. For an N below 2^64, a refusal or a no takes up to
+2 s. The exception is a discriminant's no from `--proper`, which still has a heading for each form
+that represents N, and costs as much as any other answer of that length.
 
-If a very long number has no prime factor below a million, the test for a prime is slow. Refusing a
-composite takes 12 s at 10,000 digits, 90 s at 20,000 and 10 minutes at 40,000. At that rate it would
-take about five hours at 131,000, which is the most that a command line holds. A real prime takes a
-few times as long.
+`prime` refuses any number that has a prime factor below a million within a second. Without one, it
+would take about five hours at 131,000 digits, which is the most that an operand can hold. A real
+prime takes a few times as long as a composite.
 
 ## How far to trust it
-The proofs are about answers that are given. A check that fails stops the program, so it can cost
-you an answer, but can't give you a wrong one. Reading what you type is only tested, so each proof
-starts from the numbers and options that were read.
+Stet's compiler has proved that the mathematics in an answer is right, for every input and not just
+for the examples that were tried. For every command but `group`, the proof goes all the way to the
+printed text. For `group`, it covers the group that's worked out, and the printing is only tested.
 
-**Proved,** for integers of any size, all the way to the text that's printed:
-- Reduction always ends, in a reduced form of the same discriminant. Equivalent forms reduce to
-  identical coefficients, and other forms never do.
-- The change of variables that `reduce` or `equivalent` prints has determinant 1, and turns the
-  first form into exactly the second.
-- `equivalent` says no only if there's no such change at all. The discriminants or reduced forms
-  that it then prints are those of your two forms, in your order, and they differ.
-- `transform` makes the substitution that it's given, and keeps the discriminant.
-- `compose` multiplies by each form in turn, and its last line is the last step's product. Each step
-  gives a reduced primitive form of the same discriminant. The identity that's printed for it holds
-  at all x, y, z and w, and meets Gauss's condition on signs.
-- A power is the reduced form of the product of that many copies of the form, or of its inverse.
-- A yes from `prime` lists one form, or two that differ only in the sign of B, with the positive one
-  first. Each is reduced and primitive, has your discriminant, and takes your number at the (x, y)
-  that's given. The first of x and y that isn't 0 is positive.
-- Each solution that `solve` lists gives N in the form that's printed above it. The solutions are in
-  order, none is listed twice, just the proper ones are marked, and the counts are those of the list.
-- The forms that `solve` lists for a discriminant are reduced, have that discriminant, are in order,
-  and each represent N.
-- `--proper` keeps the same forms, and lists and counts just the solutions that are marked proper
-  without it, in the same order. The answer is a no just when it counts none.
-- `--summary` leaves out the solutions, and keeps the rest of the answer.
-- No answer from `solve` is past either limit on solutions.
+There are three things to keep in mind. The test for a prime isn't proved, so `prime` and `solve`
+are only proved to leave nothing out if the numbers that pass it really are primes. Reading what you
+type is only tested, so each proof starts from the numbers and options that were read. And it's only
+tested that you get an answer at all. The program checks some of its own work as it runs, and a
+check that fails stops it, which can cost you an answer but can't give you a wrong one.
 
-**Proved in the same way, if the primes really are primes.** That means the number that you give to
-`prime`, and the factors that `solve` finds for N. The test for a prime isn't proved. It's
-Baillie-PSW, which is known to be exact below 2^64. From there up, a yes and a no both start by
-saying what's assumed to be a prime.
-- `prime` leaves out no reduced primitive form that represents your number. It says no only if
-  there's none, and the reason that it gives is true.
-- `solve` leaves out no solution, so a no means that there's none. With `--proper`, a no means that
-  there's no proper one, but "doesn't represent" still means that there's none at all.
-- For a discriminant, `solve` lists just the reduced primitive forms that represent N. If N is a
-  prime, they're those that `prime` lists.
-- Equivalent forms get the same counts from `solve`.
+The rest of this section gives the details.
 
-**Proved,** but not all the way to the printed text:
-- The list that `group` works out has every reduced primitive form of the discriminant, once each
-  and in order, and nothing else.
-- The products that `group` works out are Gauss's. Finding one always ends, and never overflows.
-- Once a group's generators have passed the check below, each form's exponents and order are right.
-- A form passes as primitive just when its coefficients have no common factor.
-- Gauss's definition allows just one product of two classes, and that makes them an abelian group.
+### What's proved
+**Reducing and comparing.** Reduction always ends, in a reduced form of the same discriminant.
+Equivalent forms reduce to identical coefficients, and other forms never do. A printed change of
+variables has determinant 1, and turns the first form into exactly the second. `equivalent` says no
+only if there's no such change, and then prints your two forms' discriminants or reduced forms, which
+differ. `transform` makes the substitution that it's given, and keeps the discriminant.
 
-**Checked on every call,** by checks that the proofs rely on:
-- That every form of a group is exactly one product of the generators, and that their orders give
-  its structure. The search for generators isn't proved, so every product of them is multiplied out
-  and looked up in the list.
-- That the factors which `solve` works from account for all of N.
-- Some steps of the arithmetic, such as that a division leaves no remainder, that a square root is
-  right, or that a number has no square root modulo a prime.
+**Products and powers.** Gauss's definition allows just one product of two classes, and that makes
+them an abelian group. `compose` multiplies by each form in turn, and ends with the last product.
+Each step gives a reduced primitive form of the same discriminant, with an identity that holds at
+all x, y, z and w and meets Gauss's condition on signs. A power is the reduced product of that many
+copies of the form, or of its inverse. A form passes as primitive just when it is.
 
-**Only tested:**
-- That valid input gets an answer: that those checks pass, that nothing else overflows, and that the
-  commands end.
+**Groups.** The list that `group` works out has every reduced primitive form of the discriminant,
+once each and in order, and nothing else. Its products are Gauss's, and finding one always ends and
+never overflows. Once the generators have passed the check below, each form's exponents and order
+are right.
+
+**Primes.** A yes from `prime` lists one form, or two that differ only in the sign of B, with the
+positive one first. Each is reduced and primitive, has your discriminant, and takes your number at
+the (x, y) that's given, where the first of x and y that isn't 0 is positive. If your number really
+is a prime, no such form is left out, and the reason for a no is true.
+
+**Solving.** Each solution gives N in the form that's printed above it. The solutions are in order,
+none is listed twice, just the proper ones are marked, and the counts are those of the list. A
+discriminant's forms are reduced, have that discriminant, are in order, and each represent N.
+`--proper` keeps the same forms, with just the solutions that are marked proper without it, and is a
+no just when it counts none. `--summary` leaves out the solutions and keeps the rest. No answer is
+past either limit on solutions, and a form's answer is refused by them only if it would be.
+
+If N's factors really are primes, `solve` also leaves out no solution, so "doesn't represent" means
+that there's none, and equivalent forms get the same counts. A discriminant then gets just the
+reduced primitive forms that represent N, and for a prime those are the ones that `prime` lists. The
+test for a prime is Baillie-PSW, which is known to be exact below 2^64. From there up, a yes and a no
+both start by saying what's assumed to be a prime.
+
+### What's checked on every call
+The search for a group's generators isn't proved. So every product of them is multiplied out and
+looked up in the list, to check that each form is exactly one product, and that their orders give
+the structure. The program also checks that the factors which `solve` works from account for all of
+N, and some steps of its arithmetic, such as that a division leaves no remainder, that a square root
+is right, or that there's none modulo a prime. The proofs rely on these checks.
+
+### What's only tested
+The tests show that valid input gets an answer, which means that those checks pass, that nothing
+overflows and that the commands end. They alone cover these jobs too:
 - Reading the operands and options, which includes multiplying out N, and refusing bad ones.
-- The test for a prime, factoring N, N's limits, and that `solve` refuses nothing within its limits.
-- That a no, a refusal and a form's summary are quick for very long numbers.
-- Printing a group: that every form gets its line, and that the lines say what was worked out.
-- Which generators are chosen, and printing the help.
-- The exit codes, other than for a yes or a no from `equivalent`, `prime` and `solve`.
+- Testing for a prime, factoring N, and applying N's limits.
+- Answering for every discriminant that's within the limits, and naming the right limit in a refusal.
+- Giving a no, a refusal or a form's summary quickly for very long numbers.
+- Choosing a group's generators, printing the group, and printing the help.
+- Choosing the exit code, other than for a yes or a no from `equivalent`, `prime` and `solve`.
 
-The claims about what's printed are in src/commands.stet and main.stet. They and the others use the
-definitions in theory.stet, gauss.stet, divisors.stet, exponents.stet, structure.stet and
-notation.stet, and for `solve` those at the top of points.stet, survey.stet and report.stet. The
-proofs about Gauss's definition are in products.stet and laws.stet. All of the proofs assume the
-claims of Stet's own libraries, such as its long integers.
+## Finding your way in the code
+src/main.stet reads the command line, and commands.stet has a function for each command but `group`.
+All answers are worded in wording.stet and its parts in wording/, and the refusals in input.stet.
+The limits on an answer are in limits.stet. `stet prove` checks the proofs, and `stet test --scripts`
+runs the tests.
+
+The claims about what's printed are in commands.stet and main.stet. To see what they say, read the
+spec functions in the wording, and the definitions in theory.stet, gauss.stet, divisors.stet,
+exponents.stet, structure.stet, notation.stet and chains.stet. Those for `solve` are at the top of
+points.stet, vectors.stet, views.stet, limits.stet and survey.stet. The proofs about Gauss's
+definition are in products.stet and laws.stet. All of the proofs assume the claims of Stet's own
+libraries, such as its long integers.

@@ -158,7 +158,8 @@ prime takes a few times as long as a composite.
 ## How far to trust it
 Stet's compiler has proved that the mathematics in an answer is right, for every input and not just
 for the examples that were tried. For every command but `group`, the proof goes all the way to the
-printed text. For `group`, it covers the group that's worked out, and the printing is only tested.
+printed text. For `group`, the list of forms and their products are proved, the structure is checked
+on every call, and the printing is only tested.
 
 There are three things to keep in mind. The test for a prime isn't proved, so `prime` and `solve`
 are only proved to leave nothing out if the numbers that pass it really are primes. Reading what you
@@ -179,7 +180,8 @@ differ. `transform` makes the substitution that it's given, and keeps the discri
 them an abelian group. `compose` multiplies by each form in turn, and ends with the last product.
 Each step gives a reduced primitive form of the same discriminant, with an identity that holds at
 all x, y, z and w and meets Gauss's condition on signs. A power is the reduced product of that many
-copies of the form, or of its inverse. A form passes as primitive just when it is.
+copies of the form, or of its inverse. A form passes as primitive just when its coefficients have no
+common factor.
 
 **Groups.** The list that `group` works out has every reduced primitive form of the discriminant,
 once each and in order, and nothing else. Its products are Gauss's, and finding one always ends and
@@ -196,13 +198,14 @@ none is listed twice, just the proper ones are marked, and the counts are those 
 discriminant's forms are reduced, have that discriminant, are in order, and each represent N.
 `--proper` keeps the same forms, with just the solutions that are marked proper without it, and is a
 no just when it counts none. `--summary` leaves out the solutions and keeps the rest. No answer is
-past either limit on solutions, and a form's answer is refused by them only if it would be.
+past either limit on solutions, and a form is never refused while it's within them.
 
-If N's factors really are primes, `solve` also leaves out no solution, so "doesn't represent" means
-that there's none, and equivalent forms get the same counts. A discriminant then gets just the
-reduced primitive forms that represent N, and for a prime those are the ones that `prime` lists. The
-test for a prime is Baillie-PSW, which is known to be exact below 2^64. From there up, a yes and a no
-both start by saying what's assumed to be a prime.
+If N's factors really are primes, `solve` also leaves out no solution, and equivalent forms get the
+same counts. So a no means that there's no solution, or with `--proper` no proper one, and "doesn't
+represent" always means that there's none at all. A discriminant then gets just the reduced primitive
+forms that represent N, and for a prime those are the ones that `prime` lists. The test for a prime
+is Baillie-PSW, which is known to be exact below 2^64. From there up, a yes and a no both start by
+saying what's assumed to be a prime.
 
 ### What's checked on every call
 The search for a group's generators isn't proved. So every product of them is multiplied out and
